@@ -2,6 +2,7 @@
 import time
 import ./clock { Span }
 import ./schedule { Change, Minutes, Schedule }
+import ./valve { Log, Percent, Reading }
 
 pub fn at(minutes: Int) -> Moment {
   (clock.parse("2027-01-05 00:00") else panic("that's a time")) + minutes * 1m
@@ -14,4 +15,14 @@ pub fn daily(starts: [Int], minutes: Minutes) -> Schedule {
   Schedule {
     changes: starts.map(start => Change { when: :daily(time.time_of_day(at(start))), minutes }),
   }
+}
+
+// A valve's log, from pairs of a time and a position.
+pub fn log_of(rows: [(Int, Int)]) -> Log {
+  Log(rows.map(((minute, position)) => Reading { at: at(minute), position: Percent(position) }))
+}
+
+// The rows of a valve that opens to 70 and closes to 30, `count` times.
+pub fn swings(start: Int, period: Int, count: Int) -> List<(Int, Int)> {
+  List.filled_by(2 * count, k => (start + k * period / 2, if k % 2 == 0 { 70 } else { 30 }))
 }

@@ -1,0 +1,98 @@
+// One valve's log, and the single cycles in it.
+import ./clock { Span }
+
+pub type Percent = Decimal(1)
+pub type Position = Percent where 0 <= it <= 100  // 0 is shut, and 100 is fully open.
+pub type Travel = Percent where 1 <= it <= 100, "must be from 1 to 100"
+
+pub data Reading { at: Moment, position: Position }
+
+pub data Log {
+  readings: List<Reading>,  // Oldest first.
+  is_sampled: Bool,  // Whether rows are taken at intervals, and not written as the valve moves.
+}
+
+// A log of movements has no reason to repeat a position, so one that often does is sampled.
+pub fn Log.new(take readings: List<Reading>) -> Log {
+  var repeats = 0
+  for row in 1..readings.size {
+    if readings[row].position.round(0, :half_up) == readings[row - 1].position.round(0, :half_up) {
+      repeats += 1
+    }
+  }
+
+  Log { is_sampled: repeats * 10 >= readings.size, readings }
+}
+
+// Returns the earliest time at which the valve can have made the move that this row shows.
+pub fn Log.move_began(self, row: Int) -> Moment {
+  require 1 <= row < @readings.size
+
+  @readings[if @is_sampled { row - 1 } else { row }].at
+}
+
+// Where a valve is in the middle of a cycle.
+pub type Side = open | closed
+
+// Returns how far a move from one position to another goes toward this side.
+pub fn Side.travel(self, from: Position, to: Position) -> Percent {
+  match self {
+    :open => to - from
+    :closed => from - to
+  }
+}
+
+// A stroke to one side, and a stroke back. `before`, `peak` and `after` are rows of the log: the
+// valve's furthest point, and the nearest rows around it that are a whole swing away from that.
+pub data Cycle { side: Side, before: Int, peak: Int, after: Int, span: Span }
+
+// Says that the log shows both strokes, each of at least `min_swing`, within the cycle's span.
+pub spec fn Log.shows(self, cycle: Cycle, min_swing: Travel) -> Bool {
+  if not 0 <= cycle.before < cycle.peak < cycle.after < @readings.size { return false }
+  first = @readings[cycle.before]
+  peak = @readings[cycle.peak]
+  last = @readings[cycle.after]
+  has_both_strokes = match cycle.side {
+    :open => peak.position >= max(first.position, last.position) + min_swing
+    :closed => peak.position + min_swing <= min(first.position, last.position)
+  }
+
+  has_both_strokes
+    and cycle.span.start == (if @is_sampled { first.at } else { @readings[cycle.before + 1].at })
+    and cycle.span.end == last.at
+}
+
+// Returns a cycle for each time that the valve turns back, ignoring moves of under `min_swing`.
+// Each one's second stroke is the next one's first, so only every other cycle can be counted.
+pub fn Log.cycles(self, min_swing: Travel) -> List<Cycle> {
+  claim every cycle in result { @shows(cycle, min_swing) }
+  claim every k in 1..result.size {
+    result[k - 1].peak <= result[k].before and result[k - 1].after <= result[k].peak
+  }
+
+  // The log's first stroke may go either way. If it closes the valve, the turn before it has no
+  // stroke leading up to it, and so isn't a cycle.
+  var cycles = List<Cycle>(), side = Side.open, last_turn = 0, peak = 0
+  for row, reading in @readings {
+    invariant 0 <= last_turn <= peak <= row
+    invariant if cycles.last() is some(last) { last.peak <= last_turn and last.after <= peak }
+
+    furthest = @readings[peak].position
+    if side.travel(furthest, reading.position) > 0 {
+      peak = row
+    } else if side.travel(reading.position, furthest) >= min_swing {
+      approach = @readings[last_turn..peak]
+      if approach.find_last_where(r => side.travel(r.position, furthest) >= min_swing) is some(at) {
+        before = last_turn + at
+        span = Span { start: @move_began(before + 1), end: reading.at }
+        cycles.push(Cycle { side, before, peak, after: row, span })
+      }
+
+      side = if side is :open { :closed } else { :open }
+      last_turn = peak
+      peak = row
+    }
+  }
+
+  cycles
+}

@@ -1,0 +1,13 @@
+// The thresholds that the grower can set.
+import ./valve { Travel }
+
+pub type CycleCount = Int where it >= 2, "must be at least 2, since a rhythm takes two cycles"
+
+// The limit keeps the rhythm of day and night well out of reach, even if the schedule omits it.
+pub type Period = Duration where 0s < it <= 6h, "must be more than 0 and at most 6h"
+
+pub data Criteria {
+  cycles: CycleCount = 3,   // how many complete cycles an episode needs
+  min_swing: Travel = 20,   // how far a valve has to open and to close, in percent of its travel
+  max_period: Period = 2h,  // the slowest rhythm that counts as swinging
+}

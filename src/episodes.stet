@@ -1,0 +1,112 @@
+// Joins a valve's cycles into episodes, in which it keeps up a steady rhythm.
+import ./clock { Span }
+import ./criteria { Criteria }
+import ./schedule { Schedule }
+import ./valve { Cycle, Log }
+
+pub data Episode {
+  cycles: List<Cycle>,  // Only those that count, so none during a scheduled change.
+  period: Duration,     // The mean time from one cycle to the next.
+} where not cycles.is_empty()
+
+pub fn Episode.span(self) -> Span {
+  Span { start: @cycles[0].span.start, end: @cycles[@cycles.size - 1].span.end }
+}
+
+// A rhythm may speed up or slow down by half from one cycle to the next.
+fn is_much_longer(length: Duration, than: Duration) -> Bool { length * 2 > than * 3 }
+
+// Returns the index of the last cycle that keeps up a rhythm which begins at `first`. Cycles during
+// scheduled changes can carry a rhythm on, so that a swing which outlasts a change stays whole.
+fn rhythm_end(candidates: [Cycle], first: Size, max_period: Duration) -> Int {
+  claim first <= result and (result == first or result < candidates.size)
+
+  var last = first, previous: Duration? = none
+  while last + 2 < candidates.size {
+    next = candidates[last + 2].span
+    period = next.start - candidates[last].span.start
+    if period > max_period or is_much_longer(next.length(), period) { break }
+    if previous is some(usual)
+        and (is_much_longer(period, usual) or is_much_longer(usual, period)) {
+      break
+    }
+
+    previous = period
+    last += 2
+  }
+
+  last
+}
+
+// Any two cycles look like a rhythm, so a stray move could pair up with the first cycle of a real
+// swing, and take that cycle from it.
+fn is_false_start(candidates: [Cycle], first: Size, max_period: Duration) -> Bool {
+  rhythm_end(candidates, first, max_period) == first + 2
+    and [first + 1, first + 2].any(later => rhythm_end(candidates, later, max_period) >= later + 4)
+}
+
+fn counts(cycle: Cycle, schedule: Schedule, criteria: Criteria) -> Bool {
+  cycle.span.length() <= criteria.max_period and not schedule.touches(cycle.span)
+}
+
+// Says that every cycle ends before the next begins, so that no stroke is counted twice.
+pub spec fn are_separate(cycles: [Cycle]) -> Bool {
+  every k in 1..cycles.size { cycles[k - 1].after <= cycles[k].before }
+}
+
+spec fn is_countable(cycle: Cycle, log: Log, schedule: Schedule, criteria: Criteria) -> Bool {
+  log.shows(cycle, criteria.min_swing)
+    and schedule.is_clear(cycle.span)
+    and cycle.span.end - cycle.span.start <= criteria.max_period
+}
+
+pub spec fn is_sound(episode: Episode, log: Log, schedule: Schedule, criteria: Criteria) -> Bool {
+  episode.cycles.size >= criteria.cycles
+    and are_separate(episode.cycles)
+    and every cycle in episode.cycles { is_countable(cycle, log, schedule, criteria) }
+}
+
+pub fn find(log: Log, schedule: Schedule, criteria: Criteria) -> List<Episode> {
+  claim every episode in result { is_sound(episode, log, schedule, criteria) }
+
+  candidates = log.cycles(criteria.min_swing)
+  var episodes = List<Episode>(), first = 0
+  while first < candidates.size {
+    invariant every episode in episodes { is_sound(episode, log, schedule, criteria) }
+
+    if not counts(candidates[first], schedule, criteria)
+        or is_false_start(candidates, first, criteria.max_period) {
+      first += 1
+      continue
+    }
+
+    end = rhythm_end(candidates, first, criteria.max_period)
+    var cycles = List<Cycle>(), last = first, index = first
+    while index <= end {
+      invariant first <= last <= index and are_separate(cycles)
+      invariant if cycles.last() is some(previous) and index <= end {
+        previous.after <= candidates[index].before
+      }
+
+      invariant every cycle in cycles { is_countable(cycle, log, schedule, criteria) }
+
+      if counts(candidates[index], schedule, criteria) {
+        cycles.push(candidates[index])
+        last = index
+      }
+
+      index += 2
+    }
+
+    if cycles.size < criteria.cycles {
+      first += 1
+      continue
+    }
+
+    period = (candidates[last].span.start - candidates[first].span.start) / ((last - first) / 2)
+    episodes.push(Episode { cycles, period })
+    first = last + 2
+  }
+
+  episodes
+}

@@ -1,0 +1,71 @@
+import ./helpers { at, daily, log_of, span, swings }
+
+// Returns each episode's span, count of cycles and period, for a valve that starts at 30.
+fn found(
+  rows: [(Int, Int)],
+  schedule: Schedule = Schedule {},
+  criteria: Criteria = Criteria {},
+) -> List<(Span, Int, Duration)> {
+  find(log_of([(-600, 30)] + rows), schedule, criteria)
+    .map(episode => (episode.span(), episode.cycles.size, episode.period))
+}
+
+test "an episode needs the stated number of complete cycles" {
+  cycles = each(2..6)
+  criteria = Criteria { cycles }
+  rows = swings(100, 20, cycles)
+  expect found(rows, criteria: criteria) == [(span(100, 90 + cycles * 20), cycles, 20m)]
+  expect found(rows[..rows.size - 1], criteria: criteria).is_empty()
+}
+
+test "a calm spell or a new rhythm ends an episode" {
+  expect found(swings(100, 20, 3) + swings(200, 20, 4))
+    == [(span(100, 150), 3, 20m), (span(200, 270), 4, 20m)]
+  expect found(swings(100, 10, 6) + swings(180, 60, 3))
+    == [(span(100, 155), 6, 10m), (span(180, 330), 3, 1h)]
+}
+
+test "a rhythm may drift" {
+  rows = [100, 120, 150, 194].flat_map(start => swings(start, 16, 1))
+  expect found(rows) == [(span(100, 202), 4, 31m + 20s)]
+}
+
+test "scattered moves and slow rhythms aren't episodes" {
+  expect found([100, 110, 150, 165, 260].flat_map(start => swings(start, 8, 1))).is_empty()
+  expect found(swings(0, 120, 3)).size == 1
+  expect found(swings(0, 122, 3)).is_empty()
+}
+
+test "stray moves beforehand don't join an episode or take a cycle from it" {
+  criteria = Criteria { cycles: each(2, 3) }
+  expect found([(40, 70), (45, 30)] + swings(100, 20, 3), criteria: criteria)
+    == [(span(100, 150), 3, 20m)]
+  expect found([(-300, 70), (45, 30)] + swings(100, 20, 3), criteria: criteria)
+    == [(span(100, 150), 3, 20m)]
+}
+
+test "a move long afterward doesn't complete a cycle" {
+  expect found(swings(100, 20, 2) + [(140, 70), (200, 30)]).is_empty()
+}
+
+test "day and night aren't a swing, even with no schedule" {
+  expect found(swings(360, 1440, 30), criteria: Criteria { cycles: 2, max_period: 6h }).is_empty()
+}
+
+test "a morning program of quick steps isn't a swing if it's scheduled" {
+  rows = swings(300, 60, 3)
+  expect found(rows).size == 1
+  expect found(rows, daily(rows.map(row => row.0), 0)).is_empty()
+}
+
+test "a scheduled move can't complete an episode at either end" {
+  expect found(swings(360, 20, 3), daily([each(360, 410)], 0)).is_empty()
+}
+
+test "a swing that a scheduled move sets off begins with the next stroke" {
+  expect found(swings(360, 20, 3) + [(420, 70)], daily([360], 5)) == [(span(370, 420), 3, 20m)]
+}
+
+test "a swing that outlasts a change is one episode, without the cycles in the change" {
+  expect found(swings(300, 20, 8), daily([360], 30)) == [(span(300, 450), 6, 20m)]
+}

@@ -1,0 +1,80 @@
+import ./helpers { at, daily, log_of }
+
+fn two_zones() -> Greenhouse {
+  var greenhouse = Greenhouse {}
+  read_layout(edit greenhouse, "zone,supply\nbasil,north\nfigs,north\nfigs,south\nfigs,north\n")
+  greenhouse
+}
+
+fn with_valves(rows: Str) -> Greenhouse {
+  var greenhouse = two_zones()
+  read_valves(edit greenhouse, "time,zone,position\n{rows}")
+  greenhouse
+}
+
+test "a zone can have several supplies" {
+  expect two_zones().zones["figs"].supplies == ["north", "south"]
+}
+
+test "a name can't be blank or move the cursor" {
+  var greenhouse = Greenhouse {}
+  row = each("basil,", " ,north", "ba\u{1b}sil,north")
+  expect read_layout(edit greenhouse, "zone,supply\n{row}\n") fails BadRow { line: 2, .. }
+}
+
+test "columns are found by name, as a spreadsheet might write them" {
+  var greenhouse = two_zones()
+  text = "\u{feff}Position, Zone ,note,Time\r\n 40 , figs ,\"a, b\",2027-01-05 00:10\r\n"
+  read_valves(edit greenhouse, text)
+  expect greenhouse.zones["figs"].valve == log_of([(10, 40)])
+}
+
+test "a column has to be there, even in a file with no rows" {
+  var greenhouse = two_zones()
+  expect read_schedule(edit greenhouse, each("", "zone,minutes\n")) fails BadRow {
+    line: 1,
+    problem: "there's no column named time",
+  }
+}
+
+test "each zone has its own order, and the later of two rows for one time stands" {
+  greenhouse = with_valves("""
+    2027-01-05 00:10,figs,40
+    2027-01-05 00:05,basil,33.333
+    2027-01-05 00:10,figs,50
+    """)
+
+  expect greenhouse.zones["figs"].valve == log_of([(10, 50)])
+  expect greenhouse.zones["basil"].valve.readings == [Reading { at: at(5), position: 33.3 }]
+}
+
+test "a bad valve row is refused with its line" {
+  row = each(
+    "2027-01-05 00:09,figs,40",
+    "2027-01-05 00:11,fig,40",
+    "2027-01-05 00:11,,40",
+    "2027-01-05 00:11,figs,100.01",
+    "2027-01-05 00:11,figs,-0.01",
+    "2027-01-05 00:11,figs,NaN",
+    "2027-01-05 00:11,figs,",
+    "2027-01-05 00:11,figs",
+    "2027-01-05 00:11,\"figs,40",
+    "00:11,figs,40",
+  )
+
+  expect with_valves("2027-01-05 00:10,figs,40\n{row}\n") fails BadRow { line: 3, .. }
+}
+
+test "a scheduled change is for one zone or for all, and daily or dated" {
+  var greenhouse = two_zones()
+  read_schedule(edit greenhouse, "time,zone,minutes\n06:00,,30\n2027-01-05 08:00,figs,10\n")
+  expect greenhouse.zones["basil"].schedule == daily([360], 30)
+  expect greenhouse.zones["figs"].schedule.changes
+    == daily([360], 30).changes + [Change { when: :once(at(480)), minutes: 10 }]
+}
+
+test "a bad scheduled change is refused" {
+  var greenhouse = two_zones()
+  row = each("24:00,,30", "06:00,fig,30", "06:00,,-1", "06:00,,1440", "06:00,,")
+  expect read_schedule(edit greenhouse, "time,zone,minutes\n{row}\n") fails BadRow { line: 2, .. }
+}

@@ -1,4 +1,4 @@
-// The thresholds that the grower can set.
+// The thresholds that the grower can set. The options in main.stet say what each one means.
 import ./valve { Travel }
 
 pub type CycleCount = Int where it >= 2, "must be at least 2, since a rhythm takes two cycles"
@@ -7,7 +7,7 @@ pub type CycleCount = Int where it >= 2, "must be at least 2, since a rhythm tak
 pub type Period = Duration where 0s < it <= 6h, "must be more than 0 and at most 6h"
 
 pub data Criteria {
-  cycles: CycleCount = 3,   // how many complete cycles an episode needs
-  min_swing: Travel = 20,   // how far a valve has to open and to close, in percent of its travel
-  max_period: Period = 2h,  // the slowest rhythm that counts as swinging
+  cycles: CycleCount = 3,  // how many complete cycles an episode needs
+  min_swing: Travel = 20,  // how far a valve has to open and to close, in percent of its travel
+  max_period: Period = 2h,
 }

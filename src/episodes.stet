@@ -1,10 +1,12 @@
 // Joins a valve's cycles into episodes, in which it keeps up a steady rhythm.
 import ./clock { Span }
 import ./criteria { Criteria }
+import ./greenhouse { Zone }
 import ./schedule { Schedule }
-import ./valve { Cycle, Log }
+import ./valve { Cycle }
 
 pub data Episode {
+  zone: Text,
   cycles: List<Cycle>,  // Only those that count, so none during a scheduled change.
   period: Duration,     // The mean time from one cycle to the next.
 } where not cycles.is_empty()
@@ -54,27 +56,28 @@ pub spec fn are_separate(cycles: [Cycle]) -> Bool {
   every k in 1..cycles.size { cycles[k - 1].after <= cycles[k].before }
 }
 
-spec fn is_countable(cycle: Cycle, log: Log, schedule: Schedule, criteria: Criteria) -> Bool {
-  log.shows(cycle, criteria.min_swing)
-    and schedule.is_clear(cycle.span)
+spec fn is_countable(cycle: Cycle, zone: Zone, criteria: Criteria) -> Bool {
+  zone.valve.shows(cycle, criteria.min_swing)
+    and zone.schedule.is_clear(cycle.span)
     and cycle.span.end - cycle.span.start <= criteria.max_period
 }
 
-pub spec fn is_sound(episode: Episode, log: Log, schedule: Schedule, criteria: Criteria) -> Bool {
-  episode.cycles.size >= criteria.cycles
+pub spec fn is_sound(episode: Episode, zone: Zone, criteria: Criteria) -> Bool {
+  episode.zone == zone.name
+    and episode.cycles.size >= criteria.cycles
     and are_separate(episode.cycles)
-    and every cycle in episode.cycles { is_countable(cycle, log, schedule, criteria) }
+    and every cycle in episode.cycles { is_countable(cycle, zone, criteria) }
 }
 
-pub fn find(log: Log, schedule: Schedule, criteria: Criteria) -> List<Episode> {
-  claim every episode in result { is_sound(episode, log, schedule, criteria) }
+pub fn find(zone: Zone, criteria: Criteria) -> List<Episode> {
+  claim every episode in result { is_sound(episode, zone, criteria) }
 
-  candidates = log.cycles(criteria.min_swing)
+  candidates = zone.valve.cycles(criteria.min_swing)
   var episodes = List<Episode>(), first = 0
   while first < candidates.size {
-    invariant every episode in episodes { is_sound(episode, log, schedule, criteria) }
+    invariant every episode in episodes { is_sound(episode, zone, criteria) }
 
-    if not counts(candidates[first], schedule, criteria)
+    if not counts(candidates[first], zone.schedule, criteria)
         or is_false_start(candidates, first, criteria.max_period) {
       first += 1
       continue
@@ -88,9 +91,9 @@ pub fn find(log: Log, schedule: Schedule, criteria: Criteria) -> List<Episode> {
         previous.after <= candidates[index].before
       }
 
-      invariant every cycle in cycles { is_countable(cycle, log, schedule, criteria) }
+      invariant every cycle in cycles { is_countable(cycle, zone, criteria) }
 
-      if counts(candidates[index], schedule, criteria) {
+      if counts(candidates[index], zone.schedule, criteria) {
         cycles.push(candidates[index])
         last = index
       }
@@ -104,7 +107,7 @@ pub fn find(log: Log, schedule: Schedule, criteria: Criteria) -> List<Episode> {
     }
 
     period = (candidates[last].span.start - candidates[first].span.start) / ((last - first) / 2)
-    episodes.push(Episode { cycles, period })
+    episodes.push(Episode { zone: zone.name, cycles, period })
     first = last + 2
   }
 

@@ -6,7 +6,7 @@ fn found(
   schedule: Schedule = Schedule {},
   criteria: Criteria = Criteria {},
 ) -> List<(Span, Int, Duration)> {
-  find(log_of([(-600, 30)] + rows), schedule, criteria)
+  find(Zone { name: "figs", valve: log_of([(-600, 30)] + rows), schedule }, criteria)
     .map(episode => (episode.span(), episode.cycles.size, episode.period))
 }
 

@@ -2,6 +2,7 @@
 import ./clock { Span }
 import ./criteria { Criteria }
 import ./greenhouse { Zone }
+import ./onset { Onset }
 import ./schedule { Schedule }
 import ./valve { Cycle }
 
@@ -9,6 +10,7 @@ pub data Episode {
   zone: Text,
   cycles: List<Cycle>,  // Only those that count, so none during a scheduled change.
   period: Duration,     // The mean time from one cycle to the next.
+  onset: Onset,
 } where not cycles.is_empty()
 
 pub fn Episode.span(self) -> Span {
@@ -73,6 +75,7 @@ pub fn find(zone: Zone, criteria: Criteria) -> List<Episode> {
   claim every episode in result { is_sound(episode, zone, criteria) }
 
   candidates = zone.valve.cycles(criteria.min_swing)
+  ripples = onset.ripples(zone.valve, criteria.min_swing)
   var episodes = List<Episode>(), first = 0
   while first < candidates.size {
     invariant every episode in episodes { is_sound(episode, zone, criteria) }
@@ -107,7 +110,8 @@ pub fn find(zone: Zone, criteria: Criteria) -> List<Episode> {
     }
 
     period = (candidates[last].span.start - candidates[first].span.start) / ((last - first) / 2)
-    episodes.push(Episode { zone: zone.name, cycles, period })
+    began = onset.find(zone, ripples, candidates[first], period, criteria.min_swing)
+    episodes.push(Episode { zone: zone.name, cycles, period, onset: began })
     first = last + 2
   }
 

@@ -29,8 +29,8 @@ test "an episode is reported" with scenarios {
       stdout: """
         Found 1 episode of 3 or more cycles.
 
-        zone  from              until  cycles  period  valve
-        figs  2027-01-05 01:40  02:30  3       20m     30-70%
+        zone  date        onset  until  cycles  period  valve
+        figs  2027-01-05  01:40  02:30  3       20m     30-70%
 
         """,
     }

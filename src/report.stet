@@ -1,12 +1,21 @@
 // Words the findings for the grower.
+import time
 import unicode
 import ./clock
 import ./criteria { Criteria }
 import ./episodes { Episode }
 import ./greenhouse { Greenhouse, Zone }
+import ./onset { Onset }
 import ./valve { Percent }
 
 fn show_percent(percent: Percent) -> Text { "{percent.to_int(:half_up)}" }
+
+fn show_onset(onset: Onset, context: Moment) -> Text {
+  latest = clock.show_near(onset.latest, context)
+  if onset.may_predate_log { return "{latest} or before the log" }
+  if onset.earliest == onset.latest { return latest }
+  "{clock.show_near(onset.earliest, context)} to {latest}"
+}
 
 fn valve_range(episode: Episode, zone: Zone) -> Text {
   positions = episode.cycles.flat_map(cycle => {
@@ -19,12 +28,13 @@ fn valve_range(episode: Episode, zone: Zone) -> Text {
 }
 
 fn episode_table(found: [Episode], greenhouse: Greenhouse) -> Text {
-  var rows: List<List<Text>> = [["zone", "from", "until", "cycles", "period", "valve"]]
+  var rows: List<List<Text>> = [["zone", "date", "onset", "until", "cycles", "period", "valve"]]
   for episode in found {
     span = episode.span()
     rows.push([
       episode.zone,
-      clock.show(span.start),
+      "{time.date(span.start)}",
+      show_onset(episode.onset, span.start),
       clock.show_near(span.end, span.start),
       "{episode.cycles.size}",
       clock.show_length(episode.period),

@@ -3,7 +3,7 @@ import ./clock { Span }
 
 pub type Percent = Decimal(1)
 pub type Position = Percent where 0 <= it <= 100  // 0 is shut, and 100 is fully open.
-pub type Travel = Percent where 1 <= it <= 100, "must be from 1 to 100"
+pub type Travel = Percent where 0 < it <= 100, "must be more than 0 and at most 100"
 
 pub data Reading { at: Moment, position: Position }
 

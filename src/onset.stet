@@ -1,0 +1,77 @@
+// Works out when an episode began. Logs seldom show that exactly, so the answer is a range.
+import ./clock { Span }
+import ./greenhouse { Zone }
+import ./valve { Cycle, Log, Travel }
+
+pub data Onset {
+  earliest: Moment,  // The first move that might be part of the swing.
+  latest: Moment,  // By now, the valve had made the first stroke of a cycle that counts.
+  may_predate_log: Bool = false,  // If so, `earliest` is only as far back as we can see.
+} where earliest <= latest
+
+// Returns the cycles of half the usual size, in which a growing swing shows first.
+pub fn ripples(log: Log, min_swing: Travel) -> List<Cycle> { log.cycles(min_swing.div(2, :up)) }
+
+// Returns the time from the start of the cycle's first stroke until that had gone a whole swing.
+// The cycle's own span won't do, since a wide stroke is mostly over by the time that begins.
+fn first_stroke(zone: Zone, cycle: Cycle, period: Duration, min_swing: Travel) -> Span {
+  readings = zone.valve.readings
+  var from = cycle.before
+  for row in reverse 1..=cycle.before {
+    since = Span { start: zone.valve.move_began(row), end: cycle.span.start }
+    if since.length() > period / 2 or zone.schedule.touches(since) { break }
+    if cycle.side.travel(readings[row - 1].position, readings[from].position) > 0 { from = row - 1 }
+  }
+
+  rest = readings[from].position
+  travels = readings[from..=cycle.peak].map(reading => cycle.side.travel(rest, reading.position))
+  whole = travels.find_where(travel => travel >= min_swing) else panic("the peak is a swing away")
+  still = travels[..whole].find_last_where(travel => travel * 4 < min_swing)
+    else panic("the stroke starts from rest")
+  Span { start: zone.valve.move_began(from + still + 1), end: readings[from + whole].at }
+}
+
+// Goes back through cycles that didn't count, because they were small, out of step or during a
+// scheduled change, until the valve was calm for two periods.
+fn first_ripple(ripples: [Cycle], before: Moment, period: Duration) -> Moment {
+  var earliest = before
+  for ripple in reverse ripples[..ripples.partition_point(cycle => cycle.span.start < before)] {
+    if earliest - ripple.span.end > period * 2 { break }
+    if ripple.span.length() <= period { earliest = min(earliest, ripple.span.start) }
+  }
+
+  earliest
+}
+
+// Returns the start of a gap in the samples that could hide a cycle, if one ends within a period
+// of `before`.
+fn hiding_gap(log: Log, before: Moment, period: Duration) -> Moment? {
+  if not log.is_sampled { return none }
+  for row in reverse 1..log.readings.partition_point(reading => reading.at <= before) {
+    gap = Span { start: log.readings[row - 1].at, end: log.readings[row].at }
+    if before - gap.end > period { break }
+    if gap.length() > period / 2 { return gap.start }
+  }
+
+  none
+}
+
+pub fn find(
+  zone: Zone,
+  ripples: [Cycle],
+  first: Cycle,
+  period: Duration,
+  min_swing: Travel,
+) -> Onset {
+  stroke = first_stroke(zone, first, period, min_swing)
+  var earliest = first_ripple(ripples, stroke.start, period)
+  while hiding_gap(zone.valve, earliest, period) is some(gap_start) {
+    earliest = first_ripple(ripples, gap_start, period)
+  }
+
+  Onset {
+    earliest,
+    latest: stroke.end,
+    may_predate_log: earliest - zone.valve.readings[0].at < period,
+  }
+}

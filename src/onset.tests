@@ -1,0 +1,61 @@
+import ./criteria { Criteria }
+import ./episodes
+import ./helpers { at, daily, log_of, swings }
+import ./schedule { Schedule }
+
+fn onset_of(rows: [(Int, Int)], schedule: Schedule = Schedule {}) -> Onset {
+  zone = Zone { name: "figs", valve: log_of(rows), schedule }
+  [episode] = episodes.find(zone, Criteria {}) else panic("the rows have one episode")
+  episode.onset
+}
+
+fn between(earliest: Int, latest: Int) -> Onset {
+  Onset { earliest: at(earliest), latest: at(latest) }
+}
+
+// Returns what a logger would see of these moves, every five minutes until 300.
+fn sampled(moves: [(Int, Int)]) -> List<(Int, Int)> {
+  List.filled_by(61, k => (k * 5, moves.last_where(move => move.0 <= k * 5)?.1 else 30))
+}
+
+test "a clean start in a log of movements is exact" {
+  expect onset_of([(0, 30)] + swings(100, 20, 3)) == between(100, 100)
+}
+
+test "a sampled start lies between two samples" {
+  expect onset_of(sampled(swings(102, 20, 3))) == between(100, 105)
+}
+
+test "a wide stroke is timed from its beginning" {
+  ramp = [(0, 0), (90, 2), (92, 10), (94, 25), (96, 45), (98, 60)]
+  expect onset_of(ramp + swings(100, 40, 3)) == between(92, 94)
+}
+
+test "neither an old move nor a scheduled one is the first stroke" {
+  expect onset_of([(0, 0), (40, 30)] + swings(100, 40, 3)) == between(100, 100)
+  expect onset_of([(0, 0), (90, 30)] + swings(100, 40, 3), daily([90], 0)) == between(100, 100)
+}
+
+test "a swing may have begun with small cycles" {
+  expect onset_of([(0, 30), (60, 42), (70, 30), (80, 46), (90, 30)] + swings(100, 20, 3))
+    == between(60, 100)
+}
+
+test "a swing may have begun before a missed beat, but not before a long calm" {
+  expect onset_of([(0, 30)] + swings(100, 20, 2) + swings(170, 20, 3)) == between(100, 170)
+  expect onset_of([(0, 30)] + swings(100, 20, 2) + swings(171, 20, 3)) == between(171, 171)
+}
+
+test "a swing may have begun during a scheduled change" {
+  expect onset_of([(0, 30)] + swings(100, 20, 5), daily([95], 30)) == between(100, 130)
+}
+
+test "a swing may have begun while the logger was down" {
+  expect onset_of(sampled(swings(112, 20, 3)).filter(row => not 50 < row.0 < 100))
+    == between(50, 115)
+}
+
+test "a swing may have begun before the log did" {
+  expect onset_of([(81, 30)] + swings(100, 20, 3)).may_predate_log
+  expect not onset_of([(80, 30)] + swings(100, 20, 3)).may_predate_log
+}

@@ -12,16 +12,27 @@ pub data Log {
   is_sampled: Bool,  // Whether rows are taken at intervals, and not written as the valve moves.
 }
 
-// A log of movements has no reason to repeat a position, so one that often does is sampled.
-pub fn Log.new(take readings: List<Reading>) -> Log {
-  var repeats = 0
+fn median(lengths: [Duration]) -> Duration? { lengths.sorted().get(lengths.size / 2) }
+
+// A sampled log often repeats a position, and does so as promptly as it shows a move. A log of
+// movements repeats none, or only does so now and then to show that it's alive.
+fn looks_sampled(readings: [Reading]) -> Bool {
+  var repeats = List<Duration>(), moves = List<Duration>()
   for row in 1..readings.size {
-    if readings[row].position.round(0, :half_up) == readings[row - 1].position.round(0, :half_up) {
-      repeats += 1
-    }
+    previous = readings[row - 1]
+    reading = readings[row]
+    is_repeat = reading.position.round(0, :half_up) == previous.position.round(0, :half_up)
+    edit intervals = if is_repeat { repeats } else { moves }
+    intervals.push(reading.at - previous.at)
   }
 
-  Log { is_sampled: repeats * 10 >= readings.size, readings }
+  usual_repeat = median(repeats) else return false
+  usual_move = median(moves) else return true
+  repeats.size * 10 >= readings.size and usual_repeat <= usual_move * 2
+}
+
+pub fn Log.new(take readings: List<Reading>) -> Log {
+  Log { is_sampled: looks_sampled(readings), readings }
 }
 
 // Returns the earliest time at which the valve can have made the move that this row shows.

@@ -31,6 +31,10 @@ test "in a sampled log, a move may have come just after the row before" {
   expect spans([(0, 30), (5, 30), (10, 70), (15, 70), (20, 30)]) == [span(5, 20)]
 }
 
+test "an hourly row from a resting valve doesn't make a log sampled" {
+  expect not log_of([(0, 30), (60, 30), (120, 30), (180, 30)] + swings(200, 20, 3)).is_sampled
+}
+
 // Counts the strokes in the longest zigzag that can be picked from the positions.
 fn most_strokes(positions: [Int]) -> Int {
   var ending_up = positions.map(_ => 0), ending_down = positions.map(_ => 0)

@@ -6,8 +6,11 @@ pub type CycleCount = Int where it >= 2, "must be at least 2, since a rhythm tak
 // The limit keeps the rhythm of day and night well out of reach, even if the schedule omits it.
 pub type Period = Duration where 0s < it <= 6h, "must be more than 0 and at most 6h"
 
+pub type Tolerance = Int where 0 <= it <= 100  // In percent of the shorter period.
+
 pub data Criteria {
   cycles: CycleCount = 3,  // how many complete cycles an episode needs
   min_swing: Travel = 20,  // how far a valve has to open and to close, in percent of its travel
   max_period: Period = 2h,
+  tolerance: Tolerance = 20,
 }

@@ -10,3 +10,7 @@ pub data Zone {
 }
 
 pub data Greenhouse { zones: Map<Text, Zone> = Map() }
+
+pub fn Greenhouse.share_a_supply(self, a: Str, b: Str) -> Bool {
+  @zones[a].supplies.any(supply => @zones[b].supplies.has(supply))
+}

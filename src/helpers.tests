@@ -1,6 +1,9 @@
 // Short ways to write the tests' inputs. Times are in minutes after 2027-01-05 00:00.
 import time
 import ./clock { Span }
+import ./criteria { Criteria }
+import ./episodes { Episode }
+import ./greenhouse { Zone }
 import ./schedule { Change, Minutes, Schedule }
 import ./valve { Log, Percent, Reading }
 
@@ -25,4 +28,10 @@ pub fn log_of(rows: [(Int, Int)]) -> Log {
 // The rows of a valve that opens to 70 and closes to 30, `count` times.
 pub fn swings(start: Int, period: Int, count: Int) -> List<(Int, Int)> {
   List.filled_by(2 * count, k => (start + k * period / 2, if k % 2 == 0 { 70 } else { 30 }))
+}
+
+// The episode of a valve that's calm for hours, and then swings `count` times.
+pub fn episode_of(zone: Str, start: Int, period: Int = 20, count: Int = 3) -> Episode {
+  valve = log_of([(-600, 30)] + swings(start, period, count))
+  episodes.find(Zone { name: zone, valve }, Criteria {})[0]
 }

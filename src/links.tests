@@ -1,0 +1,62 @@
+import ./helpers { episode_of }
+import ./input
+
+// a and b are on north, c and d are on south, and x is on both.
+fn pipes() -> Greenhouse {
+  var greenhouse = Greenhouse {}
+  layout = "zone,supply\na,north\nb,north\nx,north\nx,south\nc,south\nd,south\n"
+  input.read_layout(edit greenhouse, layout)
+  greenhouse
+}
+
+fn grouped(found: [Episode]) -> List<Text> {
+  group(found, pipes(), 20).map(members => members.map(episode => episode.zone).sorted().join(""))
+}
+
+test "zones in perfect step aren't linked without a shared supply" {
+  expect grouped(["a", "b", "c", "d"].map(zone => episode_of(zone, 0))) == ["ab", "cd"]
+}
+
+test "a zone on two supplies joins them only while it swings too" {
+  ends = [episode_of("a", 0), episode_of("c", 10)]
+  expect grouped(ends + [episode_of("x", 20)]) == ["acx"]
+  expect grouped(ends + [episode_of("x", 200)]) == ["a", "c", "x"]
+}
+
+test "the periods have to match" {
+  expect grouped([episode_of("a", 0, 50), episode_of("b", 0, 60)]) == ["ab"]
+  expect grouped([episode_of("a", 0, 50), episode_of("b", 0, 62)]) == ["a", "b"]
+}
+
+test "the episodes have to overlap" {
+  expect grouped([episode_of("b", 50), episode_of("a", 0)]) == ["ab"]
+  expect grouped([episode_of("b", 51), episode_of("a", 0)]) == ["a", "b"]
+}
+
+type Bay = a | b | x | c | d
+data Swing { bay: Bay, start: u8, is_slow: Bool }
+
+fn model_links(one: Swing, other: Swing) -> Bool {
+  ends = [one, other].map(swing => Int(swing.start) + if swing.is_slow { 100 } else { 50 })
+  one.bay != other.bay
+    and one.is_slow == other.is_slow
+    and max(one.start, other.start) <= min(ends[0], ends[1])
+    and ["abx", "xcd"].any(pipe => pipe.contains(one.bay.name) and pipe.contains(other.bay.name))
+}
+
+test "the groups match a simple model" (swings: List<Swing>) {
+  found = swings.map(s => episode_of(s.bay.name, s.start, if s.is_slow { 40 } else { 20 }))
+  var labels = List.filled_by(swings.size, i => i)
+  for i, one in swings {
+    for j, other in swings {
+      if not model_links(one, other) { continue }
+      (kept, merged) = (labels[i], labels[j])
+      labels = labels.map(label => if label == merged { kept } else { label })
+    }
+  }
+
+  names = found.map(episode => "{episode}")
+  expected = List.filled_by(swings.size, i => i).group_by(i => labels[i]).values()
+  expect group(found, pipes(), 20).map(members => members.map(e => "{e}").sorted()).sorted()
+    == expected.map(members => members.map(i => names[i]).sorted()).sorted()
+}

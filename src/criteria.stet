@@ -8,9 +8,12 @@ pub type Period = Duration where 0s < it <= 6h, "must be more than 0 and at most
 
 pub type Tolerance = Int where 0 <= it <= 100  // In percent of the shorter period.
 
+pub type Window = Duration where it >= 0s, "can't be negative"
+
 pub data Criteria {
   cycles: CycleCount = 3,  // how many complete cycles an episode needs
   min_swing: Travel = 20,  // how far a valve has to open and to close, in percent of its travel
   max_period: Period = 2h,
   tolerance: Tolerance = 20,
+  too_close: Window = 2m,
 }

@@ -2,27 +2,37 @@
 import cli
 import io
 import system
-import ./criteria { Criteria, CycleCount, Period }
-import ./episodes
+import ./criteria { Criteria, CycleCount, Period, Tolerance, Window }
 import ./greenhouse { Greenhouse }
 import ./input
 import ./report
+import ./swings
 import ./valve { Travel }
 
 const defaults = Criteria {}
 
 // Finds swinging valves in a greenhouse's heating logs, and says which one started it.
 data Options {
-  folder: cli.File,                          // holds layout.csv, valves.csv and schedule.csv
-  cycles: CycleCount = defaults.cycles,      // complete cycles that an episode needs
-  min_swing: Travel = defaults.min_swing,    // how far a valve has to open and close in a cycle
-  max_period: Period = defaults.max_period,  // the slowest rhythm that counts as swinging
+  folder: cli.File,                           // holds layout.csv, valves.csv and schedule.csv
+  cycles: CycleCount = defaults.cycles,       // complete cycles that an episode needs
+  min_swing: Travel = defaults.min_swing,     // how far a valve has to open and close in a cycle
+  max_period: Period = defaults.max_period,   // the slowest rhythm that counts as swinging
+  tolerance: Tolerance = defaults.tolerance,  // how much longer a linked zone's period may be
+  too_close: Window = defaults.too_close,     // onsets no further apart than this aren't ordered
 }
 
-Options is cli.Cli { folder as "FOLDER", min_swing as "--min-swing PERCENT" }
+Options is cli.Cli {
+  folder as "FOLDER", min_swing as "--min-swing PERCENT", tolerance as "--tolerance PERCENT"
+}
 
 fn Options.criteria(self) -> Criteria {
-  Criteria { cycles: @cycles, min_swing: @min_swing, max_period: @max_period }
+  Criteria {
+    cycles: @cycles,
+    min_swing: @min_swing,
+    max_period: @max_period,
+    tolerance: @tolerance,
+    too_close: @too_close,
+  }
 }
 
 type Failure = bad_row(file: Text, input.BadRow) | unreadable(io.Error)
@@ -54,7 +64,7 @@ fn main() -> u8 {
     }
   }
 
-  found = greenhouse.zones.values().flat_map(zone => episodes.find(zone, criteria))
+  found = swings.find(greenhouse, criteria)
   io.with_stdout(print => print(report.write(found, greenhouse, criteria))) catch e {
     return report_error(3, "the report is incomplete: {e.text()}")
   }

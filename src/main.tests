@@ -23,24 +23,72 @@ fn with_logs(scene: fn()) {
   })
 }
 
-test "an episode is reported" with scenarios {
+test "a zone that swings by itself is its own starter" with scenarios {
   with_logs(() => {
     expect run_command("logs") == CommandResult {
       stdout: """
-        Found 1 episode of 3 or more cycles.
+        Found 1 swing of 3 or more cycles.
 
-        zone  date        onset  until  cycles  period  valve
-        figs  2027-01-05  01:40  02:30  3       20m     30-70%
+        Swing 1: 2027-01-05 01:40 to 02:30
+          Likely starter: figs. No other zone followed.
+
+          zone  role   onset  until  cycles  period  valve
+          figs  alone  01:40  02:30  3       20m     30-70%
 
         """,
     }
   })
 }
 
+test "the starter is told from its follower" with scenarios {
+  with_logs(() => {
+    write_valves(valve_rows("basil", swings(107, 22, 4)) + valve_rows("figs", swings(100, 20, 3)))
+    expect run_command("logs").stdout == """
+      Found 1 swing of 3 or more cycles.
+
+      Swing 1: 2027-01-05 01:40 to 03:04, on north
+        Likely starter: figs, at least 7m ahead of basil.
+
+        zone   role      onset  until  cycles  period  valve
+        figs   started   01:40  02:30  3       20m     30-70%
+        basil  followed  01:47  03:04  4       22m     30-70%
+
+      """
+
+    expect run_command("logs --tolerance 9").stdout.starts_with("Found 2 swings")
+    expect run_command("logs --too-close 7m").stdout.contains("No starter named")
+  })
+}
+
+test "no starter is named if the onsets are too close" with scenarios {
+  with_logs(() => {
+    write_valves(valve_rows("basil", swings(1401, 20, 3)) + valve_rows("figs", swings(1400, 20, 3)))
+    expect run_command("logs").stdout == """
+      Found 1 swing of 3 or more cycles.
+
+      Swing 1: 2027-01-05 23:20 to 2027-01-06 00:11, on north
+        No starter named: the onsets of figs and basil are too close to order.
+
+        zone   role              onset  until             cycles  period  valve
+        figs   may have started  23:20  2027-01-06 00:10  3       20m     30-70%
+        basil  may have started  23:21  2027-01-06 00:11  3       20m     30-70%
+
+      """
+  })
+}
+
+test "no starter is named if the swing was under way when the log began" with scenarios {
+  with_logs(() => {
+    write_valves(valve_rows("basil", swings(9, 20, 3)) + valve_rows("figs", swings(1, 20, 3)))
+    report = run_command("logs").stdout
+    expect report.contains("No starter named") and report.contains("00:09 or before the log")
+  })
+}
+
 test "the thresholds are options" with scenarios {
   with_logs(() => {
     option = each("--cycles 4", "--min-swing 40.1", "--max-period 19m")
-    expect run_command("logs {option}").stdout.starts_with("Found 0 episodes")
+    expect run_command("logs {option}").stdout.starts_with("Found 0 swings")
   })
 }
 
@@ -54,8 +102,7 @@ test "a threshold that makes no sense is refused" with scenarios {
 test "the schedule is applied" with scenarios {
   with_logs(() => {
     write_file("logs/schedule.csv", "time,zone,minutes\n01:40,figs,0\n")
-    expect run_command("logs")
-      == CommandResult { stdout: "Found 0 episodes of 3 or more cycles.\n" }
+    expect run_command("logs") == CommandResult { stdout: "Found 0 swings of 3 or more cycles.\n" }
   })
 }
 

@@ -1,11 +1,11 @@
 // Words the findings for the grower.
-import time
 import unicode
 import ./clock
 import ./criteria { Criteria }
 import ./episodes { Episode }
 import ./greenhouse { Greenhouse, Zone }
 import ./onset { Onset }
+import ./swings { Role, Swing }
 import ./valve { Percent }
 
 fn show_percent(percent: Percent) -> Text { "{percent.to_int(:half_up)}" }
@@ -27,35 +27,68 @@ fn valve_range(episode: Episode, zone: Zone) -> Text {
   "{show_percent(low)}-{show_percent(high)}%"
 }
 
-fn episode_table(found: [Episode], greenhouse: Greenhouse) -> Text {
-  var rows: List<List<Text>> = [["zone", "date", "onset", "until", "cycles", "period", "valve"]]
-  for episode in found {
-    span = episode.span()
+table show_role(role: Role) -> Str {
+  :alone            => "alone"
+  :started          => "started"
+  :may_have_started => "may have started"
+  :followed         => "followed"
+}
+
+// Returns "a", "a and b" or "a, b and c".
+fn show_names(names: [Text]) -> Text {
+  if names.size < 2 { return names.join("") }
+  "{names[..names.size - 1].join(", ")} and {names[names.size - 1]}"
+}
+
+fn episode_table(swing: Swing, greenhouse: Greenhouse) -> Text {
+  start = swing.span().start
+  var rows: List<List<Text>> = [["zone", "role", "onset", "until", "cycles", "period", "valve"]]
+  for episode in swing.episodes {
+    zone = greenhouse.zones[episode.zone]
     rows.push([
-      episode.zone,
-      "{time.date(span.start)}",
-      show_onset(episode.onset, span.start),
-      clock.show_near(span.end, span.start),
+      zone.name,
+      show_role(swing.role(zone.name)),
+      show_onset(episode.onset, start),
+      clock.show_near(episode.span().end, start),
       "{episode.cycles.size}",
       clock.show_length(episode.period),
-      valve_range(episode, greenhouse.zones[episode.zone]),
+      valve_range(episode, zone),
     ])
   }
 
   unicode.format_table(rows, [])
 }
 
-pub fn write(found: [Episode], greenhouse: Greenhouse, criteria: Criteria) -> Text {
-  var text = """
-    Found {found.size.with_noun("episode", "episodes")} of {criteria.cycles} or more cycles.
+fn verdict(swing: Swing) -> Text {
+  [starter] = swing.suspects
+    else return "No starter named: the onsets of {show_names(swing.suspects)} are too close to order."
 
-    """
+  followers = swing.episodes.filter(episode => episode.zone != starter)
+  next = followers.min_by(episode => episode.onset.earliest)
+    else return "Likely starter: {starter}. No other zone followed."
+  lead = clock.show_length(next.onset.earliest - swing.span().start)
+  "Likely starter: {starter}, at least {lead} ahead of {next.zone}."
+}
+
+fn describe(number: Int, swing: Swing, greenhouse: Greenhouse) -> Text {
+  span = swing.span()
+  pipes = if swing.supplies.is_empty() { "" } else { ", on {show_names(swing.supplies)}" }
+  var lines: List<Text> = [verdict(swing), ""]
+  for row in episode_table(swing, greenhouse).lines() { lines.push(row) }
+
+  "Swing {number}: {clock.show(span.start)} to {clock.show_near(span.end, span.start)}{pipes}\n"
+    + lines.map(line => if line.is_empty() { "\n" } else { "  {line}\n" }).join("")
+}
+
+pub fn write(found: [Swing], greenhouse: Greenhouse, criteria: Criteria) -> Text {
+  var text =
+    "Found {found.size.with_noun("swing", "swings")} of {criteria.cycles} or more cycles.\n"
 
   // A zone that we can't see could be the real starter.
   for name, zone in greenhouse.zones {
     if zone.valve.readings.is_empty() { text.add("Not checked: {name} has no valve rows.\n") }
   }
 
-  if not found.is_empty() { text.add("\n{episode_table(found, greenhouse)}") }
+  for index, swing in found { text.add("\n{describe(index + 1, swing, greenhouse)}") }
   text
 }

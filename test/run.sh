@@ -30,7 +30,7 @@ time,zone,position
 2027-01-05 02:30,figs,30
 ROWS
 expect_exit 0 "$PROGRAM" logs --cycles 2
-expect_text out 'Found 1 episode'
+expect_text out 'Found 1 swing'
 
 expect_exit 2 "$PROGRAM" missing
 expect_text err 'no such file or folder'

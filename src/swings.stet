@@ -1,0 +1,53 @@
+// Puts the steps together, from a greenhouse's logs to its swings.
+import ./clock { Span }
+import ./criteria { Criteria }
+import ./episodes { Episode }
+import ./greenhouse { Greenhouse }
+import ./links
+import ./starter
+
+// A group of linked episodes, or one that has no links.
+pub data Swing {
+  episodes: List<Episode>,  // In order of their onsets.
+  suspects: List<Text>,     // The zones that may have started it. If there's just one, it did.
+  supplies: List<Text>,     // The pipes that feed more than one of its zones.
+} where not episodes.is_empty() and not suspects.is_empty()
+
+pub type Role = alone | started | may_have_started | followed
+
+pub fn Swing.role(self, zone: Str) -> Role {
+  if @episodes.size == 1 { return :alone }
+  if not @suspects.any(suspect => suspect == zone) { return :followed }
+  if @suspects.size == 1 { :started } else { :may_have_started }
+}
+
+pub fn Swing.span(self) -> Span {
+  last = @episodes.max_by(episode => episode.span().end) else panic("a swing has episodes")
+  Span { start: @episodes[0].onset.latest, end: last.span().end }
+}
+
+fn shared_supplies(group: [Episode], greenhouse: Greenhouse) -> List<Text> {
+  var zones_fed = Map<Text, Int>()
+  for zone in Set.of(group.map(episode => episode.zone)) {
+    for supply in greenhouse.zones[zone].supplies { zones_fed.increment(supply) }
+  }
+
+  zones_fed.keys().filter(supply => zones_fed[supply] > 1).sorted()
+}
+
+// Returns the swings, oldest first.
+pub fn find(greenhouse: Greenhouse, criteria: Criteria) -> List<Swing> {
+  var found = List<Episode>()
+  for _, zone in greenhouse.zones { found.append(episodes.find(zone, criteria)) }
+
+  swings = links.group(found, greenhouse, criteria.tolerance).map(members => {
+    group = members.sorted_by(episode => (episode.onset.latest, episode.zone))
+    Swing {
+      suspects: starter.suspects(group, criteria.too_close),
+      supplies: shared_supplies(group, greenhouse),
+      episodes: group,
+    }
+  })
+
+  swings.sorted_by(swing => swing.span().start)
+}

@@ -16,4 +16,5 @@ pub data Criteria {
   max_period: Period = 2h,
   tolerance: Tolerance = 20,
   too_close: Window = 2m,
+  lookback: Window = 30m,
 }

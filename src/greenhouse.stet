@@ -2,11 +2,15 @@
 import ./schedule { Schedule }
 import ./valve
 
+pub type Device = vent | lamp
+pub data Event { at: Moment, device: Device, action: Text }
+
 pub data Zone {
   name: Text,
   supplies: List<Text> = [],  // The pipes that feed it.
   valve: valve.Log = valve.Log { readings: [], is_sampled: false },
   schedule: Schedule = Schedule {},
+  events: List<Event> = [],  // Its own, and those of the whole greenhouse.
 }
 
 pub data Greenhouse { zones: Map<Text, Zone> = Map() }

@@ -2,7 +2,7 @@
 import csv
 import time
 import ./clock
-import ./greenhouse { Greenhouse, Zone }
+import ./greenhouse { Device, Event, Greenhouse, Zone }
 import ./schedule { Change, Minutes, When }
 import ./valve { Log, Percent, Position, Reading }
 
@@ -93,6 +93,16 @@ pub fn read_valves(edit greenhouse: Greenhouse, text: Str) {
   })
 
   for _, edit zone in greenhouse.zones { zone.valve = Log(replace(edit zone.valve.readings, [])) }
+}
+
+data EventRow is csv.Csv { time: Text, zone: Text?, device: Text, action: Name }
+
+pub fn read_events(edit greenhouse: Greenhouse, text: Str) {
+  each_row<EventRow>(text, row => {
+    device = Device.from_name(row.device) else fail problem("device: must be vent or lamp")
+    event = Event { at: parse_time(row.time), device, action: row.action }
+    for_zones(edit greenhouse, row.zone, zone => zone.events.push(event))
+  })
 }
 
 data ScheduleRow is csv.Csv { time: Text, zone: Text?, minutes: Minutes }

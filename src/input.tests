@@ -65,6 +65,15 @@ test "a bad valve row is refused with its line" {
   expect with_valves("2027-01-05 00:10,figs,40\n{row}\n") fails BadRow { line: 3, .. }
 }
 
+test "a bad event is refused" {
+  var greenhouse = two_zones()
+  row = each("06:00,fig,vent,opened", "06:00,,door,opened", "06:00,,vent,", "6,,vent,opened")
+  expect read_events(edit greenhouse, "time,zone,device,action\n2027-01-05 {row}\n") fails BadRow {
+    line: 2,
+    ..,
+  }
+}
+
 test "a scheduled change is for one zone or for all, and daily or dated" {
   var greenhouse = two_zones()
   read_schedule(edit greenhouse, "time,zone,minutes\n06:00,,30\n2027-01-05 08:00,figs,10\n")

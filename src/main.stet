@@ -13,12 +13,13 @@ const defaults = Criteria {}
 
 // Finds swinging valves in a greenhouse's heating logs, and says which one started it.
 data Options {
-  folder: cli.File,                           // holds layout.csv, valves.csv and schedule.csv
-  cycles: CycleCount = defaults.cycles,       // complete cycles that an episode needs
-  min_swing: Travel = defaults.min_swing,     // how far a valve has to open and close in a cycle
-  max_period: Period = defaults.max_period,   // the slowest rhythm that counts as swinging
+  folder: cli.File,  // holds layout.csv, valves.csv, events.csv and schedule.csv
+  cycles: CycleCount = defaults.cycles,  // complete cycles that an episode needs
+  min_swing: Travel = defaults.min_swing,  // how far a valve has to open and close in a cycle
+  max_period: Period = defaults.max_period,  // the slowest rhythm that counts as swinging
   tolerance: Tolerance = defaults.tolerance,  // how much longer a linked zone's period may be
-  too_close: Window = defaults.too_close,     // onsets no further apart than this aren't ordered
+  too_close: Window = defaults.too_close,  // onsets no further apart than this aren't ordered
+  lookback: Window = defaults.lookback,  // how long before an onset to look for a disturbance
 }
 
 Options is cli.Cli {
@@ -32,6 +33,7 @@ fn Options.criteria(self) -> Criteria {
     max_period: @max_period,
     tolerance: @tolerance,
     too_close: @too_close,
+    lookback: @lookback,
   }
 }
 
@@ -46,6 +48,7 @@ fn read_greenhouse(folder: Path) -> Greenhouse {
   var greenhouse = Greenhouse {}
   read_file(folder, "layout.csv", text => input.read_layout(edit greenhouse, text))
   read_file(folder, "schedule.csv", text => input.read_schedule(edit greenhouse, text))
+  read_file(folder, "events.csv", text => input.read_events(edit greenhouse, text))
   read_file(folder, "valves.csv", text => input.read_valves(edit greenhouse, text))
   greenhouse
 }

@@ -14,6 +14,7 @@ fn write_valves(rows: Str) { write_file("logs/valves.csv", "time,zone,position\n
 fn with_logs(scene: fn()) {
   files: List<(Str, [u8])> = [
     ("logs/layout.csv", "zone,supply\nbasil,north\nfigs,north\n"),
+    ("logs/events.csv", "time,zone,device,action\n2027-01-05 01:32,figs,vent,opened\n"),
     ("logs/schedule.csv", "time,zone,minutes\n06:00,,30\n"),
   ]
 
@@ -31,6 +32,7 @@ test "a zone that swings by itself is its own starter" with scenarios {
 
         Swing 1: 2027-01-05 01:40 to 02:30
           Likely starter: figs. No other zone followed.
+          Disturbance in figs: vent opened at 01:32.
 
           zone  role   onset  until  cycles  period  valve
           figs  alone  01:40  02:30  3       20m     30-70%
@@ -48,6 +50,7 @@ test "the starter is told from its follower" with scenarios {
 
       Swing 1: 2027-01-05 01:40 to 03:04, on north
         Likely starter: figs, at least 7m ahead of basil.
+        Disturbance in figs: vent opened at 01:32.
 
         zone   role      onset  until  cycles  period  valve
         figs   started   01:40  02:30  3       20m     30-70%
@@ -68,6 +71,8 @@ test "no starter is named if the onsets are too close" with scenarios {
 
       Swing 1: 2027-01-05 23:20 to 2027-01-06 00:11, on north
         No starter named: the onsets of figs and basil are too close to order.
+        Disturbance in figs: none in the 30m before.
+        Disturbance in basil: none in the 30m before.
 
         zone   role              onset  until             cycles  period  valve
         figs   may have started  23:20  2027-01-06 00:10  3       20m     30-70%
@@ -82,6 +87,23 @@ test "no starter is named if the swing was under way when the log began" with sc
     write_valves(valve_rows("basil", swings(9, 20, 3)) + valve_rows("figs", swings(1, 20, 3)))
     report = run_command("logs").stdout
     expect report.contains("No starter named") and report.contains("00:09 or before the log")
+  })
+}
+
+test "a disturbance has to have reached the starter" with scenarios {
+  with_logs(() => {
+    write_file("logs/schedule.csv", "time,zone,minutes\n01:00,,15\n")
+    write_file(
+      "logs/events.csv",
+      """
+        time,zone,device,action
+        2027-01-05 01:38,basil,vent,opened
+        2027-01-05 01:30,,lamp,off
+        """,
+    )
+
+    expect run_command("logs").stdout.contains("figs: lamp off at 01:30 and a scheduled change.\n")
+    expect run_command("logs --lookback 9m").stdout.contains("figs: none in the 9m before.\n")
   })
 }
 

@@ -2,6 +2,7 @@
 import unicode
 import ./clock
 import ./criteria { Criteria }
+import ./disturbance
 import ./episodes { Episode }
 import ./greenhouse { Greenhouse, Zone }
 import ./onset { Onset }
@@ -70,10 +71,32 @@ fn verdict(swing: Swing) -> Text {
   "Likely starter: {starter}, at least {lead} ahead of {next.zone}."
 }
 
-fn describe(number: Int, swing: Swing, greenhouse: Greenhouse) -> Text {
+fn disturbance_line(zone: Zone, onset: Onset, criteria: Criteria) -> Text {
+  found = disturbance.find(zone, onset, criteria.lookback)
+  var causes = List<Text>()
+  if found.event is some(event) {
+    causes.push("{event.device.name} {event.action} at {clock.show_near(event.at, onset.latest)}")
+  }
+
+  if found.is_after_scheduled_change { causes.push("a scheduled change") }
+  if causes.is_empty() {
+    causes.push("none in the {clock.show_length(criteria.lookback)} before")
+  }
+
+  "Disturbance in {zone.name}: {show_names(causes)}."
+}
+
+fn describe(number: Int, swing: Swing, greenhouse: Greenhouse, criteria: Criteria) -> Text {
   span = swing.span()
   pipes = if swing.supplies.is_empty() { "" } else { ", on {show_names(swing.supplies)}" }
-  var lines: List<Text> = [verdict(swing), ""]
+  var lines: List<Text> = [verdict(swing)]
+  for name in swing.suspects {
+    first = swing.episodes.first_where(episode => episode.zone == name)
+      else panic("a suspect has an episode")
+    lines.push(disturbance_line(greenhouse.zones[name], first.onset, criteria))
+  }
+
+  lines.push("")
   for row in episode_table(swing, greenhouse).lines() { lines.push(row) }
 
   "Swing {number}: {clock.show(span.start)} to {clock.show_near(span.end, span.start)}{pipes}\n"
@@ -89,6 +112,9 @@ pub fn write(found: [Swing], greenhouse: Greenhouse, criteria: Criteria) -> Text
     if zone.valve.readings.is_empty() { text.add("Not checked: {name} has no valve rows.\n") }
   }
 
-  for index, swing in found { text.add("\n{describe(index + 1, swing, greenhouse)}") }
+  for index, swing in found {
+    text.add("\n{describe(index + 1, swing, greenhouse, criteria)}")
+  }
+
   text
 }

@@ -21,6 +21,7 @@ expect_text() {
 mkdir logs
 printf 'zone,supply\nfigs,north\n' > logs/layout.csv
 printf 'time,zone,minutes\n' > logs/schedule.csv
+printf 'time,zone,device,action\n' > logs/events.csv
 cat > logs/valves.csv <<ROWS
 time,zone,position
 2027-01-05 00:00,figs,30

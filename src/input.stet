@@ -2,7 +2,7 @@
 import csv
 import time
 import ./clock
-import ./greenhouse { Device, Event, Greenhouse, Zone }
+import ./greenhouse { Celsius, Degrees, Device, Event, Greenhouse, Temperature, Zone }
 import ./schedule { Change, Minutes, When }
 import ./valve { Log, Percent, Position, Reading }
 
@@ -52,10 +52,19 @@ fn for_zones(edit greenhouse: Greenhouse, name: Text?, change: fn(edit Zone)) {
   }
 }
 
-// Sorting the rows instead would shuffle together the two passes of the hour that repeats when the
-// clocks go back, and could make up a swing.
-fn out_of_order(zone: Str) -> Problem {
-  problem("this row for {zone} is earlier than the one before (did the clocks go back?)")
+// Adds a reading to a zone's series. Of two for the same time, the later row stands. One that goes
+// back in time is refused, since sorting would shuffle together the two passes of the hour that
+// repeats when the clocks go back, and could make up a swing.
+fn add_in_order<T: Plain>(edit series: List<T>, take reading: T, time_of: fn(T) -> Moment) {
+  if series.last() is some(last) and time_of(last) >= time_of(reading) {
+    if time_of(last) > time_of(reading) {
+      fail problem("time: is before this zone's previous row (did the clocks go back?)")
+    }
+
+    _ = series.pop()
+  }
+
+  series.push(reading)
 }
 
 type Name = Text
@@ -83,16 +92,23 @@ pub fn read_valves(edit greenhouse: Greenhouse, text: Str) {
     at = parse_time(row.time)
     position = to_position(row.position) else fail problem("position: must be from 0 to 100")
     edit zone = greenhouse.zones.get(row.zone) else fail unknown_zone(row.zone)
-    edit readings = zone.valve.readings
-    if readings.last() is some(last) and last.at >= at {
-      if last.at > at { fail out_of_order(row.zone) }
-      _ = readings.pop()  // Of two rows for the same time, the later one stands.
-    }
-
-    readings.push(Reading { at, position })
+    add_in_order(edit zone.valve.readings, Reading { at, position }, reading => reading.at)
   })
 
   for _, edit zone in greenhouse.zones { zone.valve = Log(replace(edit zone.valve.readings, [])) }
+}
+
+data TemperatureRow is csv.Csv { time: Text, zone: Text, celsius: F64 }
+
+fn to_celsius(degrees: F64) -> Celsius? { Celsius.of(try Degrees.from_float(degrees, :half_even)) }
+
+pub fn read_temperatures(edit greenhouse: Greenhouse, text: Str) {
+  each_row<TemperatureRow>(text, row => {
+    at = parse_time(row.time)
+    celsius = to_celsius(row.celsius) else fail problem("celsius: must be from -100 to 100")
+    edit zone = greenhouse.zones.get(row.zone) else fail unknown_zone(row.zone)
+    add_in_order(edit zone.temperatures, Temperature { at, celsius }, reading => reading.at)
+  })
 }
 
 data EventRow is csv.Csv { time: Text, zone: Text?, device: Text, action: Name }

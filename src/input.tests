@@ -65,6 +65,13 @@ test "a bad valve row is refused with its line" {
   expect with_valves("2027-01-05 00:10,figs,40\n{row}\n") fails BadRow { line: 3, .. }
 }
 
+test "a bad temperature is refused" {
+  var greenhouse = two_zones()
+  row = each("00:09,figs,18", "00:11,fig,18", "00:11,figs,-127", "00:11,figs,1e300", "00:11,figs,")
+  text = "time,zone,celsius\n2027-01-05 00:10,figs,-2.5\n2027-01-05 {row}\n"
+  expect read_temperatures(edit greenhouse, text) fails BadRow { line: 3, .. }
+}
+
 test "a bad event is refused" {
   var greenhouse = two_zones()
   row = each("06:00,fig,vent,opened", "06:00,,door,opened", "06:00,,vent,", "6,,vent,opened")

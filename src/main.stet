@@ -13,7 +13,7 @@ const defaults = Criteria {}
 
 // Finds swinging valves in a greenhouse's heating logs, and says which one started it.
 data Options {
-  folder: cli.File,  // holds layout.csv, valves.csv, events.csv and schedule.csv
+  folder: cli.File,  // holds layout.csv, schedule.csv, events.csv, valves.csv and temperatures.csv
   cycles: CycleCount = defaults.cycles,  // complete cycles that an episode needs
   min_swing: Travel = defaults.min_swing,  // how far a valve has to open and close in a cycle
   max_period: Period = defaults.max_period,  // the slowest rhythm that counts as swinging
@@ -50,6 +50,7 @@ fn read_greenhouse(folder: Path) -> Greenhouse {
   read_file(folder, "schedule.csv", text => input.read_schedule(edit greenhouse, text))
   read_file(folder, "events.csv", text => input.read_events(edit greenhouse, text))
   read_file(folder, "valves.csv", text => input.read_valves(edit greenhouse, text))
+  read_file(folder, "temperatures.csv", text => input.read_temperatures(edit greenhouse, text))
   greenhouse
 }
 

@@ -15,6 +15,7 @@ fn with_logs(scene: fn()) {
   files: List<(Str, [u8])> = [
     ("logs/layout.csv", "zone,supply\nbasil,north\nfigs,north\n"),
     ("logs/events.csv", "time,zone,device,action\n2027-01-05 01:32,figs,vent,opened\n"),
+    ("logs/temperatures.csv", "time,zone,celsius\n"),
     ("logs/schedule.csv", "time,zone,minutes\n06:00,,30\n"),
   ]
 
@@ -34,8 +35,8 @@ test "a zone that swings by itself is its own starter" with scenarios {
           Likely starter: figs. No other zone followed.
           Disturbance in figs: vent opened at 01:32.
 
-          zone  role   onset  until  cycles  period  valve
-          figs  alone  01:40  02:30  3       20m     30-70%
+          zone  role   onset  until  cycles  period  valve   temperature
+          figs  alone  01:40  02:30  3       20m     30-70%  unknown
 
         """,
     }
@@ -52,9 +53,9 @@ test "the starter is told from its follower" with scenarios {
         Likely starter: figs, at least 7m ahead of basil.
         Disturbance in figs: vent opened at 01:32.
 
-        zone   role      onset  until  cycles  period  valve
-        figs   started   01:40  02:30  3       20m     30-70%
-        basil  followed  01:47  03:04  4       22m     30-70%
+        zone   role      onset  until  cycles  period  valve   temperature
+        figs   started   01:40  02:30  3       20m     30-70%  unknown
+        basil  followed  01:47  03:04  4       22m     30-70%  unknown
 
       """
 
@@ -74,9 +75,9 @@ test "no starter is named if the onsets are too close" with scenarios {
         Disturbance in figs: none in the 30m before.
         Disturbance in basil: none in the 30m before.
 
-        zone   role              onset  until             cycles  period  valve
-        figs   may have started  23:20  2027-01-06 00:10  3       20m     30-70%
-        basil  may have started  23:21  2027-01-06 00:11  3       20m     30-70%
+        zone   role              onset  until             cycles  period  valve   temperature
+        figs   may have started  23:20  2027-01-06 00:10  3       20m     30-70%  unknown
+        basil  may have started  23:21  2027-01-06 00:11  3       20m     30-70%  unknown
 
       """
   })
@@ -104,6 +105,24 @@ test "a disturbance has to have reached the starter" with scenarios {
 
     expect run_command("logs").stdout.contains("figs: lamp off at 01:30 and a scheduled change.\n")
     expect run_command("logs --lookback 9m").stdout.contains("figs: none in the 9m before.\n")
+  })
+}
+
+test "the temperatures during an episode are summed up" with scenarios {
+  with_logs(() => {
+    write_file(
+      "logs/temperatures.csv",
+      """
+        time,zone,celsius
+        2027-01-05 01:39,figs,5
+        2027-01-05 01:40,figs,16.24
+        2027-01-05 01:50,basil,30
+        2027-01-05 02:30,figs,21
+        2027-01-05 02:31,figs,25
+        """,
+    )
+
+    expect run_command("logs").stdout.contains("30-70%  16.2 to 21.0 °C\n")
   })
 }
 

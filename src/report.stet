@@ -28,6 +28,12 @@ fn valve_range(episode: Episode, zone: Zone) -> Text {
   "{show_percent(low)}-{show_percent(high)}%"
 }
 
+fn temperature_range(episode: Episode, zone: Zone) -> Text {
+  temperatures = zone.temperatures_in(episode.span())
+  (some(low), some(high)) = (temperatures.min(), temperatures.max()) else return "unknown"
+  "{F64(low).to_fixed(1)} to {F64(high).to_fixed(1)} °C"
+}
+
 table show_role(role: Role) -> Str {
   :alone            => "alone"
   :started          => "started"
@@ -43,7 +49,9 @@ fn show_names(names: [Text]) -> Text {
 
 fn episode_table(swing: Swing, greenhouse: Greenhouse) -> Text {
   start = swing.span().start
-  var rows: List<List<Text>> = [["zone", "role", "onset", "until", "cycles", "period", "valve"]]
+  var rows: List<List<Text>> = [
+    ["zone", "role", "onset", "until", "cycles", "period", "valve", "temperature"],
+  ]
   for episode in swing.episodes {
     zone = greenhouse.zones[episode.zone]
     rows.push([
@@ -54,6 +62,7 @@ fn episode_table(swing: Swing, greenhouse: Greenhouse) -> Text {
       "{episode.cycles.size}",
       clock.show_length(episode.period),
       valve_range(episode, zone),
+      temperature_range(episode, zone),
     ])
   }
 

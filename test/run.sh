@@ -22,6 +22,7 @@ mkdir logs
 printf 'zone,supply\nfigs,north\n' > logs/layout.csv
 printf 'time,zone,minutes\n' > logs/schedule.csv
 printf 'time,zone,device,action\n' > logs/events.csv
+printf 'time,zone,celsius\n' > logs/temperatures.csv
 cat > logs/valves.csv <<ROWS
 time,zone,position
 2027-01-05 00:00,figs,30

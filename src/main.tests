@@ -34,6 +34,7 @@ test "a zone that swings by itself is its own starter" with scenarios {
         Swing 1: 2027-01-05 01:40 to 02:30
           Likely starter: figs. No other zone followed.
           Disturbance in figs: vent opened at 01:32.
+          Sticking in figs: too few temperatures to tell.
 
           zone  role   onset  until  cycles  period  valve   temperature
           figs  alone  01:40  02:30  3       20m     30-70%  unknown
@@ -52,6 +53,8 @@ test "the starter is told from its follower" with scenarios {
       Swing 1: 2027-01-05 01:40 to 03:04, on north
         Likely starter: figs, at least 7m ahead of basil.
         Disturbance in figs: vent opened at 01:32.
+        Sticking in figs: too few temperatures to tell.
+        Sticking in basil: too few temperatures to tell.
 
         zone   role      onset  until  cycles  period  valve   temperature
         figs   started   01:40  02:30  3       20m     30-70%  unknown
@@ -74,6 +77,8 @@ test "no starter is named if the onsets are too close" with scenarios {
         No starter named: the onsets of figs and basil are too close to order.
         Disturbance in figs: none in the 30m before.
         Disturbance in basil: none in the 30m before.
+        Sticking in figs: too few temperatures to tell.
+        Sticking in basil: too few temperatures to tell.
 
         zone   role              onset  until             cycles  period  valve   temperature
         figs   may have started  23:20  2027-01-06 00:10  3       20m     30-70%  unknown
@@ -123,6 +128,15 @@ test "the temperatures during an episode are summed up" with scenarios {
     )
 
     expect run_command("logs").stdout.contains("30-70%  16.2 to 21.0 °C\n")
+  })
+}
+
+test "a valve that has no effect is reported" with scenarios {
+  with_logs(() => {
+    rows = List.filled_by(200, minute => "{clock.show(at(minute))},figs,18\n").join("")
+    write_file("logs/temperatures.csv", "time,zone,celsius\n{rows}")
+    expect run_command("logs").stdout
+      .contains("figs may be sticking: the temperature didn't follow it in 3 of 3 cycles.\n")
   })
 }
 

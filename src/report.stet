@@ -6,6 +6,7 @@ import ./disturbance
 import ./episodes { Episode }
 import ./greenhouse { Greenhouse, Zone }
 import ./onset { Onset }
+import ./sticking { Sign }
 import ./swings { Role, Swing }
 import ./valve { Percent }
 
@@ -95,6 +96,30 @@ fn disturbance_line(zone: Zone, onset: Onset, criteria: Criteria) -> Text {
   "Disturbance in {zone.name}: {show_names(causes)}."
 }
 
+fn show_sign(sign: Sign, cycles: Int) -> Text {
+  match sign {
+    :jumps(count) => "it sat still and then jumped in {count} of {cycles} cycles"
+    :has_no_effect(count) => "the temperature didn't follow it in {count} of {cycles} cycles"
+  }
+}
+
+fn sticking_lines(swing: Swing, greenhouse: Greenhouse, criteria: Criteria) -> List<Text> {
+  var lines = List<Text>()
+  for episode in swing.episodes {
+    zone = greenhouse.zones[episode.zone]
+    signs = sticking.signs(zone, episode, criteria.min_swing) else {
+      lines.push_unique("Sticking in {zone.name}: too few temperatures to tell.")
+      continue
+    }
+
+    for sign in signs {
+      lines.push("Valve in {zone.name} may be sticking: {show_sign(sign, episode.cycles.size)}.")
+    }
+  }
+
+  if lines.is_empty() { ["No sign of a sticking valve."] } else { lines }
+}
+
 fn describe(number: Int, swing: Swing, greenhouse: Greenhouse, criteria: Criteria) -> Text {
   span = swing.span()
   pipes = if swing.supplies.is_empty() { "" } else { ", on {show_names(swing.supplies)}" }
@@ -105,6 +130,7 @@ fn describe(number: Int, swing: Swing, greenhouse: Greenhouse, criteria: Criteri
     lines.push(disturbance_line(greenhouse.zones[name], first.onset, criteria))
   }
 
+  lines.append(sticking_lines(swing, greenhouse, criteria))
   lines.push("")
   for row in episode_table(swing, greenhouse).lines() { lines.push(row) }
 

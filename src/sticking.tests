@@ -1,0 +1,52 @@
+import ./criteria { Criteria }
+import ./episodes
+import ./greenhouse { Temperature }
+import ./helpers { at, log_of }
+
+// Rises from 0 to 10 and falls back every 20 minutes.
+fn triangle(minute: Int) -> Int { 10 - (minute % 20 - 10).abs() }
+
+fn is_high(minute: Int) -> Bool { minute % 20 >= 10 }
+
+// Returns the signs in four cycles of a valve that's logged every minute. The temperature is in
+// tenths of a degree, and is logged every `interval` minutes.
+fn signs_of(position: fn(Int) -> Int, tenths: fn(Int) -> Int, interval: Int = 1) -> List<Sign>? {
+  zone = Zone {
+    name: "figs",
+    valve: log_of(List.filled_by(85, minute => (minute, position(minute)))),
+    temperatures: List.filled_by(100 / interval, k => {
+      Temperature { at: at(k * interval), celsius: Degrees.units(tenths(k * interval) * 10) }
+    }),
+  }
+
+  signs(zone, episodes.find(zone, Criteria {})[0], 20)
+}
+
+test "a valve that rests and jumps while the temperature ramps is sticking" {
+  expect signs_of(t => if is_high(t) { 65 } else { 35 }, t => 180 - triangle(t)) == [Sign.jumps(4)]
+}
+
+test "a valve that hunts smoothly isn't" {
+  expect signs_of(t => 20 + triangle(t) * 6, t => 180 - triangle(t)) == List<Sign>()
+}
+
+test "an on-off valve isn't" {
+  expect signs_of(t => if is_high(t) { 100 } else { 0 }, t => 180 - triangle(t)) == List<Sign>()
+}
+
+test "a valve whose moves don't reach the temperature is sticking" {
+  expect signs_of(t => 20 + triangle(t) * 6, t => 180 + t % 3) == [Sign.has_no_effect(4)]
+  expect signs_of(t => 20 + triangle(t) * 6, t => 180 - t) == [Sign.has_no_effect(4)]
+  expect signs_of(t => 80 - triangle(t) * 6, t => 180 + t) == [Sign.has_no_effect(4)]
+}
+
+test "a sign has to show in half of the cycles" {
+  expect signs_of(t => 20 + triangle(t) * 6, t => if t < 40 { 180 + t } else { 220 })
+    == [Sign.has_no_effect(2)]
+  expect signs_of(t => 20 + triangle(t) * 6, t => if t < 60 { 180 + t } else { 240 })
+    == List<Sign>()
+}
+
+test "with few temperatures, there's no telling" {
+  expect signs_of(t => if is_high(t) { 65 } else { 35 }, _ => 180, 20) is none
+}

@@ -27,13 +27,15 @@ fn rhythm_end(candidates: [Cycle], first: Size, max_period: Duration) -> Int {
 
   var last = first, previous: Duration? = none
   while last + 2 < candidates.size {
-    next = candidates[last + 2].span
-    period = next.start - candidates[last].span.start
-    if period > max_period or is_much_longer(next.length(), period) { break }
-    if previous is some(usual)
-        and (is_much_longer(period, usual) or is_much_longer(usual, period)) {
-      break
-    }
+    next = candidates[last + 2]
+    period = next.span.start - candidates[last].span.start
+    if period > max_period { break }
+
+    // Sampling alone can make a steady rhythm look uneven.
+    blur = min(candidates[last].blur, next.blur)
+    if is_much_longer(next.span.length() - blur, period) { break }
+    usual = previous else period
+    if is_much_longer(max(period, usual) - blur, min(period, usual)) { break }
 
     previous = period
     last += 2
@@ -75,7 +77,7 @@ pub fn find(zone: Zone, criteria: Criteria) -> List<Episode> {
   claim every episode in result { is_sound(episode, zone, criteria) }
 
   candidates = zone.valve.cycles(criteria.min_swing)
-  ripples = onset.ripples(zone.valve, criteria.min_swing)
+  ripples = onset.Ripples(zone.valve, criteria.min_swing)
   var episodes = List<Episode>(), first = 0
   while first < candidates.size {
     invariant every episode in episodes { is_sound(episode, zone, criteria) }

@@ -30,6 +30,16 @@ test "a rhythm may drift" {
   expect found(rows) == [(span(100, 202), 4, 31m + 20s)]
 }
 
+test "a rhythm that only looks uneven because of sampling is steady" {
+  starts = [100, 115, 140, 155, 180]
+  rows = List
+    .filled_by(170, k => k * 5 - 595)
+    .map(
+      minute => (minute, if starts.any(start => start <= minute < start + 10) { 70 } else { 30 })
+    )
+  expect found(rows) == [(span(95, 190), 5, 20m)]
+}
+
 test "scattered moves and slow rhythms aren't episodes" {
   expect found([100, 110, 150, 165, 260].flat_map(start => swings(start, 8, 1))).is_empty()
   expect found(swings(0, 120, 3)).size == 1

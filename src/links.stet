@@ -1,7 +1,14 @@
 // Groups the episodes that belong to one swing, because they share a supply and a rhythm.
+import ./clock { Span }
 import ./criteria { Tolerance }
 import ./episodes { Episode }
 import ./greenhouse { Greenhouse }
+
+// Returns the time for which the zone may have been swinging. If this left out the cycles that
+// didn't count, a follower could be cut off from its starter, and then take the blame.
+fn extent(episode: Episode) -> Span {
+  Span { start: episode.onset.earliest, end: episode.span().end }
+}
 
 fn periods_match(a: Duration, b: Duration, tolerance: Tolerance) -> Bool {
   max(a, b) * 100 <= min(a, b) * (100 + tolerance)
@@ -20,7 +27,7 @@ pub fn are_linked(a: Episode, b: Episode, greenhouse: Greenhouse, tolerance: Tol
 
   a.zone != b.zone
     and periods_match(a.period, b.period, tolerance)
-    and a.span().overlaps(b.span())
+    and extent(a).overlaps(extent(b))
     and greenhouse.share_a_supply(a.zone, b.zone)
 }
 
@@ -36,7 +43,7 @@ fn neighbors(found: [Episode], greenhouse: Greenhouse, tolerance: Tolerance) -> 
   var links = List.filled(found.size, List<Int>())
   for i, episode in found {
     for j in i + 1..found.size {
-      if found[j].span().start > episode.span().end { break }
+      if extent(found[j]).start > extent(episode).end { break }
       if are_linked(episode, found[j], greenhouse, tolerance) {
         links[i].push(j)
         links[j].push(i)
@@ -68,7 +75,7 @@ pub fn group(
 ) -> List<List<Episode>> {
   claim every members in result { not members.is_empty() and is_connected(members, greenhouse) }
 
-  found = unsorted.sorted_by(episode => (episode.span().start, episode.zone))
+  found = unsorted.sorted_by(episode => (extent(episode).start, episode.zone))
   links = neighbors(found, greenhouse, tolerance)
   var groups = List<List<Episode>>(), is_placed = List.filled(found.size, false)
   for first in 0..found.size {

@@ -1,5 +1,6 @@
-import ./helpers { episode_of }
+import ./helpers { at, episode_of }
 import ./input
+import ./onset { Onset }
 
 // a and b are on north, c and d are on south, and x is on both.
 fn pipes() -> Greenhouse {
@@ -31,6 +32,12 @@ test "the periods have to match" {
 test "the episodes have to overlap" {
   expect grouped([episode_of("b", 50), episode_of("a", 0)]) == ["ab"]
   expect grouped([episode_of("b", 51), episode_of("a", 0)]) == ["a", "b"]
+}
+
+test "a zone is linked from its first sign of swinging" {
+  late = episode_of("b", 80)
+  hinted = Episode { ..late, onset: Onset { earliest: at(50), latest: at(80) } }
+  expect grouped([hinted, episode_of("a", 0)]) == ["ab"]
 }
 
 type Bay = a | b | x | c | d

@@ -4,13 +4,20 @@ import ./greenhouse { Zone }
 import ./valve { Cycle, Log, Travel }
 
 pub data Onset {
-  earliest: Moment,  // The first move that might be part of the swing.
+  earliest: Moment,  // Nothing in the log suggests that it began before this.
   latest: Moment,  // By now, the valve had made the first stroke of a cycle that counts.
   may_predate_log: Bool = false,  // If so, `earliest` is only as far back as we can see.
 } where earliest <= latest
 
-// Returns the cycles of half the usual size, in which a growing swing shows first.
-pub fn ripples(log: Log, min_swing: Travel) -> List<Cycle> { log.cycles(min_swing.div(2, :up)) }
+// Cycles that are too small to count, in which a growing swing shows first.
+pub data Ripples { half_size: List<Cycle>, quarter_size: List<Cycle> }
+
+pub fn Ripples.new(log: Log, min_swing: Travel) -> Ripples {
+  Ripples {
+    half_size: log.cycles(min_swing.div(2, :up)),
+    quarter_size: log.cycles(min_swing.div(4, :up)),
+  }
+}
 
 // Returns the time from the start of the cycle's first stroke until that had gone a whole swing.
 // The cycle's own span won't do, since a wide stroke is mostly over by the time that begins.
@@ -28,7 +35,12 @@ fn first_stroke(zone: Zone, cycle: Cycle, period: Duration, min_swing: Travel) -
   whole = travels.find_where(travel => travel >= min_swing) else panic("the peak is a swing away")
   still = travels[..whole].find_last_where(travel => travel * 4 < min_swing)
     else panic("the stroke starts from rest")
-  Span { start: zone.valve.move_began(from + still + 1), end: readings[from + whole].at }
+
+  // A gradual stroke's first quarter can't be told from noise, so it's assumed to have had the same
+  // pace as the other three.
+  end = readings[from + whole].at
+  unseen = ((end - readings[from + still + 1].at) / 3).round_up(1m)
+  Span { start: zone.valve.move_began(from + still + 1) - unseen, end }
 }
 
 // Goes back through cycles that didn't count, because they were small, out of step or during a
@@ -37,10 +49,22 @@ fn first_ripple(ripples: [Cycle], before: Moment, period: Duration) -> Moment {
   var earliest = before
   for ripple in reverse ripples[..ripples.partition_point(cycle => cycle.span.start < before)] {
     if earliest - ripple.span.end > period * 2 { break }
-    if ripple.span.length() <= period { earliest = min(earliest, ripple.span.start) }
+    if ripple.span.length() <= period * 3 / 2 { earliest = min(earliest, ripple.span.start) }
   }
 
   earliest
+}
+
+// The smallest ripples are only taken for the swing's beginning if they began shortly before it.
+// Ones that go back further are the valve's ordinary jitter.
+fn Ripples.first_sign(self, before: Moment, period: Duration) -> Moment {
+  plain = first_ripple(@half_size, before, period)
+  recent = @quarter_size.partition_point(cycle => cycle.span.end < plain - period * 5)
+  faint = first_ripple(@quarter_size[recent..], plain, period)
+  seen = if plain - faint <= period * 3 { faint } else { plain }
+
+  // A ripple is seen near its peak, up to a quarter of a period after it began.
+  if seen < before { seen - (period / 4).round_up(1m) } else { before }
 }
 
 // Returns the start of a gap in the samples that could hide a cycle, if one ends within a period
@@ -58,15 +82,15 @@ fn hiding_gap(log: Log, before: Moment, period: Duration) -> Moment? {
 
 pub fn find(
   zone: Zone,
-  ripples: [Cycle],
+  ripples: Ripples,
   first: Cycle,
   period: Duration,
   min_swing: Travel,
 ) -> Onset {
   stroke = first_stroke(zone, first, period, min_swing)
-  var earliest = first_ripple(ripples, stroke.start, period)
+  var earliest = ripples.first_sign(stroke.start, period)
   while hiding_gap(zone.valve, earliest, period) is some(gap_start) {
-    earliest = first_ripple(ripples, gap_start, period)
+    earliest = ripples.first_sign(gap_start, period)
   }
 
   Onset {

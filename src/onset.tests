@@ -28,7 +28,7 @@ test "a sampled start lies between two samples" {
 
 test "a wide stroke is timed from its beginning" {
   ramp = [(0, 0), (90, 2), (92, 10), (94, 25), (96, 45), (98, 60)]
-  expect onset_of(ramp + swings(100, 40, 3)) == between(92, 94)
+  expect onset_of(ramp + swings(100, 40, 3)) == between(91, 94)
 }
 
 test "neither an old move nor a scheduled one is the first stroke" {
@@ -38,16 +38,22 @@ test "neither an old move nor a scheduled one is the first stroke" {
 
 test "a swing may have begun with small cycles" {
   expect onset_of([(0, 30), (60, 42), (70, 30), (80, 46), (90, 30)] + swings(100, 20, 3))
-    == between(60, 100)
+    == between(55, 100)
+}
+
+test "a faint ripple is a first sign, unless the valve always jitters like that" {
+  expect onset_of([(0, 30), (80, 36), (90, 30)] + swings(100, 20, 3)) == between(75, 100)
+  jitter = List.filled_by(30, k => (k * 10 - 200, 36 - k % 2 * 6))
+  expect onset_of(jitter + swings(100, 20, 3)) == between(100, 100)
 }
 
 test "a swing may have begun before a missed beat, but not before a long calm" {
-  expect onset_of([(0, 30)] + swings(100, 20, 2) + swings(170, 20, 3)) == between(100, 170)
+  expect onset_of([(0, 30)] + swings(100, 20, 2) + swings(170, 20, 3)) == between(95, 170)
   expect onset_of([(0, 30)] + swings(100, 20, 2) + swings(171, 20, 3)) == between(171, 171)
 }
 
 test "a swing may have begun during a scheduled change" {
-  expect onset_of([(0, 30)] + swings(100, 20, 5), daily([95], 30)) == between(100, 130)
+  expect onset_of([(0, 30)] + swings(100, 20, 5), daily([95], 30)) == between(95, 130)
 }
 
 test "a swing may have begun while the logger was down" {

@@ -16,7 +16,7 @@ fn median(lengths: [Duration]) -> Duration? { lengths.sorted().get(lengths.size 
 
 // A sampled log often repeats a position, and does so as promptly as it shows a move. A log of
 // movements repeats none, or only does so now and then to show that it's alive.
-fn looks_sampled(readings: [Reading]) -> Bool {
+fn repeats_itself(readings: [Reading]) -> Bool {
   var repeats = List<Duration>(), moves = List<Duration>()
   for row in 1..readings.size {
     previous = readings[row - 1]
@@ -31,8 +31,22 @@ fn looks_sampled(readings: [Reading]) -> Bool {
   repeats.size * 10 >= readings.size and usual_repeat <= usual_move * 2
 }
 
+// A noisy sensor seldom repeats itself. Its log is known by rows that hardly differ, and that come
+// at a steady pace for nearly all of the time.
+fn keeps_a_beat(readings: [Reading]) -> Bool {
+  var intervals = List<Duration>(), small_moves = 0
+  for row in 1..readings.size {
+    intervals.push(readings[row].at - readings[row - 1].at)
+    if (readings[row].position - readings[row - 1].position).abs() < 5 { small_moves += 1 }
+  }
+
+  usual = median(intervals) else return false
+  off_beat = intervals.filter(interval => interval * 2 > usual * 3).sum()
+  small_moves * 10 >= readings.size and off_beat * 10 <= intervals.sum()
+}
+
 pub fn Log.new(take readings: List<Reading>) -> Log {
-  Log { is_sampled: looks_sampled(readings), readings }
+  Log { is_sampled: repeats_itself(readings) or keeps_a_beat(readings), readings }
 }
 
 // Returns the earliest time at which the valve can have made the move that this row shows.
@@ -55,7 +69,14 @@ pub fn Side.travel(self, from: Position, to: Position) -> Percent {
 
 // A stroke to one side, and a stroke back. `before`, `peak` and `after` are rows of the log: the
 // valve's furthest point, and the nearest rows around it that are a whole swing away from that.
-pub data Cycle { side: Side, before: Int, peak: Int, after: Int, span: Span }
+pub data Cycle {
+  side: Side,
+  before: Int,
+  peak: Int,
+  after: Int,
+  span: Span,
+  blur: Duration,  // How much later than the span's start it may have begun, between two samples.
+}
 
 // Says that the log shows both strokes, each of at least `min_swing`, within the cycle's span.
 pub spec fn Log.shows(self, cycle: Cycle, min_swing: Travel) -> Bool {
@@ -96,7 +117,8 @@ pub fn Log.cycles(self, min_swing: Travel) -> List<Cycle> {
       if approach.find_last_where(r => side.travel(r.position, furthest) >= min_swing) is some(at) {
         before = last_turn + at
         span = Span { start: @move_began(before + 1), end: reading.at }
-        cycles.push(Cycle { side, before, peak, after: row, span })
+        blur = @readings[before + 1].at - span.start
+        cycles.push(Cycle { side, before, peak, after: row, span, blur })
       }
 
       side = if side is :open { :closed } else { :open }

@@ -35,6 +35,12 @@ test "an hourly row from a resting valve doesn't make a log sampled" {
   expect not log_of([(0, 30), (60, 30), (120, 30), (180, 30)] + swings(200, 20, 3)).is_sampled
 }
 
+test "a noisy log is sampled, unless it falls silent while the valve rests" {
+  noisy = List.filled_by(30, minute => (minute, 30 + minute % 2 * 3))
+  expect log_of(noisy).is_sampled
+  expect not log_of([(-60, 31)] + noisy).is_sampled
+}
+
 // Counts the strokes in the longest zigzag that can be picked from the positions.
 fn most_strokes(positions: [Int]) -> Int {
   var ending_up = positions.map(_ => 0), ending_down = positions.map(_ => 0)

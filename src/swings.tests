@@ -1,0 +1,134 @@
+// These tests plant a swing whose starter is known, and see what's made of its logs.
+import math { tau }
+import random
+import ./greenhouse { Zone }
+import ./helpers { daily, log_of }
+import ./report
+
+type Amplitude = Int where 15 <= it <= 45
+type Noise = Int where 0 <= it <= 2
+type PeriodMinutes = Int where 20 <= it <= 90
+type Interval = Int where 1 <= it <= 5
+type Start = Int where 180 <= it <= 420  // Before, during or after the scheduled change.
+type Lag = Int where 0 <= it <= 90
+
+data Wave { amplitude: Amplitude, noise: Noise, is_square: Bool, opens_first: Bool, grows: Bool }
+data Scene { lead: Wave, follow: Wave, start: Start, period: PeriodMinutes, interval: Interval }
+
+fn Scene.zone(self, name: Str, wave: Wave, start: Int) -> Zone {
+  var rng = random.new(start + wave.amplitude)
+  rows = List.filled_by((start + 10 * @period) / @interval, k => {
+    minute = k * @interval
+    periods = F64(minute - start) / F64(@period)
+    sine = (periods * tau).sin()
+    shape = if not wave.is_square { sine } else if sine >= 0.0 { 1.0 } else { -1.0 }
+    strength = if periods < 0.0 {
+      0.0
+    } else if wave.grows {
+      min(0.5 + periods / 4.0, 1.0)
+    } else {
+      1.0
+    }
+
+    offset = (shape * strength * F64(wave.amplitude)).round().to_int() else panic("it's small")
+    (
+      minute,
+      50 + (if wave.opens_first { offset } else { -offset }) + rng.between(-wave.noise, wave.noise),
+    )
+  })
+
+  Zone { name, supplies: ["north"], valve: log_of(rows), schedule: daily([360], 20) }
+}
+
+fn Scene.swings(self, lag: Int) -> List<Swing> {
+  zones = [@zone("follower", @follow, @start + lag), @zone("starter", @lead, @start)]
+  find(Greenhouse { zones: Map.of(zones, zone => (zone.name, zone)) }, Criteria {})
+}
+
+test "the zone that really started is never cleared" (scene: Scene, lag: Lag) {
+  [swing] = scene.swings(lag) else panic("one swing was planted")
+  expect swing.episodes.size == 2
+  expect swing.role("starter") is :started | :may_have_started
+}
+
+test "a starter that's well ahead is named" (scene: Scene) {
+  // That leaves it time to grow, and to wait out the scheduled change, in which nothing counts.
+  [swing] = scene.swings(4 * scene.period + 20) else panic("one swing was planted")
+  expect swing.suspects == ["starter"]
+}
+
+// The search above found these. Each once split a swing, or cleared the zone that started it.
+test "coarse samples, noise and faint beginnings don't mislead it" {
+  sine = Wave { amplitude: 15, noise: 0, is_square: false, opens_first: false, grows: false }
+  square = Wave { ..sine, is_square: true }
+  faint = Wave { ..sine, amplitude: 17, noise: 2, opens_first: true, grows: true }
+  usual = Scene { lead: sine, follow: sine, start: 180, period: 20, interval: 5 }
+  cases = [
+    (
+      Scene {
+        ..usual,
+        lead: Wave { ..faint, amplitude: 20 },
+        follow: Wave { ..faint, amplitude: 15 },
+        start: 214,
+      },
+      100,
+    ),
+    (
+      Scene {
+        ..usual,
+        follow: Wave { ..sine, noise: 2, opens_first: true },
+        start: 227,
+        period: 21,
+      },
+      104,
+    ),
+    (Scene { ..usual, follow: square, start: 242 }, 3),
+    (Scene { ..usual, follow: Wave { ..sine, amplitude: 20, noise: 2 } }, 80),
+    (
+      Scene {
+        ..usual,
+        lead: Wave { ..sine, grows: true },
+        follow: Wave { ..sine, amplitude: 18, noise: 1 },
+        interval: 1,
+      },
+      0,
+    ),
+    (
+      Scene {
+        lead: faint,
+        follow: Wave { ..square, amplitude: 18, noise: 1, opens_first: true },
+        start: 187,
+        period: 65,
+        interval: 1,
+      },
+      0,
+    ),
+    (
+      Scene { ..usual, lead: square, follow: Wave { ..sine, amplitude: 19, noise: 1 }, start: 200 },
+      0,
+    ),
+  ]
+
+  for (scene, lag) in cases {
+    [swing] = scene.swings(lag) else panic("one swing was planted")
+    expect swing.episodes.size == 2 and swing.role("starter") != :followed
+  }
+}
+
+data Row { is_figs: Bool, wait: u8, position: u8 }
+
+test "any log gets a report" (rows: List<Row>, is_tight: Bool) {
+  var greenhouse = Greenhouse {}
+  for name in ["figs", "basil"] {
+    var minute = 0, moves = List<(Int, Int)>()
+    for row in rows.filter(row => row.is_figs == (name == "figs")) {
+      minute += 1 + row.wait % 8
+      moves.push((minute, Int(row.position) % 101))
+    }
+
+    greenhouse.zones[name] = Zone { name, supplies: ["north"], valve: log_of(moves) }
+  }
+
+  criteria = Criteria { cycles: 2, min_swing: if is_tight { 0.1 } else { 20 } }
+  expect report.write(find(greenhouse, criteria), greenhouse, criteria).starts_with("Found ")
+}

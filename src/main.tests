@@ -113,6 +113,14 @@ test "a disturbance has to have reached the starter" with scenarios {
   })
 }
 
+test "a valve's range takes in the troughs between its cycles" with scenarios {
+  with_logs(() => {
+    rows = [100, 120, 140].flat_map(t => [(t, 70), (t + 8, 40), (t + 12, 5), (t + 16, 40)])
+    write_valves(valve_rows("figs", rows))
+    expect run_command("logs").stdout.contains(" 5-70% ")
+  })
+}
+
 test "the temperatures during an episode are summed up" with scenarios {
   with_logs(() => {
     write_file(

@@ -20,10 +20,9 @@ fn show_onset(onset: Onset, context: Moment) -> Text {
 }
 
 fn valve_range(episode: Episode, zone: Zone) -> Text {
-  positions = episode.cycles.flat_map(cycle => {
-    zone.valve.readings[cycle.before..=cycle.after].map(reading => reading.position)
-  })
-
+  first = episode.cycles[0]
+  last = episode.cycles[episode.cycles.size - 1]
+  positions = zone.valve.readings[first.before..=last.after].map(reading => reading.position)
   low = positions.min() else panic("a cycle has readings")
   high = positions.max() else panic("a cycle has readings")
   "{show_percent(low)}-{show_percent(high)}%"

@@ -112,7 +112,8 @@ pub fn find(zone: Zone, criteria: Criteria) -> List<Episode> {
     }
 
     period = (candidates[last].span.start - candidates[first].span.start) / ((last - first) / 2)
-    began = onset.find(zone, ripples, candidates[first], period, criteria.min_swing)
+    previous_end = episodes.last().map(previous => previous.span().end)
+    began = onset.find(zone, ripples, candidates[first], period, criteria.min_swing, previous_end)
     episodes.push(Episode { zone: zone.name, cycles, period, onset: began })
     first = last + 2
   }

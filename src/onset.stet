@@ -44,11 +44,11 @@ fn first_stroke(zone: Zone, cycle: Cycle, period: Duration, min_swing: Travel) -
 }
 
 // Goes back through cycles that didn't count, because they were small, out of step or during a
-// scheduled change, until the valve was calm for two periods.
-fn first_ripple(ripples: [Cycle], before: Moment, period: Duration) -> Moment {
+// scheduled change, until the valve was calm for two periods or `floor` is reached.
+fn first_ripple(ripples: [Cycle], floor: Moment, before: Moment, period: Duration) -> Moment {
   var earliest = before
   for ripple in reverse ripples[..ripples.partition_point(cycle => cycle.span.start < before)] {
-    if earliest - ripple.span.end > period * 2 { break }
+    if earliest <= floor or earliest - ripple.span.end > period * 2 { break }
     if ripple.span.length() <= period * 3 / 2 { earliest = min(earliest, ripple.span.start) }
   }
 
@@ -57,11 +57,11 @@ fn first_ripple(ripples: [Cycle], before: Moment, period: Duration) -> Moment {
 
 // The smallest ripples are only taken for the swing's beginning if they began shortly before it.
 // Ones that go back further are the valve's ordinary jitter.
-fn Ripples.first_sign(self, before: Moment, period: Duration) -> Moment {
-  plain = first_ripple(@half_size, before, period)
-  recent = @quarter_size.partition_point(cycle => cycle.span.end < plain - period * 5)
-  faint = first_ripple(@quarter_size[recent..], plain, period)
-  seen = if plain - faint <= period * 3 { faint } else { plain }
+fn Ripples.first_sign(self, floor: Moment, before: Moment, period: Duration) -> Moment {
+  plain = first_ripple(@half_size, floor, before, period)
+  long_ago = plain - period * 3
+  faint = first_ripple(@quarter_size, long_ago, plain, period)
+  seen = if faint > long_ago { faint } else { plain }
 
   // A ripple is seen near its peak, up to a quarter of a period after it began.
   if seen < before { seen - (period / 4).round_up(1m) } else { before }
@@ -80,22 +80,26 @@ fn hiding_gap(log: Log, before: Moment, period: Duration) -> Moment? {
   none
 }
 
+// The search goes no further back than `previous_end`, where the zone's last episode ended.
 pub fn find(
   zone: Zone,
   ripples: Ripples,
   first: Cycle,
   period: Duration,
   min_swing: Travel,
+  previous_end: Moment?,
 ) -> Onset {
   stroke = first_stroke(zone, first, period, min_swing)
-  var earliest = ripples.first_sign(stroke.start, period)
-  while hiding_gap(zone.valve, earliest, period) is some(gap_start) {
-    earliest = ripples.first_sign(gap_start, period)
+  log_start = zone.valve.readings[0].at
+  floor = min(previous_end else log_start, stroke.start)
+  var earliest = ripples.first_sign(floor, stroke.start, period)
+  while earliest > floor and hiding_gap(zone.valve, earliest, period) is some(gap_start) {
+    earliest = ripples.first_sign(floor, gap_start, period)
   }
 
   Onset {
-    earliest,
+    earliest: max(earliest, floor),
     latest: stroke.end,
-    may_predate_log: earliest - zone.valve.readings[0].at < period,
+    may_predate_log: previous_end is none and earliest - log_start < period,
   }
 }

@@ -52,6 +52,12 @@ test "a swing may have begun before a missed beat, but not before a long calm" {
   expect onset_of([(0, 30)] + swings(100, 20, 2) + swings(171, 20, 3)) == between(171, 171)
 }
 
+test "an onset doesn't reach back into the episode before" {
+  zone = Zone { name: "figs", valve: log_of([(0, 30)] + swings(100, 20, 3) + swings(180, 20, 3)) }
+  expect episodes.find(zone, Criteria {}).map(episode => episode.onset)
+    == [between(100, 100), between(150, 180)]
+}
+
 test "a swing may have begun during a scheduled change" {
   expect onset_of([(0, 30)] + swings(100, 20, 5), daily([95], 30)) == between(95, 130)
 }

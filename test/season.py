@@ -6,6 +6,7 @@ The number of days is 90, or the first argument.
 import datetime
 import math
 import os
+import random
 import subprocess
 import sys
 
@@ -61,3 +62,8 @@ planted = [sorted(f"z{first + day % ZONES_PER_PIPE}" for first in pipes) for day
 assert lines[0] == f"Found {DAYS * len(pipes):,} swings of 3 or more cycles.", lines[0]
 assert starters == sum(planted, []), starters
 assert "may be sticking" not in report.stdout
+
+# Valves that never rest give the most episodes, and the longest searches for their onsets.
+rng = random.Random(1)
+write("valves.csv", "time,zone,position", every_minute(lambda *_: rng.uniform(30, 70)))
+subprocess.run([os.environ["PROGRAM"], "."], check=True, stdout=subprocess.DEVNULL, timeout=120)

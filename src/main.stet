@@ -20,6 +20,7 @@ data Options {
   tolerance: Tolerance = defaults.tolerance,  // how much longer a linked zone's period may be
   too_close: Window = defaults.too_close,  // onsets no further apart than this aren't ordered
   lookback: Window = defaults.lookback,  // how long before an onset to look for a disturbance
+  list_cycles: Bool,  // list each cycle that was counted
 }
 
 Options is cli.Cli {
@@ -69,7 +70,9 @@ fn main() -> u8 {
   }
 
   found = swings.find(greenhouse, criteria)
-  io.with_stdout(print => print(report.write(found, greenhouse, criteria))) catch e {
+  io.with_stdout(
+    print => print(report.write(found, greenhouse, criteria, options.list_cycles))
+  ) catch e {
     return report_error(3, "the report is incomplete: {e.text()}")
   }
 

@@ -148,6 +148,20 @@ test "a valve that has no effect is reported" with scenarios {
   })
 }
 
+test "the cycles that were counted can be listed" with scenarios {
+  with_logs(() => {
+    write_valves(valve_rows("figs", swings(320, 20, 5)))
+    expect run_command("logs --list-cycles").stdout.ends_with("""
+
+        zone  cycle  from   to     valve
+        figs  1      05:20  05:30  opened to 70%
+        figs  2      05:40  05:50  opened to 70%
+        figs  3      06:40  06:50  opened to 70%
+
+      """)
+  })
+}
+
 test "the thresholds are options" with scenarios {
   with_logs(() => {
     option = each("--cycles 4", "--min-swing 40.1", "--max-period 19m")

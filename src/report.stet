@@ -119,6 +119,30 @@ fn sticking_lines(swing: Swing, greenhouse: Greenhouse, criteria: Criteria) -> L
   if lines.is_empty() { ["No sign of a sticking valve."] } else { lines }
 }
 
+fn cycle_table(swing: Swing, greenhouse: Greenhouse) -> Text {
+  start = swing.span().start
+  var rows: List<List<Text>> = [["zone", "cycle", "from", "to", "valve"]]
+  for episode in swing.episodes {
+    readings = greenhouse.zones[episode.zone].valve.readings
+    for index, cycle in episode.cycles {
+      peak = show_percent(readings[cycle.peak].position)
+      rows.push([
+        episode.zone,
+        "{index + 1}",
+        clock.show_near(cycle.span.start, start),
+        clock.show_near(cycle.span.end, start),
+        if cycle.side is :open { "opened to {peak}%" } else { "closed to {peak}%" },
+      ])
+    }
+  }
+
+  unicode.format_table(rows, [])
+}
+
+fn indent(text: Str) -> Text {
+  text.lines().map(line => if line.is_empty() { "\n" } else { "  {line}\n" }).join("")
+}
+
 fn describe(number: Int, swing: Swing, greenhouse: Greenhouse, criteria: Criteria) -> Text {
   span = swing.span()
   pipes = if swing.supplies.is_empty() { "" } else { ", on {show_names(swing.supplies)}" }
@@ -130,14 +154,17 @@ fn describe(number: Int, swing: Swing, greenhouse: Greenhouse, criteria: Criteri
   }
 
   lines.append(sticking_lines(swing, greenhouse, criteria))
-  lines.push("")
-  for row in episode_table(swing, greenhouse).lines() { lines.push(row) }
-
+  lines.push("\n{episode_table(swing, greenhouse)}")
   "Swing {number}: {clock.show(span.start)} to {clock.show_near(span.end, span.start)}{pipes}\n"
-    + lines.map(line => if line.is_empty() { "\n" } else { "  {line}\n" }).join("")
+    + indent(lines.join("\n"))
 }
 
-pub fn write(found: [Swing], greenhouse: Greenhouse, criteria: Criteria) -> Text {
+pub fn write(
+  found: [Swing],
+  greenhouse: Greenhouse,
+  criteria: Criteria,
+  list_cycles: Bool,
+) -> Text {
   var text =
     "Found {found.size.with_noun("swing", "swings")} of {criteria.cycles} or more cycles.\n"
 
@@ -148,6 +175,7 @@ pub fn write(found: [Swing], greenhouse: Greenhouse, criteria: Criteria) -> Text
 
   for index, swing in found {
     text.add("\n{describe(index + 1, swing, greenhouse, criteria)}")
+    if list_cycles { text.add("\n{indent(cycle_table(swing, greenhouse))}") }
   }
 
   text

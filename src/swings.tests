@@ -130,5 +130,5 @@ test "any log gets a report" (rows: List<Row>, is_tight: Bool) {
   }
 
   criteria = Criteria { cycles: 2, min_swing: if is_tight { 0.1 } else { 20 } }
-  expect report.write(find(greenhouse, criteria), greenhouse, criteria).starts_with("Found ")
+  expect report.write(find(greenhouse, criteria), greenhouse, criteria, true).starts_with("Found ")
 }

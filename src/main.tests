@@ -1,5 +1,5 @@
 // These tests run the real main on a simulated machine.
-import server/scenarios { CommandResult, run_command, start_command, write_file }
+import server/scenarios { CommandResult, read_file_bytes, run_command, start_command, write_file }
 import ./clock
 import ./helpers { at, swings }
 
@@ -201,6 +201,28 @@ test "a bad row exits with 1, and a missing file with 2" with scenarios {
     expect run_command("x") == CommandResult {
       exit_code: 2,
       stderr: "valveswing: x/layout.csv: no such file or folder\n",
+    }
+  })
+}
+
+type File = layout | schedule | events | valves | temperatures
+
+test "a damaged file is refused or read, and never crashes the tool" (
+  file: File,
+  position: u16,
+  new_byte: u8?,
+) with scenarios {
+  with_logs(() => {
+    path = "logs/{file.name}.csv"
+    var bytes = read_file_bytes(path) else panic("with_logs writes every file")
+    index = Int(position) % bytes.size
+    if new_byte is some(byte) { bytes[index] = byte } else { bytes.truncate(index) }
+    write_file(path, bytes)
+    outcome = run_command("logs")
+    if bytes.utf8() is none {
+      expect outcome.exit_code == 2
+    } else if outcome.exit_code != 0 {
+      expect outcome.exit_code == 1 and outcome.stderr.contains(".csv, line ")
     }
   })
 }

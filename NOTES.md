@@ -18,3 +18,26 @@
 5. When the onsets are too close to order, no zone is blamed.
 6. A disturbance that's reported came before the swing, and reached the zone.
 7. A row that can't be understood is refused with its file and line, and never skipped.
+
+## Other rules that a user would notice
+- A cycle is a stroke out and a stroke back, in either direction.
+- From one cycle to the next, an episode's period may change by up to half, plus one sample.
+- A swing that runs through a scheduled change stays one episode, but its cycles there don't count.
+- Linked episodes have to overlap in time. A zone on two supplies can join them into one swing.
+- A zone with too few cycles for an episode is never a suspect, even if it moved first.
+- A zone that swings alone is reported as its own starter.
+- An onset's range reaches back over smaller or uncounted cycles, and over gaps in the samples,
+  until the valve was calm for two periods, or until the zone's previous episode.
+- A zone whose log doesn't begin with a period of calm is never cleared of having started a swing.
+- A valve's log is taken to be sampled if it often repeats a position, or nearly does at a steady
+  pace. Its moves may then have come at any time since the row before.
+- Only the zone's own events and those of the whole greenhouse can be its disturbance. The one
+  closest to the start of the onset's range is reported, with any scheduled change.
+- A sign of sticking has to show in half of an episode's cycles. One is a valve that rests part
+  open for a quarter of a period, while the temperature drifts by 0.3 °C, and then jumps. The other
+  is a temperature that doesn't follow the valve by 0.3 °C within a period.
+- Of a zone's two readings for the same time, the later row stands. A reading that goes back in
+  time is refused, so logs have to be split where the clocks go back.
+- Positions are rounded to a tenth of a percent. A temperature outside -100 to 100 °C is refused as
+  a sensor's error code.
+- A zone in the layout with no valve rows is listed as not checked.

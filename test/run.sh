@@ -18,21 +18,14 @@ expect_text() {
   grep -qF -- "$2" "$1" || { echo "expected '$2' in $1, but got: $(cat "$1")"; exit 1; }
 }
 
-mkdir logs
-printf 'zone,supply\nfigs,north\n' > logs/layout.csv
-printf 'time,zone,minutes\n' > logs/schedule.csv
-printf 'time,zone,device,action\n' > logs/events.csv
-printf 'time,zone,celsius\n' > logs/temperatures.csv
-cat > logs/valves.csv <<ROWS
-time,zone,position
-2027-01-05 00:00,figs,30
-2027-01-05 02:00,figs,70
-2027-01-05 02:10,figs,30
-2027-01-05 02:20,figs,70
-2027-01-05 02:30,figs,30
-ROWS
-expect_exit 0 "$PROGRAM" logs --cycles 2
-expect_text out 'Found 1 swing'
+# The example has to give the report that README.md shows.
+project=$(dirname "$0")/..
+sed -n '/^```text$/,/^```$/p' "$project/README.md" | grep -v '^```' > expected
+expect_exit 0 "$PROGRAM" "$project/example"
+diff expected out
+
+expect_exit 0 "$PROGRAM" "$project/example" --cycles 5
+expect_text out 'Found 0 swings'
 
 expect_exit 2 "$PROGRAM" missing
 expect_text err 'no such file or folder'

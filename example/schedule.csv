@@ -1,0 +1,3 @@
+time,zone,minutes
+06:00,,45
+18:00,,45

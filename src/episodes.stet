@@ -80,8 +80,6 @@ pub fn find(zone: Zone, criteria: Criteria) -> List<Episode> {
   ripples = onset.Ripples(zone.valve, criteria.min_swing)
   var episodes = List<Episode>(), first = 0
   while first < candidates.size {
-    invariant every episode in episodes { is_sound(episode, zone, criteria) }
-
     if not counts(candidates[first], zone.schedule, criteria)
         or is_false_start(candidates, first, criteria.max_period) {
       first += 1

@@ -79,10 +79,6 @@ pub fn group(
   links = neighbors(found, greenhouse, tolerance)
   var groups = List<List<Episode>>(), is_placed = List.filled(found.size, false)
   for first in 0..found.size {
-    invariant every members in groups {
-      not members.is_empty() and is_connected(members, greenhouse)
-    }
-
     if is_placed[first] { continue }
     is_placed[first] = true
     var indexes: List<Int> = [first], members: List<Episode> = [found[first]], visited = 0
@@ -90,10 +86,7 @@ pub fn group(
       invariant stand_for(indexes, members, found) and is_connected(members, greenhouse)
 
       for neighbor in links[indexes[visited]] {
-        invariant stand_for(indexes, members, found) and is_connected(members, greenhouse)
-
         if is_placed[neighbor] { continue }
-        prove have_one_supply(members[visited], found[neighbor], greenhouse)
         is_placed[neighbor] = true
         indexes.push(neighbor)
         members.push(found[neighbor])

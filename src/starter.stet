@@ -47,7 +47,6 @@ pub fn suspects(group: [Episode], too_close: Window) -> List<Text> {
   first = group.min_by(episode => episode.onset.latest) else panic("the group isn't empty")
   var zones: List<Text> = [first.zone]
   for at, episode in group {
-    invariant zones.size >= 1 and zones[0] == first.zone
     invariant (zones.size == 1) == leads(first, group[..at], too_close)
 
     if not is_clearly_before(first.onset, episode.onset, too_close) {

@@ -28,6 +28,8 @@
 - A zone that swings alone is reported as its own starter.
 - An onset's range reaches back over smaller or uncounted cycles, and over gaps in the samples,
   until the valve was calm for two periods, or until the zone's previous episode.
+- A first stroke that runs straight on from a scheduled change may have begun during it. A gradual
+  one in a log of movements may have been half done by its first row.
 - A zone whose log doesn't begin with a period of calm is never cleared of having started a swing.
 - A valve's log is taken to be sampled if it often repeats a position, or nearly does at a steady
   pace. Its moves may then have come at any time since the row before.

@@ -1,6 +1,7 @@
 // Works out when an episode began. Logs seldom show that exactly, so the answer is a range.
 import ./clock { Span }
 import ./greenhouse { Zone }
+import ./schedule { Schedule }
 import ./valve { Cycle, Log, Travel }
 
 pub data Onset {
@@ -19,14 +20,26 @@ pub fn Ripples.new(log: Log, min_swing: Travel) -> Ripples {
   }
 }
 
-// Returns the time from the start of the cycle's first stroke until that had gone a whole swing.
-// The cycle's own span won't do, since a wide stroke is mostly over by the time that begins.
-fn first_stroke(zone: Zone, cycle: Cycle, period: Duration, min_swing: Travel) -> Span {
-  readings = zone.valve.readings
+data Stroke {
+  start: Moment,
+  end: Moment,           // When it had gone a whole swing.
+  hidden_start: Moment,  // When it began, if that was with moves too small to get a row.
+}
+
+// Times the cycle's first stroke. The cycle's own span won't do, since a wide stroke is mostly over
+// by the time that begins.
+fn first_stroke(
+  log: Log,
+  schedule: Schedule,
+  cycle: Cycle,
+  period: Duration,
+  min_swing: Travel,
+) -> Stroke {
+  readings = log.readings
   var from = cycle.before
   for row in reverse 1..=cycle.before {
-    since = Span { start: zone.valve.move_began(row), end: cycle.span.start }
-    if since.length() > period / 2 or zone.schedule.touches(since) { break }
+    since = Span { start: log.move_began(row), end: cycle.span.start }
+    if since.length() > period / 2 or schedule.touches(since) { break }
     if cycle.side.travel(readings[row - 1].position, readings[from].position) > 0 { from = row - 1 }
   }
 
@@ -39,8 +52,12 @@ fn first_stroke(zone: Zone, cycle: Cycle, period: Duration, min_swing: Travel) -
   // A gradual stroke's first quarter can't be told from noise, so it's assumed to have had the same
   // pace as the other three.
   end = readings[from + whole].at
-  unseen = ((end - readings[from + still + 1].at) / 3).round_up(1m)
-  Span { start: zone.valve.move_began(from + still + 1) - unseen, end }
+  shown = readings[from + still + 1].at
+  start = log.move_began(from + still + 1) - ((end - shown) / 3).round_up(1m)
+
+  // A log that leaves out small moves may not show the stroke until it's up to half done.
+  hidden_start = if log.is_sampled { start } else { min(start, shown - (end - shown)) }
+  Stroke { start, end, hidden_start }
 }
 
 // Goes back through cycles that didn't count, because they were small, out of step or during a
@@ -89,10 +106,18 @@ pub fn find(
   min_swing: Travel,
   previous_end: Moment?,
 ) -> Onset {
-  stroke = first_stroke(zone, first, period, min_swing)
+  stroke = first_stroke(zone.valve, zone.schedule, first, period, min_swing)
+  var hidden = stroke.hidden_start
+
+  // A stroke that runs straight on from a scheduled change may have begun during it.
+  if zone.schedule.touches(Span { start: stroke.start - period / 5, end: stroke.start }) {
+    hidden =
+      min(hidden, first_stroke(zone.valve, Schedule {}, first, period, min_swing).hidden_start)
+  }
+
   log_start = zone.valve.readings[0].at
-  floor = min(previous_end else log_start, stroke.start)
-  var earliest = ripples.first_sign(floor, stroke.start, period)
+  floor = min(previous_end else log_start, hidden)
+  var earliest = min(ripples.first_sign(floor, stroke.start, period), hidden)
   while earliest > floor and hiding_gap(zone.valve, earliest, period) is some(gap_start) {
     earliest = ripples.first_sign(floor, gap_start, period)
   }

@@ -28,12 +28,17 @@ test "a sampled start lies between two samples" {
 
 test "a wide stroke is timed from its beginning" {
   ramp = [(0, 0), (90, 2), (92, 10), (94, 25), (96, 45), (98, 60)]
-  expect onset_of(ramp + swings(100, 40, 3)) == between(91, 94)
+  expect onset_of(ramp + swings(100, 40, 3)) == between(90, 94)
 }
 
 test "neither an old move nor a scheduled one is the first stroke" {
   expect onset_of([(0, 0), (40, 30)] + swings(100, 40, 3)) == between(100, 100)
   expect onset_of([(0, 0), (90, 30)] + swings(100, 40, 3), daily([90], 0)) == between(100, 100)
+}
+
+test "a stroke that runs on from a scheduled change may have begun during it" {
+  ramp = [(0, 0), (86, 10), (88, 20), (90, 30), (92, 40), (94, 50), (96, 60)]
+  expect onset_of(ramp + swings(100, 40, 3), daily([80], 10)) == between(84, 94)
 }
 
 test "a swing may have begun with small cycles" {

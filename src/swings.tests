@@ -11,14 +11,35 @@ type PeriodMinutes = Int where 20 <= it <= 90
 type Interval = Int where 1 <= it <= 5
 type Start = Int where 180 <= it <= 420  // Before, during or after the scheduled change.
 type Lag = Int where 0 <= it <= 90
+type Step = Int where 1 <= it <= 5  // The smallest move that gets a row.
+type Logging = samples | movements(Step)
 
-data Wave { amplitude: Amplitude, noise: Noise, is_square: Bool, opens_first: Bool, grows: Bool }
+data Wave {
+  amplitude: Amplitude,
+  noise: Noise,
+  is_square: Bool,
+  opens_first: Bool,
+  grows: Bool,
+  logging: Logging = :samples,
+}
+
 data Scene { lead: Wave, follow: Wave, start: Start, period: PeriodMinutes, interval: Interval }
 
+fn only_moves(rows: [(Int, Int)], step: Step) -> List<(Int, Int)> {
+  var moves = List<(Int, Int)>()
+  for row in rows {
+    if moves.last() is some(last) and (row.1 - last.1).abs() < step { continue }
+    moves.push(row)
+  }
+
+  moves
+}
+
 fn Scene.zone(self, name: Str, wave: Wave, start: Int) -> Zone {
+  interval = if wave.logging is :samples { @interval } else { 1 }
   var rng = random.new(start + wave.amplitude)
-  rows = List.filled_by((start + 10 * @period) / @interval, k => {
-    minute = k * @interval
+  rows = List.filled_by((start + 10 * @period) / interval, k => {
+    minute = k * interval
     periods = F64(minute - start) / F64(@period)
     sine = (periods * tau).sin()
     shape = if not wave.is_square { sine } else if sine >= 0.0 { 1.0 } else { -1.0 }
@@ -37,7 +58,8 @@ fn Scene.zone(self, name: Str, wave: Wave, start: Int) -> Zone {
     )
   })
 
-  Zone { name, supplies: ["north"], valve: log_of(rows), schedule: daily([360], 20) }
+  logged = if wave.logging is :movements(step) { only_moves(rows, step) } else { rows }
+  Zone { name, supplies: ["north"], valve: log_of(logged), schedule: daily([360], 20) }
 }
 
 fn Scene.swings(self, lag: Int) -> List<Swing> {
@@ -112,6 +134,25 @@ test "coarse samples, noise and faint beginnings don't mislead it" {
   for (scene, lag) in cases {
     [swing] = scene.swings(lag) else panic("one swing was planted")
     expect swing.episodes.size == 2 and swing.role("starter") != :followed
+  }
+}
+
+// Each of these once blamed a follower whose valve jumped, and so could be timed exactly.
+test "a stroke whose beginning is hidden doesn't clear the starter" {
+  sine = Wave { amplitude: 45, noise: 1, is_square: false, opens_first: false, grows: false }
+  jump = Wave { ..sine, is_square: true, noise: 0, logging: :movements(1) }
+  coarse = Wave { ..sine, noise: 2, opens_first: true, grows: true, logging: :movements(4) }
+  cases = [
+    (Scene { lead: coarse, follow: jump, start: 199, period: 67, interval: 1 }, 0),
+    (
+      Scene { lead: Wave { ..sine, noise: 0 }, follow: jump, start: 379, period: 64, interval: 5 },
+      2,
+    ),
+  ]
+
+  for (scene, lag) in cases {
+    [swing] = scene.swings(lag) else panic("one swing was planted")
+    expect swing.role("starter") is :may_have_started
   }
 }
 

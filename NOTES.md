@@ -21,7 +21,9 @@
 
 ## Other rules that a user would notice
 - A cycle is a stroke out and a stroke back, in either direction.
-- From one cycle to the next, an episode's period may change by up to half, plus one sample.
+- From one cycle to the next, an episode's period may change by up to half, plus one sample, going
+  by either the cycles' starts or their middles.
+- Two rhythms match if their mean periods do, over the whole episodes or while both were swinging.
 - A swing that runs through a scheduled change stays one episode, but its cycles there don't count.
 - Linked episodes have to overlap in time. A zone on two supplies can join them into one swing.
 - A zone with too few cycles for an episode is never a suspect, even if it moved first.
@@ -29,7 +31,8 @@
 - An onset's range reaches back over smaller or uncounted cycles, and over gaps in the samples,
   until the valve was calm for two periods, or until the zone's previous episode.
 - A first stroke that runs straight on from a scheduled change may have begun during it. A gradual
-  one in a log of movements may have been half done by its first row.
+  one in a log of movements may have been half done by its first row, and there a still valve's first
+  move counts as a sign if a small cycle follows it.
 - A zone whose log doesn't begin with a period of calm is never cleared of having started a swing.
 - A valve's log is taken to be sampled if it often repeats a position, or nearly does at a steady
   pace. Its moves may then have come at any time since the row before.

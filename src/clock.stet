@@ -7,6 +7,8 @@ pub data Span { start: Moment, end: Moment }
 
 pub fn Span.length(self) -> Duration { @end - @start }
 
+pub fn Span.middle(self) -> Moment { @start + @length() / 2 }
+
 pub fn Span.overlaps(self, other: Span) -> Bool { @start <= other.end and other.start <= @end }
 
 // Reads "2027-01-05 02:10". It may have seconds, and a T in place of the space.

@@ -10,8 +10,31 @@ pub data Episode {
   zone: Text,
   cycles: List<Cycle>,  // Only those that count, so none during a scheduled change.
   period: Duration,     // The mean time from one cycle to the next.
+  beats: List<Moment>,  // The middle of each of the rhythm's cycles, whether it counts or not.
   onset: Onset,
-} where not cycles.is_empty()
+} where not cycles.is_empty() and beats.size >= 2
+
+fn mean_period(beats: [Moment]) -> Duration {
+  require beats.size >= 2
+
+  (beats[beats.size - 1] - beats[0]) / (beats.size - 1)
+}
+
+fn Episode.nearest_beat(self, moment: Moment) -> Int {
+  next = @beats.partition_point(beat => beat < moment).clamp(1, @beats.size - 1)
+  if moment - @beats[next - 1] < @beats[next] - moment { next - 1 } else { next }
+}
+
+// Returns the mean period while the other was swinging too. One period alone is easily mistimed, so
+// if they shared fewer than two, this takes the nearest two.
+pub fn Episode.period_alongside(self, other: Episode) -> Duration {
+  fewest = min(2, @beats.size - 1)
+  first = min(@nearest_beat(other.beats[0]), @beats.size - 1 - fewest)
+  last = max(@nearest_beat(other.beats[other.beats.size - 1]), first + fewest)
+
+  // An episode's first cycle is often faint and ill-timed, so it's left out if it can be spared.
+  mean_period(@beats[if last - first > 2 { first + 1 } else { first }..=last])
+}
 
 pub fn Episode.span(self) -> Span {
   Span { start: @cycles[0].span.start, end: @cycles[@cycles.size - 1].span.end }
@@ -20,12 +43,17 @@ pub fn Episode.span(self) -> Span {
 // A rhythm may speed up or slow down by half from one cycle to the next.
 fn is_much_longer(length: Duration, than: Duration) -> Bool { length * 2 > than * 3 }
 
+fn is_uneven(first: Moment, second: Moment, third: Moment, blur: Duration) -> Bool {
+  (one, other) = (second - first, third - second)
+  is_much_longer(max(one, other) - blur, min(one, other))
+}
+
 // Returns the index of the last cycle that keeps up a rhythm which begins at `first`. Cycles during
 // scheduled changes can carry a rhythm on, so that a swing which outlasts a change stays whole.
 fn rhythm_end(candidates: [Cycle], first: Size, max_period: Duration) -> Int {
   claim first <= result and (result == first or result < candidates.size)
 
-  var last = first, previous: Duration? = none
+  var last = first
   while last + 2 < candidates.size {
     next = candidates[last + 2]
     period = next.span.start - candidates[last].span.start
@@ -34,10 +62,17 @@ fn rhythm_end(candidates: [Cycle], first: Size, max_period: Duration) -> Int {
     // Sampling alone can make a steady rhythm look uneven.
     blur = min(candidates[last].blur, next.blur)
     if is_much_longer(next.span.length() - blur, period) { break }
-    usual = previous else period
-    if is_much_longer(max(period, usual) - blur, min(period, usual)) { break }
 
-    previous = period
+    // A faint cycle's start is easily mistimed, and a cycle's middle moves if it lasts longer. The
+    // rhythm has only changed if both say so.
+    if last > first {
+      (a, b, c) = (candidates[last - 2].span, candidates[last].span, next.span)
+      if is_uneven(a.start, b.start, c.start, blur)
+          and is_uneven(a.middle(), b.middle(), c.middle(), blur) {
+        break
+      }
+    }
+
     last += 2
   }
 
@@ -49,6 +84,15 @@ fn rhythm_end(candidates: [Cycle], first: Size, max_period: Duration) -> Int {
 fn is_false_start(candidates: [Cycle], first: Size, max_period: Duration) -> Bool {
   rhythm_end(candidates, first, max_period) == first + 2
     and [first + 1, first + 2].any(later => rhythm_end(candidates, later, max_period) >= later + 4)
+}
+
+// Returns the middle of every other cycle. The first may reach back into the calm before it, so
+// it's taken to last no more than a period.
+fn beats_of(rhythm: [Cycle]) -> List<Moment> {
+  var beats = List.filled_by(rhythm.size / 2 + 1, k => rhythm[2 * k].span.middle())
+  end = rhythm[0].span.end
+  beats[0] = max(beats[0], end - (rhythm[2].span.end - end) / 2)
+  beats
 }
 
 fn counts(cycle: Cycle, schedule: Schedule, criteria: Criteria) -> Bool {
@@ -110,9 +154,11 @@ pub fn find(zone: Zone, criteria: Criteria) -> List<Episode> {
     }
 
     period = (candidates[last].span.start - candidates[first].span.start) / ((last - first) / 2)
+    beats = beats_of(candidates[first..=last])
+    at_first = mean_period(beats.first_items(3))
     previous_end = episodes.last().map(previous => previous.span().end)
-    began = onset.find(zone, ripples, candidates[first], period, criteria.min_swing, previous_end)
-    episodes.push(Episode { zone: zone.name, cycles, period, onset: began })
+    began = onset.find(zone, ripples, candidates[first], at_first, criteria.min_swing, previous_end)
+    episodes.push(Episode { zone: zone.name, cycles, period, beats, onset: began })
     first = last + 2
   }
 

@@ -30,6 +30,14 @@ test "a rhythm may drift" {
   expect found(rows) == [(span(100, 202), 4, 31m + 20s)]
 }
 
+test "a rhythm is steady if its cycles' starts are, or their middles" {
+  widths = [2, 18, 2, 18]
+  expect found([0, 1, 2, 3].flat_map(k => swings(100 + k * 20, widths[k] * 2, 1)))
+    == [(span(100, 178), 4, 20m)]
+  expect found([0, 1, 2, 3].flat_map(k => swings(100 + k * 20 - widths[k] / 2, widths[k] * 2, 1)))
+    == [(span(99, 169), 4, 17m + 20s)]
+}
+
 test "a rhythm that only looks uneven because of sampling is steady" {
   starts = [100, 115, 140, 155, 180]
   rows = List

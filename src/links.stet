@@ -14,6 +14,13 @@ fn periods_match(a: Duration, b: Duration, tolerance: Tolerance) -> Bool {
   max(a, b) * 100 <= min(a, b) * (100 + tolerance)
 }
 
+// A rhythm may change as it goes on. A zone that joins late or drops out early then has another
+// mean period than the rest, though it kept time with them for as long as it swung.
+fn rhythms_match(a: Episode, b: Episode, tolerance: Tolerance) -> Bool {
+  periods_match(a.period, b.period, tolerance)
+    or periods_match(a.period_alongside(b), b.period_alongside(a), tolerance)
+}
+
 spec fn have_one_supply(a: Episode, b: Episode, greenhouse: Greenhouse) -> Bool {
   greenhouse.zones.get(a.zone) is some(one)
     and greenhouse.zones.get(b.zone) is some(other)
@@ -26,8 +33,8 @@ pub fn are_linked(a: Episode, b: Episode, greenhouse: Greenhouse, tolerance: Tol
   }
 
   a.zone != b.zone
-    and periods_match(a.period, b.period, tolerance)
     and extent(a).overlaps(extent(b))
+    and rhythms_match(a, b, tolerance)
     and greenhouse.share_a_supply(a.zone, b.zone)
 }
 

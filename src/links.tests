@@ -1,4 +1,6 @@
-import ./helpers { at, episode_of }
+import ./criteria { Criteria }
+import ./greenhouse { Zone }
+import ./helpers { at, episode_of, log_of, swings }
 import ./input
 import ./onset { Onset }
 
@@ -29,6 +31,16 @@ test "the periods have to match" {
   expect grouped([episode_of("a", 0, 50), episode_of("b", 0, 62)]) == ["a", "b"]
 }
 
+test "a rhythm that slows down is compared as it was at the time" {
+  rows = [0, 20, 40, 60, 80, 108, 148, 188, 228].flat_map(start => swings(start, 16, 1))
+  valve = log_of([(-600, 30)] + rows)
+  slowing = episodes.find(Zone { name: "a", valve }, Criteria {})
+  expect grouped(slowing + [episode_of("b", 10, 20)]) == ["ab"]
+  expect grouped(slowing + [episode_of("b", 150, 40)]) == ["ab"]
+  expect grouped(slowing + [episode_of("b", 150, 20)]) == ["a", "b"]
+  expect grouped(slowing + [episode_of("b", -40, 40)]) == ["b", "a"]
+}
+
 test "the episodes have to overlap" {
   expect grouped([episode_of("b", 50), episode_of("a", 0)]) == ["ab"]
   expect grouped([episode_of("b", 51), episode_of("a", 0)]) == ["a", "b"]
@@ -51,11 +63,11 @@ fn model_links(one: Swing, other: Swing) -> Bool {
     and ["abx", "xcd"].any(pipe => pipe.contains(one.bay.name) and pipe.contains(other.bay.name))
 }
 
-test "the groups match a simple model" (swings: List<Swing>) {
-  found = swings.map(s => episode_of(s.bay.name, s.start, if s.is_slow { 40 } else { 20 }))
-  var labels = List.filled_by(swings.size, i => i)
-  for i, one in swings {
-    for j, other in swings {
+test "the groups match a simple model" (planted: List<Swing>) {
+  found = planted.map(s => episode_of(s.bay.name, s.start, if s.is_slow { 40 } else { 20 }))
+  var labels = List.filled_by(planted.size, i => i)
+  for i, one in planted {
+    for j, other in planted {
       if not model_links(one, other) { continue }
       (kept, merged) = (labels[i], labels[j])
       labels = labels.map(label => if label == merged { kept } else { label })
@@ -63,7 +75,7 @@ test "the groups match a simple model" (swings: List<Swing>) {
   }
 
   names = found.map(episode => "{episode}")
-  expected = List.filled_by(swings.size, i => i).group_by(i => labels[i]).values()
+  expected = List.filled_by(planted.size, i => i).group_by(i => labels[i]).values()
   expect group(found, pipes(), 20).map(members => members.map(e => "{e}").sorted()).sorted()
     == expected.map(members => members.map(i => names[i]).sorted()).sorted()
 }

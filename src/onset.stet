@@ -74,14 +74,21 @@ fn first_ripple(ripples: [Cycle], floor: Moment, before: Moment, period: Duratio
 
 // The smallest ripples are only taken for the swing's beginning if they began shortly before it.
 // Ones that go back further are the valve's ordinary jitter.
-fn Ripples.first_sign(self, floor: Moment, before: Moment, period: Duration) -> Moment {
+fn Ripples.first_sign(self, log: Log, floor: Moment, before: Moment, period: Duration) -> Moment {
   plain = first_ripple(@half_size, floor, before, period)
   long_ago = plain - period * 3
   faint = first_ripple(@quarter_size, long_ago, plain, period)
   seen = if faint > long_ago { faint } else { plain }
+  if seen == before { return before }
+
+  // A log that leaves out small moves may show the half cycle before as just one of them. That's
+  // only a sign in a valve that was still until then.
+  row = max(log.readings.partition_point(reading => reading.at < seen - period * 3 / 4), 1)
+  was_still = not log.is_sampled and log.readings[row].at - log.readings[row - 1].at > period
+  moved = if was_still { min(seen, log.readings[row].at) } else { seen }
 
   // A ripple is seen near its peak, up to a quarter of a period after it began.
-  if seen < before { seen - (period / 4).round_up(1m) } else { before }
+  moved - (period / 4).round_up(1m)
 }
 
 // Returns the start of a gap in the samples that could hide a cycle, if one ends within a period
@@ -117,9 +124,9 @@ pub fn find(
 
   log_start = zone.valve.readings[0].at
   floor = min(previous_end else log_start, hidden)
-  var earliest = min(ripples.first_sign(floor, stroke.start, period), hidden)
+  var earliest = min(ripples.first_sign(zone.valve, floor, stroke.start, period), hidden)
   while earliest > floor and hiding_gap(zone.valve, earliest, period) is some(gap_start) {
-    earliest = ripples.first_sign(floor, gap_start, period)
+    earliest = ripples.first_sign(zone.valve, floor, gap_start, period)
   }
 
   Onset {

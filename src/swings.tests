@@ -11,7 +11,8 @@ type PeriodMinutes = Int where 20 <= it <= 90
 type Interval = Int where 1 <= it <= 5
 type Start = Int where 180 <= it <= 420  // Before, during or after the scheduled change.
 type Lag = Int where 0 <= it <= 90
-type Step = Int where 1 <= it <= 5  // The smallest move that gets a row.
+type Drift = Int where -20 <= it <= 20  // How much longer each cycle is than the last, in percent.
+type Step = Int where 1 <= it <= 5      // The smallest move that gets a row.
 type Logging = samples | movements(Step)
 
 data Wave {
@@ -23,7 +24,26 @@ data Wave {
   logging: Logging = :samples,
 }
 
-data Scene { lead: Wave, follow: Wave, start: Start, period: PeriodMinutes, interval: Interval }
+data Scene {
+  lead: Wave,
+  follow: Wave,
+  start: Start,
+  period: PeriodMinutes,  // That of the starter's first cycle.
+  interval: Interval,
+  drift: Drift = 0,
+}
+
+// Every zone keeps to the rhythm that the swing has at the time.
+fn Scene.period_at(self, minute: Int) -> Int {
+  (@period + (minute - @start) * @drift / 100).clamp(20, 90)
+}
+
+// Returns when each cycle begins for a zone that joins at `start`, and then when the last one ends.
+fn Scene.beats(self, start: Int) -> List<Int> {
+  var beats: List<Int> = [start]
+  for k in 0..10 { beats.push(beats[k] + @period_at(beats[k])) }
+  beats
+}
 
 fn only_moves(rows: [(Int, Int)], step: Step) -> List<(Int, Int)> {
   var moves = List<(Int, Int)>()
@@ -38,9 +58,11 @@ fn only_moves(rows: [(Int, Int)], step: Step) -> List<(Int, Int)> {
 fn Scene.zone(self, name: Str, wave: Wave, start: Int) -> Zone {
   interval = if wave.logging is :samples { @interval } else { 1 }
   var rng = random.new(start + wave.amplitude)
-  rows = List.filled_by((start + 10 * @period) / interval, k => {
+  beats = @beats(start)
+  rows = List.filled_by(beats[10] / interval, k => {
     minute = k * interval
-    periods = F64(minute - start) / F64(@period)
+    done = beats.find_last_where(beat => beat <= minute) else 0
+    periods = F64(done) + F64(minute - beats[done]) / F64(beats[done + 1] - beats[done])
     sine = (periods * tau).sin()
     shape = if not wave.is_square { sine } else if sine >= 0.0 { 1.0 } else { -1.0 }
     strength = if periods < 0.0 {
@@ -62,9 +84,12 @@ fn Scene.zone(self, name: Str, wave: Wave, start: Int) -> Zone {
   Zone { name, supplies: ["north"], valve: log_of(logged), schedule: daily([360], 20) }
 }
 
-fn Scene.swings(self, lag: Int) -> List<Swing> {
-  zones = [@zone("follower", @follow, @start + lag), @zone("starter", @lead, @start)]
+fn swings_in(zones: [Zone]) -> List<Swing> {
   find(Greenhouse { zones: Map.of(zones, zone => (zone.name, zone)) }, Criteria {})
+}
+
+fn Scene.swings(self, lag: Int) -> List<Swing> {
+  swings_in([@zone("follower", @follow, @start + lag), @zone("starter", @lead, @start)])
 }
 
 test "the zone that really started is never cleared" (scene: Scene, lag: Lag) {
@@ -75,8 +100,19 @@ test "the zone that really started is never cleared" (scene: Scene, lag: Lag) {
 
 test "a starter that's well ahead is named" (scene: Scene) {
   // That leaves it time to grow, and to wait out the scheduled change, in which nothing counts.
-  [swing] = scene.swings(4 * scene.period + 20) else panic("one swing was planted")
+  [swing] =
+    scene.swings(scene.beats(scene.start)[4] - scene.start + 20) else panic("one swing was planted")
   expect swing.suspects == ["starter"]
+}
+
+test "a zone with a rhythm of its own isn't linked" (scene: Scene, lag: Lag) {
+  quick = Scene { ..scene, period: 20 + scene.period / 3, drift: 0 }
+  slow = Scene { ..quick, period: quick.period * 3 / 2 }
+  zones = [
+    quick.zone("a", scene.lead, scene.start),
+    slow.zone("b", scene.follow, scene.start + lag),
+  ]
+  expect swings_in(zones).map(swing => swing.episodes.size) == [1, 1]
 }
 
 // The search above found these. Each once split a swing, or cleared the zone that started it.
@@ -138,11 +174,13 @@ test "coarse samples, noise and faint beginnings don't mislead it" {
 }
 
 // Each of these once blamed a follower whose valve jumped, and so could be timed exactly.
-test "a stroke whose beginning is hidden doesn't clear the starter" {
+test "a beginning that the log hides doesn't clear the starter" {
   sine = Wave { amplitude: 45, noise: 1, is_square: false, opens_first: false, grows: false }
   jump = Wave { ..sine, is_square: true, noise: 0, logging: :movements(1) }
   coarse = Wave { ..sine, noise: 2, opens_first: true, grows: true, logging: :movements(4) }
+  faint = Wave { ..sine, amplitude: 15, grows: true, logging: :movements(4) }
   cases = [
+    (Scene { lead: faint, follow: jump, start: 300, period: 20, interval: 1, drift: -1 }, 0),
     (Scene { lead: coarse, follow: jump, start: 199, period: 67, interval: 1 }, 0),
     (
       Scene { lead: Wave { ..sine, noise: 0 }, follow: jump, start: 379, period: 64, interval: 5 },
@@ -154,6 +192,36 @@ test "a stroke whose beginning is hidden doesn't clear the starter" {
     [swing] = scene.swings(lag) else panic("one swing was planted")
     expect swing.role("starter") is :may_have_started
   }
+}
+
+// Each of these once came out as two swings, one of which the follower was said to have started.
+test "a rhythm that changes doesn't cut a follower off from its starter" {
+  sine = Wave { amplitude: 18, noise: 2, is_square: false, opens_first: false, grows: false }
+  square = Wave { amplitude: 28, noise: 1, is_square: true, opens_first: true, grows: true }
+  coarse = Wave { ..sine, amplitude: 15, noise: 1, opens_first: true, logging: :movements(5) }
+  clean = Wave { ..square, noise: 0, opens_first: false, logging: :movements(4) }
+  plain = Wave { ..sine, amplitude: 15, noise: 0 }
+  faint = Wave { ..plain, grows: true, logging: :movements(4) }
+  smooth = Wave { ..plain, amplitude: 20, logging: :movements(1) }
+  noisy = Wave { ..sine, amplitude: 16, is_square: true }
+  cases = [
+    (Scene { lead: smooth, follow: noisy, start: 182, period: 20, interval: 3, drift: 2 }, 101),
+    (Scene { lead: plain, follow: faint, start: 180, period: 20, interval: 1, drift: 13 }, 115),
+    (Scene { lead: clean, follow: clean, start: 180, period: 30, interval: 1, drift: 10 }, 160),
+    (Scene { lead: sine, follow: square, start: 303, period: 55, interval: 5, drift: -9 }, 214),
+    (Scene { lead: coarse, follow: clean, start: 338, period: 67, interval: 3, drift: -18 }, 225),
+  ]
+
+  for (scene, lag) in cases {
+    expect scene.swings(lag).map(swing => swing.suspects) == [["starter"]]
+  }
+}
+
+test "a follower's jitter isn't taken for its beginning" {
+  lead = Wave { amplitude: 15, noise: 0, is_square: false, opens_first: false, grows: false }
+  follow = Wave { ..lead, amplitude: 16, noise: 2, grows: true, logging: :movements(3) }
+  scene = Scene { lead, follow, start: 182, period: 21, interval: 1, drift: 18 }
+  expect scene.swings(128).map(swing => swing.suspects) == [["starter"]]
 }
 
 data Row { is_figs: Bool, wait: u8, position: u8 }

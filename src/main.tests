@@ -67,6 +67,21 @@ test "the starter is told from its follower" with scenarios {
   })
 }
 
+test "the lead is over the follower that may have begun soonest" with scenarios {
+  with_logs(() => {
+    write_file("logs/layout.csv", "zone,supply\nbasil,north\nfigs,north\nmint,north\n")
+
+    // Basil is the first follower to swing fully, but mint had a small cycle before that.
+    write_valves(
+      valve_rows("figs", swings(100, 20, 4))
+        + valve_rows("basil", swings(120, 20, 3))
+        + valve_rows("mint", [(110, 42), (120, 30)] + swings(130, 20, 3))
+    )
+
+    expect run_command("logs").stdout.contains("Likely starter: figs, at least 5m ahead of mint.\n")
+  })
+}
+
 test "no starter is named if the onsets are too close" with scenarios {
   with_logs(() => {
     write_valves(valve_rows("basil", swings(1401, 20, 3)) + valve_rows("figs", swings(1400, 20, 3)))

@@ -23,7 +23,7 @@ pub fn Ripples.new(log: Log, min_swing: Travel) -> Ripples {
 data Stroke {
   start: Moment,
   end: Moment,           // When it had gone a whole swing.
-  hidden_start: Moment,  // When it began, if that was with moves too small to get a row.
+  hidden_start: Moment,  // When it began, if that was with moves too small for the log to show.
 }
 
 // Times the cycle's first stroke. The cycle's own span won't do, since a wide stroke is mostly over
@@ -55,8 +55,17 @@ fn first_stroke(
   shown = readings[from + still + 1].at
   start = log.move_began(from + still + 1) - ((end - shown) / 3).round_up(1m)
 
-  // A log that leaves out small moves may not show the stroke until it's up to half done.
-  hidden_start = if log.is_sampled { start } else { min(start, shown - (end - shown)) }
+  // A log that leaves out small moves may not show the stroke until it's up to half done. In a
+  // sampled one, what looks like a jump may have been under way at the sample before.
+  near_rest = readings[from + still].at
+  hidden_start = if not log.is_sampled {
+    min(start, shown - (end - shown))
+  } else if shown == end and travels[still] > 0 {
+    near_rest - ((end - near_rest) / 3).round_up(1m)
+  } else {
+    start
+  }
+
   Stroke { start, end, hidden_start }
 }
 

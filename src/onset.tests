@@ -26,6 +26,10 @@ test "a sampled start lies between two samples" {
   expect onset_of(sampled(swings(102, 20, 3))) == between(100, 105)
 }
 
+test "a sample that's just off its rest may show a stroke under way" {
+  expect onset_of(sampled([(99, 34)] + swings(102, 20, 3))) == between(98, 105)
+}
+
 test "a wide stroke is timed from its beginning" {
   ramp = [(0, 0), (90, 2), (92, 10), (94, 25), (96, 45), (98, 60)]
   expect onset_of(ramp + swings(100, 40, 3)) == between(90, 94)

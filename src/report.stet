@@ -73,11 +73,8 @@ fn verdict(swing: Swing) -> Text {
   [starter] = swing.suspects
     else return "No starter named: the onsets of {show_names(swing.suspects)} are too close to order."
 
-  followers = swing.episodes.filter(episode => episode.zone != starter)
-  next = followers.min_by(episode => episode.onset.earliest)
-    else return "Likely starter: {starter}. No other zone followed."
-  lead = clock.show_length(next.onset.earliest - swing.span().start)
-  "Likely starter: {starter}, at least {lead} ahead of {next.zone}."
+  lead = swing.lead else return "Likely starter: {starter}. No other zone followed."
+  "Likely starter: {starter}, at least {clock.show_length(lead.length)} ahead of {lead.over}."
 }
 
 fn disturbance_line(zone: Zone, onset: Onset, criteria: Criteria) -> Text {

@@ -56,3 +56,28 @@ pub fn suspects(group: [Episode], too_close: Window) -> List<Text> {
 
   zones
 }
+
+// How far the starter was ahead of the next zone, at the least.
+pub data Lead { over: Text, length: Duration }
+
+// Says that no other zone's onset range begins sooner than `lead.length` after `first`'s ends, and
+// that the zone which is named begins just then.
+pub spec fn is_lead(lead: Lead, first: Episode, group: [Episode]) -> Bool {
+  lead.over != first.zone
+    and (every other in group {
+      other.zone == first.zone or other.onset.earliest - first.onset.latest >= lead.length
+    })
+    and any next in group {
+      next.zone == lead.over and next.onset.earliest - first.onset.latest == lead.length
+    }
+}
+
+// Returns none if no other zone swung.
+pub fn lead(first: Episode, group: [Episode]) -> Lead? {
+  claim (result is none) == every other in group { other.zone == first.zone }
+  claim if result is some(found) { is_lead(found, first, group) }
+
+  followers = group.filter(episode => episode.zone != first.zone)
+  next = try followers.min_by(episode => episode.onset.earliest)
+  Lead { over: next.zone, length: next.onset.earliest - first.onset.latest }
+}

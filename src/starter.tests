@@ -26,3 +26,8 @@ test "a zone whose onset is uncertain stays a suspect" {
 test "the first zone's own uncertainty doesn't matter" {
   expect suspects([began("a", 0, 10, true), began("a", 0, 90), began("b", 20, 20)], 2m) == ["a"]
 }
+
+test "the lead is over the zone that may have begun soonest, not the first that surely had" {
+  group = [began("a", 5, 10), began("b", 20, 20), began("c", 15, 40), began("a", 12, 90)]
+  expect lead(group[0], group) == Lead { over: "c", length: 5m }
+}

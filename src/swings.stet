@@ -4,12 +4,13 @@ import ./criteria { Criteria }
 import ./episodes { Episode }
 import ./greenhouse { Greenhouse }
 import ./links
-import ./starter
+import ./starter { Lead }
 
 // A group of linked episodes, or one that has no links.
 pub data Swing {
   episodes: List<Episode>,  // In order of their onsets.
   suspects: List<Text>,     // The zones that may have started it. If there's just one, it did.
+  lead: Lead?,              // The starter's, if one is named and another zone followed it.
   supplies: List<Text>,     // The pipes that feed more than one of its zones.
 } where not episodes.is_empty() and not suspects.is_empty()
 
@@ -42,8 +43,10 @@ pub fn find(greenhouse: Greenhouse, criteria: Criteria) -> List<Swing> {
 
   swings = links.group(found, greenhouse, criteria.tolerance).map(members => {
     group = members.sorted_by(episode => (episode.onset.latest, episode.zone))
+    suspects = starter.suspects(group, criteria.too_close)
     Swing {
-      suspects: starter.suspects(group, criteria.too_close),
+      lead: if suspects.size == 1 { starter.lead(group[0], group) } else { none },
+      suspects,
       supplies: shared_supplies(group, greenhouse),
       episodes: group,
     }

@@ -105,6 +105,31 @@ test "a starter that's well ahead is named" (scene: Scene) {
   expect swing.suspects == ["starter"]
 }
 
+data Follower { wave: Wave, lag: Lag }
+type Followers = List<Follower> where 1 <= it.size <= 4
+
+test "among several followers, none is blamed and no lead is overstated" (
+  scene: Scene,
+  followers: Followers,
+) {
+  var zones = List<Zone>()
+  for k, follower in followers {
+    zones.push(scene.zone("follower {k}", follower.wave, scene.start + follower.lag))
+  }
+
+  zones.push(scene.zone("starter", scene.lead, scene.start))
+  [swing] = swings_in(zones) else panic("one swing was planted")
+  expect Set.of(swing.episodes.map(episode => episode.zone)).size == zones.size
+  expect swing.suspects.has("starter")
+  if swing.lead is some(lead) {
+    for Follower { wave, lag } in followers {
+      // Noise, or a step that's too small to log, can hide the first of a gradual beginning.
+      hidden = if wave.is_square { 0s } else { 2m }
+      expect lead.length <= lag * 1m + hidden
+    }
+  }
+}
+
 test "a zone with a rhythm of its own isn't linked" (scene: Scene, lag: Lag) {
   quick = Scene { ..scene, period: 20 + scene.period / 3, drift: 0 }
   slow = Scene { ..quick, period: quick.period * 3 / 2 }

@@ -8,6 +8,8 @@
   given. It's at least 2, since a single cycle isn't repeated and has no rhythm.
 - **How far up the pipes does a shared supply go?** Every zone shares the spring in the end. Here,
   two zones share a supply only if layout.csv names the same one for both.
+- **What's "preceding" when an onset is a range?** An event inside the range may have come before
+  the real onset or after it. It's reported, but never one that's clearly after the swing's start.
 - **The thresholds are guesses,** made without a real greenhouse's logs. Most are options.
 
 ## Rules that must always hold
@@ -39,6 +41,8 @@
   pace. Its moves may then have come at any time since the row before.
 - Only the zone's own events and those of the whole greenhouse can be its disturbance. The one
   closest to the start of the onset's range is reported, with any scheduled change.
+- If no starter is named, each suspect gets its own disturbance. Its onset's range is cut off for
+  this at `--too-close` after the swing's start.
 - A sign of sticking has to show in half of an episode's cycles. One is a valve that rests part
   open for a quarter of a period, while the temperature drifts by 0.3 °C, and then jumps. The other
   is a temperature that doesn't follow the valve by 0.3 °C within a period.

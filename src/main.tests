@@ -128,6 +128,45 @@ test "a disturbance has to have reached the starter" with scenarios {
   })
 }
 
+fn write_events(rows: [(Int, Str)]) {
+  lines = rows.map(((minute, zone)) => "{clock.show(at(minute))},{zone},vent,opened\n")
+  write_file("logs/events.csv", "time,zone,device,action\n{lines.join("")}")
+}
+
+test "each suspect's disturbance goes by its own onset" with scenarios {
+  with_logs(() => {
+    write_valves(valve_rows("basil", swings(102, 20, 3)) + valve_rows("figs", swings(100, 20, 3)))
+    write_events([(71, "basil"), (101, "figs")])
+    expect run_command("logs").stdout.contains("""
+      are too close to order.
+        Disturbance in figs: none in the 30m before.
+        Disturbance in basil: none in the 30m before.
+      """)
+
+    write_events([(70, "figs"), (101, "basil")])
+    expect run_command("logs").stdout.contains("""
+      are too close to order.
+        Disturbance in figs: vent opened at 01:10.
+        Disturbance in basil: vent opened at 01:41.
+      """)
+  })
+}
+
+test "what happened once the swing was under way isn't its disturbance" with scenarios {
+  with_logs(() => {
+    // Basil's onset is anywhere from 01:35 to 02:20, but figs was swinging by 01:40.
+    faint = [(100, 42), (110, 30), (120, 42), (130, 30)]
+    write_valves(
+      valve_rows("basil", faint + swings(140, 20, 3)) + valve_rows("figs", swings(100, 20, 5))
+    )
+
+    write_events([(103, "basil")])
+    expect run_command("logs").stdout.contains("Disturbance in basil: none in the 30m before.")
+    write_events([(102, "basil")])
+    expect run_command("logs").stdout.contains("Disturbance in basil: vent opened at 01:42.")
+  })
+}
+
 test "a valve's range takes in the troughs between its cycles" with scenarios {
   with_logs(() => {
     rows = [100, 120, 140].flat_map(t => [(t, 70), (t + 8, 40), (t + 12, 5), (t + 16, 40)])

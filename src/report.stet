@@ -2,7 +2,7 @@
 import unicode
 import ./clock
 import ./criteria { Criteria }
-import ./disturbance
+import ./disturbance { Disturbance }
 import ./episodes { Episode }
 import ./greenhouse { Greenhouse, Zone }
 import ./onset { Onset }
@@ -77,11 +77,10 @@ fn verdict(swing: Swing) -> Text {
   "Likely starter: {starter}, at least {clock.show_length(lead.length)} ahead of {lead.over}."
 }
 
-fn disturbance_line(zone: Zone, onset: Onset, criteria: Criteria) -> Text {
-  found = disturbance.find(zone, onset, criteria.lookback)
+fn disturbance_line(found: Disturbance, start: Moment, criteria: Criteria) -> Text {
   var causes = List<Text>()
   if found.event is some(event) {
-    causes.push("{event.device.name} {event.action} at {clock.show_near(event.at, onset.latest)}")
+    causes.push("{event.device.name} {event.action} at {clock.show_near(event.at, start)}")
   }
 
   if found.is_after_scheduled_change { causes.push("a scheduled change") }
@@ -89,7 +88,7 @@ fn disturbance_line(zone: Zone, onset: Onset, criteria: Criteria) -> Text {
     causes.push("none in the {clock.show_length(criteria.lookback)} before")
   }
 
-  "Disturbance in {zone.name}: {show_names(causes)}."
+  "Disturbance in {found.zone}: {show_names(causes)}."
 }
 
 fn show_sign(sign: Sign, cycles: Int) -> Text {
@@ -144,12 +143,7 @@ fn describe(number: Int, swing: Swing, greenhouse: Greenhouse, criteria: Criteri
   span = swing.span()
   pipes = if swing.supplies.is_empty() { "" } else { ", on {show_names(swing.supplies)}" }
   var lines: List<Text> = [verdict(swing)]
-  for name in swing.suspects {
-    first = swing.episodes.first_where(episode => episode.zone == name)
-      else panic("a suspect has an episode")
-    lines.push(disturbance_line(greenhouse.zones[name], first.onset, criteria))
-  }
-
+  for found in swing.disturbances { lines.push(disturbance_line(found, span.start, criteria)) }
   lines.append(sticking_lines(swing, greenhouse, criteria))
   lines.push("\n{episode_table(swing, greenhouse)}")
   "Swing {number}: {clock.show(span.start)} to {clock.show_near(span.end, span.start)}{pipes}\n"

@@ -1,17 +1,20 @@
 // Puts the steps together, from a greenhouse's logs to its swings.
 import ./clock { Span }
 import ./criteria { Criteria }
+import ./disturbance { Disturbance }
 import ./episodes { Episode }
-import ./greenhouse { Greenhouse }
+import ./greenhouse { Greenhouse, Zone }
 import ./links
+import ./onset { Onset }
 import ./starter { Lead }
 
 // A group of linked episodes, or one that has no links.
 pub data Swing {
-  episodes: List<Episode>,  // In order of their onsets.
-  suspects: List<Text>,     // The zones that may have started it. If there's just one, it did.
-  lead: Lead?,              // The starter's, if one is named and another zone followed it.
-  supplies: List<Text>,     // The pipes that feed more than one of its zones.
+  episodes: List<Episode>,          // In order of their onsets.
+  suspects: List<Text>,             // The zones that may have started it. If just one, it did.
+  lead: Lead?,                      // The starter's, if one is named and another zone followed it.
+  disturbances: List<Disturbance>,  // One for each suspect.
+  supplies: List<Text>,             // The pipes that feed more than one of its zones.
 } where not episodes.is_empty() and not suspects.is_empty()
 
 pub type Role = alone | started | may_have_started | followed
@@ -36,6 +39,30 @@ fn shared_supplies(group: [Episode], greenhouse: Greenhouse) -> List<Text> {
   zones_fed.keys().filter(supply => zones_fed[supply] > 1).sorted()
 }
 
+// Says that the disturbance was looked for before the zone's own first onset, and no later than can
+// be told apart from the start of the swing.
+spec fn explains(found: Disturbance, zone: Zone, group: [Episode], criteria: Criteria) -> Bool {
+  own = group.first_where(episode => episode.zone == zone.name) else return false
+  limit = group[0].onset.latest + criteria.too_close
+  found.is_from(
+    zone,
+    min(own.onset.earliest, limit) - criteria.lookback,
+    min(own.onset.latest, limit),
+  )
+}
+
+// Looks for what set the swing off, supposing that this zone started it. It then can't have begun
+// clearly later than the first zone that's known to have been swinging.
+fn disturbance_in(zone: Zone, group: [Episode], criteria: Criteria) -> Disturbance {
+  claim explains(result, zone, group, criteria)
+
+  own = group.first_where(episode => episode.zone == zone.name)
+    else panic("a suspect has an episode")
+  limit = group[0].onset.latest + criteria.too_close
+  onset = Onset { earliest: min(own.onset.earliest, limit), latest: min(own.onset.latest, limit) }
+  disturbance.find(zone, onset, criteria.lookback)
+}
+
 // Returns the swings, oldest first.
 pub fn find(greenhouse: Greenhouse, criteria: Criteria) -> List<Swing> {
   var found = List<Episode>()
@@ -46,6 +73,7 @@ pub fn find(greenhouse: Greenhouse, criteria: Criteria) -> List<Swing> {
     suspects = starter.suspects(group, criteria.too_close)
     Swing {
       lead: if suspects.size == 1 { starter.lead(group[0], group) } else { none },
+      disturbances: suspects.map(name => disturbance_in(greenhouse.zones[name], group, criteria)),
       suspects,
       supplies: shared_supplies(group, greenhouse),
       episodes: group,

@@ -1,4 +1,6 @@
 // Groups the episodes that belong to one swing, because they share a supply and a rhythm.
+part proofs/links
+
 import ./clock { Span }
 import ./criteria { Tolerance }
 import ./episodes { Episode }
@@ -82,18 +84,33 @@ pub fn group(
 ) -> List<List<Episode>> {
   claim every members in result { not members.is_empty() and is_connected(members, greenhouse) }
 
+  // No episode is lost, repeated or made up.
+  claim is_permutation(result.flat_map(members => members), unsorted)
+
   found = unsorted.sorted_by(episode => (extent(episode).start, episode.zone))
   links = neighbors(found, greenhouse, tolerance)
   var groups = List<List<Episode>>(), is_placed = List.filled(found.size, false)
+  proof all_marked(found, is_placed)
   for first in 0..found.size {
+    invariant is_placed.size == found.size and every i in 0..first { is_placed[i] }
+    invariant are_placed(groups.flat_map(members => members), found, is_placed)
+
     if is_placed[first] { continue }
+    spec done = groups.flat_map(members => members)
+    proof place(done, found, is_placed, first)
     is_placed[first] = true
     var indexes: List<Int> = [first], members: List<Episode> = [found[first]], visited = 0
     while visited < indexes.size {
       invariant stand_for(indexes, members, found) and is_connected(members, greenhouse)
+      invariant is_placed.size == found.size and every i in 0..=first { is_placed[i] }
+      invariant are_placed(done + members, found, is_placed)
 
       for neighbor in links[indexes[visited]] {
+        invariant is_placed.size == found.size and every i in 0..=first { is_placed[i] }
+        invariant are_placed(done + members, found, is_placed)
+
         if is_placed[neighbor] { continue }
+        proof place(done + members, found, is_placed, neighbor)
         is_placed[neighbor] = true
         indexes.push(neighbor)
         members.push(found[neighbor])
@@ -105,5 +122,6 @@ pub fn group(
     groups.push(members)
   }
 
+  proof all_marked(found, is_placed)
   groups
 }

@@ -1,0 +1,46 @@
+// Lemmas for the proofs of links.stet.
+part of links
+
+// Returns the episodes whose mark is set.
+spec fn marked(found: [Episode], marks: [Bool]) -> [Episode] {
+  if found.is_empty() or marks.size != found.size { return [] }
+  last = found.size - 1
+  marked(found[..last], marks[..last]) + if marks[last] { [found[last]] } else { [] }
+}
+
+// Says that `placed` has each marked episode once, and no others.
+spec fn are_placed(placed: [Episode], found: [Episode], marks: [Bool]) -> Bool {
+  is_permutation(placed, marked(found, marks))
+}
+
+proof fn mark(found: [Episode], marks: [Bool], at: Int) {
+  require marks.size == found.size, 0 <= at < marks.size, not marks[at]
+  claim is_permutation(
+    marked(found, marks.with_item_at(at, true)),
+    marked(found, marks) + [found[at]],
+  )
+
+  last = found.size - 1
+  if at < last {
+    mark(found[..last], marks[..last], at)
+    prove marks.with_item_at(at, true)[..last] == marks[..last].with_item_at(at, true)
+  } else {
+    prove marks.with_item_at(at, true)[..last] == marks[..last]
+  }
+}
+
+proof fn place(placed: [Episode], found: [Episode], marks: [Bool], at: Int) {
+  require marks.size == found.size, 0 <= at < marks.size, not marks[at]
+  require are_placed(placed, found, marks)
+  claim are_placed(placed + [found[at]], found, marks.with_item_at(at, true))
+
+  mark(found, marks, at)
+}
+
+proof fn all_marked(found: [Episode], marks: [Bool]) {
+  require marks.size == found.size
+  claim if marks.all(is_marked => is_marked) { marked(found, marks) == found }
+  claim if marks.all(is_marked => not is_marked) { marked(found, marks).is_empty() }
+
+  if not found.is_empty() { all_marked(found[..found.size - 1], marks[..found.size - 1]) }
+}

@@ -29,10 +29,25 @@ spec fn have_one_supply(a: Episode, b: Episode, greenhouse: Greenhouse) -> Bool 
     and any supply in one.supplies { other.supplies.has(supply) }
 }
 
+// Says that two zones on one supply were swinging at the same time, to the same rhythm.
+pub spec fn belong_together(
+  a: Episode,
+  b: Episode,
+  greenhouse: Greenhouse,
+  tolerance: Tolerance,
+) -> Bool {
+  opaque
+
+  a.zone != b.zone
+    and have_one_supply(a, b, greenhouse)
+    and a.onset.earliest <= b.span().end
+    and b.onset.earliest <= a.span().end
+    and rhythms_match(a, b, tolerance)
+}
+
 pub fn are_linked(a: Episode, b: Episode, greenhouse: Greenhouse, tolerance: Tolerance) -> Bool {
-  claim if result {
-    have_one_supply(a, b, greenhouse) and have_one_supply(b, a, greenhouse)
-  }
+  claim result == belong_together(a, b, greenhouse, tolerance)
+  claim result == belong_together(b, a, greenhouse, tolerance)
 
   a.zone != b.zone
     and extent(a).overlaps(extent(b))
@@ -42,16 +57,45 @@ pub fn are_linked(a: Episode, b: Episode, greenhouse: Greenhouse, tolerance: Tol
 
 // Returns the indexes that each episode is linked to. The episodes are in order of their starts.
 fn neighbors(found: [Episode], greenhouse: Greenhouse, tolerance: Tolerance) -> List<List<Int>> {
+  proved require every i, earlier in found {
+    every j in i..found.size { earlier.onset.earliest <= found[j].onset.earliest }
+  }
+
   claim result.size == found.size
   claim every i, linked in result {
     every j in linked {
-      0 <= j < found.size and have_one_supply(found[i], found[j], greenhouse)
+      0 <= j < found.size and belong_together(found[i], found[j], greenhouse, tolerance)
+    }
+  }
+
+  claim every i, linked in result {
+    every j, other in found {
+      if belong_together(found[i], other, greenhouse, tolerance) { linked.has(j) }
     }
   }
 
   var links = List.filled(found.size, List<Int>())
   for i, episode in found {
+    invariant links.size == found.size
+    invariant every a, linked in links {
+      every b, other in found {
+        if min(a, b) < i and belong_together(found[a], other, greenhouse, tolerance) {
+          linked.has(b)
+        }
+      }
+    }
+
     for j in i + 1..found.size {
+      invariant links.size == found.size
+      invariant every a, linked in links {
+        every b, other in found {
+          if (min(a, b) < i or (min(a, b) == i and max(a, b) < j))
+              and belong_together(found[a], other, greenhouse, tolerance) {
+            linked.has(b)
+          }
+        }
+      }
+
       if extent(found[j]).start > extent(episode).end { break }
       if are_linked(episode, found[j], greenhouse, tolerance) {
         links[i].push(j)
@@ -63,10 +107,24 @@ fn neighbors(found: [Episode], greenhouse: Greenhouse, tolerance: Tolerance) -> 
   links
 }
 
-// Says that each episode shares a supply with one before it, so that pipes connect them all.
-spec fn is_connected(group: [Episode], greenhouse: Greenhouse) -> Bool {
+// Says that each episode belongs with one before it, so that pipes and rhythms connect them all.
+pub spec fn is_connected(group: [Episode], greenhouse: Greenhouse, tolerance: Tolerance) -> Bool {
   every k in 1..group.size {
-    any m in 0..k { have_one_supply(group[m], group[k], greenhouse) }
+    any m in 0..k { belong_together(group[m], group[k], greenhouse, tolerance) }
+  }
+}
+
+// Says that the group has each of the episodes that belongs with one of its own.
+pub spec fn is_whole(
+  group: [Episode],
+  found: [Episode],
+  greenhouse: Greenhouse,
+  tolerance: Tolerance,
+) -> Bool {
+  every member in group {
+    every other in found {
+      if belong_together(member, other, greenhouse, tolerance) { group.has(other) }
+    }
   }
 }
 
@@ -82,32 +140,54 @@ pub fn group(
   greenhouse: Greenhouse,
   tolerance: Tolerance,
 ) -> List<List<Episode>> {
-  claim every members in result { not members.is_empty() and is_connected(members, greenhouse) }
+  claim every members in result {
+    not members.is_empty() and is_connected(members, greenhouse, tolerance)
+  }
+
+  // No follower is cut off from its starter, to be blamed for a swing of its own.
+  claim every members in result { is_whole(members, unsorted, greenhouse, tolerance) }
 
   // No episode is lost, repeated or made up.
   claim is_permutation(result.flat_map(members => members), unsorted)
 
   found = unsorted.sorted_by(episode => (extent(episode).start, episode.zone))
   links = neighbors(found, greenhouse, tolerance)
+  prove every i, linked in links {
+    every j in linked { links[j].has(i) }
+  }
+
   var groups = List<List<Episode>>(), is_placed = List.filled(found.size, false)
   proof all_marked(found, is_placed)
   for first in 0..found.size {
     invariant is_placed.size == found.size and every i in 0..first { is_placed[i] }
     invariant are_placed(groups.flat_map(members => members), found, is_placed)
+    invariant is_closed(is_placed, links)
+    invariant every members in groups { is_whole(members, found, greenhouse, tolerance) }
 
     if is_placed[first] { continue }
+    spec was_placed = is_placed
     spec done = groups.flat_map(members => members)
     proof place(done, found, is_placed, first)
     is_placed[first] = true
     var indexes: List<Int> = [first], members: List<Episode> = [found[first]], visited = 0
     while visited < indexes.size {
-      invariant stand_for(indexes, members, found) and is_connected(members, greenhouse)
+      invariant stand_for(indexes, members, found) and is_connected(members, greenhouse, tolerance)
       invariant is_placed.size == found.size and every i in 0..=first { is_placed[i] }
       invariant are_placed(done + members, found, is_placed)
+      invariant adds(is_placed, was_placed, indexes)
+      invariant 0 <= visited <= indexes.size and every k in 0..visited {
+        every j in links[indexes[k]] { is_placed[j] }
+      }
 
-      for neighbor in links[indexes[visited]] {
+      for at, neighbor in links[indexes[visited]] {
         invariant is_placed.size == found.size and every i in 0..=first { is_placed[i] }
         invariant are_placed(done + members, found, is_placed)
+        invariant adds(is_placed, was_placed, indexes)
+        invariant visited < indexes.size and every k in 0..visited {
+          every j in links[indexes[k]] { is_placed[j] }
+        }
+
+        invariant every j in links[indexes[visited]][..at] { is_placed[j] }
 
         if is_placed[neighbor] { continue }
         proof place(done + members, found, is_placed, neighbor)
@@ -119,6 +199,24 @@ pub fn group(
       visited += 1
     }
 
+    prove every i in indexes {
+      every j in links[i] { not was_placed[j] }
+    }
+
+    prove every i in indexes {
+      every j in links[i] { indexes.has(j) }
+    }
+
+    prove every k, member in members {
+      every j, other in found {
+        if belong_together(member, other, greenhouse, tolerance) { members.has(other) }
+      }
+    } by {
+      prove if belong_together(member, other, greenhouse, tolerance) { links[indexes[k]].has(j) }
+      prove if links[indexes[k]].has(j) { indexes.has(j) }
+    }
+
+    prove is_whole(members, found, greenhouse, tolerance)
     groups.push(members)
   }
 

@@ -44,3 +44,17 @@ proof fn all_marked(found: [Episode], marks: [Bool]) {
 
   if not found.is_empty() { all_marked(found[..found.size - 1], marks[..found.size - 1]) }
 }
+
+// Says that no link leads from a marked episode to one that isn't.
+spec fn is_closed(marks: [Bool], links: [List<Int>]) -> Bool {
+  marks.size == links.size and every i, linked in links {
+    every j in linked { 0 <= j < marks.size and (not marks[i] or marks[j]) }
+  }
+}
+
+// Says that the indexes are just those that have been marked since `before`.
+spec fn adds(marks: [Bool], before: [Bool], indexes: [Int]) -> Bool {
+  marks.size == before.size
+    and (every i in indexes { 0 <= i < marks.size and not before[i] })
+    and every i, is_marked in marks { is_marked == (before[i] or indexes.has(i)) }
+}

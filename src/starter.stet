@@ -12,11 +12,29 @@ spec fn could_begin(episode: Episode, at: Moment) -> Bool {
   at <= episode.onset.latest and (episode.onset.may_predate_log or episode.onset.earliest <= at)
 }
 
-spec fn leads(first: Episode, group: [Episode], too_close: Window) -> Bool {
+pub spec fn leads(first: Episode, group: [Episode], too_close: Window) -> Bool {
   every other in group {
     other.zone == first.zone
       or (not other.onset.may_predate_log and other.onset.earliest - first.onset.latest > too_close)
   }
+}
+
+// Says that no episode is known to have begun clearly before this one.
+spec fn may_be_first(episode: Episode, group: [Episode], too_close: Window) -> Bool {
+  episode.onset.may_predate_log
+    or every other in group { episode.onset.earliest - other.onset.latest <= too_close }
+}
+
+// Says that these are all of the zones that may have been first, and no others.
+pub spec fn are_suspects(zones: [Text], group: [Episode], too_close: Window) -> Bool {
+  (every episode in group {
+    if may_be_first(episode, group, too_close) { zones.has(episode.zone) }
+  })
+    and every zone in zones {
+      any episode in group {
+        episode.zone == zone and may_be_first(episode, group, too_close)
+      }
+    }
 }
 
 // Returns the zones that may have started the swing: the first that's known to have been swinging,
@@ -24,7 +42,7 @@ spec fn leads(first: Episode, group: [Episode], too_close: Window) -> Bool {
 pub fn suspects(group: [Episode], too_close: Window) -> List<Text> {
   require not group.is_empty()
 
-  claim not result.is_empty()
+  claim not result.is_empty() and are_suspects(result, group, too_close)
   claim (result.size == 1) == any episode in group { leads(episode, group, too_close) }
 
   // Nobody is blamed wrongly: whenever each episode really began, the starter's was well ahead.
@@ -48,6 +66,13 @@ pub fn suspects(group: [Episode], too_close: Window) -> List<Text> {
   var zones: List<Text> = [first.zone]
   for at, episode in group {
     invariant (zones.size == 1) == leads(first, group[..at], too_close)
+    invariant every done in group[..at] {
+      if may_be_first(done, group, too_close) { zones.has(done.zone) }
+    }
+
+    invariant every zone in zones {
+      any own in group { own.zone == zone and may_be_first(own, group, too_close) }
+    }
 
     if not is_clearly_before(first.onset, episode.onset, too_close) {
       zones.push_unique(episode.zone)
@@ -76,6 +101,19 @@ pub spec fn is_lead(lead: Lead, first: Episode, group: [Episode]) -> Bool {
 pub fn lead(first: Episode, group: [Episode]) -> Lead? {
   claim (result is none) == every other in group { other.zone == first.zone }
   claim if result is some(found) { is_lead(found, first, group) }
+
+  // It's never overstated: whenever each episode really began, the starter's was that far ahead.
+  claim if result is some(found) and leads(first, group, 0s) {
+    every other in group {
+      every ours: Moment {
+        every theirs: Moment {
+          if other.zone != first.zone and could_begin(first, ours) and could_begin(other, theirs) {
+            theirs - ours >= found.length
+          }
+        }
+      }
+    }
+  }
 
   followers = group.filter(episode => episode.zone != first.zone)
   next = try followers.min_by(episode => episode.onset.earliest)

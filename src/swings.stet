@@ -1,6 +1,6 @@
 // Puts the steps together, from a greenhouse's logs to its swings.
 import ./clock { Span }
-import ./criteria { Criteria }
+import ./criteria { Criteria, Window }
 import ./disturbance { Disturbance }
 import ./episodes { Episode }
 import ./greenhouse { Greenhouse, Zone }
@@ -63,22 +63,54 @@ fn disturbance_in(zone: Zone, group: [Episode], criteria: Criteria) -> Disturban
   disturbance.find(zone, onset, criteria.lookback)
 }
 
+// Says that a starter is named just when the first episode is clearly ahead of every other zone's,
+// and that the suspects and the lead are right.
+spec fn Swing.is_fairly_blamed(self, too_close: Window) -> Bool {
+  first = @episodes[0]
+  has_right_lead = match @lead {
+    some(lead) => @suspects.size == 1 and starter.is_lead(lead, first, @episodes)
+    none => @suspects.size > 1 or every other in @episodes { other.zone == first.zone }
+  }
+
+  (every other in @episodes { first.onset.latest <= other.onset.latest })
+    and starter.are_suspects(@suspects, @episodes, too_close)
+    and (@suspects == [first.zone]) == starter.leads(first, @episodes, too_close)
+    and (@suspects.size == 1) == starter.leads(first, @episodes, too_close)
+    and has_right_lead
+}
+
+spec fn Swing.is_explained(self, greenhouse: Greenhouse, criteria: Criteria) -> Bool {
+  @disturbances.size == @suspects.size and every k, name in @suspects {
+    greenhouse.zones.get(name) is some(zone)
+      and explains(@disturbances[k], zone, @episodes, criteria)
+  }
+}
+
+// Works out who started a group's swing, and what set it off.
+fn judge(members: [Episode], greenhouse: Greenhouse, criteria: Criteria) -> Swing {
+  claim is_permutation(result.episodes, members)
+  claim result.is_fairly_blamed(criteria.too_close)
+  claim result.is_explained(greenhouse, criteria)
+
+  group = members.sorted_by(episode => (episode.onset.latest, episode.zone))
+  suspects = starter.suspects(group, criteria.too_close)
+  Swing {
+    lead: if suspects.size == 1 { starter.lead(group[0], group) } else { none },
+    disturbances: suspects.map(name => disturbance_in(greenhouse.zones[name], group, criteria)),
+    suspects,
+    supplies: shared_supplies(group, greenhouse),
+    episodes: group,
+  }
+}
+
 // Returns the swings, oldest first.
 pub fn find(greenhouse: Greenhouse, criteria: Criteria) -> List<Swing> {
+  claim every swing in result { swing.is_fairly_blamed(criteria.too_close) }
+  claim every swing in result { swing.is_explained(greenhouse, criteria) }
+
   var found = List<Episode>()
   for _, zone in greenhouse.zones { found.append(episodes.find(zone, criteria)) }
 
-  swings = links.group(found, greenhouse, criteria.tolerance).map(members => {
-    group = members.sorted_by(episode => (episode.onset.latest, episode.zone))
-    suspects = starter.suspects(group, criteria.too_close)
-    Swing {
-      lead: if suspects.size == 1 { starter.lead(group[0], group) } else { none },
-      disturbances: suspects.map(name => disturbance_in(greenhouse.zones[name], group, criteria)),
-      suspects,
-      supplies: shared_supplies(group, greenhouse),
-      episodes: group,
-    }
-  })
-
-  swings.sorted_by(swing => swing.span().start)
+  groups = links.group(found, greenhouse, criteria.tolerance)
+  groups.map(members => judge(members, greenhouse, criteria)).sorted_by(swing => swing.span().start)
 }

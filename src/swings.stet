@@ -1,6 +1,8 @@
 // Puts the steps together, from a greenhouse's logs to its swings.
+part proofs/swings
+
 import ./clock { Span }
-import ./criteria { Criteria, Window }
+import ./criteria { Criteria, Tolerance, Window }
 import ./disturbance { Disturbance }
 import ./episodes { Episode }
 import ./greenhouse { Greenhouse, Zone }
@@ -103,14 +105,82 @@ fn judge(members: [Episode], greenhouse: Greenhouse, criteria: Criteria) -> Swin
   }
 }
 
-// Returns the swings, oldest first.
-pub fn find(greenhouse: Greenhouse, criteria: Criteria) -> List<Swing> {
-  claim every swing in result { swing.is_fairly_blamed(criteria.too_close) }
-  claim every swing in result { swing.is_explained(greenhouse, criteria) }
+// Says that the episode has enough cycles, all of which its zone's log shows outside its schedule.
+spec fn is_real(episode: Episode, greenhouse: Greenhouse, criteria: Criteria) -> Bool {
+  greenhouse.zones.get(episode.zone) is some(zone) and episodes.is_sound(episode, zone, criteria)
+}
+
+fn all_episodes(greenhouse: Greenhouse, criteria: Criteria) -> List<Episode> {
+  require every name, zone in greenhouse.zones { zone.name == name }
+
+  claim result == greenhouse.zones.values().flat_map(zone => episodes.find(zone, criteria))
+  claim every episode in result { is_real(episode, greenhouse, criteria) }
 
   var found = List<Episode>()
   for _, zone in greenhouse.zones { found.append(episodes.find(zone, criteria)) }
+  found
+}
 
+// Says that links connect all of the swing's episodes, and that none leads to one outside it.
+spec fn Swing.is_one_group(
+  self,
+  found: [Episode],
+  greenhouse: Greenhouse,
+  tolerance: Tolerance,
+) -> Bool {
+  links.is_whole(@episodes, found, greenhouse, tolerance) and any order: List<Episode> {
+    is_permutation(@episodes, order) and links.is_connected(order, greenhouse, tolerance)
+  }
+}
+
+// Returns the swings, oldest first.
+pub fn find(greenhouse: Greenhouse, criteria: Criteria) -> List<Swing> {
+  // Each of the zones' episodes is in just one swing.
+  claim is_permutation(result.flat_map(swing => swing.episodes), all_episodes(greenhouse, criteria))
+
+  // Rules 1 to 3 of NOTES.md.
+  claim every swing in result {
+    every episode in swing.episodes { is_real(episode, greenhouse, criteria) }
+  }
+
+  // Rules 4, 5 and 6.
+  claim every swing in result {
+    swing.is_one_group(all_episodes(greenhouse, criteria), greenhouse, criteria.tolerance)
+  }
+
+  claim every swing in result { swing.is_fairly_blamed(criteria.too_close) }
+  claim every swing in result { swing.is_explained(greenhouse, criteria) }
+
+  // No event is given as a cause unless it reached the zone, by about when the swing had begun.
+  claim every swing in result {
+    every cause in swing.disturbances {
+      if cause.event is some(event) {
+        greenhouse.zones.get(cause.zone) is some(zone)
+          and zone.events.has(event)
+          and every episode in swing.episodes {
+            event.at <= episode.onset.latest + criteria.too_close
+          }
+      }
+    }
+  }
+
+  found = all_episodes(greenhouse, criteria)
   groups = links.group(found, greenhouse, criteria.tolerance)
-  groups.map(members => judge(members, greenhouse, criteria)).sorted_by(swing => swing.span().start)
+  swings = groups.map(members => judge(members, greenhouse, criteria))
+  prove every k, swing in swings { swing.is_one_group(found, greenhouse, criteria.tolerance) } by {
+    carried_over(swing, groups[k], found, greenhouse, criteria.tolerance)
+  }
+
+  proof regrouped(swings, groups)
+  proof has_each(swings)
+  prove is_permutation(swings.flat_map(swing => swing.episodes), found)
+  proof permutation_has_same_items(swings.flat_map(swing => swing.episodes), found)
+  prove every swing in swings {
+    every episode in swing.episodes { is_real(episode, greenhouse, criteria) }
+  }
+
+  spec unsorted = swings
+  sorted = swings.sorted_by(swing => swing.span().start)
+  proof reordered(sorted, unsorted)
+  sorted
 }

@@ -19,7 +19,7 @@ fn each_row<Row: csv.Csv + Owned>(text: Str, handle: fn(Row) fails Problem) fail
   reader.rename_columns(name => name.trim().lower_ascii()) catch e { fail unparsable(e) }
   for column in csv.column_names<Row>() {
     if not reader.names.has(column) {
-      fail BadRow { line: 1, problem: "there's no column named {column}" }
+      fail BadRow { line: reader.line, problem: "there's no column named {column}" }
     }
   }
 
@@ -34,6 +34,17 @@ fn each_row<Row: csv.Csv + Owned>(text: Str, handle: fn(Row) fails Problem) fail
 
 fn unparsable(error: csv.ParseError) -> BadRow {
   BadRow { line: error.line, problem: "{error.kind.message()}" }
+}
+
+// Returns the number of the first line that isn't UTF-8, in a file that has one.
+pub fn line_that_is_not_text(file: [u8]) -> Int {
+  var number = 1
+  for line in file.split('\n') {
+    if line.utf8() is none { break }
+    number += 1
+  }
+
+  number
 }
 
 fn parse_time(text: Str) -> Moment {

@@ -37,6 +37,11 @@ test "a column has to be there, even in a file with no rows" {
   }
 }
 
+test "a bad header is refused with its own line" {
+  var greenhouse = two_zones()
+  expect read_schedule(edit greenhouse, "\n\nzone,minutes\n") fails BadRow { line: 3, .. }
+}
+
 test "each zone has its own order, and the later of two rows for one time stands" {
   greenhouse = with_valves("""
     2027-01-05 00:10,figs,40
@@ -93,4 +98,42 @@ test "a bad scheduled change is refused" {
   var greenhouse = two_zones()
   row = each("24:00,,30", "06:00,fig,30", "06:00,,-1", "06:00,,1440", "06:00,,")
   expect read_schedule(edit greenhouse, "time,zone,minutes\n{row}\n") fails BadRow { line: 2, .. }
+}
+
+type Bay = basil | figs
+data Entry { bay: Bay, is_for_all: Bool, wait: u8, value: Position }
+
+test "every row reaches its zone, and no other" (entries: List<Entry>) {
+  var valves = "time,zone,position\n", temperatures = "time,zone,celsius\n"
+  var events = "time,zone,device,action\n", changes = "time,zone,minutes\n"
+  var expected = two_zones(), now = at(0)
+  for entry in entries {
+    now += 1s + entry.wait * 17s
+    value = entry.value
+    row = "{clock.show(now)},{entry.bay.name},{value}\n"
+    valves.add(row)
+    temperatures.add(row)
+    start = "{clock.show(now)},{if entry.is_for_all { "" } else { entry.bay.name }}"
+    events.add("{start},lamp,to {value}\n")
+    changes.add("{start},{entry.wait}\n")
+
+    for name, edit zone in expected.zones {
+      if name == entry.bay.name {
+        zone.valve = Log(zone.valve.readings + [Reading { at: now, position: value }])
+        zone.temperatures.push(Temperature { at: now, celsius: Degrees.units(value.units * 10) })
+      }
+
+      if name == entry.bay.name or entry.is_for_all {
+        zone.events.push(Event { at: now, device: :lamp, action: "to {value}" })
+        zone.schedule.changes.push(Change { when: :once(now), minutes: entry.wait })
+      }
+    }
+  }
+
+  var greenhouse = two_zones()
+  read_valves(edit greenhouse, valves)
+  read_temperatures(edit greenhouse, temperatures)
+  read_events(edit greenhouse, events)
+  read_schedule(edit greenhouse, changes)
+  expect greenhouse == expected
 }

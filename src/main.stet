@@ -38,10 +38,14 @@ fn Options.criteria(self) -> Criteria {
   }
 }
 
-type Failure = bad_row(file: Text, input.BadRow) | unreadable(io.Error)
+type Failure =
+  | bad_row(file: Text, input.BadRow)
+  | not_text(file: Text, line: Int)
+  | unreadable(io.Error)
 
 fn read_file(folder: Path, file: Str, parse: fn(Str) fails input.BadRow) {
-  text = io.read_text("{folder}/{file}") catch e { fail Failure.unreadable(e) }
+  bytes = io.read("{folder}/{file}") catch e { fail Failure.unreadable(e) }
+  text = bytes.utf8() else fail Failure.not_text(file, input.line_that_is_not_text(bytes))
   parse(text) catch e { fail Failure.bad_row(file, e) }
 }
 
@@ -65,6 +69,7 @@ fn main() -> u8 {
   greenhouse = read_greenhouse(options.folder.path()) catch failure {
     return match failure {
       :bad_row(file, row) => report_error(1, "{file}, line {row.line}: {row.problem}")
+      :not_text(file, line) => report_error(2, "{file}, line {line}: it isn't UTF-8 text")
       :unreadable(error) => report_error(2, error.unquoted())
     }
   }

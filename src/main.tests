@@ -261,6 +261,52 @@ test "a bad row exits with 1, and a missing file with 2" with scenarios {
 
 type File = layout | schedule | events | valves | temperatures
 
+table sample(file: File) -> (Str, Str) {
+  :layout       => ("zone,supply", "figs,north")
+  :schedule     => ("time,zone,minutes", "06:00,figs,30")
+  :events       => ("time,zone,device,action", "2027-01-05 01:00,figs,vent,opened")
+  :valves       => ("time,zone,position", "2027-01-05 01:00,figs,30")
+  :temperatures => ("time,zone,celsius", "2027-01-05 01:00,figs,18")
+}
+
+type Filler = row | blank | row_of_two_lines
+type Fault = blank_cell | missing_cell | extra_cell | stray_quote | not_utf8
+
+fn filler_text(fillers: [Filler], row: Str) -> Text {
+  fillers
+    .map(filler => match filler {
+      :row => "{row},\n"
+      :blank => "\n"
+      :row_of_two_lines => "{row},\"a\nnote\"\n"
+    })
+    .join("")
+}
+
+test "a bad row is refused with its file and line, wherever it is" (
+  before: List<Filler>,
+  after: List<Filler>,
+  file: File,
+  fault: Fault,
+) with scenarios {
+  with_logs(() => {
+    (header, row) = sample(file)
+    bad = match fault {
+      :blank_cell => concat([row.cut_last(',').0, ",,"])
+      :missing_cell => concat([row])
+      :extra_cell => concat([row, ",,"])
+      :stray_quote => concat([row, ",a\"b"])
+      :not_utf8 => concat([row, ","]) + [0xf6]
+    }
+
+    above = "{header},note\n{filler_text(before, row)}"
+    write_file("logs/{file.name}.csv", concat([above, bad, "\n", filler_text(after, row)]))
+    outcome = run_command("logs")
+    expect outcome.exit_code == if fault is :not_utf8 { 2 } else { 1 }
+    expect outcome.stderr.starts_with("valveswing: {file.name}.csv, line {above.count("\n") + 1}: ")
+    expect outcome.stdout == ""
+  })
+}
+
 test "a damaged file is refused or read, and never crashes the tool" (
   file: File,
   position: u16,

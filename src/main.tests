@@ -103,6 +103,55 @@ test "no starter is named if the onsets are too close" with scenarios {
   })
 }
 
+test "several swings are reported in order, each with all of its suspects" with scenarios {
+  with_logs(() => {
+    write_file(
+      "logs/layout.csv",
+      "zone,supply\nbasil,north\nfigs,north\nfigs,east\nmint,north\nsage,north\nkale,south\n",
+    )
+
+    // Figs pauses and resumes, and mint has a small cycle first. Kale's swing is within theirs.
+    write_valves(
+      valve_rows("figs", swings(1300, 20, 4) + swings(1400, 20, 4))
+        + valve_rows("basil", swings(1301, 20, 10))
+        + valve_rows("mint", [(1290, 42), (1300, 30)] + swings(1310, 20, 4))
+        + valve_rows("sage", swings(1330, 20, 4))
+        + valve_rows("kale", swings(1305, 10, 4))
+    )
+
+    write_events([(1295, "mint")])
+    expect run_command("logs --cycles 4").stdout == """
+      Found 2 swings of 4 or more cycles.
+
+      Swing 1: 2027-01-05 21:40 to 2027-01-06 00:51, on north
+        No starter named: the onsets of figs, basil and mint are too close to order.
+        Disturbance in figs: none in the 30m before.
+        Disturbance in basil: none in the 30m before.
+        Disturbance in mint: vent opened at 21:35.
+        Sticking in figs: too few temperatures to tell.
+        Sticking in basil: too few temperatures to tell.
+        Sticking in mint: too few temperatures to tell.
+        Sticking in sage: too few temperatures to tell.
+
+        zone   role              onset           until             cycles  period  valve   temperature
+        figs   may have started  21:40           22:50             4       20m     30-70%  unknown
+        basil  may have started  21:41           2027-01-06 00:51  10      20m     30-70%  unknown
+        mint   may have started  21:25 to 21:50  23:00             4       20m     30-70%  unknown
+        sage   followed          22:10           23:20             4       20m     30-70%  unknown
+        figs   may have started  22:50 to 23:20  2027-01-06 00:30  4       20m     30-70%  unknown
+
+      Swing 2: 2027-01-05 21:45 to 22:20
+        Likely starter: kale. No other zone followed.
+        Disturbance in kale: none in the 30m before.
+        Sticking in kale: too few temperatures to tell.
+
+        zone  role   onset  until  cycles  period  valve   temperature
+        kale  alone  21:45  22:20  4       10m     30-70%  unknown
+
+      """
+  })
+}
+
 test "no starter is named if the swing was under way when the log began" with scenarios {
   with_logs(() => {
     write_valves(valve_rows("basil", swings(9, 20, 3)) + valve_rows("figs", swings(1, 20, 3)))
@@ -202,6 +251,26 @@ test "a valve that has no effect is reported" with scenarios {
   })
 }
 
+test "signs of sticking are counted by cycle" with scenarios {
+  with_logs(() => {
+    // The valve makes four cycles, and the temperature follows the first two.
+    rows = List.filled_by(200, minute => {
+      tenths = 180 + if 100 <= minute < 140 { 10 - (minute % 20 - 10).abs() } else { 0 }
+      "{clock.show(at(minute))},figs,{tenths / 10}.{tenths % 10}\n"
+    })
+
+    write_file("logs/temperatures.csv", "time,zone,celsius\n{rows.join("")}")
+    write_valves(valve_rows("figs", swings(100, 20, 4)))
+    expect run_command("logs").stdout.contains("""
+      Valve in figs may be sticking: it sat still and then jumped in 2 of 4 cycles.
+        Valve in figs may be sticking: the temperature didn't follow it in 2 of 4 cycles.
+      """)
+
+    write_valves(valve_rows("figs", [100, 120, 140].flat_map(t => [(t, 100), (t + 10, 0)])))
+    expect run_command("logs").stdout.contains("\n  No sign of a sticking valve.\n")
+  })
+}
+
 test "the cycles that were counted can be listed" with scenarios {
   with_logs(() => {
     write_valves(valve_rows("figs", swings(320, 20, 5)))
@@ -213,6 +282,20 @@ test "the cycles that were counted can be listed" with scenarios {
         figs  3      06:40  06:50  opened to 70%
 
       """)
+  })
+}
+
+test "a cycle in a scheduled change isn't among those in the table" with scenarios {
+  with_logs(() => {
+    write_valves(valve_rows("figs", swings(320, 20, 5)))
+    expect run_command("logs").stdout.contains("figs  alone  05:20  06:50  3  ")
+  })
+}
+
+test "a cycle that begins by closing is listed as that" with scenarios {
+  with_logs(() => {
+    write_valves(valve_rows("figs", [100, 120, 140].flat_map(t => [(t, 5), (t + 10, 30)])))
+    expect run_command("logs --list-cycles").stdout.ends_with("02:20  02:30  closed to 5%\n")
   })
 }
 

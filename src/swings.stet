@@ -22,6 +22,12 @@ pub data Swing {
 pub type Role = alone | started | may_have_started | followed
 
 pub fn Swing.role(self, zone: Str) -> Role {
+  // A zone is only blamed if it's the one suspect, and only cleared if it's no suspect.
+  claim (result is :started)
+    == (@episodes.size > 1 and @suspects.size == 1 and @suspects[0] == zone)
+  claim (result is :followed) == (@episodes.size > 1 and every name in @suspects { name != zone })
+  claim (result is :alone) == (@episodes.size == 1)
+
   if @episodes.size == 1 { return :alone }
   if not @suspects.any(suspect => suspect == zone) { return :followed }
   if @suspects.size == 1 { :started } else { :may_have_started }

@@ -27,6 +27,11 @@ diff expected out
 expect_exit 0 "$PROGRAM" "$project/example" --cycles 5
 expect_text out 'Found 0 swings'
 
+if [ -w /dev/full ]; then
+  expect_exit 3 sh -c '"$0" "$1" > /dev/full' "$PROGRAM" "$project/example"
+  expect_text err 'the report is incomplete'
+fi
+
 expect_exit 2 "$PROGRAM" missing
 expect_text err 'no such file or folder'
 

@@ -18,3 +18,13 @@ pub data Criteria {
   too_close: Window = 2m,
   lookback: Window = 30m,
 }
+
+// README.md gives these defaults.
+expect Criteria {} == Criteria {
+  cycles: 3,
+  min_swing: 20,
+  max_period: 2h,
+  tolerance: 20,
+  too_close: 2m,
+  lookback: 30m,
+}

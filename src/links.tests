@@ -31,7 +31,7 @@ test "the periods have to match" {
   expect grouped([episode_of("a", 0, 50), episode_of("b", 0, 62)]) == ["a", "b"]
 }
 
-test "a rhythm that slows down is compared as it was at the time" {
+test "a rhythm that slows down is matched as it was at the time, or by its mean" {
   rows = [0, 20, 40, 60, 80, 108, 148, 188, 228].flat_map(start => swings(start, 16, 1))
   valve = log_of([(-600, 30)] + rows)
   slowing = episodes.find(Zone { name: "a", valve }, Criteria {})
@@ -39,6 +39,13 @@ test "a rhythm that slows down is compared as it was at the time" {
   expect grouped(slowing + [episode_of("b", 150, 40)]) == ["ab"]
   expect grouped(slowing + [episode_of("b", 150, 20)]) == ["a", "b"]
   expect grouped(slowing + [episode_of("b", -40, 40)]) == ["b", "a"]
+  expect grouped(slowing + [episode_of("b", 0, 28)]) == ["ab"]  // That's its mean period.
+}
+
+test "a single period that happens to match isn't enough" {
+  rows = [0, 20, 40, 60, 88].flat_map(start => swings(start, 16, 1))
+  late = episodes.find(Zone { name: "a", valve: log_of([(-600, 30)] + rows) }, Criteria {})
+  expect grouped(late + [episode_of("b", 90, 30)]) == ["a", "b"]
 }
 
 test "the episodes have to overlap" {

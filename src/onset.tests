@@ -76,6 +76,19 @@ test "a swing may have begun while the logger was down" {
     == between(50, 115)
 }
 
+test "a gap can hide a cycle if it's over half a period, and the search goes on before it" {
+  rows = sampled(swings(112, 20, 3))
+  expect onset_of(rows.filter(row => not 90 < row.0 < 100)) == between(110, 115)
+  expect onset_of(rows.filter(row => not 85 < row.0 < 100)) == between(85, 115)
+  rippled = sampled([(27, 42), (37, 30)] + swings(112, 20, 3))
+  expect onset_of(rippled.filter(row => not 50 < row.0 < 100)).earliest == at(20)
+}
+
+test "a rhythm that speeds up is traced back at the pace that it began with" {
+  rows = [200, 260, 304, 336, 360, 380, 400, 420].flat_map(start => swings(start, 20, 1))
+  expect onset_of([(0, 30), (100, 42), (130, 30)] + rows) == between(87, 200)
+}
+
 test "a swing may have begun before the log did" {
   expect onset_of([(81, 30)] + swings(100, 20, 3)).may_predate_log
   expect not onset_of([(80, 30)] + swings(100, 20, 3)).may_predate_log

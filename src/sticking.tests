@@ -26,6 +26,25 @@ test "a valve that rests and jumps while the temperature ramps is sticking" {
   expect signs_of(t => if is_high(t) { 65 } else { 35 }, t => 180 - triangle(t)) == [Sign.jumps(4)]
 }
 
+test "the rest has to last a quarter of a period" {
+  expect signs_of(t => (35 + (t % 20 - 9) * 6).clamp(35, 65), t => 180 - triangle(t))
+    == [Sign.jumps(4)]
+  expect signs_of(t => (35 + (t % 20 - 9) * 5).clamp(35, 65), t => 180 - triangle(t))
+    == List<Sign>()
+}
+
+test "the temperature has to drift during the rest" {
+  expect signs_of(t => if is_high(t) { 65 } else { 35 }, t => if is_high(t) { 185 } else { 180 })
+    == List<Sign>()
+}
+
+test "the jump has to be a whole swing" {
+  expect signs_of(
+    t => if t % 20 == 10 { 65 } else if is_high(t) { 54 } else { 35 },
+    t => 180 - triangle(t),
+  ) == List<Sign>()
+}
+
 test "a valve that hunts smoothly isn't" {
   expect signs_of(t => 20 + triangle(t) * 6, t => 180 - triangle(t)) == List<Sign>()
 }
@@ -47,6 +66,17 @@ test "a sign has to show in half of the cycles" {
     == List<Sign>()
 }
 
+test "one cycle isn't half of three, or of four" {
+  expect signs_of(t => 20 + triangle(min(t, 60)) * 6, t => 180 + min(t, 40)) == List<Sign>()
+  expect signs_of(
+    t => if not is_high(t) { 35 } else if t < 20 { 65 } else { 100 },
+    t => 180 - triangle(t),
+  ) == List<Sign>()
+}
+
 test "with few temperatures, there's no telling" {
   expect signs_of(t => if is_high(t) { 65 } else { 35 }, _ => 180, 20) is none
+
+  // Just one of the four cycles has enough.
+  expect signs_of(t => 20 + triangle(t) * 6, t => 180 + t, 6) is none
 }

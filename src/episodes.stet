@@ -31,9 +31,7 @@ pub fn Episode.period_alongside(self, other: Episode) -> Duration {
   fewest = min(2, @beats.size - 1)
   first = min(@nearest_beat(other.beats[0]), @beats.size - 1 - fewest)
   last = max(@nearest_beat(other.beats[other.beats.size - 1]), first + fewest)
-
-  // An episode's first cycle is often faint and ill-timed, so it's left out if it can be spared.
-  mean_period(@beats[if last - first > 2 { first + 1 } else { first }..=last])
+  mean_period(@beats[first..=last])
 }
 
 pub fn Episode.span(self) -> Span {

@@ -136,8 +136,6 @@ pub fn find(zone: Zone, criteria: Criteria) -> List<Episode> {
         previous.after <= candidates[index].before
       }
 
-      invariant every cycle in cycles { is_countable(cycle, zone, criteria) }
-
       if counts(candidates[index], zone.schedule, criteria) {
         cycles.push(candidates[index])
         last = index

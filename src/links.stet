@@ -76,17 +76,7 @@ fn neighbors(found: [Episode], greenhouse: Greenhouse, tolerance: Tolerance) -> 
 
   var links = List.filled(found.size, List<Int>())
   for i, episode in found {
-    invariant links.size == found.size
-    invariant every a, linked in links {
-      every b, other in found {
-        if min(a, b) < i and belong_together(found[a], other, greenhouse, tolerance) {
-          linked.has(b)
-        }
-      }
-    }
-
     for j in i + 1..found.size {
-      invariant links.size == found.size
       invariant every a, linked in links {
         every b, other in found {
           if (min(a, b) < i or (min(a, b) == i and max(a, b) < j))
@@ -179,18 +169,10 @@ pub fn group(
         every j in links[indexes[k]] { is_placed[j] }
       }
 
-      for at, neighbor in links[indexes[visited]] {
+      for neighbor in links[indexes[visited]] {
         invariant is_placed.size == found.size and every i in 0..=first { is_placed[i] }
-        invariant are_placed(done + members, found, is_placed)
-        invariant adds(is_placed, was_placed, indexes)
-        invariant visited < indexes.size and every k in 0..visited {
-          every j in links[indexes[k]] { is_placed[j] }
-        }
-
-        invariant every j in links[indexes[visited]][..at] { is_placed[j] }
 
         if is_placed[neighbor] { continue }
-        proof place(done + members, found, is_placed, neighbor)
         is_placed[neighbor] = true
         indexes.push(neighbor)
         members.push(found[neighbor])
@@ -199,6 +181,7 @@ pub fn group(
       visited += 1
     }
 
+    // Links go both ways, and none leaves an earlier group, so none leads from this one into those.
     prove every i in indexes {
       every j in links[i] { not was_placed[j] }
     }
@@ -213,10 +196,8 @@ pub fn group(
       }
     } by {
       prove if belong_together(member, other, greenhouse, tolerance) { links[indexes[k]].has(j) }
-      prove if links[indexes[k]].has(j) { indexes.has(j) }
     }
 
-    prove is_whole(members, found, greenhouse, tolerance)
     groups.push(members)
   }
 

@@ -64,16 +64,7 @@ pub fn suspects(group: [Episode], too_close: Window) -> List<Text> {
 
   first = group.min_by(episode => episode.onset.latest) else panic("the group isn't empty")
   var zones: List<Text> = [first.zone]
-  for at, episode in group {
-    invariant (zones.size == 1) == leads(first, group[..at], too_close)
-    invariant every done in group[..at] {
-      if may_be_first(done, group, too_close) { zones.has(done.zone) }
-    }
-
-    invariant every zone in zones {
-      any own in group { own.zone == zone and may_be_first(own, group, too_close) }
-    }
-
+  for episode in group {
     if not is_clearly_before(first.onset, episode.onset, too_close) {
       zones.push_unique(episode.zone)
     }

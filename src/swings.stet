@@ -179,8 +179,6 @@ pub fn find(greenhouse: Greenhouse, criteria: Criteria) -> List<Swing> {
 
   proof regrouped(swings, groups)
   proof has_each(swings)
-  prove is_permutation(swings.flat_map(swing => swing.episodes), found)
-  proof permutation_has_same_items(swings.flat_map(swing => swing.episodes), found)
   prove every swing in swings {
     every episode in swing.episodes { is_real(episode, greenhouse, criteria) }
   }

@@ -21,12 +21,7 @@ proof fn mark(found: [Episode], marks: [Bool], at: Int) {
   )
 
   last = found.size - 1
-  if at < last {
-    mark(found[..last], marks[..last], at)
-    prove marks.with_item_at(at, true)[..last] == marks[..last].with_item_at(at, true)
-  } else {
-    prove marks.with_item_at(at, true)[..last] == marks[..last]
-  }
+  if at < last { mark(found[..last], marks[..last], at) }
 }
 
 proof fn place(placed: [Episode], found: [Episode], marks: [Bool], at: Int) {

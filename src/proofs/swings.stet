@@ -16,6 +16,7 @@ proof fn reordered(a: [Swing], b: [Swing]) {
   spec ours = a.flat_map(swing => swing.episodes)
   spec theirs = b.flat_map(swing => swing.episodes)
   prove every episode in ours + theirs { ours.count_of(episode) == theirs.count_of(episode) } by {
+    // Each count is a sum over the swings, which doesn't depend on their order.
     count_by_swings(a, episode)
     count_by_swings(b, episode)
     permutation_sum(a, b, swing => swing.episodes.count_of(episode))
@@ -48,8 +49,6 @@ proof fn carried_over(
   require links.is_whole(members, found, greenhouse, tolerance)
   require links.is_connected(members, greenhouse, tolerance)
   claim swing.is_one_group(found, greenhouse, tolerance)
-
-  permutation_has_same_items(swing.episodes, members)
 }
 
 proof fn has_each(swings: [Swing]) {

@@ -33,8 +33,8 @@
 - An onset's range reaches back over smaller or uncounted cycles, and over gaps in the samples,
   until the valve was calm for two periods, or until the zone's previous episode.
 - A first stroke that runs straight on from a scheduled change may have begun during it. A gradual
-  one in a log of movements may have been half done by its first row, and there a still valve's first
-  move counts as a sign if a small cycle follows it.
+  one in a log of movements may have been half done by its first row, and there a still valve's
+  first move counts as a sign if a small cycle follows it.
 - A jump between two samples may have begun before the first, if that one is off the valve's rest.
 - A zone whose log doesn't begin with a period of calm is never cleared of having started a swing.
 - A valve's log is taken to be sampled if it often repeats a position, or nearly does at a steady

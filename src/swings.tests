@@ -2,8 +2,9 @@
 import math { tau }
 import random
 import ./greenhouse { Zone }
-import ./helpers { daily, log_of }
+import ./helpers { at, daily, log_of }
 import ./report
+import ./valve { Log, Percent, Reading }
 
 type Amplitude = Int where 15 <= it <= 45
 type Noise = Int where 0 <= it <= 2
@@ -265,4 +266,42 @@ test "any log gets a report" (rows: List<Row>, is_tight: Bool) {
 
   criteria = Criteria { cycles: 2, min_swing: if is_tight { 0.1 } else { 20 } }
   expect report.write(find(greenhouse, criteria), greenhouse, criteria, true).starts_with("Found ")
+}
+
+fn zone_of(name: Str, valve: Log) -> Zone { Zone { name, supplies: ["north"], valve } }
+
+// A motor that's trimmed shortly before it starts to swing, and logs each half percent.
+fn motor(start: Int) -> Log {
+  var readings = log_of([(0, 29), (start - 20, 30)]).readings
+  for stroke in 0..6 {
+    for step in 1..=80 {
+      tenths = if stroke % 2 == 0 { 300 + step * 5 } else { 700 - step * 5 }
+      readings.push(Reading {
+        at: at(start + stroke * 20) + step * 1s,
+        position: Percent.units(tenths),
+      })
+    }
+  }
+
+  Log(readings)
+}
+
+test "a log of fine movements isn't taken for samples with gaps in them" {
+  zones = [zone_of("figs", motor(200)), zone_of("basil", motor(260))]
+  expect swings_in(zones).map(swing => swing.suspects) == [["figs"]]
+}
+
+// Returns what a logger would see of these moves at these minutes.
+fn samples_of(moves: [(Int, Int)], minutes: [Int]) -> Log {
+  log_of(minutes.map(minute => (minute, moves.last_where(move => move.0 <= minute)?.1 else 30)))
+}
+
+test "samples aren't taken for exact times because the logger was sped up later" {
+  later = List.filled_by(1000, k => (14410 + k, 30 + (k % 20 - 10).abs() * 4))
+  zones = [("figs", 302, 0), ("basil", 306, 7)].map(((name, start, offset)) => {
+    minutes = List.filled_by(960, k => offset + k * 15) + List.filled_by(1010, k => 14400 + k)
+    zone_of(name, samples_of(helpers.swings(start, 90, 4) + later, minutes))
+  })
+
+  expect swings_in(zones)[0].role("figs") is :may_have_started
 }

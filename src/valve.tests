@@ -1,4 +1,5 @@
-import ./helpers { log_of, span, swings }
+import math { tau }
+import ./helpers { at, log_of, span, swings }
 
 fn spans(rows: [(Int, Int)]) -> List<Span> { log_of(rows).cycles(20).map(cycle => cycle.span) }
 
@@ -39,6 +40,61 @@ test "a noisy log is sampled, unless it falls silent while the valve rests" {
   noisy = List.filled_by(30, minute => (minute, 30 + minute % 2 * 3))
   expect log_of(noisy).is_sampled
   expect not log_of([(-60, 31)] + noisy).is_sampled
+}
+
+type Amplitude = Int where 15 <= it <= 45
+type PeriodMinutes = Int where 20 <= it <= 90
+type RestMinutes = Int where 240 <= it <= 3000
+
+// A valve that rests, swings smoothly for five cycles, and then rests again.
+data Motion { rest: RestMinutes, amplitude: Amplitude, period: PeriodMinutes }
+
+fn Motion.minutes(self) -> Int { @rest + @period * 5 + 60 }
+
+fn Motion.reading(self, second: Int) -> Reading {
+  periods = (F64(second - @rest * 60) / F64(@period * 60)).clamp(0.0, 5.0)
+  tenths = ((periods * tau).sin() * F64(@amplitude * 10)).round().to_int() else panic("it's small")
+  Reading { at: at(0) + second * 1s, position: Percent.units(500 + tenths) }
+}
+
+type Interval = Int where 1 <= it <= 15
+type Change = Int where 0 <= it <= 3500
+
+test "samples are known for what they are, even if their interval changes" (
+  motion: Motion,
+  first: Interval,
+  second: Interval,
+  change: Change,
+) {
+  var readings = List<Reading>(), minute = 0
+  while minute < motion.minutes() {
+    readings.push(motion.reading(minute * 60))
+    minute += if minute < change { first } else { second }
+  }
+
+  expect Log(readings).is_sampled
+}
+
+type Tenths = Int where 1 <= it <= 50
+type Seconds = Int where 5 <= it <= 60
+
+test "movements are known for what they are, however fine" (
+  motion: Motion,
+  step: Tenths,
+  poll: Seconds,
+  has_hourly_rows: Bool,
+) {
+  var readings: List<Reading> = [motion.reading(0)]
+  for second in 0..motion.minutes() * 60 by poll {
+    reading = motion.reading(second)
+    last = readings[readings.size - 1]
+    if (reading.position - last.position).abs() >= Percent.units(step)
+        or (has_hourly_rows and reading.at - last.at >= 1h) {
+      readings.push(reading)
+    }
+  }
+
+  expect not Log(readings).is_sampled
 }
 
 // Counts the strokes in the longest zigzag that can be picked from the positions.

@@ -38,7 +38,8 @@
 - A jump between two samples may have begun before the first, if that one is off the valve's rest.
 - A zone whose log doesn't begin with a period of calm is never cleared of having started a swing.
 - A valve's log is taken to be sampled if it often repeats a position, or nearly does at a steady
-  pace. Its moves may then have come at any time since the row before.
+  pace. Its moves may then have come at any time since the row before. Fine steps within a stroke
+  aren't repeats, and nor are rows that only come now and then to show that the log is alive.
 - Only the zone's own events and those of the whole greenhouse can be its disturbance. The one
   closest to the start of the onset's range is reported, with any scheduled change.
 - If no starter is named, each suspect gets its own disturbance. Its onset's range is cut off for

@@ -14,33 +14,78 @@ pub data Log {
 
 fn median(lengths: [Duration]) -> Duration? { lengths.sorted().get(lengths.size / 2) }
 
+// Says whether the move to this row is one of four in a row that go the same way.
+fn is_in_stroke(readings: [Reading], row: Int) -> Bool {
+  side = if readings[row].position > readings[row - 1].position { Side.open } else { :closed }
+  var first = row, last = row
+  while first > max(row - 3, 1) and side.is_moved_to(readings, first - 1) { first -= 1 }
+  while last < min(row + 3, readings.size - 1) and side.is_moved_to(readings, last + 1) {
+    last += 1
+  }
+
+  last - first >= 3
+}
+
+// Says whether the row shows a valve that hasn't moved. A sensor's noise may change its position a
+// little, but so may a stroke that's logged in fine steps.
+fn is_repeat(readings: [Reading], row: Int) -> Bool {
+  (previous, position) = (readings[row - 1].position, readings[row].position)
+  position == previous
+    or (position.round(0, :half_up) == previous.round(0, :half_up)
+      and not is_in_stroke(readings, row))
+}
+
+// Says whether the rows keep their pace, give or take a quarter, at half of the places where a rest
+// begins or ends. `repeats` has an item for each of the intervals.
+fn rests_keep_pace(intervals: [Duration], repeats: [Bool]) -> Bool {
+  var edges = 0, even_edges = 0
+  for k in 2..repeats.size - 1 {
+    around = repeats[k - 2..k + 2]
+    if around is not [true, true, false, _] | [_, false, true, true] { continue }
+    edges += 1
+    if intervals[k - 2..k + 2].all(other => (other - intervals[k]).abs() * 4 <= intervals[k]) {
+      even_edges += 1
+    }
+  }
+
+  even_edges > 0 and even_edges * 2 >= edges
+}
+
 // A sampled log often repeats a position, and does so as promptly as it shows a move. A log of
 // movements repeats none, or only does so now and then to show that it's alive.
 fn repeats_itself(readings: [Reading]) -> Bool {
-  var repeats = List<Duration>(), moves = List<Duration>()
+  var intervals = List<Duration>(), repeats = List<Bool>()
+  var resting = List<Duration>(), moving = List<Duration>()
   for row in 1..readings.size {
-    previous = readings[row - 1]
-    reading = readings[row]
-    is_repeat = reading.position.round(0, :half_up) == previous.position.round(0, :half_up)
-    edit intervals = if is_repeat { repeats } else { moves }
-    intervals.push(reading.at - previous.at)
+    interval = readings[row].at - readings[row - 1].at
+    is_resting = is_repeat(readings, row)
+    intervals.push(interval)
+    repeats.push(is_resting)
+    if is_resting { resting.push(interval) } else { moving.push(interval) }
   }
 
-  usual_repeat = median(repeats) else return false
-  usual_move = median(moves) else return true
-  repeats.size * 10 >= readings.size and usual_repeat <= usual_move * 2
+  usual_repeat = median(resting) else return false
+  usual_move = median(moving) else return true
+
+  // If the logger's interval was changed, the two medians may be from different times.
+  resting.size * 10 >= readings.size
+    and (usual_repeat <= usual_move * 2 or rests_keep_pace(intervals, repeats))
 }
 
 // A noisy sensor seldom repeats itself. Its log is known by rows that hardly differ, and that come
-// at a steady pace for nearly all of the time.
+// at a steady pace for nearly all of the time. That's the pace of the rows that do differ, since
+// the rest may only show that a log of movements is alive.
 fn keeps_a_beat(readings: [Reading]) -> Bool {
-  var intervals = List<Duration>(), small_moves = 0
+  var intervals = List<Duration>(), moves = List<Duration>(), small_moves = 0
   for row in 1..readings.size {
-    intervals.push(readings[row].at - readings[row - 1].at)
-    if (readings[row].position - readings[row - 1].position).abs() < 5 { small_moves += 1 }
+    interval = readings[row].at - readings[row - 1].at
+    distance = (readings[row].position - readings[row - 1].position).abs()
+    intervals.push(interval)
+    if distance > 0 { moves.push(interval) }
+    if distance < 5 { small_moves += 1 }
   }
 
-  usual = median(intervals) else return false
+  usual = median(moves) else return false
   off_beat = intervals.filter(interval => interval * 2 > usual * 3).sum()
   small_moves * 10 >= readings.size and off_beat * 10 <= intervals.sum()
 }
@@ -65,6 +110,10 @@ pub fn Side.travel(self, from: Position, to: Position) -> Percent {
     :open => to - from
     :closed => from - to
   }
+}
+
+fn Side.is_moved_to(self, readings: [Reading], row: Int) -> Bool {
+  @travel(readings[row - 1].position, readings[row].position) > 0
 }
 
 // A stroke to one side, and a stroke back. `before`, `peak` and `after` are rows of the log: the

@@ -305,3 +305,19 @@ test "samples aren't taken for exact times because the logger was sped up later"
 
   expect swings_in(zones)[0].role("figs") is :may_have_started
 }
+
+// Returns the zone as it's seen if its logger was down for these minutes.
+fn with_outage(zone: Zone, start: Int, end: Int) -> Zone {
+  readings = zone.valve.readings.filter(reading => not at(start) < reading.at < at(end))
+  Zone { ..zone, valve: Log { ..zone.valve, readings } }
+}
+
+test "a starter whose logger comes back in the middle of a stroke isn't cleared" {
+  sine = Wave { amplitude: 30, noise: 0, is_square: false, opens_first: true, grows: false }
+  scene = Scene { lead: sine, follow: sine, start: 420, period: 40, interval: 2 }
+  zones = [
+    with_outage(scene.zone("starter", sine, 420), 400, 520),
+    scene.zone("follower", sine, 450),
+  ]
+  expect swings_in(zones).map(swing => swing.role("starter")) == [Role.may_have_started]
+}

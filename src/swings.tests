@@ -321,3 +321,24 @@ test "a starter whose logger comes back in the middle of a stroke isn't cleared"
   ]
   expect swings_in(zones).map(swing => swing.role("starter")) == [Role.may_have_started]
 }
+
+type Minute = Int where 100 <= it <= 700
+type Downtime = Int where 0 <= it <= 400
+data Outage { start: Minute, length: Downtime }
+
+// Returns the starter and a follower. The starter's valve is sampled, but not during the outage.
+fn Scene.zones_with(self, outage: Outage, lag: Int) -> List<Zone> {
+  starter = @zone("starter", Wave { ..@lead, logging: :samples }, @start)
+  [
+    with_outage(starter, outage.start, outage.start + outage.length),
+    @zone("follower", @follow, @start + lag),
+  ]
+}
+
+test "no outage makes a follower of the starter" (scene: Scene, outage: Outage, lag: Lag) {
+  for swing in swings_in(scene.zones_with(outage, lag)) {
+    if swing.episodes.any(episode => episode.zone == "starter") {
+      expect swing.role("starter") != :followed
+    }
+  }
+}

@@ -100,11 +100,11 @@ fn Ripples.first_sign(self, log: Log, floor: Moment, before: Moment, period: Dur
   moved - (period / 4).round_up(1m)
 }
 
-// Returns the start of a gap in the samples that could hide a cycle, if one ends within a period
-// of `before`.
+// Returns the start of a gap in the samples that could hide a cycle, if `before` is in one or
+// within a period of its end.
 fn hiding_gap(log: Log, before: Moment, period: Duration) -> Moment? {
   if not log.is_sampled { return none }
-  for row in reverse 1..log.readings.partition_point(reading => reading.at <= before) {
+  for row in reverse 1..=log.readings.partition_point(reading => reading.at < before) {
     gap = Span { start: log.readings[row - 1].at, end: log.readings[row].at }
     if before - gap.end > period { break }
     if gap.length() > period / 2 { return gap.start }

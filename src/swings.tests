@@ -342,3 +342,20 @@ test "no outage makes a follower of the starter" (scene: Scene, outage: Outage, 
     }
   }
 }
+
+test "a zone that never stopped swinging isn't a follower of one that began meanwhile" {
+  // An outage splits the starter's episode, and only the second part has the follower's rhythm.
+  sine = Wave { amplitude: 20, noise: 0, is_square: false, opens_first: false, grows: false }
+  follow = Wave { ..sine, amplitude: 15 }
+  scene = Scene { lead: sine, follow, start: 180, period: 20, interval: 1, drift: 18 }
+  split = scene.zones_with(Outage { start: 246, length: 21 }, 14)
+
+  // The starter's first quick cycle is taken for the last of its slow ones.
+  quickened: List<Zone> = [
+    zone_of("starter", log_of([(0, 30)] + helpers.swings(100, 60, 3) + helpers.swings(280, 20, 6))),
+    zone_of("follower", log_of([(0, 30)] + helpers.swings(285, 20, 6))),
+  ]
+
+  zones = each(split, quickened)
+  expect swings_in(zones).map(swing => swing.role("starter")) == [Role.alone, :may_have_started]
+}

@@ -335,12 +335,14 @@ fn Scene.zones_with(self, outage: Outage, lag: Int) -> List<Zone> {
   ]
 }
 
+fn clears_starter(zones: [Zone]) -> Bool {
+  swings_in(zones).any(swing => {
+    swing.episodes.any(episode => episode.zone == "starter") and swing.role("starter") is :followed
+  })
+}
+
 test "no outage makes a follower of the starter" (scene: Scene, outage: Outage, lag: Lag) {
-  for swing in swings_in(scene.zones_with(outage, lag)) {
-    if swing.episodes.any(episode => episode.zone == "starter") {
-      expect swing.role("starter") != :followed
-    }
-  }
+  expect not clears_starter(scene.zones_with(outage, lag))
 }
 
 test "a zone that never stopped swinging isn't a follower of one that began meanwhile" {
@@ -358,4 +360,26 @@ test "a zone that never stopped swinging isn't a follower of one that began mean
 
   zones = each(split, quickened)
   expect swings_in(zones).map(swing => swing.role("starter")) == [Role.alone, :may_have_started]
+}
+
+type Count = Int where 3 <= it <= 6
+data Spell { period: PeriodMinutes, count: Count }
+type Spells = List<Spell> where 1 <= it.size <= 4
+
+test "no change of rhythm makes a follower of a zone that has swung all along" (
+  spells: Spells,
+  follower: Spell,
+  joins: Minute,
+) {
+  var rows: List<(Int, Int)> = [(-200, 30)], start = 100
+  for spell in spells {
+    rows.append(helpers.swings(start, spell.period, spell.count))
+    start += spell.period * spell.count
+  }
+
+  followed = [(-200, 30)] + helpers.swings(joins, follower.period, follower.count)
+  expect not clears_starter([
+    zone_of("starter", log_of(rows)),
+    zone_of("follower", log_of(followed)),
+  ])
 }

@@ -31,7 +31,11 @@
 - A zone with too few cycles for an episode is never a suspect, even if it moved first.
 - A zone that swings alone is reported as its own starter.
 - An onset's range reaches back over smaller or uncounted cycles, and over gaps in the samples,
-  until the valve was calm for two periods, or until the zone's previous episode.
+  until the valve was calm for two periods. If there wasn't a period of calm after the zone's
+  previous episode, the range takes in that one's too. Links and the choice of a disturbance still
+  go by the first sign after that episode.
+- Before a gap in the samples, the rhythm may have been slower by half of the gap's length, and any
+  move in the last such period may be the swing's first.
 - A first stroke that runs straight on from a scheduled change may have begun during it. A gradual
   one in a log of movements may have been half done by its first row, and there a still valve's
   first move counts as a sign if a small cycle follows it.
@@ -41,7 +45,7 @@
   pace. Its moves may then have come at any time since the row before. Fine steps within a stroke
   aren't repeats, and nor are rows that only come now and then to show that the log is alive.
 - Only the zone's own events and those of the whole greenhouse can be its disturbance. The one
-  closest to the start of the onset's range is reported, with any scheduled change.
+  closest to the episode's first sign is reported, with any scheduled change.
 - If no starter is named, each suspect gets its own disturbance. Its onset's range is cut off for
   this at `--too-close` after the swing's start.
 - A sign of sticking has to show in half of an episode's cycles. One is a valve that rests part

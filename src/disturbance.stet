@@ -28,7 +28,7 @@ pub fn find(zone: Zone, onset: Onset, lookback: Window) -> Disturbance {
   candidates = zone.events.filter(event => window.start <= event.at <= window.end)
   Disturbance {
     zone: zone.name,
-    event: candidates.min_by(event => ((event.at - onset.earliest).abs(), event.at)),
+    event: candidates.min_by(event => ((event.at - onset.first_sign).abs(), event.at)),
     is_after_scheduled_change: zone.schedule.touches(window),
   }
 }

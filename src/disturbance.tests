@@ -1,9 +1,9 @@
-import ./helpers { at, daily }
+import ./helpers { at, between, daily }
 
 // Returns the time of the event that's picked for an onset between 100 and 110.
 fn picked(minutes: [Int]) -> Moment? {
   events = minutes.map(minute => Event { at: at(minute), device: :vent, action: "opened" })
-  onset = Onset { earliest: at(100), latest: at(110) }
+  onset = between(100, 110)
   find(Zone { name: "figs", events }, onset, 30m).event?.at
 }
 
@@ -20,9 +20,15 @@ test "the event closest to the first sign is picked, and the earlier in a tie" {
   expect picked([103, 97]) == at(97)
 }
 
+test "an episode's own trigger is picked, and not that of the one that it ran on from" {
+  events = [15, 95].map(minute => Event { at: at(minute), device: :vent, action: "opened" })
+  onset = Onset { ..between(100, 110), earliest: at(20) }
+  expect find(Zone { name: "figs", events }, onset, 30m).event?.at == at(95)
+}
+
 test "a scheduled change shortly before is noticed" {
   zone = Zone { name: "figs", schedule: daily([40], 30) }
-  onset = Onset { earliest: at(100), latest: at(100) }
+  onset = between(100, 100)
   expect find(zone, onset, 30m).is_after_scheduled_change
   expect not find(zone, onset, 29m).is_after_scheduled_change
 }

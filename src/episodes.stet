@@ -2,7 +2,7 @@
 import ./clock { Span }
 import ./criteria { Criteria }
 import ./greenhouse { Zone }
-import ./onset { Onset }
+import ./onset { Onset, Previous }
 import ./schedule { Schedule }
 import ./valve { Cycle }
 
@@ -152,8 +152,8 @@ pub fn find(zone: Zone, criteria: Criteria) -> List<Episode> {
     period = (candidates[last].span.start - candidates[first].span.start) / ((last - first) / 2)
     beats = beats_of(candidates[first..=last])
     at_first = mean_period(beats.first_items(3))
-    previous_end = episodes.last().map(previous => previous.span().end)
-    began = onset.find(zone, ripples, candidates[first], at_first, criteria.min_swing, previous_end)
+    previous = episodes.last().map(done => Previous { onset: done.onset, end: done.span().end })
+    began = onset.find(zone, ripples, candidates[first], at_first, criteria, previous)
     episodes.push(Episode { zone: zone.name, cycles, period, beats, onset: began })
     first = last + 2
   }

@@ -4,6 +4,7 @@ import ./clock { Span }
 import ./criteria { Criteria }
 import ./episodes { Episode }
 import ./greenhouse { Zone }
+import ./onset { Onset }
 import ./schedule { Change, Minutes, Schedule }
 import ./valve { Log, Percent, Reading }
 
@@ -12,6 +13,10 @@ pub fn at(minutes: Int) -> Moment {
 }
 
 pub fn span(start: Int, end: Int) -> Span { Span { start: at(start), end: at(end) } }
+
+pub fn between(earliest: Int, latest: Int) -> Onset {
+  Onset { earliest: at(earliest), first_sign: at(earliest), latest: at(latest) }
+}
 
 // A schedule whose changes begin at these times every day.
 pub fn daily(starts: [Int], minutes: Minutes) -> Schedule {

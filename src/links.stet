@@ -9,7 +9,7 @@ import ./greenhouse { Greenhouse }
 // Returns the time for which the zone may have been swinging. If this left out the cycles that
 // didn't count, a follower could be cut off from its starter, and then take the blame.
 fn extent(episode: Episode) -> Span {
-  Span { start: episode.onset.earliest, end: episode.span().end }
+  Span { start: episode.onset.first_sign, end: episode.span().end }
 }
 
 fn periods_match(a: Duration, b: Duration, tolerance: Tolerance) -> Bool {
@@ -40,8 +40,8 @@ pub spec fn belong_together(
 
   a.zone != b.zone
     and have_one_supply(a, b, greenhouse)
-    and a.onset.earliest <= b.span().end
-    and b.onset.earliest <= a.span().end
+    and a.onset.first_sign <= b.span().end
+    and b.onset.first_sign <= a.span().end
     and rhythms_match(a, b, tolerance)
 }
 
@@ -58,7 +58,7 @@ pub fn are_linked(a: Episode, b: Episode, greenhouse: Greenhouse, tolerance: Tol
 // Returns the indexes that each episode is linked to. The episodes are in order of their starts.
 fn neighbors(found: [Episode], greenhouse: Greenhouse, tolerance: Tolerance) -> List<List<Int>> {
   proved require every i, earlier in found {
-    every j in i..found.size { earlier.onset.earliest <= found[j].onset.earliest }
+    every j in i..found.size { earlier.onset.first_sign <= found[j].onset.first_sign }
   }
 
   claim result.size == found.size

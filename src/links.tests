@@ -1,8 +1,7 @@
 import ./criteria { Criteria }
 import ./greenhouse { Zone }
-import ./helpers { at, episode_of, log_of, swings }
+import ./helpers { between, episode_of, log_of, swings }
 import ./input
-import ./onset { Onset }
 
 // a and b are on north, c and d are on south, and x is on both.
 fn pipes() -> Greenhouse {
@@ -55,7 +54,7 @@ test "the episodes have to overlap" {
 
 test "a zone is linked from its first sign of swinging" {
   late = episode_of("b", 80)
-  hinted = Episode { ..late, onset: Onset { earliest: at(50), latest: at(80) } }
+  hinted = Episode { ..late, onset: between(50, 80) }
   expect grouped([hinted, episode_of("a", 0)]) == ["ab"]
 }
 

@@ -138,7 +138,7 @@ test "several swings are reported in order, each with all of its suspects" with 
         basil  may have started  21:41           2027-01-06 00:51  10      20m     30-70%  unknown
         mint   may have started  21:25 to 21:50  23:00             4       20m     30-70%  unknown
         sage   followed          22:10           23:20             4       20m     30-70%  unknown
-        figs   may have started  22:50 to 23:20  2027-01-06 00:30  4       20m     30-70%  unknown
+        figs   may have started  21:40 to 23:20  2027-01-06 00:30  4       20m     30-70%  unknown
 
       Swing 2: 2027-01-05 21:45 to 22:20
         Likely starter: kale. No other zone followed.

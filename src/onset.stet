@@ -1,14 +1,16 @@
 // Works out when an episode began. Logs seldom show that exactly, so the answer is a range.
 import ./clock { Span }
+import ./criteria { Criteria }
 import ./greenhouse { Zone }
 import ./schedule { Schedule }
 import ./valve { Cycle, Log, Travel }
 
 pub data Onset {
   earliest: Moment,  // Nothing in the log suggests that it began before this.
+  first_sign: Moment,  // When the log first hints at this episode, and not at one before it.
   latest: Moment,  // By now, the valve had made the first stroke of a cycle that counts.
   may_predate_log: Bool = false,  // If so, `earliest` is only as far back as we can see.
-} where earliest <= latest
+} where earliest <= first_sign <= latest
 
 // Cycles that are too small to count, in which a growing swing shows first.
 pub data Ripples { half_size: List<Cycle>, quarter_size: List<Cycle> }
@@ -83,7 +85,7 @@ fn first_ripple(ripples: [Cycle], floor: Moment, before: Moment, period: Duratio
 
 // The smallest ripples are only taken for the swing's beginning if they began shortly before it.
 // Ones that go back further are the valve's ordinary jitter.
-fn Ripples.first_sign(self, log: Log, floor: Moment, before: Moment, period: Duration) -> Moment {
+fn Ripples.reach_back(self, log: Log, floor: Moment, before: Moment, period: Duration) -> Moment {
   plain = first_ripple(@half_size, floor, before, period)
   long_ago = plain - period * 3
   faint = first_ripple(@quarter_size, long_ago, plain, period)
@@ -100,47 +102,67 @@ fn Ripples.first_sign(self, log: Log, floor: Moment, before: Moment, period: Dur
   moved - (period / 4).round_up(1m)
 }
 
-// Returns the start of a gap in the samples that could hide a cycle, if `before` is in one or
-// within a period of its end.
-fn hiding_gap(log: Log, before: Moment, period: Duration) -> Moment? {
-  if not log.is_sampled { return none }
-  for row in reverse 1..=log.readings.partition_point(reading => reading.at < before) {
-    gap = Span { start: log.readings[row - 1].at, end: log.readings[row].at }
-    if before - gap.end > period { break }
-    if gap.length() > period / 2 { return gap.start }
+// Returns when the valve may have begun a cycle whose end is hidden by a gap after this row. That's
+// at its first move in the period before, however small.
+fn start_before_gap(log: Log, row: Int, period: Duration) -> Moment {
+  last = log.readings[row]
+  var start = last.at
+  for earlier in reverse 1..=row {
+    (from, to) = (log.readings[earlier - 1], log.readings[earlier])
+    if last.at - to.at > period { break }
+    if from.position != to.position { start = from.at }
   }
 
-  none
+  start
 }
 
-// The search goes no further back than `previous_end`, where the zone's last episode ended.
+// The zone's last episode.
+pub data Previous { onset: Onset, end: Moment }
+
 pub fn find(
   zone: Zone,
   ripples: Ripples,
   first: Cycle,
   period: Duration,
-  min_swing: Travel,
-  previous_end: Moment?,
+  criteria: Criteria,
+  previous: Previous?,
 ) -> Onset {
-  stroke = first_stroke(zone.valve, zone.schedule, first, period, min_swing)
+  log = zone.valve
+  stroke = first_stroke(log, zone.schedule, first, period, criteria.min_swing)
   var hidden = stroke.hidden_start
 
   // A stroke that runs straight on from a scheduled change may have begun during it.
   if zone.schedule.touches(Span { start: stroke.start - period / 5, end: stroke.start }) {
-    hidden =
-      min(hidden, first_stroke(zone.valve, Schedule {}, first, period, min_swing).hidden_start)
+    unscheduled = first_stroke(log, Schedule {}, first, period, criteria.min_swing)
+    hidden = min(hidden, unscheduled.hidden_start)
   }
 
-  log_start = zone.valve.readings[0].at
-  floor = min(previous_end else log_start, hidden)
-  var earliest = min(ripples.first_sign(zone.valve, floor, stroke.start, period), hidden)
-  while earliest > floor and hiding_gap(zone.valve, earliest, period) is some(gap_start) {
-    earliest = ripples.first_sign(zone.valve, floor, gap_start, period)
+  known_since = previous?.end else log.readings[0].at
+  floor = min(known_since, hidden)
+  var earliest = min(ripples.reach_back(log, floor, stroke.start, period), hidden), pace = period
+
+  // A gap in the samples could hide a cycle, unless a period of calm follows it.
+  rows = if log.is_sampled { log.readings.partition_point(r => r.at <= stroke.end) } else { 0 }
+  for row in reverse 1..rows {
+    gap = Span { start: log.readings[row - 1].at, end: log.readings[row].at }
+    if earliest <= floor or earliest - gap.end > pace { break }
+    if gap.length() <= period / 2 { continue }
+
+    // Each of the cycles that it hides may have been half as long again as the next.
+    pace = max(pace, min(period + gap.length() / 2, criteria.max_period))
+    earliest = min(earliest, start_before_gap(log, row - 1, pace))
+    earliest = min(earliest, ripples.reach_back(log, floor, gap.start, pace))
   }
 
+  first_sign = max(earliest, floor)
+  own = Onset { earliest: first_sign, first_sign, latest: stroke.end }
+
+  // Without a period of calm, the valve may have been swinging for as long as we've known it to.
+  if earliest - known_since >= pace { return own }
+  before = previous?.onset else return Onset { ..own, may_predate_log: true }
   Onset {
-    earliest: max(earliest, floor),
-    latest: stroke.end,
-    may_predate_log: previous_end is none and earliest - log_start < period,
+    ..own,
+    earliest: min(before.earliest, first_sign),
+    may_predate_log: before.may_predate_log,
   }
 }

@@ -1,16 +1,11 @@
-import ./criteria { Criteria }
 import ./episodes
-import ./helpers { at, daily, log_of, swings }
+import ./helpers { at, between, daily, log_of, swings }
 import ./schedule { Schedule }
 
 fn onset_of(rows: [(Int, Int)], schedule: Schedule = Schedule {}) -> Onset {
   zone = Zone { name: "figs", valve: log_of(rows), schedule }
   [episode] = episodes.find(zone, Criteria {}) else panic("the rows have one episode")
   episode.onset
-}
-
-fn between(earliest: Int, latest: Int) -> Onset {
-  Onset { earliest: at(earliest), latest: at(latest) }
 }
 
 // Returns what a logger would see of these moves, every five minutes until 300.
@@ -61,10 +56,16 @@ test "a swing may have begun before a missed beat, but not before a long calm" {
   expect onset_of([(0, 30)] + swings(100, 20, 2) + swings(171, 20, 3)) == between(171, 171)
 }
 
-test "an onset doesn't reach back into the episode before" {
-  zone = Zone { name: "figs", valve: log_of([(0, 30)] + swings(100, 20, 3) + swings(180, 20, 3)) }
-  expect episodes.find(zone, Criteria {}).map(episode => episode.onset)
-    == [between(100, 100), between(150, 180)]
+fn onsets_of(rows: [(Int, Int)]) -> List<Onset> {
+  episodes.find(Zone { name: "figs", valve: log_of(rows) }, Criteria {}).map(found => found.onset)
+}
+
+test "an onset takes in the episode before, unless the valve calmed down in between" {
+  expect onsets_of([(0, 30)] + swings(100, 20, 3) + swings(180, 20, 3))
+    == [between(100, 100), Onset { ..between(150, 180), earliest: at(100) }]
+  expect onsets_of([(0, 30)] + swings(100, 20, 3) + swings(191, 20, 3))
+    == [between(100, 100), between(191, 191)]
+  expect onsets_of([(90, 30)] + swings(100, 20, 3) + swings(180, 20, 3))[1].may_predate_log
 }
 
 test "a swing may have begun during a scheduled change" {
@@ -81,7 +82,12 @@ test "a gap can hide a cycle if it's over half a period, and the search goes on 
   expect onset_of(rows.filter(row => not 90 < row.0 < 100)) == between(110, 115)
   expect onset_of(rows.filter(row => not 85 < row.0 < 100)) == between(85, 115)
   rippled = sampled([(27, 42), (37, 30)] + swings(112, 20, 3))
-  expect onset_of(rippled.filter(row => not 50 < row.0 < 100)).earliest == at(20)
+  expect onset_of(rippled.filter(row => not 50 < row.0 < 100)).earliest == at(13)
+}
+
+test "a move just before a gap may be half of a cycle that the gap hides" {
+  rows = sampled([(82, 45)] + swings(122, 20, 3))
+  expect onset_of(rows.filter(row => not 90 < row.0 < 120)) == between(80, 125)
 }
 
 test "a rhythm that speeds up is traced back at the pace that it began with" {

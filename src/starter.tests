@@ -1,7 +1,7 @@
-import ./helpers { at, episode_of }
+import ./helpers { between, episode_of }
 
 fn began(zone: Str, earliest: Int, latest: Int, may_predate_log: Bool = false) -> Episode {
-  onset = Onset { earliest: at(earliest), latest: at(latest), may_predate_log }
+  onset = Onset { ..between(earliest, latest), may_predate_log }
   Episode { ..episode_of(zone, latest), onset }
 }
 

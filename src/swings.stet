@@ -67,7 +67,12 @@ fn disturbance_in(zone: Zone, group: [Episode], criteria: Criteria) -> Disturban
   own = group.first_where(episode => episode.zone == zone.name)
     else panic("a suspect has an episode")
   limit = group[0].onset.latest + criteria.too_close
-  onset = Onset { earliest: min(own.onset.earliest, limit), latest: min(own.onset.latest, limit) }
+  onset = Onset {
+    earliest: min(own.onset.earliest, limit),
+    first_sign: min(own.onset.first_sign, limit),
+    latest: min(own.onset.latest, limit),
+  }
+
   disturbance.find(zone, onset, criteria.lookback)
 }
 

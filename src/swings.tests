@@ -362,6 +362,19 @@ test "a zone that never stopped swinging isn't a follower of one that began mean
   expect swings_in(zones).map(swing => swing.role("starter")) == [Role.alone, :may_have_started]
 }
 
+// The planted outages found these.
+test "what a valve did just before an outage is part of its swing" {
+  square = Wave { amplitude: 15, noise: 0, is_square: true, opens_first: false, grows: false }
+  wide = Wave { ..square, amplitude: 20 }
+  one_stroke = Scene { lead: square, follow: wide, start: 360, period: 50, interval: 1 }
+  expect not clears_starter(one_stroke.zones_with(Outage { start: 385, length: 26 }, 22))
+
+  sine = Wave { ..square, is_square: false }
+  lead = Wave { ..sine, grows: true }
+  slower = Scene { lead, follow: sine, start: 352, period: 65, interval: 1, drift: -16 }
+  expect not clears_starter(slower.zones_with(Outage { start: 526, length: 90 }, 0))
+}
+
 type Count = Int where 3 <= it <= 6
 data Spell { period: PeriodMinutes, count: Count }
 type Spells = List<Spell> where 1 <= it.size <= 4

@@ -396,3 +396,19 @@ test "no change of rhythm makes a follower of a zone that has swung all along" (
     zone_of("follower", log_of(followed)),
   ])
 }
+
+// Four days of samples from a valve that swings for four cycles at each of these minutes.
+fn sampled_zone(name: Str, starts: [Int]) -> Zone {
+  moves = starts.flat_map(start => helpers.swings(start, 20, 4))
+  zone_of(name, samples_of(moves, List.filled_by(4 * 288, k => k * 5)))
+}
+
+fn nightly(name: Str, minute: Int) -> Zone {
+  sampled_zone(name, List.filled_by(4, night => night * 1440 + minute))
+}
+
+test "a logger that's down for days doesn't join each night's swing into one" {
+  mint = with_outage(sampled_zone("mint", [4600]), 30, 4590)
+  expect swings_in([nightly("figs", 100), nightly("basil", 120), mint]).map(swing => swing.suspects)
+    == [["figs"], ["figs"], ["figs"], ["figs"], ["mint"]]
+}

@@ -412,3 +412,18 @@ test "a logger that's down for days doesn't join each night's swing into one" {
   expect swings_in([nightly("figs", 100), nightly("basil", 120), mint]).map(swing => swing.suspects)
     == [["figs"], ["figs"], ["figs"], ["figs"], ["mint"]]
 }
+
+type AnyMinute = Int where 0 <= it <= 5600
+
+test "swings on different nights stay apart, whatever a neighbor's logger does" (
+  down: AnyMinute,
+  back: AnyMinute,
+  swings_before: Bool,
+  wait: Lag,
+) {
+  (start, end) = (min(down, back), max(down, back))
+  starts = [start - 60, end + wait - 20].filter(minute => swings_before or minute > start - 60)
+  found = swings_in([nightly("figs", 100), with_outage(sampled_zone("mint", starts), start, end)])
+  expect found.all(swing => swing.episodes.count(episode => episode.zone == "figs") <= 1)
+  expect found.sum(swing => swing.episodes.count(episode => episode.zone == "figs")) == 4
+}

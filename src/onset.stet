@@ -7,7 +7,7 @@ import ./valve { Cycle, Log, Travel }
 
 pub data Onset {
   earliest: Moment,  // Nothing in the log suggests that it began before this.
-  first_sign: Moment,  // When the log first hints at this episode, and not at one before it.
+  first_sign: Moment,  // The same, but not back across a long gap or into another episode.
   latest: Moment,  // By now, the valve had made the first stroke of a cycle that counts.
   may_predate_log: Bool = false,  // If so, `earliest` is only as far back as we can see.
 } where earliest <= first_sign <= latest
@@ -140,6 +140,7 @@ pub fn find(
   known_since = previous?.end else log.readings[0].at
   floor = min(known_since, hidden)
   var earliest = min(ripples.reach_back(log, floor, stroke.start, period), hidden), pace = period
+  var signs_since = floor
 
   // A gap in the samples could hide a cycle, unless a period of calm follows it.
   rows = if log.is_sampled { log.readings.partition_point(r => r.at <= stroke.end) } else { 0 }
@@ -148,21 +149,27 @@ pub fn find(
     if earliest <= floor or earliest - gap.end > pace { break }
     if gap.length() <= period / 2 { continue }
 
+    // A long gap widens the range, but is no sign that the valve swung all through it.
+    if gap.length() > period * 2 { signs_since = max(signs_since, gap.end - period * 2) }
+
     // Each of the cycles that it hides may have been half as long again as the next.
     pace = max(pace, min(period + gap.length() / 2, criteria.max_period))
     earliest = min(earliest, start_before_gap(log, row - 1, pace))
     earliest = min(earliest, ripples.reach_back(log, floor, gap.start, pace))
   }
 
-  first_sign = max(earliest, floor)
-  own = Onset { earliest: first_sign, first_sign, latest: stroke.end }
+  own = Onset {
+    earliest: max(earliest, floor),
+    first_sign: max(earliest, signs_since),
+    latest: stroke.end,
+  }
 
   // Without a period of calm, the valve may have been swinging for as long as we've known it to.
   if earliest - known_since >= pace { return own }
   before = previous?.onset else return Onset { ..own, may_predate_log: true }
   Onset {
     ..own,
-    earliest: min(before.earliest, first_sign),
+    earliest: min(before.earliest, own.earliest),
     may_predate_log: before.may_predate_log,
   }
 }

@@ -74,7 +74,7 @@ test "a swing may have begun during a scheduled change" {
 
 test "a swing may have begun while the logger was down" {
   expect onset_of(sampled(swings(112, 20, 3)).filter(row => not 50 < row.0 < 100))
-    == between(50, 115)
+    == Onset { ..between(50, 115), first_sign: at(60) }
 }
 
 test "a gap can hide a cycle if it's over half a period, and the search goes on before it" {

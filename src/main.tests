@@ -327,6 +327,17 @@ test "a zone with no valve rows is pointed out" with scenarios {
   })
 }
 
+test "a zone whose logger was down during a swing is pointed out" with scenarios {
+  with_logs(() => {
+    samples = List.filled_by(60, k => (5 + k * 5, 30)).filter(row => not 50 < row.0 < 140)
+    write_valves(valve_rows("figs", swings(100, 20, 3)) + valve_rows("basil", samples))
+    expect run_command("logs").stdout.contains("""
+      Likely starter: figs. No other zone followed.
+        Not checked: basil has no valve rows from 01:40 to 02:20.
+      """)
+  })
+}
+
 test "a bad row exits with 1, and a missing file with 2" with scenarios {
   with_logs(() => {
     write_valves(valve_rows("fig", []))

@@ -338,6 +338,35 @@ test "a zone whose logger was down during a swing is pointed out" with scenarios
   })
 }
 
+type Minute = Int where 0 <= it <= 300
+type Loss = none_before(Minute) | none_after(Minute) | none_between(Minute, Minute)
+
+fn Loss.spares(self, minute: Int) -> Bool {
+  match self {
+    :none_before(first) => minute >= first
+    :none_after(last) => minute <= last
+    :none_between(start, end) => not start < minute < end
+  }
+}
+
+test "a neighbor is pointed out just when its log misses over a period of the swing" (
+  loss: Loss,
+  shares_a_pipe: Bool,
+) with scenarios {
+  with_logs(() => {
+    pipe = if shares_a_pipe { "north" } else { "south" }
+    write_file("logs/layout.csv", "zone,supply\nbasil,{pipe}\nfigs,north\n")
+    minutes = List.filled_by(320, k => k - 10).filter(minute => loss.spares(minute))
+    basil = minutes.map(minute => "{clock.show(at(minute))},basil,30\n").join("")
+    write_valves(valve_rows("figs", swings(100, 20, 3)) + basil)
+
+    // Figs swings from 100 to 150, with a period of 20.
+    is_missed = any start in 100..130 { not minutes.any(minute => start < minute <= start + 20) }
+    expect run_command("logs").stdout.contains("Not checked: basil")
+      == (shares_a_pipe and is_missed)
+  })
+}
+
 test "a bad row exits with 1, and a missing file with 2" with scenarios {
   with_logs(() => {
     write_valves(valve_rows("fig", []))

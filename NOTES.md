@@ -57,4 +57,5 @@
   time is refused, so logs have to be split where the clocks go back.
 - Positions are rounded to a tenth of a percent. A temperature outside -100 to 100 °C is refused as
   a sensor's error code.
-- A zone in the layout with no valve rows is listed as not checked.
+- A zone in the layout with no valve rows is listed as not checked. So is one on a swing's pipes
+  whose log misses more than a period of that swing. A starter is still named among the others.

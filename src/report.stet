@@ -77,6 +77,25 @@ fn verdict(swing: Swing) -> Text {
   "Likely starter: {starter}, at least {clock.show_length(lead.length)} ahead of {lead.over}."
 }
 
+// A zone on the swing's pipes may have started it or followed it unseen, if its log misses a cycle.
+fn unchecked_lines(swing: Swing, greenhouse: Greenhouse) -> List<Text> {
+  span = swing.span()
+  swung = Set.of(swing.episodes.map(episode => episode.zone))
+  var lines = List<Text>()
+  for name, zone in greenhouse.zones {
+    // One with no rows at all is listed once, at the top.
+    if zone.valve.readings.is_empty() { continue }
+    if not swung.any(other => greenhouse.share_a_supply(name, other)) { continue }
+    missed = zone.valve.blind_spot(span)
+    if missed.length() <= swing.episodes[0].period { continue }
+    (from, to) =
+      (clock.show_near(missed.start, span.start), clock.show_near(missed.end, span.start))
+    lines.push("Not checked: {name} has no valve rows from {from} to {to}.")
+  }
+
+  lines
+}
+
 fn disturbance_line(found: Disturbance, start: Moment, criteria: Criteria) -> Text {
   var causes = List<Text>()
   if found.event is some(event) {
@@ -143,6 +162,7 @@ fn describe(number: Int, swing: Swing, greenhouse: Greenhouse, criteria: Criteri
   span = swing.span()
   pipes = if swing.supplies.is_empty() { "" } else { ", on {show_names(swing.supplies)}" }
   var lines: List<Text> = [verdict(swing)]
+  lines.append(unchecked_lines(swing, greenhouse))
   for found in swing.disturbances { lines.push(disturbance_line(found, span.start, criteria)) }
   lines.append(sticking_lines(swing, greenhouse, criteria))
   lines.push("\n{episode_table(swing, greenhouse)}")

@@ -101,6 +101,24 @@ pub fn Log.move_began(self, row: Int) -> Moment {
   @readings[if @is_sampled { row - 1 } else { row }].at
 }
 
+// Returns the longest part of the span in which the log can't show what the valve did. A log of
+// movements is silent while its valve rests, so that only misses what came before its first row.
+pub fn Log.blind_spot(self, span: Span) -> Span {
+  if not @is_sampled {
+    seen = min(@readings.first()?.at else span.end, span.end)
+    return Span { start: span.start, end: max(seen, span.start) }
+  }
+
+  var longest = Span { start: span.start, end: span.start }, seen = span.start
+  for reading in @readings[@readings.partition_point(reading => reading.at <= span.start)..] {
+    if reading.at >= span.end { break }
+    if reading.at - seen > longest.length() { longest = Span { start: seen, end: reading.at } }
+    seen = reading.at
+  }
+
+  if span.end - seen > longest.length() { Span { start: seen, end: span.end } } else { longest }
+}
+
 // Where a valve is in the middle of a cycle.
 pub type Side = open | closed
 

@@ -427,3 +427,16 @@ test "swings on different nights stay apart, whatever a neighbor's logger does" 
   expect found.all(swing => swing.episodes.count(episode => episode.zone == "figs") <= 1)
   expect found.sum(swing => swing.episodes.count(episode => episode.zone == "figs")) == 4
 }
+
+test "a zone that joins during the starter's uncounted cycles is still its follower" {
+  is_scheduled = each(true, false)
+  later = helpers.swings(360, 20, 3).map(((minute, to)) => {
+    (minute, if is_scheduled { to } else { min(to, 48) })
+  })
+
+  schedule = if is_scheduled { daily([360], 60) } else { daily([], 0) }
+  figs = zone_of("figs", log_of([(0, 30)] + helpers.swings(280, 20, 4) + later))
+  basil = zone_of("basil", log_of([(0, 30)] + helpers.swings(370, 20, 8)))
+  zones = [figs, basil].map(zone => Zone { ..zone, schedule })
+  expect swings_in(zones).map(swing => swing.suspects) == [["figs"]]
+}

@@ -4,6 +4,7 @@ import random
 import ./greenhouse { Zone }
 import ./helpers { at, daily, log_of }
 import ./report
+import ./schedule { Change, Schedule }
 import ./valve { Log, Percent, Reading }
 
 type Amplitude = Int where 15 <= it <= 45
@@ -439,4 +440,39 @@ test "a zone that joins during the starter's uncounted cycles is still its follo
   basil = zone_of("basil", log_of([(0, 30)] + helpers.swings(370, 20, 8)))
   zones = [figs, basil].map(zone => Zone { ..zone, schedule })
   expect swings_in(zones).map(swing => swing.suspects) == [["figs"]]
+}
+
+type Tail = small | scheduled
+type Beat = Int where 6 <= it <= 8
+
+// Returns the zone with no cycle that counts after this minute, though its valve swings on.
+fn with_tail(zone: Zone, tail: Tail, minute: Int) -> Zone {
+  match tail {
+    :small => {
+      readings = zone.valve.readings.map(reading => {
+        if reading.at < at(minute) { return reading }
+        Reading { ..reading, position: reading.position.clamp(42, 58) }
+      })
+
+      Zone { ..zone, valve: Log { ..zone.valve, readings } }
+    }
+    :scheduled => {
+      changes = zone.schedule.changes + [Change { when: :once(at(minute)), minutes: 1000 }]
+      Zone { ..zone, schedule: Schedule { changes } }
+    }
+  }
+}
+
+test "a follower is linked for as long as the starter swings, whether that counts or not" (
+  scene: Scene,
+  tail: Tail,
+  joins: Beat,
+) {
+  beats = scene.beats(scene.start)
+  zones = [
+    with_tail(scene.zone("starter", scene.lead, scene.start), tail, beats[7]),
+    scene.zone("follower", scene.follow, beats[joins]),
+  ]
+
+  expect swings_in(zones).map(swing => swing.suspects) == [["starter"]]
 }

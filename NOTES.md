@@ -27,8 +27,9 @@
   by either the cycles' starts or their middles.
 - Two rhythms match if their mean periods do, over the whole episodes or while both were swinging.
 - A swing that runs through a scheduled change stays one episode, but its cycles there don't count.
-- Linked episodes have to overlap in time, from their first signs. Of a gap in the samples, only
-  the last two periods count for this.
+- Linked episodes have to overlap in time, from their first signs to their last. The last is the end
+  of any cycles that keep up the rhythm but don't count, down to half of `--min-swing`. Of a gap in
+  the samples, only the last two periods count for this.
 - A zone on two supplies can join them into one swing.
 - A zone with too few cycles for an episode is never a suspect, even if it moved first.
 - A zone that swings alone is reported as its own starter.

@@ -12,6 +12,7 @@ pub data Episode {
   period: Duration,     // The mean time from one cycle to the next.
   beats: List<Moment>,  // The middle of each of the rhythm's cycles, whether it counts or not.
   onset: Onset,
+  last_sign: Moment,  // The end of the rhythm's last cycle, whether it counts or not.
 } where not cycles.is_empty() and beats.size >= 2
 
 fn mean_period(beats: [Moment]) -> Duration {
@@ -93,6 +94,27 @@ fn beats_of(rhythm: [Cycle]) -> List<Moment> {
   beats
 }
 
+// Follows the rhythm on past the last cycle that counts, through ones that are smaller or come in a
+// scheduled change. It stops at `until`, where the zone's next episode starts.
+fn Episode.followed_on(self, ripples: [Cycle], until: Moment?) -> Episode {
+  claim result.zone == @zone and result.cycles == @cycles
+
+  last = @cycles[@cycles.size - 1]
+  var beats = copy @beats, last_sign = @last_sign
+  for ripple in ripples[ripples.partition_point(cycle => cycle.peak < last.after)..] {
+    if until is some(next_start) and ripple.span.end > next_start { break }
+    if ripple.side != last.side { continue }
+    interval = ripple.span.middle() - beats[beats.size - 1]
+    period = mean_period(beats.last_items(3))
+    blur = min(ripple.blur, last.blur)
+    if is_much_longer(max(interval, period) - blur, min(interval, period)) { break }
+    beats.push(ripple.span.middle())
+    last_sign = ripple.span.end
+  }
+
+  Episode { ..self, beats, last_sign }
+}
+
 fn counts(cycle: Cycle, schedule: Schedule, criteria: Criteria) -> Bool {
   cycle.span.length() <= criteria.max_period and not schedule.touches(cycle.span)
 }
@@ -154,9 +176,12 @@ pub fn find(zone: Zone, criteria: Criteria) -> List<Episode> {
     at_first = mean_period(beats.first_items(3))
     previous = episodes.last().map(done => Previous { onset: done.onset, end: done.span().end })
     began = onset.find(zone, ripples, candidates[first], at_first, criteria, previous)
-    episodes.push(Episode { zone: zone.name, cycles, period, beats, onset: began })
+    last_sign = candidates[last].span.end
+    episodes.push(Episode { zone: zone.name, cycles, period, beats, onset: began, last_sign })
     first = last + 2
   }
 
-  episodes
+  List.filled_by(episodes.size, k => {
+    episodes[k].followed_on(ripples.half_size, episodes.get(k + 1).map(next => next.span().start))
+  })
 }

@@ -9,7 +9,7 @@ import ./greenhouse { Greenhouse }
 // Returns the time for which the zone may have been swinging. If this left out the cycles that
 // didn't count, a follower could be cut off from its starter, and then take the blame.
 fn extent(episode: Episode) -> Span {
-  Span { start: episode.onset.first_sign, end: episode.span().end }
+  Span { start: episode.onset.first_sign, end: episode.last_sign }
 }
 
 fn periods_match(a: Duration, b: Duration, tolerance: Tolerance) -> Bool {
@@ -40,8 +40,8 @@ pub spec fn belong_together(
 
   a.zone != b.zone
     and have_one_supply(a, b, greenhouse)
-    and a.onset.first_sign <= b.span().end
-    and b.onset.first_sign <= a.span().end
+    and a.onset.first_sign <= b.last_sign
+    and b.onset.first_sign <= a.last_sign
     and rhythms_match(a, b, tolerance)
 }
 

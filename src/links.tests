@@ -58,6 +58,14 @@ test "a zone is linked from its first sign of swinging" {
   expect grouped([hinted, episode_of("a", 0)]) == ["ab"]
 }
 
+test "a zone is linked for as long as it keeps its rhythm, even with small cycles" {
+  small = [60, 80, 150].flat_map(start => [(start, 45), (start + 10, 30)])
+  valve = log_of([(-600, 30)] + swings(0, 20, 3) + small)
+  fading = episodes.find(Zone { name: "a", valve }, Criteria {})
+  expect grouped(fading + [episode_of("b", 90)]) == ["ab"]
+  expect grouped(fading + [episode_of("b", 91)]) == ["a", "b"]
+}
+
 type Bay = a | b | x | c | d
 data Swing { bay: Bay, start: u8, is_slow: Bool }
 

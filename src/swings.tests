@@ -41,9 +41,9 @@ fn Scene.period_at(self, minute: Int) -> Int {
 }
 
 // Returns when each cycle begins for a zone that joins at `start`, and then when the last one ends.
-fn Scene.beats(self, start: Int) -> List<Int> {
+fn Scene.beats(self, start: Int, count: Int = 10) -> List<Int> {
   var beats: List<Int> = [start]
-  for k in 0..10 { beats.push(beats[k] + @period_at(beats[k])) }
+  for k in 0..count { beats.push(beats[k] + @period_at(beats[k])) }
   beats
 }
 
@@ -57,11 +57,11 @@ fn only_moves(rows: [(Int, Int)], step: Step) -> List<(Int, Int)> {
   moves
 }
 
-fn Scene.zone(self, name: Str, wave: Wave, start: Int) -> Zone {
+fn Scene.zone(self, name: Str, wave: Wave, start: Int, count: Int = 10) -> Zone {
   interval = if wave.logging is :samples { @interval } else { 1 }
   var rng = random.new(start + wave.amplitude)
-  beats = @beats(start)
-  rows = List.filled_by(beats[10] / interval, k => {
+  beats = @beats(start, count)
+  rows = List.filled_by(beats[count] / interval, k => {
     minute = k * interval
     done = beats.find_last_where(beat => beat <= minute) else 0
     periods = F64(done) + F64(minute - beats[done]) / F64(beats[done + 1] - beats[done])
@@ -347,7 +347,7 @@ test "no outage makes a follower of the starter" (scene: Scene, outage: Outage, 
 }
 
 test "a zone that never stopped swinging isn't a follower of one that began meanwhile" {
-  // An outage splits the starter's episode, and only the second part has the follower's rhythm.
+  // An outage splits the starter's episode in two, while its rhythm slows down.
   sine = Wave { amplitude: 20, noise: 0, is_square: false, opens_first: false, grows: false }
   follow = Wave { ..sine, amplitude: 15 }
   scene = Scene { lead: sine, follow, start: 180, period: 20, interval: 1, drift: 18 }
@@ -359,8 +359,8 @@ test "a zone that never stopped swinging isn't a follower of one that began mean
     zone_of("follower", log_of([(0, 30)] + helpers.swings(285, 20, 6))),
   ]
 
-  zones = each(split, quickened)
-  expect swings_in(zones).map(swing => swing.role("starter")) == [Role.alone, :may_have_started]
+  expect swings_in(split).map(swing => swing.role("starter")) == [Role.started]
+  expect swings_in(quickened).map(swing => swing.role("starter")) == [Role.alone, :may_have_started]
 }
 
 // The planted outages found these.
@@ -442,6 +442,11 @@ test "a zone that joins during the starter's uncounted cycles is still its follo
   expect swings_in(zones).map(swing => swing.suspects) == [["figs"]]
 }
 
+test "a cycle that spans a long outage doesn't carry a rhythm on" {
+  mint = with_outage(sampled_zone("mint", [1, 1501]), 61, 1521)
+  expect swings_in([nightly("figs", 100), mint]).all(swing => swing.span().length() < 3h)
+}
+
 type Tail = small | scheduled
 type Beat = Int where 6 <= it <= 8
 
@@ -470,7 +475,7 @@ test "a follower is linked for as long as the starter swings, whether that count
 ) {
   beats = scene.beats(scene.start)
   zones = [
-    with_tail(scene.zone("starter", scene.lead, scene.start), tail, beats[7]),
+    with_tail(scene.zone("starter", scene.lead, scene.start, count: 14), tail, beats[7]),
     scene.zone("follower", scene.follow, beats[joins]),
   ]
 

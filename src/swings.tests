@@ -481,3 +481,20 @@ test "a follower is linked for as long as the starter swings, whether that count
 
   expect swings_in(zones).map(swing => swing.suspects) == [["starter"]]
 }
+
+// A valve that's calm until `start`, and then swings by each of these widths in turn.
+fn growing(start: Int, period: Int, widths: [Int]) -> List<(Int, Int)> {
+  var rows: List<(Int, Int)> = [(0, 30)]
+  for k, width in widths {
+    rows.extend([(start + k * period, 30 + width), (start + k * period + period / 2, 30)])
+  }
+
+  rows
+}
+
+test "a starter whose swing grows slowly isn't cleared" {
+  expect not clears_starter([
+    zone_of("starter", log_of(growing(200, 30, [6, 7, 8, 9, 12, 16, 20, 30, 40]))),
+    zone_of("follower", log_of(growing(260, 30, [30, 40, 40, 40, 40, 40]))),
+  ])
+}

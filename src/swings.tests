@@ -498,3 +498,27 @@ test "a starter whose swing grows slowly isn't cleared" {
     zone_of("follower", log_of(growing(260, 30, [30, 40, 40, 40, 40, 40]))),
   ])
 }
+
+type Faint = Int where 4 <= it <= 5  // Half of a swing that's over a quarter of --min-swing.
+type Cycles = Int where 1 <= it <= 12
+
+test "however long a starter takes to grow, it isn't cleared" (
+  scene: Scene,
+  faint: Faint,
+  slow: Cycles,
+  lag: Lag,
+) {
+  full = scene.zone("starter", scene.lead, scene.start, count: slow + 10)
+  grown = at(scene.beats(scene.start, slow)[slow])
+  readings = full.valve.readings.map(reading => {
+    if reading.at >= grown { return reading }
+    Reading {
+      ..reading,
+      position: reading.position.clamp(Percent(50 - faint), Percent(49 + faint)),
+    }
+  })
+
+  starter = Zone { ..full, valve: Log { ..full.valve, readings } }
+  follower = scene.zone("follower", scene.follow, scene.start + lag, count: slow + 10)
+  expect not clears_starter([starter, follower])
+}

@@ -71,25 +71,51 @@ fn first_stroke(
   Stroke { start, end, hidden_start }
 }
 
-// Goes back through cycles that didn't count, because they were small, out of step or during a
-// scheduled change, until the valve was calm for two periods or `floor` is reached.
-fn first_ripple(ripples: [Cycle], floor: Moment, before: Moment, period: Duration) -> Moment {
-  var earliest = before
-  for ripple in reverse ripples[..ripples.partition_point(cycle => cycle.span.start < before)] {
-    if earliest <= floor or earliest - ripple.span.end > period * 2 { break }
-    if ripple.span.length() <= period * 3 / 2 { earliest = min(earliest, ripple.span.start) }
-  }
-
-  earliest
+// Returns the ripples that begin before this time.
+fn ripples_before(ripples: [Cycle], before: Moment) -> [Cycle] {
+  ripples[..ripples.partition_point(cycle => cycle.span.start < before)]
 }
 
-// The smallest ripples are only taken for the swing's beginning if they began shortly before it.
-// Ones that go back further are the valve's ordinary jitter.
+// Where a run of ripples began, and the period that it had then.
+data Run { start: Moment, period: Duration }
+
+// Goes back through cycles that didn't count, because they were small, out of step or during a
+// scheduled change, until the valve was calm for two periods or `floor` is reached. Their rhythm
+// may have been slower at first.
+fn first_ripple(ripples: [Cycle], floor: Moment, before: Moment, period: Duration) -> Run {
+  var earliest = before, pace = period
+  for index, ripple in reverse ripples_before(ripples, before) {
+    if earliest <= floor or earliest - ripple.span.end > pace * 2 { break }
+    if ripple.span.length() > pace * 3 / 2 { continue }
+    earliest = min(earliest, ripple.span.start)
+    next = ripples.get(index + 2) else continue
+    beat = next.span.middle() - ripple.span.middle()
+    if beat <= pace * 3 / 2 { pace = max(period, beat) }
+  }
+
+  Run { start: earliest, period: pace }
+}
+
+// Says whether the ripples that begin in the span are mostly too quick to be part of a swing.
+fn are_jitter(ripples: [Cycle], span: Span, period: Duration) -> Bool {
+  within = ripples_before(ripples, span.end)[ripples_before(ripples, span.start).size..]
+  lengths = within.map(ripple => ripple.span.length())
+  lengths.filter(length => length < period / 5).sum() * 2 > lengths.sum()
+}
+
+// The smallest ripples are taken for the swing's beginning if they began shortly before it, or if
+// they're as slow as its cycles and began from calm in the last day. Others are the valve's habit.
 fn Ripples.reach_back(self, log: Log, floor: Moment, before: Moment, period: Duration) -> Moment {
-  plain = first_ripple(@half_size, floor, before, period)
-  long_ago = plain - period * 3
-  faint = first_ripple(@quarter_size, long_ago, plain, period)
-  seen = if faint > long_ago { faint } else { plain }
+  Run { start: plain, period: pace } = first_ripple(@half_size, floor, before, period)
+  lately = Span { start: plain - period * 3, end: plain }
+  limit = if are_jitter(@quarter_size, lately, period) {
+    lately.start
+  } else {
+    min(max(floor + period, plain - 24h), lately.start)
+  }
+
+  faint = first_ripple(@quarter_size, limit, plain, pace).start
+  seen = if faint > limit { faint } else { plain }
   if seen == before { return before }
 
   // A log that leaves out small moves may show the half cycle before as just one of them. That's

@@ -51,6 +51,16 @@ test "a faint ripple is a first sign, unless the valve always jitters like that"
   expect onset_of(jitter + swings(100, 20, 3)) == between(100, 100)
 }
 
+test "faint cycles that began from calm are a first sign, unless they're quick or days old" {
+  faint = List.filled_by(200, k => (k * 10 - 1900, 36 - k % 2 * 6))
+  calm: List<(Int, Int)> = [(-3000, 30)]
+  expect onset_of(calm + faint.last_items(20) + swings(100, 20, 3)) == between(-105, 100)
+  expect onset_of(calm + faint + swings(100, 20, 3)) == between(100, 100)
+
+  quick = List.filled_by(100, k => (k * 2 - 100, 36 - k % 2 * 6))
+  expect onset_of(calm + quick + swings(100, 20, 3)) == between(100, 100)
+}
+
 test "a swing may have begun before a missed beat, but not before a long calm" {
   expect onset_of([(0, 30)] + swings(100, 20, 2) + swings(170, 20, 3)) == between(95, 170)
   expect onset_of([(0, 30)] + swings(100, 20, 2) + swings(171, 20, 3)) == between(171, 171)

@@ -499,26 +499,44 @@ test "a starter whose swing grows slowly isn't cleared" {
   ])
 }
 
-type Faint = Int where 4 <= it <= 5  // Half of a swing that's over a quarter of --min-swing.
 type Cycles = Int where 1 <= it <= 12
+
+// Returns a starter whose first `slow` cycles are faint, and a follower.
+fn Scene.zones_growing(self, slow: Int, lag: Int) -> List<Zone> {
+  full = @zone("starter", @lead, @start, count: slow + 10)
+  grown = at(@beats(@start, slow)[slow])
+
+  // Each stroke, even the first, is over a quarter of --min-swing and under half.
+  low: Percent = if @lead.opens_first { 48 } else { 43 }
+  readings = full.valve.readings.map(reading => {
+    if reading.at >= grown { return reading }
+    Reading { ..reading, position: reading.position.clamp(low, low + 9) }
+  })
+
+  [
+    Zone { ..full, valve: Log { ..full.valve, readings } },
+    @zone("follower", @follow, @start + lag, count: slow + 10),
+  ]
+}
+
+test "faint cycles are traced back, though their rhythm wasn't yet the swing's" {
+  sine = Wave { amplitude: 15, noise: 0, is_square: false, opens_first: false, grows: false }
+  lead = Wave { ..sine, amplitude: 22, is_square: true }
+  scene = Scene { lead, follow: sine, start: 180, period: 31, interval: 1, drift: -14 }
+  expect not clears_starter(scene.zones_growing(2, 0))
+
+  moves = Scene { ..scene, lead: Wave { ..sine, is_square: true, logging: :movements(1) } }
+  expect not clears_starter(
+    Scene { ..moves, start: 227, period: 21, drift: 13 }.zones_growing(5, 0)
+  )
+  expect not clears_starter(Scene { ..moves, period: 66, drift: -19 }.zones_growing(3, 0))
+  expect not clears_starter(Scene { ..moves, period: 20, drift: 20 }.zones_growing(7, 0))
+}
 
 test "however long a starter takes to grow, it isn't cleared" (
   scene: Scene,
-  faint: Faint,
   slow: Cycles,
   lag: Lag,
 ) {
-  full = scene.zone("starter", scene.lead, scene.start, count: slow + 10)
-  grown = at(scene.beats(scene.start, slow)[slow])
-  readings = full.valve.readings.map(reading => {
-    if reading.at >= grown { return reading }
-    Reading {
-      ..reading,
-      position: reading.position.clamp(Percent(50 - faint), Percent(49 + faint)),
-    }
-  })
-
-  starter = Zone { ..full, valve: Log { ..full.valve, readings } }
-  follower = scene.zone("follower", scene.follow, scene.start + lag, count: slow + 10)
-  expect not clears_starter([starter, follower])
+  expect not clears_starter(scene.zones_growing(slow, lag))
 }

@@ -105,9 +105,14 @@ fn Episode.followed_on(self, ripples: [Cycle], until: Moment?) -> Episode {
     if until is some(next_start) and ripple.span.end > next_start { break }
     if ripple.side != last.side { continue }
     interval = ripple.span.middle() - beats[beats.size - 1]
-    period = mean_period(beats.last_items(3))
     blur = min(ripple.blur, last.blur)
-    if is_much_longer(max(interval, period) - blur, min(interval, period)) { break }
+
+    // The last period is easily mistimed, and the mean of two lags behind a changing rhythm.
+    periods = [2, 3].map(count => mean_period(beats.last_items(count)))
+    if periods.all(period => is_much_longer(max(interval, period) - blur, min(interval, period))) {
+      break
+    }
+
     beats.push(ripple.span.middle())
     last_sign = ripple.span.end
   }

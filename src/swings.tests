@@ -468,18 +468,37 @@ fn with_tail(zone: Zone, tail: Tail, minute: Int) -> Zone {
   }
 }
 
+// Returns a starter whose last seven cycles don't count, and a zone that joins it at this beat.
+fn Scene.zones_ending(self, tail: Tail, joins: Beat) -> List<Zone> {
+  beats = @beats(@start)
+  [
+    with_tail(@zone("starter", @lead, @start, count: 14), tail, beats[7]),
+    @zone("follower", @follow, beats[joins]),
+  ]
+}
+
 test "a follower is linked for as long as the starter swings, whether that counts or not" (
   scene: Scene,
   tail: Tail,
   joins: Beat,
 ) {
-  beats = scene.beats(scene.start)
-  zones = [
-    with_tail(scene.zone("starter", scene.lead, scene.start, count: 14), tail, beats[7]),
-    scene.zone("follower", scene.follow, beats[joins]),
-  ]
+  expect swings_in(scene.zones_ending(tail, joins)).map(swing => swing.suspects) == [["starter"]]
+}
 
-  expect swings_in(zones).map(swing => swing.suspects) == [["starter"]]
+// A longer search of the test above found this.
+test "uncounted cycles are followed while they quicken" {
+  follow = Wave { amplitude: 15, noise: 0, is_square: false, opens_first: false, grows: false }
+  lead = Wave {
+    ..follow,
+    amplitude: 22,
+    noise: 1,
+    opens_first: true,
+    grows: true,
+    logging: :movements(5),
+  }
+
+  scene = Scene { lead, follow, start: 419, period: 89, interval: 1, drift: -20 }
+  expect swings_in(scene.zones_ending(:scheduled, 6)).map(swing => swing.suspects) == [["starter"]]
 }
 
 // A valve that's calm until `start`, and then swings by each of these widths in turn.

@@ -103,8 +103,17 @@ test "the zone that really started is never cleared" (scene: Scene, lag: Lag) {
 test "a starter that's well ahead is named" (scene: Scene) {
   // That leaves it time to grow, and to wait out the scheduled change, in which nothing counts.
   [swing] =
-    scene.swings(scene.beats(scene.start)[4] - scene.start + 20) else panic("one swing was planted")
+    scene.swings(scene.beats(scene.start)[4] - scene.start + 30) else panic("one swing was planted")
   expect swing.suspects == ["starter"]
+}
+
+test "a starter whose first counted cycle is only just ahead isn't named" {
+  follow = Wave { amplitude: 15, noise: 1, is_square: false, opens_first: true, grows: true }
+  lead = Wave { ..follow, noise: 0, opens_first: false, logging: :movements(5) }
+  scene = Scene { lead, follow, start: 294, period: 31, interval: 1, drift: -20 }
+  lag = scene.beats(294)[4] - 294
+  expect scene.swings(lag + 20).map(swing => swing.suspects) == [["starter", "follower"]]
+  expect scene.swings(lag + 30).map(swing => swing.suspects) == [["starter"]]
 }
 
 data Follower { wave: Wave, lag: Lag }

@@ -216,6 +216,22 @@ test "what happened once the swing was under way isn't its disturbance" with sce
   })
 }
 
+test "an event that may have come after the swing began is marked as that" with scenarios {
+  with_logs(() => {
+    // Figs has swung by 18% for nearly two hours when its vent opens.
+    small = swings(100, 20, 6).map(((minute, to)) => (minute, min(to, 48)))
+    write_valves(valve_rows("figs", small + swings(220, 20, 3)))
+    write_events([(215, "figs")])
+    expect run_command("logs").stdout
+      .contains("figs: vent opened at 03:35 (maybe after the swing began).\n")
+
+    // Figs opens at 05:50, before the change at 06:00.
+    write_valves(valve_rows("figs", swings(350, 20, 8)))
+    expect run_command("logs").stdout
+      .contains("figs: a scheduled change (maybe after the swing began).\n")
+  })
+}
+
 test "a valve's range takes in the troughs between its cycles" with scenarios {
   with_logs(() => {
     rows = [100, 120, 140].flat_map(t => [(t, 70), (t + 8, 40), (t + 12, 5), (t + 16, 40)])

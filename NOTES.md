@@ -9,7 +9,8 @@
 - **How far up the pipes does a shared supply go?** Every zone shares the spring in the end. Here,
   two zones share a supply only if layout.csv names the same one for both.
 - **What's "preceding" when an onset is a range?** An event inside the range may have come before
-  the real onset or after it. It's reported, but never one that's clearly after the swing's start.
+  the real onset or after it. It's reported as "maybe after the swing began". One that's more than
+  `--too-close` after the swing's start never is. Should the doubtful ones be left out?
 - **The thresholds are guesses,** made without a real greenhouse's logs. Most are options.
 
 ## Rules that must always hold
@@ -18,7 +19,8 @@
 3. In every cycle, the valve really did open and close by as much as I asked for.
 4. Zones are only linked through a supply that they share.
 5. When the onsets are too close to order, no zone is blamed.
-6. A disturbance that's reported came before the swing, and reached the zone.
+6. A disturbance that's reported reached the zone, and came before the swing or is marked as
+   doubtful.
 7. A row that can't be understood is refused with its file and line, and never skipped.
 
 ## Other rules that a user would notice

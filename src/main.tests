@@ -127,7 +127,7 @@ test "several swings are reported in order, each with all of its suspects" with 
         No starter named: the onsets of figs, basil and mint are too close to order.
         Disturbance in figs: none in the 30m before.
         Disturbance in basil: none in the 30m before.
-        Disturbance in mint: vent opened at 21:35.
+        Disturbance in mint: vent opened at 21:35 (maybe after the swing began).
         Sticking in figs: too few temperatures to tell.
         Sticking in basil: too few temperatures to tell.
         Sticking in mint: too few temperatures to tell.
@@ -196,7 +196,7 @@ test "each suspect's disturbance goes by its own onset" with scenarios {
     expect run_command("logs").stdout.contains("""
       are too close to order.
         Disturbance in figs: vent opened at 01:10.
-        Disturbance in basil: vent opened at 01:41.
+        Disturbance in basil: vent opened at 01:41 (maybe after the swing began).
       """)
   })
 }
@@ -212,7 +212,8 @@ test "what happened once the swing was under way isn't its disturbance" with sce
     write_events([(103, "basil")])
     expect run_command("logs").stdout.contains("Disturbance in basil: none in the 30m before.")
     write_events([(102, "basil")])
-    expect run_command("logs").stdout.contains("Disturbance in basil: vent opened at 01:42.")
+    expect run_command("logs").stdout
+      .contains("Disturbance in basil: vent opened at 01:42 (maybe after the swing began).")
   })
 }
 

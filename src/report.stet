@@ -1,6 +1,6 @@
 // Words the findings for the grower.
 import unicode
-import ./clock
+import ./clock { Span }
 import ./criteria { Criteria }
 import ./disturbance { Disturbance }
 import ./episodes { Episode }
@@ -96,13 +96,26 @@ fn unchecked_lines(swing: Swing, greenhouse: Greenhouse) -> List<Text> {
   lines
 }
 
-fn disturbance_line(found: Disturbance, start: Moment, criteria: Criteria) -> Text {
+// An onset is a range, so what falls within it may have been the swing's effect and not its cause.
+fn show_doubt(came_first: Bool) -> Str {
+  if came_first { "" } else { " (maybe after the swing began)" }
+}
+
+fn disturbance_line(found: Disturbance, zone: Zone, swing: Swing, criteria: Criteria) -> Text {
+  earliest = swing.earliest()
   var causes = List<Text>()
   if found.event is some(event) {
-    causes.push("{event.device.name} {event.action} at {clock.show_near(event.at, start)}")
+    time = clock.show_near(event.at, swing.span().start)
+    came_first = earliest is some(start) and event.at <= start
+    causes.push("{event.device.name} {event.action} at {time}{show_doubt(came_first)}")
   }
 
-  if found.is_after_scheduled_change { causes.push("a scheduled change") }
+  if found.is_after_scheduled_change {
+    came_first =
+      earliest is some(end) and zone.schedule.touches(Span { start: end - criteria.lookback, end })
+    causes.push("a scheduled change{show_doubt(came_first)}")
+  }
+
   if causes.is_empty() {
     causes.push("none in the {clock.show_length(criteria.lookback)} before")
   }
@@ -163,7 +176,10 @@ fn describe(number: Int, swing: Swing, greenhouse: Greenhouse, criteria: Criteri
   pipes = if swing.supplies.is_empty() { "" } else { ", on {show_names(swing.supplies)}" }
   var lines: List<Text> = [verdict(swing)]
   lines.append(unchecked_lines(swing, greenhouse))
-  for found in swing.disturbances { lines.push(disturbance_line(found, span.start, criteria)) }
+  for found in swing.disturbances {
+    lines.push(disturbance_line(found, greenhouse.zones[found.zone], swing, criteria))
+  }
+
   lines.append(sticking_lines(swing, greenhouse, criteria))
   lines.push("\n{episode_table(swing, greenhouse)}")
   "Swing {number}: {clock.show(span.start)} to {clock.show_near(span.end, span.start)}{pipes}\n"

@@ -8,7 +8,7 @@ fn is_clearly_before(a: Onset, b: Onset, too_close: Window) -> Bool {
 }
 
 // Says that, going by the log, the episode could really have begun at this time.
-spec fn could_begin(episode: Episode, at: Moment) -> Bool {
+pub spec fn could_begin(episode: Episode, at: Moment) -> Bool {
   at <= episode.onset.latest and (episode.onset.may_predate_log or episode.onset.earliest <= at)
 }
 

@@ -38,6 +38,25 @@ pub fn Swing.span(self) -> Span {
   Span { start: @episodes[0].onset.latest, end: last.span().end }
 }
 
+// Returns the earliest time at which the swing can have begun, or none if that's before the logs.
+pub fn Swing.earliest(self) -> Moment? {
+  claim (result is none) == any episode in @episodes { episode.onset.may_predate_log }
+
+  // Whenever each episode really began, what came by then wasn't an answer to it.
+  claim if result is some(earliest) {
+    (any episode in @episodes { starter.could_begin(episode, earliest) })
+      and every episode in @episodes {
+        every began: Moment {
+          if starter.could_begin(episode, began) { earliest <= began }
+        }
+      }
+  }
+
+  if @episodes.any(episode => episode.onset.may_predate_log) { return none }
+  first = @episodes.min_by(episode => episode.onset.earliest) else panic("a swing has episodes")
+  first.onset.earliest
+}
+
 fn shared_supplies(group: [Episode], greenhouse: Greenhouse) -> List<Text> {
   var zones_fed = Map<Text, Int>()
   for zone in Set.of(group.map(episode => episode.zone)) {

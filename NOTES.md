@@ -39,9 +39,8 @@
   until the valve was calm for two periods. If there wasn't a period of calm after the zone's
   previous episode, the range takes in that one's too. Links and the choice of a disturbance still
   go by the first sign after that episode.
-- Cycles of a quarter to a half of `--min-swing` are part of an onset if they began from calm,
-  within a day. They're the valve's jitter if they never stop, or if they're quicker than a fifth of
-  a period and go back over three periods.
+- Cycles of a quarter to a half of `--min-swing` are part of an onset if they began within three
+  periods, or if they keep a rhythm that began from calm within a day. Others are the valve's jitter.
 - Before a gap in the samples, the rhythm may have been slower by half of the gap's length, and any
   move in the last such period may be the swing's first.
 - A first stroke that runs straight on from a scheduled change may have begun during it. A gradual

@@ -76,46 +76,53 @@ fn ripples_before(ripples: [Cycle], before: Moment) -> [Cycle] {
   ripples[..ripples.partition_point(cycle => cycle.span.start < before)]
 }
 
-// Where a run of ripples began, and the period that it had then.
+// Where a run of ripples began, and the period to go back by from there.
 data Run { start: Moment, period: Duration }
 
 // Goes back through cycles that didn't count, because they were small, out of step or during a
 // scheduled change, until the valve was calm for two periods or `floor` is reached. Their rhythm
 // may have been slower at first.
 fn first_ripple(ripples: [Cycle], floor: Moment, before: Moment, period: Duration) -> Run {
-  var earliest = before, pace = period
-  for index, ripple in reverse ripples_before(ripples, before) {
+  var earliest = before, pace = period, other_half = 0s
+  for ripple in reverse ripples_before(ripples, before) {
     if earliest <= floor or earliest - ripple.span.end > pace * 2 { break }
     if ripple.span.length() > pace * 3 / 2 { continue }
     earliest = min(earliest, ripple.span.start)
-    next = ripples.get(index + 2) else continue
-    beat = next.span.middle() - ripple.span.middle()
-    if beat <= pace * 3 / 2 { pace = max(period, beat) }
+
+    // The two halves of a cycle may be far from equal, so this goes by the longer.
+    pace = max(period, max(ripple.span.length(), other_half))
+    other_half = ripple.span.length()
   }
 
   Run { start: earliest, period: pace }
 }
 
-// Says whether the ripples that begin in the span are mostly too quick to be part of a swing.
-fn are_jitter(ripples: [Cycle], span: Span, period: Duration) -> Bool {
-  within = ripples_before(ripples, span.end)[ripples_before(ripples, span.start).size..]
-  lengths = within.map(ripple => ripple.span.length())
-  lengths.filter(length => length < period / 5).sum() * 2 > lengths.sum()
+// Says whether the ripples that begin in the span keep a rhythm: an even one, with hardly a
+// break, and with at least a quarter of this period.
+fn keep_rhythm(ripples: [Cycle], span: Span, period: Duration) -> Bool {
+  run = ripples_before(ripples, span.end)[ripples_before(ripples, span.start).size..]
+  var uneven = 0
+  for k in 4..run.size {
+    (first, second, third) = (run[k - 4].span, run[k - 2].span, run[k].span)
+    (one, other) = (second.middle() - first.middle(), third.middle() - second.middle())
+    if max(one, other) * 2 > min(one, other) * 3 { uneven += 1 }
+  }
+
+  is_unbroken = run.map(ripple => ripple.span.length()).sum() * 4 >= span.length() * 3
+  is_slow = span.length() * 8 >= period * run.size
+  uneven * 5 <= run.size and is_unbroken and is_slow
 }
 
 // The smallest ripples are taken for the swing's beginning if they began shortly before it, or if
-// they're as slow as its cycles and began from calm in the last day. Others are the valve's habit.
+// they keep a rhythm that began from calm in the last day. Others are the valve's ordinary jitter.
 fn Ripples.reach_back(self, log: Log, floor: Moment, before: Moment, period: Duration) -> Moment {
   Run { start: plain, period: pace } = first_ripple(@half_size, floor, before, period)
-  lately = Span { start: plain - period * 3, end: plain }
-  limit = if are_jitter(@quarter_size, lately, period) {
-    lately.start
-  } else {
-    min(max(floor + period, plain - 24h), lately.start)
-  }
-
-  faint = first_ripple(@quarter_size, limit, plain, pace).start
-  seen = if faint > limit { faint } else { plain }
+  lately = plain - period * 3
+  long_ago = min(max(floor + period, plain - 24h), lately)
+  faint = first_ripple(@quarter_size, long_ago, plain, pace).start
+  is_beginning = faint > lately
+    or (faint > long_ago and keep_rhythm(@quarter_size, Span { start: faint, end: plain }, period))
+  seen = if is_beginning { faint } else { plain }
   if seen == before { return before }
 
   // A log that leaves out small moves may show the half cycle before as just one of them. That's

@@ -61,6 +61,17 @@ test "faint cycles that began from calm are a first sign, unless they're quick o
   expect onset_of(calm + quick + swings(100, 20, 3)) == between(100, 100)
 }
 
+test "faint moves that keep no rhythm aren't a first sign" {
+  waits = [5, 5, 15, 20, 5, 5, 5, 10, 20, 20, 5, 10]
+  var rows: List<(Int, Int)> = [(-3000, 30)], minute = -280
+  for k in 0..36 {
+    minute += waits[k % waits.size]
+    rows.push((minute, 36 - k % 2 * 6))
+  }
+
+  expect onset_of(rows + swings(100, 30, 3)) == between(100, 100)
+}
+
 test "a swing may have begun before a missed beat, but not before a long calm" {
   expect onset_of([(0, 30)] + swings(100, 20, 2) + swings(170, 20, 3)) == between(95, 170)
   expect onset_of([(0, 30)] + swings(100, 20, 2) + swings(171, 20, 3)) == between(171, 171)

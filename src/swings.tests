@@ -553,6 +553,7 @@ test "faint cycles are traced back, though their rhythm wasn't yet the swing's" 
   lead = Wave { ..sine, amplitude: 22, is_square: true }
   scene = Scene { lead, follow: sine, start: 180, period: 31, interval: 1, drift: -14 }
   expect not clears_starter(scene.zones_growing(2, 0))
+  expect not clears_starter(Scene { ..scene, period: 84, drift: -20 }.zones_growing(5, 0))
 
   moves = Scene { ..scene, lead: Wave { ..sine, is_square: true, logging: :movements(1) } }
   expect not clears_starter(
@@ -560,6 +561,14 @@ test "faint cycles are traced back, though their rhythm wasn't yet the swing's" 
   )
   expect not clears_starter(Scene { ..moves, period: 66, drift: -19 }.zones_growing(3, 0))
   expect not clears_starter(Scene { ..moves, period: 20, drift: 20 }.zones_growing(7, 0))
+
+  noisy = Wave { ..sine, noise: 1, opens_first: true, logging: :movements(1) }
+  quickening = Scene { ..scene, lead: noisy, start: 358, period: 75, drift: -20 }
+  expect not clears_starter(quickening.zones_growing(5, 0))
+
+  coarse = Wave { ..noisy, amplitude: 18, noise: 2, grows: true, logging: :movements(5) }
+  lopsided = Scene { ..quickening, lead: coarse, start: 255, period: 77 }
+  expect not clears_starter(lopsided.zones_growing(4, 0))
 }
 
 test "however long a starter takes to grow, it isn't cleared" (

@@ -41,8 +41,9 @@
   go by the first sign after that episode.
 - Cycles of a quarter to a half of `--min-swing` are part of an onset if they began within three
   periods, or if they keep a rhythm that began from calm within a day. Others are the valve's jitter.
-- Before a gap in the samples, the rhythm may have been slower by half of the gap's length, and any
-  move in the last such period may be the swing's first.
+- A gap in the samples is over half a period, or over a fifth if it's more than twice their
+  interval. Before one, the rhythm may have been slower by half of the gap's length, and any move
+  in the last such period may be the swing's first.
 - A first stroke that runs straight on from a scheduled change may have begun during it. A gradual
   one in a log of movements may have been half done by its first row, and there a still valve's
   first move counts as a sign if a small cycle follows it.

@@ -135,6 +135,15 @@ fn Ripples.reach_back(self, log: Log, floor: Moment, before: Moment, period: Dur
   moved - (period / 4).round_up(1m)
 }
 
+// Says whether the time before this sample could hide the peak of a cycle. Half a period always
+// can. Less only counts where samples are missing, since a log may have just four to a period.
+fn is_gap(log: Log, row: Int, period: Duration) -> Bool {
+  at = log.readings[row].at
+  length = at - log.readings[row - 1].at
+  misses_samples = log.readings.get(row + 1) is some(next) and length > (next.at - at) * 2
+  length > period / 2 or (misses_samples and length > period / 5)
+}
+
 // Returns when the valve may have begun a cycle whose end is hidden by a gap after this row. That's
 // at its first move in the period before, however small.
 fn start_before_gap(log: Log, row: Int, period: Duration) -> Moment {
@@ -180,7 +189,7 @@ pub fn find(
   for row in reverse 1..rows {
     gap = Span { start: log.readings[row - 1].at, end: log.readings[row].at }
     if earliest <= floor or earliest - gap.end > pace { break }
-    if gap.length() <= period / 2 { continue }
+    if not is_gap(log, row, period) { continue }
 
     // A long gap widens the range, but is no sign that the valve swung all through it.
     if gap.length() > period * 2 { signs_since = max(signs_since, gap.end - period * 2) }

@@ -386,6 +386,13 @@ test "what a valve did just before an outage is part of its swing" {
   expect not clears_starter(slower.zones_with(Outage { start: 526, length: 90 }, 0))
 }
 
+test "an outage of under half a period can hide the starter's first peak" {
+  lead = Wave { amplitude: 15, noise: 0, is_square: false, opens_first: false, grows: false }
+  follow = Wave { ..lead, amplitude: 16, noise: 2 }
+  scene = Scene { lead, follow, start: 247, period: 90, interval: 3 }
+  expect not clears_starter(scene.zones_with(Outage { start: 250, length: 36 }, 0))
+}
+
 type Count = Int where 3 <= it <= 6
 data Spell { period: PeriodMinutes, count: Count }
 type Spells = List<Spell> where 1 <= it.size <= 4

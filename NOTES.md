@@ -11,6 +11,15 @@
 - **What's "preceding" when an onset is a range?** An event inside the range may have come before
   the real onset or after it. It's reported as "maybe after the swing began". One that's more than
   `--too-close` after the swing's start never is. Should the doubtful ones be left out?
+- **Should a zone be cleared by one that it shares no pipe with?** If a and c are on different
+  pipes, and x is on both and swings last, c is said to have followed a. It may be a second starter.
+- **Should a brief swing be a suspect?** A zone that makes two cycles and stops isn't mentioned, and
+  the neighbor that it set off is called the starter.
+- **Should the grower say whether a log holds samples or movements?** It's guessed. A noisy sampled
+  log with long gaps and little rest can pass for movements, and its onsets then look exact.
+- **Should coarse samples count as a sign of sticking?** With four samples to a period, a valve that
+  moves smoothly can look as if it sat still and jumped.
+- **Are `North` and `north` one pipe?** They're taken as two, with no warning.
 - **The thresholds are guesses,** made without a real greenhouse's logs. Most are options.
 
 ## Rules that must always hold
@@ -40,7 +49,7 @@
   previous episode, the range takes in that one's too. Links and the choice of a disturbance still
   go by the first sign after that episode.
 - Cycles of a quarter to a half of `--min-swing` are part of an onset if they began within three
-  periods, or if they keep a rhythm that began from calm within a day. Others are the valve's jitter.
+  periods, or if they keep a rhythm that began from calm within a day. Others are jitter.
 - A gap in the samples is over half a period, or over a fifth if it's more than twice their
   interval. Before one, the rhythm may have been slower by half of the gap's length, and any move
   in the last such period may be the swing's first.

@@ -116,13 +116,14 @@ fn keep_rhythm(ripples: [Cycle], span: Span, period: Duration) -> Bool {
 // The smallest ripples are taken for the swing's beginning if they began shortly before it, or if
 // they keep a rhythm that began from calm in the last day. Others are the valve's ordinary jitter.
 fn Ripples.reach_back(self, log: Log, floor: Moment, before: Moment, period: Duration) -> Moment {
-  Run { start: plain, period: pace } = first_ripple(@half_size, floor, before, period)
-  lately = plain - period * 3
-  long_ago = min(max(floor + period, plain - 24h), lately)
-  faint = first_ripple(@quarter_size, long_ago, plain, pace).start
-  is_beginning = faint > lately
-    or (faint > long_ago and keep_rhythm(@quarter_size, Span { start: faint, end: plain }, period))
-  seen = if is_beginning { faint } else { plain }
+  plain = first_ripple(@half_size, floor, before, period)
+  lately = plain.start - period * 3
+  long_ago = min(max(floor + period, plain.start - 24h), lately)
+  faint = first_ripple(@quarter_size, long_ago, plain.start, plain.period)
+  faint_span = Span { start: faint.start, end: plain.start }
+  is_beginning = faint.start > lately
+    or (faint.start > long_ago and keep_rhythm(@quarter_size, faint_span, period))
+  Run { start: seen, period: pace } = if is_beginning { faint } else { plain }
   if seen == before { return before }
 
   // A log that leaves out small moves may show the half cycle before as just one of them. That's
@@ -132,7 +133,7 @@ fn Ripples.reach_back(self, log: Log, floor: Moment, before: Moment, period: Dur
   moved = if was_still { min(seen, log.readings[row].at) } else { seen }
 
   // A ripple is seen near its peak, up to a quarter of a period after it began.
-  moved - (period / 4).round_up(1m)
+  moved - (pace / 4).round_up(1m)
 }
 
 // Says whether the time before this sample could hide the peak of a cycle. Half a period always

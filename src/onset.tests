@@ -113,7 +113,7 @@ test "a move just before a gap may be half of a cycle that the gap hides" {
 
 test "a rhythm that speeds up is traced back at the pace that it began with" {
   rows = [200, 260, 304, 336, 360, 380, 400, 420].flat_map(start => swings(start, 20, 1))
-  expect onset_of([(0, 30), (100, 42), (130, 30)] + rows) == between(87, 200)
+  expect onset_of([(0, 30), (100, 42), (130, 30)] + rows) == between(82, 200)
 }
 
 test "a swing may have begun before the log did" {

@@ -576,6 +576,11 @@ test "faint cycles are traced back, though their rhythm wasn't yet the swing's" 
   coarse = Wave { ..noisy, amplitude: 18, noise: 2, grows: true, logging: :movements(5) }
   lopsided = Scene { ..quickening, lead: coarse, start: 255, period: 77 }
   expect not clears_starter(lopsided.zones_growing(4, 0))
+
+  gradual = Wave { ..coarse, amplitude: 21, opens_first: false, logging: :movements(3) }
+  jump = Wave { ..sine, amplitude: 20, is_square: true }
+  slow_start = Scene { ..scene, lead: gradual, follow: jump, period: 84, drift: -18 }
+  expect not clears_starter(slow_start.zones_growing(6, 0))
 }
 
 test "however long a starter takes to grow, it isn't cleared" (

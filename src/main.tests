@@ -152,6 +152,72 @@ test "several swings are reported in order, each with all of its suspects" with 
   })
 }
 
+// Writes logs in which each of these zones swings every 40 minutes, from a minute and for a count.
+fn write_night(layout: Str, zones: [(Str, Int, Int)]) {
+  write_file("logs/layout.csv", "zone,supply\n{layout}")
+  write_events([])
+  write_valves(
+    zones.map(((zone, start, count)) => valve_rows(zone, swings(start, 40, count))).join("")
+  )
+}
+
+const two_pipes = "beans,north\nfigs,south\nmelons,north\nmelons,south\n"
+
+test "a zone isn't cleared by one that couldn't have reached it" with scenarios {
+  with_logs(() => {
+    write_night("{two_pipes}peppers,south\n", [
+      ("beans", 60, 4),
+      ("figs", 80, 4),
+      ("peppers", 90, 4),
+      ("melons", 120, 3),
+    ])
+
+    expect run_command("logs").stdout == """
+      Found 1 swing of 3 or more cycles.
+
+      Swing 1: 2027-01-05 01:00 to 03:50, on north and south
+        Likely starter: beans, at least 20m ahead of figs.
+        Began apart: figs, before the swing could reach its pipes.
+        Disturbance in beans: none in the 30m before.
+        Sticking in beans: too few temperatures to tell.
+        Sticking in figs: too few temperatures to tell.
+        Sticking in peppers: too few temperatures to tell.
+        Sticking in melons: too few temperatures to tell.
+
+        zone     role         onset  until  cycles  period  valve   temperature
+        beans    started      01:00  03:20  4       40m     30-70%  unknown
+        figs     began apart  01:20  03:40  4       40m     30-70%  unknown
+        peppers  followed     01:30  03:50  4       40m     30-70%  unknown
+        melons   followed     02:00  03:40  3       40m     30-70%  unknown
+
+      """
+  })
+}
+
+test "a swing can pass through a zone that isn't clearly later" with scenarios {
+  with_logs(() => {
+    write_night(two_pipes, [("beans", 60, 4), ("figs", 78, 4), ("melons", 80, 4)])
+    expect run_command("logs").stdout == """
+      Found 1 swing of 3 or more cycles.
+
+      Swing 1: 2027-01-05 01:00 to 03:40, on north and south
+        Likely starter: beans, at least 18m ahead of figs.
+        Disturbance in beans: none in the 30m before.
+        Sticking in beans: too few temperatures to tell.
+        Sticking in figs: too few temperatures to tell.
+        Sticking in melons: too few temperatures to tell.
+
+        zone    role      onset  until  cycles  period  valve   temperature
+        beans   started   01:00  03:20  4       40m     30-70%  unknown
+        figs    followed  01:18  03:38  4       40m     30-70%  unknown
+        melons  followed  01:20  03:40  4       40m     30-70%  unknown
+
+      """
+
+    expect run_command("logs --too-close 119s").stdout.contains("Began apart: figs,")
+  })
+}
+
 test "no starter is named if the swing was under way when the log began" with scenarios {
   with_logs(() => {
     write_valves(valve_rows("basil", swings(9, 20, 3)) + valve_rows("figs", swings(1, 20, 3)))

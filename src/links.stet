@@ -23,7 +23,7 @@ fn rhythms_match(a: Episode, b: Episode, tolerance: Tolerance) -> Bool {
     or periods_match(a.period_alongside(b), b.period_alongside(a), tolerance)
 }
 
-spec fn have_one_supply(a: Episode, b: Episode, greenhouse: Greenhouse) -> Bool {
+pub spec fn have_one_supply(a: Episode, b: Episode, greenhouse: Greenhouse) -> Bool {
   greenhouse.zones.get(a.zone) is some(one)
     and greenhouse.zones.get(b.zone) is some(other)
     and any supply in one.supplies { other.supplies.has(supply) }

@@ -8,6 +8,7 @@ import ./episodes { Episode }
 import ./greenhouse { Greenhouse, Zone }
 import ./links
 import ./onset { Onset }
+import ./spread
 import ./starter { Lead }
 
 // A group of linked episodes, or one that has no links.
@@ -118,10 +119,20 @@ spec fn Swing.is_explained(self, greenhouse: Greenhouse, criteria: Criteria) -> 
   }
 }
 
+// Says that no zone is cleared unless the swing could have come to it from a clearly earlier one.
+spec fn Swing.is_fairly_cleared(self, greenhouse: Greenhouse, too_close: Window) -> Bool {
+  every episode in @episodes {
+    if @role(episode.zone) is :followed {
+      spread.could_have_followed(episode.zone, @episodes, greenhouse, too_close)
+    }
+  }
+}
+
 // Works out who started a group's swing, and what set it off.
 fn judge(members: [Episode], greenhouse: Greenhouse, criteria: Criteria) -> Swing {
   claim is_permutation(result.episodes, members)
   claim result.is_fairly_blamed(criteria.too_close)
+  claim result.is_fairly_cleared(greenhouse, criteria.too_close)
   claim result.is_explained(greenhouse, criteria)
 
   group = members.sorted_by(episode => (episode.onset.latest, episode.zone))
@@ -179,6 +190,7 @@ pub fn find(greenhouse: Greenhouse, criteria: Criteria) -> List<Swing> {
   }
 
   claim every swing in result { swing.is_fairly_blamed(criteria.too_close) }
+  claim every swing in result { swing.is_fairly_cleared(greenhouse, criteria.too_close) }
   claim every swing in result { swing.is_explained(greenhouse, criteria) }
 
   // No event is given as a cause unless it reached the zone, by about when the swing had begun.

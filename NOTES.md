@@ -11,8 +11,10 @@
 - **What's "preceding" when an onset is a range?** An event inside the range may have come before
   the real onset or after it. It's reported as "maybe after the swing began". One that's more than
   `--too-close` after the swing's start never is. Should the doubtful ones be left out?
-- **Should a zone be cleared by one that it shares no pipe with?** If a and c are on different
-  pipes, and x is on both and swings last, c is said to have followed a. It may be a second starter.
+- **Can several steps add up to going back in time?** A swing never passes to a zone that's clearly
+  earlier, and that's judged a step at a time. So it can pass from a zone at 01:24 through one at
+  01:22 to one at 01:20, which is then a follower. A zone with a wide onset range can bridge a
+  longer time in the same way. Should the last zone be said to have begun apart?
 - **Should a brief swing be a suspect?** A zone that makes two cycles and stops isn't mentioned, and
   the neighbor that it set off is called the starter.
 - **Should the grower say whether a log holds samples or movements?** It's guessed. A noisy sampled
@@ -31,6 +33,8 @@
 6. A disturbance that's reported reached the zone, and came before the swing or is marked as
    doubtful.
 7. A row that can't be understood is refused with its file and line, and never skipped.
+8. A zone is called a follower only if the swing could have reached it through the pipes from a zone
+   that began clearly earlier.
 
 ## Other rules that a user would notice
 - A cycle is a stroke out and a stroke back, in either direction.
@@ -42,6 +46,7 @@
   of any cycles that keep up the rhythm but don't count, down to half of `--min-swing`. Of a gap in
   the samples, only the last two periods count for this.
 - A zone on two supplies can join them into one swing.
+- A zone that began apart can still have passed the swing to others. It gets no disturbance.
 - A zone with too few cycles for an episode is never a suspect, even if it moved first.
 - A zone that swings alone is reported as its own starter.
 - An onset's range reaches back over smaller or uncounted cycles, and over gaps in the samples,

@@ -218,6 +218,40 @@ test "a swing can pass through a zone that isn't clearly later" with scenarios {
   })
 }
 
+test "zones that began apart together are each listed once, in the table's order" with scenarios {
+  with_logs(() => {
+    write_file("logs/layout.csv", "zone,supply\n{two_pipes}sage,south\n")
+    write_valves(
+      valve_rows("beans", swings(60, 20, 10))
+        + valve_rows("sage", swings(80, 20, 3) + swings(200, 20, 3))
+        + valve_rows("figs", swings(82, 20, 4))
+        + valve_rows("melons", swings(120, 20, 7))
+    )
+
+    report = run_command("logs").stdout
+    expect report.count("sage    began apart") == 2
+    expect report.contains("""
+      ahead of sage.
+        Began apart: sage, before the swing could reach its pipes.
+        Began apart: figs, before the swing could reach its pipes.
+        Disturbance in beans:
+      """)
+  })
+}
+
+test "each step of a route is judged by itself" with scenarios {
+  with_logs(() => {
+    // Beans are on north, and figs on south. Melons and kale carry the swing across, through west.
+    layout = "beans,north\nmelons,north\nmelons,west\nkale,west\nkale,south\nfigs,south\n"
+    ends: List<(Str, Int, Int)> = [("beans", 60, 4), ("figs", 80, 4)]
+    write_night(layout, ends + [("melons", 84, 4), ("kale", 82, 4)])
+    expect run_command("logs").stdout.count(" followed ") == 3
+
+    write_night(layout, ends + [("melons", 85, 4), ("kale", 82, 4)])
+    expect run_command("logs").stdout.count("Began apart") == 2
+  })
+}
+
 test "no starter is named if the swing was under way when the log began" with scenarios {
   with_logs(() => {
     write_valves(valve_rows("basil", swings(9, 20, 3)) + valve_rows("figs", swings(1, 20, 3)))

@@ -38,6 +38,7 @@ table show_role(role: Role) -> Str {
   :alone            => "alone"
   :started          => "started"
   :may_have_started => "may have started"
+  :began_apart      => "began apart"
   :followed         => "followed"
 }
 
@@ -175,6 +176,10 @@ fn describe(number: Int, swing: Swing, greenhouse: Greenhouse, criteria: Criteri
   span = swing.span()
   pipes = if swing.supplies.is_empty() { "" } else { ", on {show_names(swing.supplies)}" }
   var lines: List<Text> = [verdict(swing)]
+  for zone in swing.began_apart {
+    lines.push("Began apart: {zone}, before the swing could reach its pipes.")
+  }
+
   lines.append(unchecked_lines(swing, greenhouse))
   for found in swing.disturbances {
     lines.push(disturbance_line(found, greenhouse.zones[found.zone], swing, criteria))

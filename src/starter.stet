@@ -3,7 +3,7 @@ import ./criteria { Window }
 import ./episodes { Episode }
 import ./onset { Onset }
 
-fn is_clearly_before(a: Onset, b: Onset, too_close: Window) -> Bool {
+pub fn is_clearly_before(a: Onset, b: Onset, too_close: Window) -> Bool {
   not b.may_predate_log and b.earliest - a.latest > too_close
 }
 

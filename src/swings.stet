@@ -15,22 +15,27 @@ import ./starter { Lead }
 pub data Swing {
   episodes: List<Episode>,          // In order of their onsets.
   suspects: List<Text>,             // The zones that may have started it. If just one, it did.
+  began_apart: List<Text>,          // The other zones that can't have followed, in the same order.
   lead: Lead?,                      // The starter's, if one is named and another zone followed it.
   disturbances: List<Disturbance>,  // One for each suspect.
   supplies: List<Text>,             // The pipes that feed more than one of its zones.
 } where not episodes.is_empty() and not suspects.is_empty()
 
-pub type Role = alone | started | may_have_started | followed
+pub type Role = alone | started | may_have_started | began_apart | followed
 
 pub fn Swing.role(self, zone: Str) -> Role {
   // A zone is only blamed if it's the one suspect, and only cleared if it's no suspect.
   claim (result is :started)
     == (@episodes.size > 1 and @suspects.size == 1 and @suspects[0] == zone)
-  claim (result is :followed) == (@episodes.size > 1 and every name in @suspects { name != zone })
+  claim (result is :followed | :began_apart)
+    == (@episodes.size > 1 and every name in @suspects { name != zone })
   claim (result is :alone) == (@episodes.size == 1)
 
   if @episodes.size == 1 { return :alone }
-  if not @suspects.any(suspect => suspect == zone) { return :followed }
+  if not @suspects.any(suspect => suspect == zone) {
+    return if @began_apart.any(name => name == zone) { :began_apart } else { :followed }
+  }
+
   if @suspects.size == 1 { :started } else { :may_have_started }
 }
 
@@ -119,12 +124,14 @@ spec fn Swing.is_explained(self, greenhouse: Greenhouse, criteria: Criteria) -> 
   }
 }
 
-// Says that no zone is cleared unless the swing could have come to it from a clearly earlier one.
+// Says that a zone which is no suspect is cleared just when the swing could have come to it from a
+// clearly earlier one, and that it's listed as having begun apart if not.
 spec fn Swing.is_fairly_cleared(self, greenhouse: Greenhouse, too_close: Window) -> Bool {
   every episode in @episodes {
-    if @role(episode.zone) is :followed {
-      spread.could_have_followed(episode.zone, @episodes, greenhouse, too_close)
-    }
+    was_in_reach = spread.could_have_followed(episode.zone, @episodes, greenhouse, too_close)
+    is_suspect = @suspects.has(episode.zone)
+    (@role(episode.zone) is :followed) == (not is_suspect and was_in_reach)
+      and @began_apart.has(episode.zone) == (not is_suspect and not was_in_reach)
   }
 }
 
@@ -140,6 +147,8 @@ fn judge(members: [Episode], greenhouse: Greenhouse, criteria: Criteria) -> Swin
   Swing {
     lead: if suspects.size == 1 { starter.lead(group[0], group) } else { none },
     disturbances: suspects.map(name => disturbance_in(greenhouse.zones[name], group, criteria)),
+    began_apart: spread.out_of_reach(group, greenhouse, criteria.too_close)
+      .filter(zone => not suspects.has(zone)),
     suspects,
     supplies: shared_supplies(group, greenhouse),
     episodes: group,

@@ -252,6 +252,40 @@ test "each step of a route is judged by itself" with scenarios {
   })
 }
 
+const figs_alone = """
+  Found 1 swing of 3 or more cycles.
+
+  Swing 1: 2027-01-05 01:20 to 03:40
+    Likely starter: figs. No other zone followed.
+    Disturbance in figs: none in the 30m before.
+    Sticking in figs: too few temperatures to tell.
+
+    zone  role   onset  until  cycles  period  valve   temperature
+    figs  alone  01:20  03:40  4       40m     30-70%  unknown
+
+  """
+
+test "a zone that moved first is mentioned, though it had too few cycles" with scenarios {
+  with_logs(() => {
+    write_night("beans,north\nfigs,north\n", [("beans", 60, 2), ("figs", 80, 4)])
+    line = "  Moved first: beans at 01:00, with too few cycles for an episode.\n"
+    expect run_command("logs").stdout == figs_alone.replace("followed.\n", "followed.\n{line}")
+  })
+}
+
+test "a zone on another pipe, one that's too close and a single cycle aren't" with scenarios {
+  with_logs(() => {
+    write_night("beans,south\nfigs,north\nmelons,north\npeppers,north\n", [
+      ("beans", 60, 2),
+      ("figs", 80, 4),
+      ("melons", 78, 2),
+      ("peppers", 60, 1),
+    ])
+
+    expect run_command("logs").stdout == figs_alone
+  })
+}
+
 test "no starter is named if the swing was under way when the log began" with scenarios {
   with_logs(() => {
     write_valves(valve_rows("basil", swings(9, 20, 3)) + valve_rows("figs", swings(1, 20, 3)))

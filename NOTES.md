@@ -15,8 +15,6 @@
   earlier, and that's judged a step at a time. So it can pass from a zone at 01:24 through one at
   01:22 to one at 01:20, which is then a follower. A zone with a wide onset range can bridge a
   longer time in the same way. Should the last zone be said to have begun apart?
-- **Should a brief swing be a suspect?** A zone that makes two cycles and stops isn't mentioned, and
-  the neighbor that it set off is called the starter.
 - **Should the grower say whether a log holds samples or movements?** It's guessed. A noisy sampled
   log with long gaps and little rest can pass for movements, and its onsets then look exact.
 - **Should coarse samples count as a sign of sticking?** With four samples to a period, a valve that
@@ -35,6 +33,7 @@
 7. A row that can't be understood is refused with its file and line, and never skipped.
 8. A zone is called a follower only if the swing could have reached it through the pipes from a zone
    that began clearly earlier.
+9. A zone with too few cycles may be mentioned, but never changes a swing or its verdict.
 
 ## Other rules that a user would notice
 - A cycle is a stroke out and a stroke back, in either direction.
@@ -47,7 +46,8 @@
   the samples, only the last two periods count for this.
 - A zone on two supplies can join them into one swing.
 - A zone that began apart can still have passed the swing to others. It gets no disturbance.
-- A zone with too few cycles for an episode is never a suspect, even if it moved first.
+- A zone that moved first has to be linked straight to one of a suspect's episodes in the swing.
+  None is mentioned if a suspect may have begun before its log did.
 - A zone that swings alone is reported as its own starter.
 - An onset's range reaches back over smaller or uncounted cycles, and over gaps in the samples,
   until the valve was calm for two periods. If there wasn't a period of calm after the zone's

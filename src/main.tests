@@ -286,6 +286,37 @@ test "a zone on another pipe, one that's too close and a single cycle aren't" wi
   })
 }
 
+test "first movers come by time and name, after those that began apart" with scenarios {
+  with_logs(() => {
+    write_file(
+      "logs/layout.csv",
+      "zone,supply\n{two_pipes}sage,north\nmint,north\nkale,north\ndill,south\nleeks,north\n",
+    )
+
+    // Dill is only linked to figs, which is no suspect. The log of leeks begins late.
+    swinging: List<(Str, Int, Int)> = [
+      ("beans", 1450, 4),
+      ("figs", 1460, 4),
+      ("melons", 1500, 4),
+      ("sage", 1430, 2),
+      ("mint", 1445, 3),
+      ("kale", 1445, 2),
+      ("dill", 1430, 2),
+    ]
+
+    rows = swinging.map(((zone, start, count)) => valve_rows(zone, swings(start, 40, count)))
+    write_valves(rows.join("") + "2027-01-06 02:00,leeks,30\n")
+    expect run_command("logs --cycles 4").stdout.contains("""
+      Likely starter: beans, at least 10m ahead of figs.
+        Began apart: figs, before the swing could reach its pipes.
+        Moved first: sage at 2027-01-05 23:50, with too few cycles for an episode.
+        Moved first: kale at 00:05, with too few cycles for an episode.
+        Moved first: mint at 00:05, with too few cycles for an episode.
+        Not checked: leeks has no valve rows from 00:10 to 02:00.
+      """)
+  })
+}
+
 test "no starter is named if the swing was under way when the log began" with scenarios {
   with_logs(() => {
     write_valves(valve_rows("basil", swings(9, 20, 3)) + valve_rows("figs", swings(1, 20, 3)))

@@ -5,6 +5,7 @@ import ./criteria { Criteria }
 import ./disturbance { Disturbance }
 import ./episodes { Episode }
 import ./greenhouse { Greenhouse, Zone }
+import ./movers { Mover }
 import ./onset { Onset }
 import ./sticking { Sign }
 import ./swings { Role, Swing }
@@ -172,12 +173,23 @@ fn indent(text: Str) -> Text {
   text.lines().map(line => if line.is_empty() { "\n" } else { "  {line}\n" }).join("")
 }
 
-fn describe(number: Int, swing: Swing, greenhouse: Greenhouse, criteria: Criteria) -> Text {
+fn describe(
+  number: Int,
+  swing: Swing,
+  moved_first: [Mover],
+  greenhouse: Greenhouse,
+  criteria: Criteria,
+) -> Text {
   span = swing.span()
   pipes = if swing.supplies.is_empty() { "" } else { ", on {show_names(swing.supplies)}" }
   var lines: List<Text> = [verdict(swing)]
   for zone in swing.began_apart {
     lines.push("Began apart: {zone}, before the swing could reach its pipes.")
+  }
+
+  for mover in moved_first {
+    time = clock.show_near(mover.by, span.start)
+    lines.push("Moved first: {mover.zone} at {time}, with too few cycles for an episode.")
   }
 
   lines.append(unchecked_lines(swing, greenhouse))
@@ -205,8 +217,9 @@ pub fn write(
     if zone.valve.readings.is_empty() { text.add("Not checked: {name} has no valve rows.\n") }
   }
 
+  moved_first = movers.find(found, greenhouse, criteria)
   for index, swing in found {
-    text.add("\n{describe(index + 1, swing, greenhouse, criteria)}")
+    text.add("\n{describe(index + 1, swing, moved_first[index], greenhouse, criteria)}")
     if list_cycles { text.add("\n{indent(cycle_table(swing, greenhouse))}") }
   }
 

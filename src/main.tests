@@ -453,6 +453,58 @@ test "signs of sticking are counted by cycle" with scenarios {
   })
 }
 
+// Writes four hours of samples from beans, 5 minutes apart. From 01:05, it goes four times through
+// these positions and temperatures.
+fn write_samples(cycle: [(Int, Str)]) {
+  var valves = "", temperatures = "time,zone,celsius\n"
+  for k in 0..=48 {
+    is_swinging = 13 <= k < 13 + 4 * cycle.size
+    (position, celsius) = if is_swinging { cycle[(k - 13) % cycle.size] } else { (50, "18.0") }
+    valves.add("{clock.show(at(k * 5))},beans,{position}\n")
+    temperatures.add("{clock.show(at(k * 5))},beans,{celsius}\n")
+  }
+
+  write_night("beans,north\n", [])
+  write_valves(valves)
+  write_file("logs/temperatures.csv", temperatures)
+}
+
+test "a smooth valve that's sampled four times a period isn't sticking" with scenarios {
+  with_logs(() => {
+    write_samples([(71, "17.5"), (71, "18.5"), (29, "18.5"), (29, "17.5")])
+    expect run_command("logs").stdout == """
+      Found 1 swing of 3 or more cycles.
+
+      Swing 1: 2027-01-05 01:05 to 02:15
+        Likely starter: beans. No other zone followed.
+        Disturbance in beans: none in the 30m before.
+        No sign of a sticking valve.
+
+        zone   role   onset           until  cycles  period  valve   temperature
+        beans  alone  01:00 to 01:05  02:15  4       20m     29-71%  17.5 to 18.5 °C
+
+      """
+  })
+}
+
+test "three samples are enough to show a rest" with scenarios {
+  with_logs(() => {
+    write_samples([(71, "17.5"), (71, "18"), (71, "18.5"), (29, "18.5"), (29, "18"), (29, "17.5")])
+    expect run_command("logs").stdout == """
+      Found 1 swing of 3 or more cycles.
+
+      Swing 1: 2027-01-05 01:05 to 02:50
+        Likely starter: beans. No other zone followed.
+        Disturbance in beans: none in the 30m before.
+        Valve in beans may be sticking: it sat still and then jumped in 4 of 4 cycles.
+
+        zone   role   onset           until  cycles  period  valve   temperature
+        beans  alone  01:00 to 01:05  02:50  4       30m     29-71%  17.5 to 18.5 °C
+
+      """
+  })
+}
+
 test "the cycles that were counted can be listed" with scenarios {
   with_logs(() => {
     write_valves(valve_rows("figs", swings(320, 20, 5)))

@@ -1,7 +1,9 @@
+import math { tau }
 import ./criteria { Criteria }
 import ./episodes
 import ./greenhouse { Temperature }
 import ./helpers { at, log_of }
+import ./valve { Log }
 
 // Rises from 0 to 10 and falls back every 20 minutes.
 fn triangle(minute: Int) -> Int { 10 - (minute % 20 - 10).abs() }
@@ -79,4 +81,47 @@ test "with few temperatures, there's no telling" {
 
   // Just one of the four cycles has enough.
   expect signs_of(t => 20 + triangle(t) * 6, t => 180 + t, 6) is none
+}
+
+// Says whether the valve is said to jump, in a zone whose temperature never stops drifting.
+fn is_said_to_jump(valve: Log) -> Bool {
+  temperatures = List.filled_by(600, minute => {
+    Temperature { at: at(minute), celsius: Degrees.units(1800 + triangle(minute) * 50) }
+  })
+
+  zone = Zone { name: "figs", valve, temperatures }
+  episodes.find(zone, Criteria {}).any(episode => {
+    signs(zone, episode, 20) is some(found) and found.any(sign => sign is :jumps(_))
+  })
+}
+
+type Interval = Int where 2 <= it <= 10
+type PerPeriod = Int where 3 <= it <= 12
+type Amplitude = Int where 10 <= it <= 48
+
+test "a valve that moves smoothly is never said to jump, however it's sampled" (
+  interval: Interval,
+  per_period: PerPeriod,
+  amplitude: Amplitude,
+) {
+  for phase in 0..8 {
+    rows = List.filled_by(60, k => {
+      sine = ((F64(k) + F64(phase) / 8.0) / F64(per_period) * tau).sin()
+      offset = (sine * F64(amplitude)).round().to_int() else panic("it's small")
+      (k * interval, 50 + offset)
+    })
+
+    expect not is_said_to_jump(Log { ..log_of(rows), is_sampled: true })
+  }
+}
+
+type RestRows = Int where 1 <= it <= 6
+
+test "a rest needs three samples, but only one row in a log of movements" (
+  interval: Interval,
+  rest: RestRows,
+  is_sampled: Bool,
+) {
+  rows = List.filled_by(rest * 9, k => (k * interval, if k / rest % 2 == 0 { 35 } else { 65 }))
+  expect is_said_to_jump(Log { ..log_of(rows), is_sampled }) == (rest >= 3 or not is_sampled)
 }

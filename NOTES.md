@@ -17,8 +17,6 @@
   longer time in the same way. Should the last zone be said to have begun apart?
 - **Should the grower say whether a log holds samples or movements?** It's guessed. A noisy sampled
   log with long gaps and little rest can pass for movements, and its onsets then look exact.
-- **Should coarse samples count as a sign of sticking?** With four samples to a period, a valve that
-  moves smoothly can look as if it sat still and jumped.
 - **Are `North` and `north` one pipe?** They're taken as two, with no warning.
 - **The thresholds are guesses,** made without a real greenhouse's logs. Most are options.
 
@@ -71,8 +69,9 @@
 - If no starter is named, each suspect gets its own disturbance. Its onset's range is cut off for
   this at `--too-close` after the swing's start.
 - A sign of sticking has to show in half of an episode's cycles. One is a valve that rests part
-  open for a quarter of a period, while the temperature drifts by 0.3 °C, and then jumps. The other
-  is a temperature that doesn't follow the valve by 0.3 °C within a period.
+  open for a quarter of a period, while the temperature drifts by 0.3 °C, and then jumps. In a
+  sampled log, three or more samples have to show that rest. The other is a temperature that doesn't
+  follow the valve by 0.3 °C within a period.
 - Of a zone's two readings for the same time, the later row stands. A reading that goes back in
   time is refused, so logs have to be split where the clocks go back.
 - Positions are rounded to a tenth of a percent. A temperature outside -100 to 100 °C is refused as

@@ -8,6 +8,7 @@ import ./valve { Cycle, Percent, Side, Travel }
 const noticeable: Degrees = 0.3  // Less than this could be a sensor's noise.
 const play: Percent = 1          // A valve that stays this close to one position is at rest.
 const samples_per_period = 4     // Fewer could miss the temperature's rise and fall.
+const samples_per_rest = 3       // Two could lie on either side of a smooth peak.
 
 // Each holds the number of cycles that showed it.
 pub type Sign = jumps(Int) | has_no_effect(Int)
@@ -22,6 +23,8 @@ fn rests_then_jumps(zone: Zone, cycle: Cycle, period: Duration, min_swing: Trave
 
   var first = cycle.after - 1
   while first > cycle.before and (readings[first - 1].position - rest).abs() <= play { first -= 1 }
+  if zone.valve.is_sampled and cycle.after - first < samples_per_rest { return false }
+
   still = Span { start: readings[first].at, end: zone.valve.move_began(cycle.after) }
   temperatures = zone.temperatures_in(still)
   (some(low), some(high)) = (temperatures.min(), temperatures.max()) else return false

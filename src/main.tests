@@ -616,6 +616,15 @@ test "a bad row exits with 1, and a missing file with 2" with scenarios {
   })
 }
 
+test "a supply that's spelled in two cases is refused" with scenarios {
+  with_logs(() => {
+    write_night("beans,North\nfigs,north\n", [("beans", 60, 4), ("figs", 80, 4)])
+    problem = `supply: "north" differs only in upper and lower case from "North" in an earlier row`
+    expect run_command("logs")
+      == CommandResult { exit_code: 1, stderr: "valveswing: layout.csv, line 3: {problem}\n" }
+  })
+}
+
 type File = layout | schedule | events | valves | temperatures
 
 table sample(file: File) -> (Str, Str) {

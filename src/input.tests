@@ -137,3 +137,36 @@ test "every row reaches its zone, and no other" (entries: List<Entry>) {
   read_schedule(edit greenhouse, changes)
   expect greenhouse == expected
 }
+
+// Each line is one pipe. An accent is more than a difference of case.
+const spellings: List<List<Text>> = [
+  ["north", "North", "norTH"],
+  ["süd", "SÜD", "sÜd"],
+  ["sud", "SUD", "Sud"],
+  ["straße", "STRASSE", "Straße"],
+]
+
+type Pipe = Int where 0 <= it <= 3
+type Spelling = Int where 0 <= it <= 2
+data Feed { bay: Bay, pipe: Pipe, spelling: Spelling }
+
+test "a layout is refused at the first row that spells a pipe another way" (feeds: List<Feed>) {
+  var greenhouse = Greenhouse {}, text = "zone,supply\n"
+  for k, feed in feeds {
+    supply = spellings[feed.pipe][feed.spelling]
+    text.add("{feed.bay.name},{supply}\n")
+    earlier = feeds.first_where(other => other.pipe == feed.pipe) else panic("this one is there")
+    if earlier.spelling == feed.spelling { continue }
+
+    first = spellings[feed.pipe][earlier.spelling]
+    problem =
+      "supply: \"{supply}\" differs only in upper and lower case from \"{first}\" in an earlier row"
+    expect read_layout(edit greenhouse, text) fails BadRow { line: k + 2, problem }
+    return
+  }
+
+  read_layout(edit greenhouse, text)
+  for feed in feeds {
+    expect greenhouse.zones[feed.bay.name].supplies.has(spellings[feed.pipe][feed.spelling])
+  }
+}

@@ -17,7 +17,6 @@
   longer time in the same way. Should the last zone be said to have begun apart?
 - **Should the grower say whether a log holds samples or movements?** It's guessed. A noisy sampled
   log with long gaps and little rest can pass for movements, and its onsets then look exact.
-- **Are `North` and `north` one pipe?** They're taken as two, with no warning.
 - **The thresholds are guesses,** made without a real greenhouse's logs. Most are options.
 
 ## Rules that must always hold
@@ -74,6 +73,7 @@
   follow the valve by 0.3 °C within a period.
 - Of a zone's two readings for the same time, the later row stands. A reading that goes back in
   time is refused, so logs have to be split where the clocks go back.
+- Supplies' case is compared in any alphabet, and `ß` counts as `ss`. Accents make a different name.
 - Positions are rounded to a tenth of a percent. A temperature outside -100 to 100 °C is refused as
   a sensor's error code.
 - A zone in the layout with no valve rows is listed as not checked. So is one on a swing's pipes

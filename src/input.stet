@@ -1,6 +1,7 @@
 // Reads the grower's CSV files into a Greenhouse. The layout has to be read first.
 import csv
 import time
+import unicode
 import ./clock
 import ./greenhouse { Celsius, Degrees, Device, Event, Greenhouse, Temperature, Zone }
 import ./schedule { Change, Minutes, When }
@@ -85,7 +86,16 @@ type Name = Text
 data LayoutRow is csv.Csv { zone: Name, supply: Name }
 
 pub fn read_layout(edit greenhouse: Greenhouse, text: Str) {
+  var spellings = Map<Text, Text>()
   each_row<LayoutRow>(text, row => {
+    // Taking North and north for two pipes would hide the links between their zones.
+    first = spellings.get_or_insert(unicode.fold_full(row.supply), row.supply)
+    if first != row.supply {
+      fail problem(
+        "supply: \"{row.supply}\" differs only in upper and lower case from \"{first}\" in an earlier row"
+      )
+    }
+
     edit zone = greenhouse.zones.get_or_insert(row.zone, Zone { name: row.zone })
     zone.supplies.push_unique(row.supply)
   })

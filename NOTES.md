@@ -1,23 +1,10 @@
 # Notes
 
 ## Open questions about the spec
-- **Where does the schedule come from?** The spec says that scheduled changes are never called
-  oscillation, but doesn't list a schedule among the inputs. A promise of "never" can't rest on a
-  guess, so the grower has to give one, in schedule.csv.
-- **Who states the number of cycles?** The spec gives none. It's `--cycles`, which is 3 unless it's
-  given. It's at least 2, since a single cycle isn't repeated and has no rhythm.
-- **How far up the pipes does a shared supply go?** Every zone shares the spring in the end. Here,
-  two zones share a supply only if layout.csv names the same one for both.
-- **What's "preceding" when an onset is a range?** An event inside the range may have come before
-  the real onset or after it. It's reported as "maybe after the swing began". One that's more than
-  `--too-close` after the swing's start never is. Should the doubtful ones be left out?
 - **Can several steps add up to going back in time?** A swing never passes to a zone that's clearly
   earlier, and that's judged a step at a time. So it can pass from a zone at 01:24 through one at
   01:22 to one at 01:20, which is then a follower. A zone with a wide onset range can bridge a
   longer time in the same way. Should the last zone be said to have begun apart?
-- **Should the grower say whether a log holds samples or movements?** It's guessed. A noisy sampled
-  log with long gaps and little rest can pass for movements, and its onsets then look exact.
-- **The thresholds are guesses,** made without a real greenhouse's logs. Most are options.
 
 ## Rules that must always hold
 1. My scheduled day and night changes are never counted as cycles.
@@ -41,7 +28,8 @@
 - Linked episodes have to overlap in time, from their first signs to their last. The last is the end
   of any cycles that keep up the rhythm but don't count, down to half of `--min-swing`. Of a gap in
   the samples, only the last two periods count for this.
-- A zone on two supplies can join them into one swing.
+- Two zones share a supply only if layout.csv names it for both. A zone on two supplies can join
+  them into one swing.
 - A zone that began apart can still have passed the swing to others. It gets no disturbance.
 - A zone that moved first has to be linked straight to one of a suspect's episodes in the swing.
   None is mentioned if a suspect may have begun before its log did.

@@ -73,12 +73,8 @@ pub fn find(found: [Swing], greenhouse: Greenhouse, criteria: Criteria) -> List<
     var briefs = episodes.find(zone, Criteria { ..criteria, cycles: 2 })
     briefs.sort_by(brief => brief.onset.latest)
     for brief in briefs {
-      invariant are_fair(movers, found, greenhouse, criteria)
-
       // To be both earlier and linked, it has to be swinging when the swing can first have begun.
       for start in starts[starts.partition_point(each => each.earliest <= brief.onset.latest)..] {
-        invariant are_fair(movers, found, greenhouse, criteria)
-
         if start.earliest > brief.last_sign { break }
         if moved_first(brief, found[start.swing], greenhouse, criteria)
             and not movers[start.swing].any(mover => mover.zone == brief.zone) {

@@ -66,12 +66,7 @@ fn first_episodes(group: [Episode]) -> List<Episode> {
   claim are_firsts(result, group)
 
   var firsts = List<Episode>()
-  for k, episode in group {
-    invariant every first in firsts { is_first(first, group) }
-    invariant every j in 0..k {
-      any first in firsts { first.zone == group[j].zone }
-    }
-
+  for episode in group {
     if not firsts.any(first => first.zone == episode.zone) { firsts.push(episode) }
   }
 

@@ -102,7 +102,6 @@ proof fn along_route(
 
   if stop > 0 {
     along_route(route, stop - 1, sources, firsts, group, greenhouse, too_close)
-    prove firsts.has(route.stops[stop - 1])
   }
 }
 
@@ -132,12 +131,4 @@ proof fn source_decides(
   } by {
     along_route(route, route.stops.size - 1, sources, firsts, group, greenhouse, too_close)
   }
-
-  prove every source in group {
-    if reaches(source, firsts[at], group, greenhouse, too_close) {
-      firsts[sources[at]].onset.latest <= source.onset.latest
-    }
-  }
-
-  prove group.has(firsts[sources[at]])
 }

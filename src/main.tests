@@ -317,6 +317,20 @@ test "first movers come by time and name, after those that began apart" with sce
   })
 }
 
+test "a zone that moved first twice is mentioned once, with the earlier time" with scenarios {
+  with_logs(() => {
+    // Basil breaks its rhythm. Its two runs have onsets that end at 01:40 and 02:20.
+    first_run = [(100, 70), (110, 30), (120, 70), (130, 15), (140, 70), (146, 30)]
+    write_valves(
+      valve_rows("basil", first_run + swings(149, 20, 3)) + valve_rows("figs", swings(145, 20, 6))
+    )
+
+    expect run_command("logs --cycles 2").stdout.count("  basil  started ") == 2
+    report = run_command("logs --cycles 6").stdout
+    expect report.count("basil") == 1 and report.contains("Moved first: basil at 01:40,")
+  })
+}
+
 test "no starter is named if the swing was under way when the log began" with scenarios {
   with_logs(() => {
     write_valves(valve_rows("basil", swings(9, 20, 3)) + valve_rows("figs", swings(1, 20, 3)))

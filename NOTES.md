@@ -1,23 +1,26 @@
 # Notes
 
 ## Open questions about the spec
-- **Can several steps add up to going back in time?** A swing never passes to a zone that's clearly
-  earlier, and that's judged a step at a time. So it can pass from a zone at 01:24 through one at
-  01:22 to one at 01:20, which is then a follower. A zone with a wide onset range can bridge a
-  longer time in the same way. Should the last zone be said to have begun apart?
+- **Should the worklist warn of a log that misses part of a swing?** It prints the report's opening
+  lines, so it has "Not checked" only for a zone with no valve rows at all. The same warning under
+  one swing goes with that swing's text. So a zone can be counted as `started` or `alone`, with no
+  hint in the worklist that a neighbor's logger was down at the time.
 
 ## Rules that must always hold
 1. My scheduled day and night changes are never counted as cycles.
 2. An episode has at least the number of complete cycles that I asked for.
 3. In every cycle, the valve really did open and close by as much as I asked for.
 4. Zones are only linked through a supply that they share.
-5. When the onsets are too close to order, no zone is blamed.
+5. When the onsets are too close to order, no zone is blamed. A mark is advice, not a verdict.
 6. A disturbance that's reported reached the zone, and came before the swing or is marked as
    doubtful.
 7. A row that can't be understood is refused with its file and line, and never skipped.
 8. A zone is called a follower only if the swing could have reached it through the pipes from a zone
    that began clearly earlier.
 9. A zone with too few cycles may be mentioned, but never changes a swing or its verdict.
+10. The worklist agrees with the report. Where onsets are too close to order, it never counts a zone
+    as `started`, and marks at most one suspect, on two clues or more.
+11. Picking dates never changes a swing, its number or whom it marks.
 
 ## Other rules that a user would notice
 - A cycle is a stroke out and a stroke back, in either direction.
@@ -66,3 +69,9 @@
   a sensor's error code.
 - A zone in the layout with no valve rows is listed as not checked. So is one on a swing's pipes
   whose log misses more than a period of that swing. A starter is still named among the others.
+- Dates, wakes and the worklist's times go by the times that the report prints, so without any
+  fraction of a second. A time in `--from` or `--to` is one instant, and not the whole of its minute.
+- A zone with several episodes in a swing counts once for it, and has a sign of sticking if any of
+  them does. Too few temperatures to tell is no sign.
+- A swing in which no suspect is marked is undecided, even if it marks a zone that began apart.
+- Any episode can leave a wake, whatever its zone's role, and even if it's in a wake itself.

@@ -11,6 +11,11 @@ pub fn Span.middle(self) -> Moment { @start + @length() / 2 }
 
 pub fn Span.overlaps(self, other: Span) -> Bool { @start <= other.end and other.start <= @end }
 
+// Returns the span as the report prints it, without any fractions of a second.
+pub fn Span.as_shown(self) -> Span {
+  Span { start: @start.round_down(1s), end: @end.round_down(1s) }
+}
+
 // Reads "2027-01-05 02:10". It may have seconds, and a T in place of the space.
 pub fn parse(text: Str) -> Moment? {
   (date, time_of_day) = text.cut(if text.has('T') { 'T' } else { ' ' })

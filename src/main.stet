@@ -3,6 +3,7 @@ import cli
 import io
 import system
 import ./criteria { Criteria, CycleCount, Period, Tolerance, Window }
+import ./dates { Bound, Dates }
 import ./greenhouse { Greenhouse }
 import ./input
 import ./report
@@ -21,10 +22,16 @@ data Options {
   too_close: Window = defaults.too_close,  // onsets no further apart than this aren't ordered
   lookback: Window = defaults.lookback,  // how long before an onset to look for a disturbance
   list_cycles: Bool,  // list each cycle that was counted
-}
+  from: Bound?,  // leave out the swings that ended before this date or time
+  to: Bound?,  // leave out the swings that began after this date or time
+} where not Dates { from, to }.are_backward(), "--from is after --to"
 
 Options is cli.Cli {
-  folder as "FOLDER", min_swing as "--min-swing PERCENT", tolerance as "--tolerance PERCENT"
+  folder as "FOLDER",
+  min_swing as "--min-swing PERCENT",
+  tolerance as "--tolerance PERCENT",
+  from as "--from WHEN",
+  to as "--to WHEN"
 }
 
 fn Options.criteria(self) -> Criteria {
@@ -75,8 +82,9 @@ fn main() -> u8 {
   }
 
   found = swings.find(greenhouse, criteria)
+  dates = Dates { from: options.from, to: options.to }
   io.with_stdout(
-    print => print(report.write(found, greenhouse, criteria, options.list_cycles))
+    print => print(report.write(found, greenhouse, criteria, options.list_cycles, dates))
   ) catch e {
     return report_error(3, "the report is incomplete: {e.text()}")
   }

@@ -2,6 +2,7 @@
 import unicode
 import ./clock { Span }
 import ./criteria { Criteria }
+import ./dates { Dates }
 import ./disturbance { Disturbance }
 import ./episodes { Episode }
 import ./greenhouse { Greenhouse, Zone }
@@ -203,22 +204,31 @@ fn describe(
     + indent(lines.join("\n"))
 }
 
-pub fn write(
-  found: [Swing],
-  greenhouse: Greenhouse,
-  criteria: Criteria,
-  list_cycles: Bool,
-) -> Text {
+fn opening(found: [Swing], greenhouse: Greenhouse, criteria: Criteria, dates: Dates) -> Text {
+  kept = found.count(swing => dates.keep(swing.heading()))
+  total = if dates.are_given() { ", out of {found.size.with_commas()} in the logs" } else { "" }
   var text =
-    "Found {found.size.with_noun("swing", "swings")} of {criteria.cycles} or more cycles.\n"
+    "Found {kept.with_noun("swing", "swings")} of {criteria.cycles} or more cycles{total}.\n"
 
   // A zone that we can't see could be the real starter.
   for name, zone in greenhouse.zones {
     if zone.valve.readings.is_empty() { text.add("Not checked: {name} has no valve rows.\n") }
   }
 
+  text
+}
+
+pub fn write(
+  found: [Swing],
+  greenhouse: Greenhouse,
+  criteria: Criteria,
+  list_cycles: Bool,
+  dates: Dates = Dates {},
+) -> Text {
+  var text = opening(found, greenhouse, criteria, dates)
   moved_first = movers.find(found, greenhouse, criteria)
   for index, swing in found {
+    if not dates.keep(swing.heading()) { continue }
     text.add("\n{describe(index + 1, swing, moved_first[index], greenhouse, criteria)}")
     if list_cycles { text.add("\n{indent(cycle_table(swing, greenhouse))}") }
   }

@@ -44,6 +44,9 @@ pub fn Swing.span(self) -> Span {
   Span { start: @episodes[0].onset.latest, end: last.span().end }
 }
 
+// Returns the times in the swing's heading.
+pub fn Swing.heading(self) -> Span { @span().as_shown() }
+
 // Returns the earliest time at which the swing can have begun, or none if that's before the logs.
 pub fn Swing.earliest(self) -> Moment? {
   claim (result is none) == any episode in @episodes { episode.onset.may_predate_log }

@@ -24,7 +24,10 @@ data Options {
   list_cycles: Bool,  // list each cycle that was counted
   from: Bound?,  // leave out the swings that ended before this date or time
   to: Bound?,  // leave out the swings that began after this date or time
-} where not Dates { from, to }.are_backward(), "--from is after --to"
+  worklist: Bool,  // in place of the swings, list the valves to check first
+}
+  where not Dates { from, to }.are_backward(), "--from is after --to",
+    not (worklist and list_cycles), "--worklist can't be used with --list-cycles"
 
 Options is cli.Cli {
   folder as "FOLDER",
@@ -83,9 +86,13 @@ fn main() -> u8 {
 
   found = swings.find(greenhouse, criteria)
   dates = Dates { from: options.from, to: options.to }
-  io.with_stdout(
-    print => print(report.write(found, greenhouse, criteria, options.list_cycles, dates))
-  ) catch e {
+  text = if options.worklist {
+    report.write_worklist(found, greenhouse, criteria, dates)
+  } else {
+    report.write(found, greenhouse, criteria, options.list_cycles, dates)
+  }
+
+  io.with_stdout(print => print(text)) catch e {
     return report_error(3, "the report is incomplete: {e.text()}")
   }
 

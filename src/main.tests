@@ -708,6 +708,91 @@ test "dates that run backward are refused" with scenarios {
   })
 }
 
+test "the worklist adds up each zone's marks" with scenarios {
+  with_logs(() => {
+    write_night("{two_pipes}peas,north\n", [])
+    write_valves(
+      valve_rows("beans", swings(60, 40, 4) + swings(1500, 40, 3))
+        + valve_rows("figs", swings(80, 40, 4) + swings(2940, 40, 9))
+        + valve_rows("melons", swings(120, 40, 3))
+    )
+
+    write_file("logs/schedule.csv", "time,zone,minutes\n")
+    expect run_command("logs --worklist") == CommandResult {
+      stdout: """
+        Found 3 swings of 3 or more cycles.
+        Not checked: peas has no valve rows.
+
+          zone    swings  marks  time   sticking  last              why
+          figs    2       2      8h20m  0         2027-01-07 01:00  alone 1, began apart 1
+          beans   2       2      4h20m  0         2027-01-06 01:00  started 1, alone 1
+          melons  1       0      -      0         -                 -
+
+        Undecided: 0.
+
+        """,
+    }
+  })
+}
+
+// Gives these zones a temperature that never follows the valve, from one minute up to another.
+fn write_flat_temperatures(stretches: [(Str, Int, Int)]) {
+  rows = stretches.flat_map(((zone, start, end)) => {
+    List.filled_by(end - start, k => "{clock.show(at(start + k))},{zone},18\n")
+  })
+
+  write_file("logs/temperatures.csv", "time,zone,celsius\n{rows.join("")}")
+}
+
+test "a zone counts once for a swing, and ties go by sticking and then by name" with scenarios {
+  with_logs(() => {
+    // Figs and sage each swing twice. Only sage's second episode has a sign of sticking.
+    write_night("figs,north\nsage,north\nmint,north\nbasil,north\n", [])
+    write_valves(
+      valve_rows("figs", swings(60, 20, 3) + swings(200, 20, 3))
+        + valve_rows("mint", swings(70, 20, 10))
+        + valve_rows("sage", swings(80, 20, 3) + swings(210, 20, 3))
+        + valve_rows("basil", swings(90, 20, 3))
+    )
+
+    write_flat_temperatures([("sage", 200, 300)])
+    expect run_command("logs --worklist").stdout == """
+      Found 1 swing of 3 or more cycles.
+
+        zone   swings  marks  time   sticking  last              why
+        figs   1       1      3h20m  0         2027-01-05 01:00  started 1
+        sage   1       0      -      1         -                 -
+        basil  1       0      -      0         -                 -
+        mint   1       0      -      0         -                 -
+
+      Undecided: 0.
+
+      """
+  })
+}
+
+test "the worklist is just its opening lines if no swing is kept" with scenarios {
+  with_logs(() => {
+    write_night("beans,north\nfigs,north\n", [("beans", 60, 3)])
+    expect run_command("logs --worklist --to '2027-01-05 00:59'") == CommandResult {
+      stdout: """
+        Found 0 swings of 3 or more cycles, out of 1 in the logs.
+        Not checked: figs has no valve rows.
+
+        """,
+    }
+  })
+}
+
+test "the worklist has no cycles to list" with scenarios {
+  with_logs(() => {
+    expect run_command("logs --worklist --list-cycles") == CommandResult {
+      exit_code: 2,
+      stderr: "valveswing: --worklist can't be used with --list-cycles (see --help)\n",
+    }
+  })
+}
+
 test "a bad row exits with 1, and a missing file with 2" with scenarios {
   with_logs(() => {
     write_valves(valve_rows("fig", []))

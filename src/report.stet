@@ -6,11 +6,13 @@ import ./dates { Dates }
 import ./disturbance { Disturbance }
 import ./episodes { Episode }
 import ./greenhouse { Greenhouse, Zone }
+import ./marks { Reason }
 import ./movers { Mover }
 import ./onset { Onset }
 import ./sticking { Sign }
 import ./swings { Role, Swing }
 import ./valve { Percent }
+import ./worklist { Row }
 
 fn show_percent(percent: Percent) -> Text { "{percent.to_int(:half_up)}" }
 
@@ -234,4 +236,45 @@ pub fn write(
   }
 
   text
+}
+
+table show_reason(reason: Reason) -> Str {
+  :started     => "started"
+  :alone       => "alone"
+  :began_apart => "began apart"
+}
+
+// Returns "a 2, c 1", leaving out what has a count of zero.
+fn show_counts(counts: [(Str, Int)]) -> Text {
+  counts.filter(((_, count)) => count > 0).map(((name, count)) => "{name} {count}").join(", ")
+}
+
+fn show_why(row: Row) -> Text {
+  show_counts(Reason.all.map(reason => {
+    (show_reason(reason), row.entries.count(entry => entry.mark == reason))
+  }))
+}
+
+fn worklist_cells(row: Row) -> List<Text> {
+  (time, last, why): (Text, Text, Text) = match row.last() {
+    some(start) => (clock.show_length(row.time()), clock.show(start), show_why(row))
+    none => ("-", "-", "-")
+  }
+
+  [row.zone, "{row.entries.size}", "{row.marked().size}", time, "{row.sticking()}", last, why]
+}
+
+pub fn write_worklist(
+  found: [Swing],
+  greenhouse: Greenhouse,
+  criteria: Criteria,
+  dates: Dates,
+) -> Text {
+  text = opening(found, greenhouse, criteria, dates)
+  list = worklist.tally(marks.find(found, greenhouse, criteria), dates)
+  if list.rows.is_empty() { return text }
+
+  var rows: List<List<Text>> = [["zone", "swings", "marks", "time", "sticking", "last", "why"]]
+  for row in list.rows { rows.push(worklist_cells(row)) }
+  "{text}\n{indent(unicode.format_table(rows, []))}\nUndecided: {list.undecided}.\n"
 }

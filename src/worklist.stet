@@ -1,0 +1,26 @@
+// Adds up the swings' marks by zone, to say which valves to check first.
+import ./dates { Dates }
+import ./marks { Advice, Entry }
+
+// A zone, with its entry from each kept swing that it's in.
+pub data Row { zone: Text, entries: List<Entry> }
+
+pub fn Row.marked(self) -> List<Entry> { @entries.filter(entry => entry.mark is not none) }
+
+pub fn Row.time(self) -> Duration { @marked().map(entry => entry.heading.length()).sum() }
+
+pub fn Row.last(self) -> Moment? { @marked().map(entry => entry.heading.start).max() }
+
+pub fn Row.sticking(self) -> Int { @entries.count(entry => entry.is_sticking) }
+
+pub data Worklist { rows: List<Row>, undecided: Int }
+
+pub fn tally(advice: [Advice], dates: Dates) -> Worklist {
+  kept = advice.filter(swing => dates.keep(swing.heading))
+  by_zone = kept.flat_map(swing => swing.entries).group_by(entry => entry.zone)
+  rows = by_zone.map((zone, entries) => Row { zone, entries })
+  Worklist {
+    rows: rows.sorted_by(row => (-row.time(), -row.sticking(), row.zone)),
+    undecided: kept.count(swing => swing.is_undecided),
+  }
+}

@@ -39,6 +39,23 @@ pub fn Episode.span(self) -> Span {
   Span { start: @cycles[0].span.start, end: @cycles[@cycles.size - 1].span.end }
 }
 
+// Returns the valve's lowest and highest positions, in whole percent as the report prints them.
+pub fn Episode.valve_range(self, zone: Zone) -> (Int, Int) {
+  first = @cycles[0]
+  last = @cycles[@cycles.size - 1]
+  positions = zone.valve.readings[first.before..=last.after].map(reading => reading.position)
+  low = positions.min() else panic("a cycle has readings")
+  high = positions.max() else panic("a cycle has readings")
+  (low.to_int(:half_up), high.to_int(:half_up))
+}
+
+pub fn Episode.width(self, zone: Zone) -> Int {
+  (low, high) = @valve_range(zone)
+  high - low
+}
+
+pub fn is_clearly_wider(width: Int, than: Int) -> Bool { width - than >= 10 }
+
 // A rhythm may speed up or slow down by half from one cycle to the next.
 fn is_much_longer(length: Duration, than: Duration) -> Bool { length * 2 > than * 3 }
 

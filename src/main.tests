@@ -771,6 +771,82 @@ test "a zone counts once for a swing, and ties go by sticking and then by name" 
   })
 }
 
+// Returns a zone's samples, five minutes apart from 23:00 the day before. Its valve opens from 30
+// for three cycles of 40 minutes, from each of these minutes and to each of these positions.
+fn sampled_rows(zone: Str, bursts: [(Int, Int)], until: Int) -> Text {
+  rows = List.filled_by(13 + until / 5, k => {
+    minute = k * 5 - 60
+    burst =
+      bursts.first_where(((start, _)) => 0 <= minute - start < 120 and (minute - start) % 40 < 20)
+    "{clock.show(at(minute))},{zone},{burst?.1 else 30}\n"
+  })
+
+  rows.join("")
+}
+
+// Gives the zone a temperature that drifts while its valve rests, for three cycles of 40 minutes.
+fn write_drift(zone: Str, start: Int) {
+  rows = List.filled_by(25, k => {
+    "{clock.show(at(start + k * 5))},{zone},{20.0 - F64((k % 8 - 4).abs()) / 2.0}\n"
+  })
+
+  write_file("logs/temperatures.csv", "time,zone,celsius\n{rows.join("")}")
+}
+
+test "a suspect can have all four clues" with scenarios {
+  with_logs(() => {
+    write_night("beans,north\nfigs,north\n", [])
+    write_valves(sampled_rows("beans", [(60, 60)], 240) + sampled_rows("figs", [(65, 50)], 240))
+    write_drift("beans", 60)
+    write_events([(50, "beans")])
+    expect run_command("logs --worklist").stdout == """
+      Found 1 swing of 3 or more cycles.
+
+        zone   swings  marks  time   sticking  last              why
+        beans  1       1      1h45m  1         2027-01-05 01:00  by clues 1 (sticking 1, widest 1, first in full 1, disturbed 1)
+        figs   1       0      -      0         -                 -
+
+      Undecided: 0.
+
+      """
+  })
+}
+
+test "a swing is undecided with one clue, or with two each" with scenarios {
+  with_logs(() => {
+    write_night("beans,north\nfigs,north\n", [])
+    write_valves(
+      sampled_rows("beans", [(60, 59), (420, 70)], 600)
+        + sampled_rows("figs", [(65, 50), (425, 50)], 600)
+    )
+
+    write_drift("figs", 425)
+    write_file("logs/schedule.csv", "time,zone,minutes\n")
+    write_file("logs/events.csv", "time,zone,device,action\n2027-01-05 06:50,figs,lamp,on\n")
+    expect run_command("logs --worklist").stdout == """
+      Found 2 swings of 3 or more cycles.
+
+        zone   swings  marks  time  sticking  last  why
+        figs   2       0      -     1         -     -
+        beans  2       0      -     0         -     -
+
+      Undecided: 2.
+
+      """
+  })
+}
+
+test "widths are compared as they're printed" with scenarios {
+  with_logs(() => {
+    // Basil's range is 30-70%. Figs' is 9.1 points wider in the first log, and 9.9 in the second.
+    (low, high, is_widest) = each(("30.4", "79.5", true), ("29.5", "79.4", false))
+    figs = valve_rows("figs", swings(100, 20, 3)).replace(",30", ",{low}").replace(",70", ",{high}")
+    write_valves(figs + valve_rows("basil", swings(101, 20, 3)))
+    expect run_command("logs --worklist").stdout.contains("by clues 1 (widest 1, disturbed 1)")
+      == is_widest
+  })
+}
+
 test "the worklist is just its opening lines if no swing is kept" with scenarios {
   with_logs(() => {
     write_night("beans,north\nfigs,north\n", [("beans", 60, 3)])

@@ -1,6 +1,7 @@
 // Words the findings for the grower.
 import unicode
 import ./clock { Span }
+import ./clues { Clue }
 import ./criteria { Criteria }
 import ./dates { Dates }
 import ./disturbance { Disturbance }
@@ -11,10 +12,7 @@ import ./movers { Mover }
 import ./onset { Onset }
 import ./sticking { Sign }
 import ./swings { Role, Swing }
-import ./valve { Percent }
 import ./worklist { Row }
-
-fn show_percent(percent: Percent) -> Text { "{percent.to_int(:half_up)}" }
 
 fn show_onset(onset: Onset, context: Moment) -> Text {
   latest = clock.show_near(onset.latest, context)
@@ -24,12 +22,8 @@ fn show_onset(onset: Onset, context: Moment) -> Text {
 }
 
 fn valve_range(episode: Episode, zone: Zone) -> Text {
-  first = episode.cycles[0]
-  last = episode.cycles[episode.cycles.size - 1]
-  positions = zone.valve.readings[first.before..=last.after].map(reading => reading.position)
-  low = positions.min() else panic("a cycle has readings")
-  high = positions.max() else panic("a cycle has readings")
-  "{show_percent(low)}-{show_percent(high)}%"
+  (low, high) = episode.valve_range(zone)
+  "{low}-{high}%"
 }
 
 fn temperature_range(episode: Episode, zone: Zone) -> Text {
@@ -158,7 +152,7 @@ fn cycle_table(swing: Swing, greenhouse: Greenhouse) -> Text {
   for episode in swing.episodes {
     readings = greenhouse.zones[episode.zone].valve.readings
     for index, cycle in episode.cycles {
-      peak = show_percent(readings[cycle.peak].position)
+      peak = readings[cycle.peak].position.to_int(:half_up)
       rows.push([
         episode.zone,
         "{index + 1}",
@@ -242,6 +236,14 @@ table show_reason(reason: Reason) -> Str {
   :started     => "started"
   :alone       => "alone"
   :began_apart => "began apart"
+  :by_clues    => "by clues"
+}
+
+table show_clue(clue: Clue) -> Str {
+  :sticking      => "sticking"
+  :widest        => "widest"
+  :first_in_full => "first in full"
+  :disturbed     => "disturbed"
 }
 
 // Returns "a 2, c 1", leaving out what has a count of zero.
@@ -250,9 +252,15 @@ fn show_counts(counts: [(Str, Int)]) -> Text {
 }
 
 fn show_why(row: Row) -> Text {
-  show_counts(Reason.all.map(reason => {
+  reasons = show_counts(Reason.all.map(reason => {
     (show_reason(reason), row.entries.count(entry => entry.mark == reason))
   }))
+
+  clues = show_counts(Clue.all.map(clue => {
+    (show_clue(clue), row.entries.count(entry => entry.clues.has(clue)))
+  }))
+
+  if clues.is_empty() { reasons } else { "{reasons} ({clues})" }
 }
 
 fn worklist_cells(row: Row) -> List<Text> {

@@ -728,7 +728,7 @@ test "the worklist adds up each zone's marks" with scenarios {
           beans   2       2      4h20m  0         2027-01-06 01:00  started 1, alone 1
           melons  1       0      -      0         -                 -
 
-        Undecided: 0.
+        Undecided: 0. In a wake: 0.
 
         """,
     }
@@ -765,7 +765,7 @@ test "a zone counts once for a swing, and ties go by sticking and then by name" 
         basil  1       0      -      0         -                 -
         mint   1       0      -      0         -                 -
 
-      Undecided: 0.
+      Undecided: 0. In a wake: 0.
 
       """
   })
@@ -806,7 +806,7 @@ test "a suspect can have all four clues" with scenarios {
         beans  1       1      1h45m  1         2027-01-05 01:00  by clues 1 (sticking 1, widest 1, first in full 1, disturbed 1)
         figs   1       0      -      0         -                 -
 
-      Undecided: 0.
+      Undecided: 0. In a wake: 0.
 
       """
   })
@@ -830,7 +830,7 @@ test "a swing is undecided with one clue, or with two each" with scenarios {
         figs   2       0      -     1         -     -
         beans  2       0      -     0         -     -
 
-      Undecided: 2.
+      Undecided: 2. In a wake: 0.
 
       """
   })
@@ -844,6 +844,58 @@ test "widths are compared as they're printed" with scenarios {
     write_valves(figs + valve_rows("basil", swings(101, 20, 3)))
     expect run_command("logs --worklist").stdout.contains("by clues 1 (widest 1, disturbed 1)")
       == is_widest
+  })
+}
+
+// Returns the rows of a valve that swings from 30 to `top`, for three cycles.
+fn narrow_rows(zone: Str, start: Int, period: Int, top: Int) -> Text {
+  valve_rows(zone, swings(start, period, 3).map(((minute, to)) => (minute, min(to, top))))
+}
+
+test "a lone zone is in the wake of a wider one on its pipe, which needn't be kept" with scenarios {
+  with_logs(() => {
+    write_night("beans,north\nfigs,north\nmelons,north\npeas,south\n", [])
+    write_valves(
+      valve_rows("beans", swings(60, 20, 6))
+        + narrow_rows("figs", 120, 60, 60)
+        + narrow_rows("melons", 120, 90, 61)
+        + narrow_rows("peas", 120, 60, 60)
+    )
+
+    expect run_command("logs --worklist --from '2027-01-05 03:00'").stdout == """
+      Found 3 swings of 3 or more cycles, out of 4 in the logs.
+
+        zone    swings  marks  time   sticking  last              why
+        melons  1       1      3h45m  0         2027-01-05 02:00  alone 1
+        peas    1       1      2h30m  0         2027-01-05 02:00  alone 1
+        figs    1       0      -      0         -                 -
+
+      Undecided: 0. In a wake: 1.
+
+      """
+  })
+}
+
+test "a wake runs from the end of the onset's range to the episode's end" with scenarios {
+  with_logs(() => {
+    // Basil has a small cycle first, so its onset is 00:35 to 01:00. It swings until 02:50.
+    basil = valve_rows("basil", [(40, 42), (50, 30)] + swings(60, 20, 6))
+    (start, count) = each((59, 0), (60, 1), (170, 1), (171, 0))
+    write_valves(basil + narrow_rows("figs", start, 60, 60))
+    expect run_command("logs --worklist").stdout.ends_with("In a wake: {count}.\n")
+  })
+}
+
+test "a wake excuses neither a sticking valve nor a starter with a follower" with scenarios {
+  with_logs(() => {
+    write_night("basil,north\nfigs,north\nmint,north\n", [])
+    rows = valve_rows("basil", swings(60, 20, 6)) + narrow_rows("figs", 120, 60, 60)
+    write_valves(rows + narrow_rows("mint", 130, 60, 60))
+    expect run_command("logs --worklist").stdout.contains("02:00  started 1\n")
+
+    write_valves(rows)
+    write_flat_temperatures([("figs", 100, 300)])
+    expect run_command("logs --worklist").stdout.contains("1         2027-01-05 02:00  alone 1\n")
   })
 }
 

@@ -6,6 +6,7 @@ import ./criteria { Criteria }
 import ./greenhouse { Greenhouse }
 import ./sticking
 import ./swings { Role, Swing }
+import ./wakes
 
 pub type Reason = started | alone | began_apart | by_clues  // In the worklist's order.
 
@@ -22,6 +23,7 @@ pub data Advice {
   heading: Span,
   entries: List<Entry>,  // One for each of the swing's zones.
   is_undecided: Bool,
+  is_in_a_wake: Bool,
 }
 
 fn is_sticking(zone: Str, swing: Swing, greenhouse: Greenhouse, criteria: Criteria) -> Bool {
@@ -59,23 +61,28 @@ table mark_for(role: Role, is_favorite: Bool) -> Reason? {
   :followed         | _     => none
 }
 
-fn advise(swing: Swing, greenhouse: Greenhouse, criteria: Criteria) -> Advice {
+fn advise(swing: Swing, is_stirred: Bool, greenhouse: Greenhouse, criteria: Criteria) -> Advice {
   heading = swing.heading()
+  first = swing.episodes[0].zone
+  is_in_a_wake = is_stirred
+    and swing.role(first) is :alone
+    and not is_sticking(first, swing, greenhouse, criteria)
   best = favorite(swing, greenhouse, criteria)
   entries = Set.of(swing.episodes.map(episode => episode.zone)).keys().map(zone => {
     Entry {
       zone,
       heading,
       is_sticking: is_sticking(zone, swing, greenhouse, criteria),
-      mark: mark_for(swing.role(zone), best?.zone == zone),
+      mark: if is_in_a_wake { none } else { mark_for(swing.role(zone), best?.zone == zone) },
       clues: if best is some(score) and score.zone == zone { score.clues } else { [] },
     }
   })
 
-  Advice { heading, entries, is_undecided: swing.suspects.size > 1 and best is none }
+  Advice { heading, entries, is_undecided: swing.suspects.size > 1 and best is none, is_in_a_wake }
 }
 
-// Returns the advice for each swing.
+// Returns the advice for each swing. It needs them all, oldest first, since any can leave a wake.
 pub fn find(found: [Swing], greenhouse: Greenhouse, criteria: Criteria) -> List<Advice> {
-  found.map(swing => advise(swing, greenhouse, criteria))
+  is_stirred = wakes.find(found, greenhouse)
+  List.filled_by(found.size, k => advise(found[k], is_stirred[k], greenhouse, criteria))
 }

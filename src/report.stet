@@ -284,5 +284,6 @@ pub fn write_worklist(
 
   var rows: List<List<Text>> = [["zone", "swings", "marks", "time", "sticking", "last", "why"]]
   for row in list.rows { rows.push(worklist_cells(row)) }
-  "{text}\n{indent(unicode.format_table(rows, []))}\nUndecided: {list.undecided}.\n"
+  totals = "Undecided: {list.undecided}. In a wake: {list.in_a_wake}."
+  "{text}\n{indent(unicode.format_table(rows, []))}\n{totals}\n"
 }

@@ -13,7 +13,7 @@ pub fn Row.last(self) -> Moment? { @marked().map(entry => entry.heading.start).m
 
 pub fn Row.sticking(self) -> Int { @entries.count(entry => entry.is_sticking) }
 
-pub data Worklist { rows: List<Row>, undecided: Int }
+pub data Worklist { rows: List<Row>, undecided: Int, in_a_wake: Int }
 
 pub fn tally(advice: [Advice], dates: Dates) -> Worklist {
   kept = advice.filter(swing => dates.keep(swing.heading))
@@ -22,5 +22,6 @@ pub fn tally(advice: [Advice], dates: Dates) -> Worklist {
   Worklist {
     rows: rows.sorted_by(row => (-row.time(), -row.sticking(), row.zone)),
     undecided: kept.count(swing => swing.is_undecided),
+    in_a_wake: kept.count(swing => swing.is_in_a_wake),
   }
 }

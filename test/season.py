@@ -63,7 +63,18 @@ assert lines[0] == f"Found {DAYS * len(pipes):,} swings of 3 or more cycles.", l
 assert starters == sum(planted, []), starters
 assert "may be sticking" not in report.stdout
 
+# In any four days, each zone starts one swing and follows in three.
+four_days = ["--worklist", "--from", "2027-01-11", "--to", "2027-01-14"]
+worklist = subprocess.check_output([os.environ["PROGRAM"], ".", *four_days], text=True).splitlines()
+assert worklist[0] == f"Found 12 swings of 3 or more cycles, out of {len(starters):,} in the logs."
+rows = [line.split() for line in worklist[3:-2]]
+assert [row[0] for row in rows] == sorted(f"z{zone}" for zone in range(ZONES)), rows
+assert all(row[1:3] == ["4", "1"] and row[-2:] == ["started", "1"] for row in rows), rows
+assert worklist[-1] == "Undecided: 0. In a wake: 0.", worklist[-1]
+
 # Valves that never rest give the most episodes, and the longest searches for their onsets.
 rng = random.Random(1)
 write("valves.csv", "time,zone,position", every_minute(lambda *_: rng.uniform(30, 70)))
-subprocess.run([os.environ["PROGRAM"], "."], check=True, stdout=subprocess.DEVNULL, timeout=120)
+for options in [[], ["--worklist"]]:
+    command = [os.environ["PROGRAM"], ".", *options]
+    subprocess.run(command, check=True, stdout=subprocess.DEVNULL, timeout=120)

@@ -38,7 +38,23 @@ pub fn Dates.are_backward(self) -> Bool {
   @from is some(from) and @to is some(to) and from.span().start > to.span().end
 }
 
+spec fn Dates.include(self, moment: Moment) -> Bool {
+  (if @from is some(from) { from.span().start <= moment })
+    and (if @to is some(to) { moment <= to.span().end })
+}
+
 pub fn Dates.keep(self, heading: Span) -> Bool {
+  claim if heading.start <= heading.end and not @are_backward() {
+    result == any moment: Moment { heading.start <= moment <= heading.end and @include(moment) }
+  }
+
+  spec first = if @from is some(from) {
+    max(from.span().start, heading.start)
+  } else {
+    heading.start
+  }
+
+  prove @include(first) or not @include(first)
   if @from is some(from) and heading.end < from.span().start { return false }
   if @to is some(to) and to.span().end < heading.start { return false }
   true

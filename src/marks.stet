@@ -61,14 +61,74 @@ table mark_for(role: Role, is_favorite: Bool) -> Reason? {
   :followed         | _     => none
 }
 
+// Says that each of the swing's zones has one entry, whose mark goes by its role in the report.
+spec fn Advice.agrees_with(self, swing: Swing) -> Bool {
+  (every episode in swing.episodes {
+    any entry in @entries { entry.zone == episode.zone }
+  })
+    and (every k, entry in @entries {
+      every j in 0..k { @entries[j].zone != entry.zone }
+    })
+    and every entry in @entries {
+      role = swing.role(entry.zone)
+      (any episode in swing.episodes { episode.zone == entry.zone })
+        and (entry.mark == :started) == (role is :started)
+        and (entry.mark == :alone) == (role is :alone and not @is_in_a_wake)
+        and (entry.mark == :began_apart) == (role is :began_apart)
+        and (if entry.mark == :by_clues { role is :may_have_started })
+    }
+}
+
+// Says that if the onsets are too close to order, no zone started the swing, and at most one
+// suspect is marked, on two clues or more.
+spec fn Advice.blames_nobody(self, swing: Swing) -> Bool {
+  if swing.episodes.size > 1 and swing.suspects.size > 1 {
+    every entry in @entries {
+      entry.mark != :started
+        and if entry.mark is not none and swing.suspects.has(entry.zone) {
+          entry.mark == :by_clues
+            and entry.clues.size >= 2
+            and not @is_undecided
+            and every other in @entries {
+              if other.mark is not none and swing.suspects.has(other.zone) {
+                other.zone == entry.zone
+              }
+            }
+        }
+    }
+  } else {
+    true
+  }
+}
+
+// Says that nobody is sent to a follower's valve, or kept from a lone one that may be sticking.
+spec fn Advice.does_no_harm(self, swing: Swing) -> Bool {
+  every entry in @entries {
+    (if swing.role(entry.zone) is :followed { entry.mark is none })
+      and (if swing.episodes.size == 1 and entry.is_sticking { entry.mark is not none })
+  }
+}
+
 fn advise(swing: Swing, is_stirred: Bool, greenhouse: Greenhouse, criteria: Criteria) -> Advice {
+  claim result.agrees_with(swing) and result.blames_nobody(swing) and result.does_no_harm(swing)
+  claim if result.is_in_a_wake { is_stirred and swing.episodes.size == 1 }
+  claim if is_stirred and swing.episodes.size == 1 {
+    every entry in result.entries { result.is_in_a_wake == not entry.is_sticking }
+  }
+
+  claim every entry in result.entries {
+    (entry.mark == :by_clues)
+      == (swing.role(entry.zone) is :may_have_started
+        and favorite(swing, greenhouse, criteria)?.zone == entry.zone)
+  }
+
   heading = swing.heading()
   first = swing.episodes[0].zone
   is_in_a_wake = is_stirred
     and swing.role(first) is :alone
     and not is_sticking(first, swing, greenhouse, criteria)
   best = favorite(swing, greenhouse, criteria)
-  entries = Set.of(swing.episodes.map(episode => episode.zone)).keys().map(zone => {
+  entries = swing.zones().map(zone => {
     Entry {
       zone,
       heading,
@@ -83,6 +143,13 @@ fn advise(swing: Swing, is_stirred: Bool, greenhouse: Greenhouse, criteria: Crit
 
 // Returns the advice for each swing. It needs them all, oldest first, since any can leave a wake.
 pub fn find(found: [Swing], greenhouse: Greenhouse, criteria: Criteria) -> List<Advice> {
+  // Rule 10 of NOTES.md.
+  claim result.size == found.size and every k, advice in result {
+    advice.agrees_with(found[k])
+      and advice.blames_nobody(found[k])
+      and advice.does_no_harm(found[k])
+  }
+
   is_stirred = wakes.find(found, greenhouse)
   List.filled_by(found.size, k => advise(found[k], is_stirred[k], greenhouse, criteria))
 }

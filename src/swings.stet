@@ -44,6 +44,18 @@ pub fn Swing.span(self) -> Span {
   Span { start: @episodes[0].onset.latest, end: last.span().end }
 }
 
+// Returns each of its zones once.
+pub fn Swing.zones(self) -> List<Text> {
+  claim every episode in @episodes { result.has(episode.zone) }
+  claim every k, zone in result {
+    (any episode in @episodes { episode.zone == zone }) and every j in 0..k { result[j] != zone }
+  }
+
+  var zones = List<Text>()
+  for episode in @episodes { zones.push_unique(episode.zone) }
+  zones
+}
+
 // Returns the times in the swing's heading.
 pub fn Swing.heading(self) -> Span { @span().as_shown() }
 

@@ -21,17 +21,46 @@ fn can_stir(wide: Run, narrow: Run, greenhouse: Greenhouse) -> Bool {
     and greenhouse.share_a_supply(wide.zone, narrow.zone)
 }
 
-// Says of each swing whether its first episode starts in a wake. They have to be oldest first.
-pub fn find(found: [Swing], greenhouse: Greenhouse) -> List<Bool> {
-  firsts = found.map(swing => run_of(swing.episodes[0], greenhouse))
-  runs = found.flat_map(swing => swing.episodes.map(episode => run_of(episode, greenhouse)))
+spec fn leaves_wake(wide: Run, narrow: Run, greenhouse: Greenhouse) -> Bool {
+  wide.span.start <= narrow.span.start <= wide.span.end
+    and wide.width >= narrow.width + 10
+    and wide.zone != narrow.zone
+    and greenhouse.zones.get(wide.zone) is some(one)
+    and greenhouse.zones.get(narrow.zone) is some(other)
+    and any supply in one.supplies { other.supplies.has(supply) }
+}
+
+fn stirred_by(runs: [Run], firsts: [Run], greenhouse: Greenhouse) -> List<Bool> {
+  require firsts.map(first => first.span.start).is_sorted()
+
+  claim result.size == firsts.size and every k, first in firsts {
+    result[k] == any run in runs { leaves_wake(run, first, greenhouse) }
+  }
+
   var is_stirred = List.filled(firsts.size, false)
-  for run in runs {
+  for done, run in runs {
+    invariant is_stirred.size == firsts.size and every j, first in firsts {
+      is_stirred[j] == any i in 0..done { leaves_wake(runs[i], first, greenhouse) }
+    }
+
     for k in firsts.partition_point(first => first.span.start < run.span.start)..firsts.size {
+      invariant is_stirred.size == firsts.size and every j, first in firsts {
+        is_stirred[j]
+          == ((j < k and leaves_wake(run, first, greenhouse))
+            or any i in 0..done { leaves_wake(runs[i], first, greenhouse) })
+      }
+
       if firsts[k].span.start > run.span.end { break }
       if can_stir(run, firsts[k], greenhouse) { is_stirred[k] = true }
     }
   }
 
   is_stirred
+}
+
+// Says of each swing whether its first episode starts in a wake. They have to be oldest first.
+pub fn find(found: [Swing], greenhouse: Greenhouse) -> List<Bool> {
+  firsts = found.map(swing => run_of(swing.episodes[0], greenhouse))
+  runs = found.flat_map(swing => swing.episodes.map(episode => run_of(episode, greenhouse)))
+  stirred_by(runs, firsts, greenhouse)
 }

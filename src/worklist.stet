@@ -15,7 +15,25 @@ pub fn Row.sticking(self) -> Int { @entries.count(entry => entry.is_sticking) }
 
 pub data Worklist { rows: List<Row>, undecided: Int, in_a_wake: Int }
 
+spec fn kept_entries(advice: [Advice], dates: Dates) -> [Entry] {
+  advice.filter(swing => dates.keep(swing.heading)).flat_map(swing => swing.entries)
+}
+
 pub fn tally(advice: [Advice], dates: Dates) -> Worklist {
+  // Rule 11 of NOTES.md. The dates only decide which swings' entries are counted.
+  claim every row in result.rows {
+    not row.entries.is_empty()
+      and row.entries == kept_entries(advice, dates).filter(entry => entry.zone == row.zone)
+  }
+
+  claim every entry in kept_entries(advice, dates) {
+    any row in result.rows { row.zone == entry.zone }
+  }
+
+  claim every k, row in result.rows {
+    every j in 0..k { result.rows[j].zone != row.zone }
+  }
+
   kept = advice.filter(swing => dates.keep(swing.heading))
   by_zone = kept.flat_map(swing => swing.entries).group_by(entry => entry.zone)
   rows = by_zone.map((zone, entries) => Row { zone, entries })

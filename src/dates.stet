@@ -48,13 +48,6 @@ pub fn Dates.keep(self, heading: Span) -> Bool {
     result == any moment: Moment { heading.start <= moment <= heading.end and @include(moment) }
   }
 
-  spec first = if @from is some(from) {
-    max(from.span().start, heading.start)
-  } else {
-    heading.start
-  }
-
-  prove @include(first) or not @include(first)
   if @from is some(from) and heading.end < from.span().start { return false }
   if @to is some(to) and to.span().end < heading.start { return false }
   true

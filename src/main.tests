@@ -886,6 +886,15 @@ test "a wake runs from the end of the onset's range to the episode's end" with s
   })
 }
 
+test "wakes and times go by the report, which has no fractions of a second" with scenarios {
+  with_logs(() => {
+    basil = valve_rows("basil", swings(60, 20, 6)).replace("01:00,", "01:00:00.9,")
+    write_valves(basil + narrow_rows("figs", 170, 60, 60).replace("02:50,", "02:50:00.9,"))
+    worklist = run_command("logs --worklist").stdout
+    expect worklist.contains("basil  1       1      1h50m  ") and worklist.ends_with("wake: 1.\n")
+  })
+}
+
 test "a wake excuses neither a sticking valve nor a starter with a follower" with scenarios {
   with_logs(() => {
     write_night("basil,north\nfigs,north\nmint,north\n", [])

@@ -70,7 +70,7 @@
 - A zone in the layout with no valve rows is listed as not checked. So is one on a swing's pipes
   whose log misses more than a period of that swing. A starter is still named among the others.
 - Dates, wakes and the worklist's times go by the times that the report prints, so without any
-  fraction of a second. A time in `--from` or `--to` is one instant, and not the whole of its minute.
+  fraction of a second. A time in `--from` or `--to` is one instant, not the whole of its minute.
 - A zone with several episodes in a swing counts once for it, and has a sign of sticking if any of
   them does. Too few temperatures to tell is no sign.
 - A swing in which no suspect is marked is undecided, even if it marks a zone that began apart.

@@ -1,10 +1,16 @@
 # Notes
 
 ## Open questions about the spec
-- **Should the worklist warn of a log that misses part of a swing?** It prints the report's opening
-  lines, so it has "Not checked" only for a zone with no valve rows at all. The same warning under
-  one swing goes with that swing's text. So a zone can be counted as `started` or `alone`, with no
-  hint in the worklist that a neighbor's logger was down at the time.
+- **Are `may have started` and `began apart` right for a history?** The ticket has `started it` for
+  the first row of a swing's table, and `followed` for every other. Where onsets are too close to
+  order, that would blame a zone (rule 5). It would also call the other suspects followers, and a
+  zone that began apart (rule 8). The rules are kept, so those zones get their roles in the report.
+- **Should a follower's line always name the first row's zone?** It does, as the ticket asks, and
+  that zone always began clearly earlier. But it may be just one of several suspects, or the swing
+  may have come from a zone that began apart. So "followed beans" can be misread as blaming beans.
+- **Should a history warn of the swings that its zone may have missed?** It only counts those that
+  the zone is in. If the zone's own logger was down for the whole of a neighbor's swing, the report
+  and the worklist say so, but the zone's history doesn't.
 
 ## Rules that must always hold
 1. My scheduled day and night changes are never counted as cycles.
@@ -21,6 +27,8 @@
 10. The worklist agrees with the report. Where onsets are too close to order, it never counts a zone
     as `started`, and marks at most one suspect, on two clues or more.
 11. Picking dates never changes a swing, its number or whom it marks.
+12. A history has each kept swing that its zone is in, once and under its usual number, and no other.
+13. No "Not checked" warning under a counted swing is left out of the worklist or the history.
 
 ## Other rules that a user would notice
 - A cycle is a stroke out and a stroke back, in either direction.
@@ -69,9 +77,11 @@
   a sensor's error code.
 - A zone in the layout with no valve rows is listed as not checked. So is one on a swing's pipes
   whose log misses more than a period of that swing. A starter is still named among the others.
-- Dates, wakes and the worklist's times go by the times that the report prints, so without any
+- Dates, wakes, the worklist and a history go by the times that the report prints, so without any
   fraction of a second. A time in `--from` or `--to` is one instant, not the whole of its minute.
 - A zone with several episodes in a swing counts once for it, and has a sign of sticking if any of
   them does. Too few temperatures to tell is no sign.
 - A swing in which no suspect is marked is undecided, even if it marks a zone that began apart.
 - Any episode can leave a wake, whatever its zone's role, and even if it's in a wake itself.
+- A zone that only moved first, or wasn't checked, isn't in that swing for its history.
+- The zone of `--history` is looked up after the logs are read, so a bad row is reported first.

@@ -921,6 +921,60 @@ test "the worklist is just its opening lines if no swing is kept" with scenarios
   })
 }
 
+// Returns a calm zone's samples, ten minutes apart from 23:00 the day before until 16:00. There are
+// none between these two minutes.
+fn rows_with_a_gap(zone: Str, from: Int, to: Int) -> Text {
+  minutes = List.filled_by(103, k => k * 10 - 60).filter(minute => not from < minute < to)
+  minutes.map(minute => "{clock.show(at(minute))},{zone},30\n").join("")
+}
+
+// Beans swings three times. The log of peas misses the first two, and that of figs the second.
+// Melons is on another pipe.
+fn write_outages(more_layout: Str = "") {
+  write_night("peas,north\nbeans,north\nfigs,north\nmelons,south\n{more_layout}", [])
+  write_file("logs/schedule.csv", "time,zone,minutes\n")
+  write_valves(
+    valve_rows("beans", [60, 420, 780].flat_map(start => swings(start, 40, 3)))
+      + rows_with_a_gap("figs", 420, 540)
+      + rows_with_a_gap("melons", 30, 600)
+      + rows_with_a_gap("peas", 30, 600)
+  )
+}
+
+test "the worklist warns of each log that misses part of a swing" with scenarios {
+  with_logs(() => {
+    write_outages()
+    expect run_command("logs --worklist") == CommandResult {
+      stdout: """
+        Found 3 swings of 3 or more cycles.
+        Not checked: figs is missing valve rows in 1 swing.
+        Not checked: peas is missing valve rows in 2 swings.
+
+          zone   swings  marks  time  sticking  last              why
+          beans  3       3      5h    0         2027-01-05 13:00  alone 3
+
+        Undecided: 0. In a wake: 0.
+
+        """,
+    }
+
+    expect not run_command("logs").stdout.contains("is missing")
+  })
+}
+
+test "the warnings are for the kept swings, and end the opening lines" with scenarios {
+  with_logs(() => {
+    write_outages("sage,north\n")
+    expect run_command("logs --worklist --to '2027-01-05 06:00'").stdout.starts_with("""
+      Found 1 swing of 3 or more cycles, out of 3 in the logs.
+      Not checked: sage has no valve rows.
+      Not checked: peas is missing valve rows in 1 swing.
+
+
+      """)
+  })
+}
+
 test "the worklist has no cycles to list" with scenarios {
   with_logs(() => {
     expect run_command("logs --worklist --list-cycles") == CommandResult {

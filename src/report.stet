@@ -12,6 +12,7 @@ import ./movers { Mover }
 import ./onset { Onset }
 import ./sticking { Sign }
 import ./swings { Role, Swing }
+import ./unchecked
 import ./worklist { Row }
 
 fn show_onset(onset: Onset, context: Moment) -> Text {
@@ -76,23 +77,12 @@ fn verdict(swing: Swing) -> Text {
   "Likely starter: {starter}, at least {clock.show_length(lead.length)} ahead of {lead.over}."
 }
 
-// A zone on the swing's pipes may have started it or followed it unseen, if its log misses a cycle.
 fn unchecked_lines(swing: Swing, greenhouse: Greenhouse) -> List<Text> {
-  span = swing.span()
-  swung = Set.of(swing.episodes.map(episode => episode.zone))
-  var lines = List<Text>()
-  for name, zone in greenhouse.zones {
-    // One with no rows at all is listed once, at the top.
-    if zone.valve.readings.is_empty() { continue }
-    if not swung.any(other => greenhouse.share_a_supply(name, other)) { continue }
-    missed = zone.valve.blind_spot(span)
-    if missed.length() <= swing.episodes[0].period { continue }
-    (from, to) =
-      (clock.show_near(missed.start, span.start), clock.show_near(missed.end, span.start))
-    lines.push("Not checked: {name} has no valve rows from {from} to {to}.")
-  }
-
-  lines
+  start = swing.span().start
+  unchecked.gaps(swing, greenhouse).map(gap => {
+    (from, to) = (clock.show_near(gap.missed.start, start), clock.show_near(gap.missed.end, start))
+    "Not checked: {gap.zone} has no valve rows from {from} to {to}."
+  })
 }
 
 // An onset is a range, so what falls within it may have been the swing's effect and not its cause.
@@ -232,6 +222,17 @@ pub fn write(
   text
 }
 
+// Sums up the swings' own warnings, for the top of a page that doesn't show those swings in full.
+fn warnings(found: [Swing], greenhouse: Greenhouse, dates: Dates) -> Text {
+  var text = ""
+  for warning in unchecked.tally(found, greenhouse, dates) {
+    count = warning.swings.with_noun("swing", "swings")
+    text.add("Not checked: {warning.zone} is missing valve rows in {count}.\n")
+  }
+
+  text
+}
+
 table show_reason(reason: Reason) -> Str {
   :started     => "started"
   :alone       => "alone"
@@ -278,7 +279,7 @@ pub fn write_worklist(
   criteria: Criteria,
   dates: Dates,
 ) -> Text {
-  text = opening(found, greenhouse, criteria, dates)
+  text = opening(found, greenhouse, criteria, dates) + warnings(found, greenhouse, dates)
   list = worklist.tally(marks.find(found, greenhouse, criteria), dates)
   if list.rows.is_empty() { return text }
 

@@ -197,6 +197,20 @@ fn weigh(
   }
 }
 
+// Returns the lines that sum up what these swings list as not checked.
+fn warnings(counted: [Printed], greenhouse: Greenhouse) -> Text {
+  var text = ""
+  for zone in greenhouse.zones.keys().sorted() {
+    count = counted.count(swing => swing.text.contains("Not checked: {zone} "))
+    swings = if count == 1 { "1 swing" } else { "{count} swings" }
+    if count > 0 {
+      text.add("Not checked: {zone} is missing valve rows in {swings}.\n")
+    }
+  }
+
+  text
+}
+
 // Returns what the worklist has after its opening lines.
 fn model(kept: [Printed], swings: [Printed], greenhouse: Greenhouse, too_close: Duration) -> Text {
   if kept.is_empty() { return "" }
@@ -248,7 +262,9 @@ fn expect_agreement(beds: [Bed], from: Limit?, to: Limit?, too_close: Duration) 
   expect swing_texts(shown) == kept.map(swing => swing.text)
   expect shown.starts_with("Found {kept.size} swing")
   expect report.write_worklist(found, greenhouse, criteria, dates)
-    == shown.cut_text("\nSwing ").0 + model(kept, printed, greenhouse, too_close)
+    == shown.cut_text("\nSwing ").0
+      + warnings(kept, greenhouse)
+      + model(kept, printed, greenhouse, too_close)
 }
 
 test "the worklist agrees with the report" (beds: Beds, margin: Margin) {

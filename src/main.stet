@@ -25,8 +25,11 @@ data Options {
   from: Bound?,  // leave out the swings that ended before this date or time
   to: Bound?,  // leave out the swings that began after this date or time
   worklist: Bool,  // in place of the swings, list the valves to check first
+  history: Text?,  // in place of the swings, give a line for each that this zone is in
 }
   where not Dates { from, to }.are_backward(), "--from is after --to",
+    history is none or not (worklist or list_cycles),
+    "--history can't be used with --worklist or --list-cycles",
     not (worklist and list_cycles), "--worklist can't be used with --list-cycles"
 
 Options is cli.Cli {
@@ -34,7 +37,8 @@ Options is cli.Cli {
   min_swing as "--min-swing PERCENT",
   tolerance as "--tolerance PERCENT",
   from as "--from WHEN",
-  to as "--to WHEN"
+  to as "--to WHEN",
+  history as "--history ZONE"
 }
 
 fn Options.criteria(self) -> Criteria {
@@ -84,9 +88,15 @@ fn main() -> u8 {
     }
   }
 
+  if options.history is some(zone) and not greenhouse.zones.has(zone) {
+    return report_error(2, "--history: the zone \"{zone}\" isn't in layout.csv")
+  }
+
   found = swings.find(greenhouse, criteria)
   dates = Dates { from: options.from, to: options.to }
-  text = if options.worklist {
+  text = if options.history is some(zone) {
+    report.write_history(zone, found, greenhouse, criteria, dates)
+  } else if options.worklist {
     report.write_worklist(found, greenhouse, criteria, dates)
   } else {
     report.write(found, greenhouse, criteria, options.list_cycles, dates)

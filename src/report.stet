@@ -7,9 +7,11 @@ import ./dates { Dates }
 import ./disturbance { Disturbance }
 import ./episodes { Episode }
 import ./greenhouse { Greenhouse, Zone }
+import ./history { Part }
 import ./marks { Reason }
 import ./movers { Mover }
 import ./onset { Onset }
+import ./selection { Selection }
 import ./sticking { Sign }
 import ./swings { Role, Swing }
 import ./unchecked
@@ -190,11 +192,15 @@ fn describe(
     + indent(lines.join("\n"))
 }
 
-fn opening(found: [Swing], greenhouse: Greenhouse, criteria: Criteria, dates: Dates) -> Text {
-  kept = found.count(swing => dates.keep(swing.heading()))
-  total = if dates.are_given() { ", out of {found.size.with_commas()} in the logs" } else { "" }
-  var text =
-    "Found {kept.with_noun("swing", "swings")} of {criteria.cycles} or more cycles{total}.\n"
+fn opening(found: [Swing], greenhouse: Greenhouse, criteria: Criteria, counted: Selection) -> Text {
+  count = found.count(swing => counted.has(swing)).with_noun("swing", "swings")
+  var text = "Found {count} of {criteria.cycles} or more cycles"
+  if counted.zone is some(zone) { text.add(" in {zone}") }
+  if counted.zone is not none or counted.dates.are_given() {
+    text.add(", out of {found.size.with_commas()} in the logs")
+  }
+
+  text.add(".\n")
 
   // A zone that we can't see could be the real starter.
   for name, zone in greenhouse.zones {
@@ -211,7 +217,7 @@ pub fn write(
   list_cycles: Bool,
   dates: Dates = Dates {},
 ) -> Text {
-  var text = opening(found, greenhouse, criteria, dates)
+  var text = opening(found, greenhouse, criteria, Selection { dates })
   moved_first = movers.find(found, greenhouse, criteria)
   for index, swing in found {
     if not dates.keep(swing.heading()) { continue }
@@ -223,9 +229,9 @@ pub fn write(
 }
 
 // Sums up the swings' own warnings, for the top of a page that doesn't show those swings in full.
-fn warnings(found: [Swing], greenhouse: Greenhouse, dates: Dates) -> Text {
+fn warnings(found: [Swing], greenhouse: Greenhouse, counted: Selection) -> Text {
   var text = ""
-  for warning in unchecked.tally(found, greenhouse, dates) {
+  for warning in unchecked.tally(found, greenhouse, counted) {
     count = warning.swings.with_noun("swing", "swings")
     text.add("Not checked: {warning.zone} is missing valve rows in {count}.\n")
   }
@@ -279,7 +285,8 @@ pub fn write_worklist(
   criteria: Criteria,
   dates: Dates,
 ) -> Text {
-  text = opening(found, greenhouse, criteria, dates) + warnings(found, greenhouse, dates)
+  counted = Selection { dates }
+  text = opening(found, greenhouse, criteria, counted) + warnings(found, greenhouse, counted)
   list = worklist.tally(marks.find(found, greenhouse, criteria), dates)
   if list.rows.is_empty() { return text }
 
@@ -287,4 +294,40 @@ pub fn write_worklist(
   for row in list.rows { rows.push(worklist_cells(row)) }
   totals = "Undecided: {list.undecided}. In a wake: {list.in_a_wake}."
   "{text}\n{indent(unicode.format_table(rows, []))}\n{totals}\n"
+}
+
+fn show_part(part: Part) -> Text {
+  match part {
+    :alone => "alone"
+    :started => "started it"
+    :may_have_started => "may have started"
+    :began_apart => "began apart"
+    :followed(first, delay) => "followed {first} by {clock.show_length(delay)}"
+  }
+}
+
+pub fn write_history(
+  zone: Str,
+  found: [Swing],
+  greenhouse: Greenhouse,
+  criteria: Criteria,
+  dates: Dates,
+) -> Text {
+  counted = Selection { dates, zone }
+  text = opening(found, greenhouse, criteria, counted) + warnings(found, greenhouse, counted)
+  past = history.find(zone, found, dates)
+  if past.is_empty() { return text }
+
+  var rows: List<List<Text>> = [["swing", "start", "length", "cycles", "part"]]
+  for row in past {
+    rows.push([
+      "{row.number}",
+      clock.show(row.heading.start),
+      clock.show_length(row.heading.length()),
+      "{row.cycles}",
+      show_part(row.part),
+    ])
+  }
+
+  "{text}\n{indent(unicode.format_table(rows, []))}"
 }

@@ -1,7 +1,7 @@
 // Finds the zones whose logs miss part of a swing. They may have started it or followed it unseen.
 import ./clock { Span }
-import ./dates { Dates }
 import ./greenhouse { Greenhouse }
+import ./selection { Selection }
 import ./swings { Swing }
 
 pub data Gap { zone: Text, missed: Span }
@@ -25,11 +25,11 @@ pub fn gaps(swing: Swing, greenhouse: Greenhouse) -> List<Gap> {
 // A zone, and how many swings list it as not checked.
 pub data Warning { zone: Text, swings: Int }
 
-// Returns the warnings for the kept swings, in order of name.
-pub fn tally(found: [Swing], greenhouse: Greenhouse, dates: Dates) -> List<Warning> {
+// Returns the warnings for the counted swings, in order of name.
+pub fn tally(found: [Swing], greenhouse: Greenhouse, counted: Selection) -> List<Warning> {
   var counts = Map<Text, Int>()
   for swing in found {
-    if not dates.keep(swing.heading()) { continue }
+    if not counted.has(swing) { continue }
     for gap in gaps(swing, greenhouse) { counts.increment(gap.zone) }
   }
 

@@ -1,0 +1,14 @@
+// Says which swings a report, a worklist or a history counts.
+import ./dates { Dates }
+import ./swings { Swing }
+
+// The swings that the dates keep. If there's a zone, it's just those that the zone is in.
+pub data Selection { dates: Dates, zone: Text? = none }
+
+pub fn Selection.has(self, swing: Swing) -> Bool {
+  if @zone is some(zone) and not swing.episodes.any(episode => episode.zone == zone) {
+    return false
+  }
+
+  @dates.keep(swing.heading())
+}

@@ -17,6 +17,10 @@ pub type Pipes = north | south | both
 pub data Bed { pipes: Pipes, bursts: Bursts, has_event: Bool, log_begins: Slot }
 pub type Beds = List<Bed> where 2 <= it.size <= 6
 
+fn Pipes.names(self) -> List<Text> {
+  if self is :both { ["north", "south"] } else { [@name] }
+}
+
 const tops = [540, 594, 595, 640, 695, 800]  // In tenths. Some are 10 points apart once rounded.
 
 fn Bed.zone(self, name: Str) -> Zone {
@@ -46,13 +50,27 @@ fn Bed.zone(self, name: Str) -> Zone {
   }
 
   readings = rows.map(((minute, to)) => Reading { at: at(minute), position: Percent.units(to) })
-  supplies: List<Text> = if @pipes is :both { ["north", "south"] } else { [@pipes.name] }
+  supplies = @pipes.names()
   Zone { name, supplies, valve: Log { readings, is_sampled: false }, temperatures, events }
 }
 
-pub fn greenhouse_of(beds: [Bed]) -> Greenhouse {
+// A calm zone that's sampled every five minutes, whose logger is down for a while.
+pub data Outage { pipes: Pipes, from: Minute, until: Minute }
+pub type Outages = List<Outage> where it.size <= 3
+
+fn Outage.zone(self, name: Str) -> Zone {
+  minutes = List.filled_by(200, k => 1300 + k * 5).filter(minute => not @from < minute < @until)
+  Zone {
+    name,
+    supplies: @pipes.names(),
+    valve: helpers.log_of(minutes.map(minute => (minute, 30))),
+  }
+}
+
+pub fn greenhouse_of(beds: [Bed], outages: [Outage]) -> Greenhouse {
   var greenhouse = Greenhouse {}
   for k, bed in beds { greenhouse.zones["bed{9 - k}"] = bed.zone("bed{9 - k}") }
+  for k, outage in outages { greenhouse.zones["bed{k}"] = outage.zone("bed{k}") }
   greenhouse
 }
 
@@ -63,6 +81,7 @@ pub data Line {
   onset: Moment,
   is_unlogged: Bool,
   until: Moment,
+  cycles: Int,
   width: Int,
 }
 
@@ -74,7 +93,7 @@ fn read_time(text: Str, start: Moment) -> Moment {
 
 fn read_line(text: Str, start: Moment) -> Line {
   cells = text.split_text("  ").map(cell => cell.trim()).filter(cell => not cell.is_empty())
-  [zone, role, onset, until, _, _, valve, _] = cells else panic("a row has eight cells")
+  [zone, role, onset, until, cycles, _, valve, _] = cells else panic("a row has eight cells")
   range = onset.trim_suffix(" or before the log")
   ends = valve.trim_suffix("%").split('-').filter_map(end => end.to_int())
   Line {
@@ -83,6 +102,7 @@ fn read_line(text: Str, start: Moment) -> Line {
     onset: read_time(range.cut_text(" to ").1 else range, start),
     is_unlogged: range != onset,
     until: read_time(until, start),
+    cycles: cycles.to_int() else panic("it's a count"),
     width: ends[1] - ends[0],
   }
 }

@@ -4,7 +4,8 @@ import ./clock
 import ./criteria { Criteria }
 import ./greenhouse { Greenhouse }
 import ./printed {
-  Bed, Beds, Limit, Printed, dates_of, greenhouse_of, read_swing, swing_texts, warnings,
+  Bed, Beds, Limit, Outage, Outages, Printed, dates_of, greenhouse_of, read_swing, swing_texts,
+  warnings,
 }
 import ./report
 import ./swings
@@ -128,8 +129,8 @@ fn model(kept: [Printed], swings: [Printed], greenhouse: Greenhouse, too_close: 
 
 type Margin = Int where 0 <= it <= 4
 
-fn expect_agreement(beds: [Bed], from: Limit?, to: Limit?, too_close: Duration) {
-  greenhouse = greenhouse_of(beds)
+fn expect_agreement(beds: [Bed], outages: [Outage], from: Limit?, to: Limit?, too_close: Duration) {
+  greenhouse = greenhouse_of(beds, outages)
   criteria = Criteria { too_close }
   found = swings.find(greenhouse, criteria)
   printed =
@@ -145,14 +146,15 @@ fn expect_agreement(beds: [Bed], from: Limit?, to: Limit?, too_close: Duration) 
       + model(kept, printed, greenhouse, too_close)
 }
 
-test "the worklist agrees with the report" (beds: Beds, margin: Margin) {
-  expect_agreement(beds, none, none, margin * 1m)
+test "the worklist agrees with the report" (beds: Beds, outages: Outages, margin: Margin) {
+  expect_agreement(beds, outages, none, none, margin * 1m)
 }
 
 test "picking dates never changes a swing, its number or whom it marks" (
   beds: Beds,
+  outages: Outages,
   from: Limit?,
   to: Limit?,
 ) {
-  expect_agreement(beds, from, to, 2m)
+  expect_agreement(beds, outages, from, to, 2m)
 }

@@ -1,0 +1,66 @@
+// These tests page through the printed report, as a grower would, and expect the same history.
+import unicode
+import ./criteria { Criteria }
+import ./printed {
+  Bed, Beds, Limit, Outage, Outages, Printed, dates_of, greenhouse_of, read_swing, swing_texts,
+  warnings,
+}
+import ./report
+
+fn part(zone: Str, swing: Printed) -> Text {
+  (first, own) = (swing.lines[0], swing.own(zone)[0])
+  if swing.lines.all(line => line.zone == zone) { return "alone" }
+
+  // Rules 5 and 8 of NOTES.md.
+  if own.role is "may have started" | "began apart" { return own.role }
+  if first.zone == zone { return "started it" }
+  "followed {first.zone} by {clock.show_length(own.onset - first.onset)}"
+}
+
+// Returns what the history has after its opening lines.
+fn model(zone: Str, counted: [Printed]) -> Text {
+  if counted.is_empty() { return "" }
+  var rows: List<List<Text>> = [["swing", "start", "length", "cycles", "part"]]
+  for swing in counted {
+    rows.push([
+      swing.text.cut(':').0,
+      clock.show(swing.start),
+      clock.show_length(swing.end - swing.start),
+      "{swing.own(zone).sum(line => line.cycles)}",
+      part(zone, swing),
+    ])
+  }
+
+  "\n" + unicode.format_table(rows, []).lines().map(line => "  {line}\n").join("")
+}
+
+fn expect_agreement(beds: [Bed], outages: [Outage], from: Limit?, to: Limit?, too_close: Duration) {
+  greenhouse = greenhouse_of(beds, outages)
+  criteria = Criteria { too_close }
+  found = swings.find(greenhouse, criteria)
+  printed =
+    swing_texts(report.write(found, greenhouse, criteria, false)).map(text => read_swing(text))
+  for zone in greenhouse.zones.keys() {
+    counted = printed.filter(swing => swing.is_kept(from, to) and not swing.own(zone).is_empty())
+    count = if counted.size == 1 { "1 swing" } else { "{counted.size} swings" }
+    expect report.write_history(zone, found, greenhouse, criteria, dates_of(from, to))
+      == "Found {count} of 3 or more cycles in {zone}, out of {printed.size} in the logs.\n"
+        + warnings(counted, greenhouse)
+        + model(zone, counted)
+  }
+}
+
+type Margin = Int where 0 <= it <= 4
+
+test "every zone's history agrees with the report" (beds: Beds, outages: Outages, margin: Margin) {
+  expect_agreement(beds, outages, none, none, margin * 1m)
+}
+
+test "picking dates only leaves lines out of a history" (
+  beds: Beds,
+  outages: Outages,
+  from: Limit?,
+  to: Limit?,
+) {
+  expect_agreement(beds, outages, from, to, 2m)
+}

@@ -18,13 +18,15 @@ expect_text() {
   grep -qF -- "$2" "$1" || { echo "expected '$2' in $1, but got: $(cat "$1")"; exit 1; }
 }
 
-# The example has to give the report and then the worklist that README.md shows.
+# The example has to give the report, the worklist and the history that README.md shows.
 project=$(dirname "$0")/..
 sed -n '/^```text$/,/^```$/p' "$project/README.md" | grep -v '^```' > expected
 expect_exit 0 "$PROGRAM" "$project/example"
 mv out report
 expect_exit 0 "$PROGRAM" "$project/example" --worklist
-cat report out | diff expected -
+mv out worklist
+expect_exit 0 "$PROGRAM" "$project/example" --history peppers
+cat report worklist out | diff expected -
 
 expect_exit 0 "$PROGRAM" "$project/example" --cycles 5
 expect_text out 'Found 0 swings'

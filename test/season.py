@@ -72,9 +72,16 @@ assert [row[0] for row in rows] == sorted(f"z{zone}" for zone in range(ZONES)), 
 assert all(row[1:3] == ["4", "1"] and row[-2:] == ["started", "1"] for row in rows), rows
 assert worklist[-1] == "Undecided: 0. In a wake: 0.", worklist[-1]
 
+# Each night, z0 starts its pipe's swing, or follows that night's starter.
+history = subprocess.check_output([os.environ["PROGRAM"], ".", "--history", "z0"], text=True)
+rows = [line.split(maxsplit=5) for line in history.splitlines()[3:]]
+parts = ["started it", "followed z1 by 30m", "followed z2 by 20m", "followed z3 by 10m"]
+assert [row[5] for row in rows] == [parts[day % ZONES_PER_PIPE] for day in range(DAYS)], rows
+assert all(starters[int(row[0]) - 1] == f"z{day % ZONES_PER_PIPE}" for day, row in enumerate(rows))
+
 # Valves that never rest give the most episodes, and the longest searches for their onsets.
 rng = random.Random(1)
 write("valves.csv", "time,zone,position", every_minute(lambda *_: rng.uniform(30, 70)))
-for options in [[], ["--worklist"]]:
+for options in [[], ["--worklist"], ["--history", "z0"]]:
     command = [os.environ["PROGRAM"], ".", *options]
     subprocess.run(command, check=True, stdout=subprocess.DEVNULL, timeout=120)

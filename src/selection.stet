@@ -6,6 +6,12 @@ import ./swings { Swing }
 pub data Selection { dates: Dates, zone: Text? = none }
 
 pub fn Selection.has(self, swing: Swing) -> Bool {
+  claim result
+    == (@dates.keep(swing.heading())
+      and if @zone is some(zone) {
+        any episode in swing.episodes { episode.zone == zone }
+      })
+
   if @zone is some(zone) and not swing.episodes.any(episode => episode.zone == zone) {
     return false
   }

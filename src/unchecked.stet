@@ -8,10 +8,19 @@ pub data Gap { zone: Text, missed: Span }
 
 // Returns the longest gap of each zone on the swing's pipes whose log misses a cycle.
 pub fn gaps(swing: Swing, greenhouse: Greenhouse) -> List<Gap> {
+  claim every k, gap in result {
+    every j in 0..k { result[j].zone != gap.zone }
+  }
+
   span = swing.span()
   swung = Set.of(swing.episodes.map(episode => episode.zone))
   var found = List<Gap>()
   for name, zone in greenhouse.zones {
+    invariant every gap in found { not _rest.has(gap.zone) }
+    invariant every k, gap in found {
+      every j in 0..k { found[j].zone != gap.zone }
+    }
+
     // One with no rows at all is listed once, at the top of the report.
     if zone.valve.readings.is_empty() { continue }
     if not swung.any(other => greenhouse.share_a_supply(name, other)) { continue }
@@ -25,12 +34,59 @@ pub fn gaps(swing: Swing, greenhouse: Greenhouse) -> List<Gap> {
 // A zone, and how many swings list it as not checked.
 pub data Warning { zone: Text, swings: Int }
 
+spec fn lists(swing: Swing, zone: Str, greenhouse: Greenhouse) -> Bool {
+  any gap in gaps(swing, greenhouse) { gap.zone == zone }
+}
+
+spec fn times_listed(zone: Str, found: [Swing], greenhouse: Greenhouse, counted: Selection) -> Int {
+  found.count(swing => counted.has(swing) and lists(swing, zone, greenhouse))
+}
+
 // Returns the warnings for the counted swings, in order of name.
 pub fn tally(found: [Swing], greenhouse: Greenhouse, counted: Selection) -> List<Warning> {
+  // Rule 13 of NOTES.md.
+  claim every swing in found {
+    if counted.has(swing) {
+      every gap in gaps(swing, greenhouse) {
+        any warning in result { warning.zone == gap.zone }
+      }
+    }
+  }
+
+  claim every warning in result {
+    warning.swings >= 1 and warning.swings == times_listed(warning.zone, found, greenhouse, counted)
+  }
+
+  claim every k, warning in result {
+    every j in 0..k { result[j].zone < warning.zone }
+  }
+
   var counts = Map<Text, Int>()
-  for swing in found {
+  for at, swing in found {
+    invariant every _, count in counts { count >= 1 }
+    invariant every zone: Text {
+      (counts.get(zone) else 0) == times_listed(zone, found[..at], greenhouse, counted)
+    }
+
+    invariant every earlier in found[..at] {
+      if counted.has(earlier) {
+        every gap in gaps(earlier, greenhouse) { counts.has(gap.zone) }
+      }
+    }
+
     if not counted.has(swing) { continue }
-    for gap in gaps(swing, greenhouse) { counts.increment(gap.zone) }
+    listed = gaps(swing, greenhouse)
+    spec before = counts
+    for k, gap in listed {
+      invariant every _, count in counts { count >= 1 }
+      invariant every zone: Text {
+        (counts.get(zone) else 0)
+          == (before.get(zone) else 0)
+            + if any j in 0..k { listed[j].zone == zone } { 1 } else { 0 }
+      }
+
+      counts.increment(gap.zone)
+    }
   }
 
   counts.map((zone, swings) => Warning { zone, swings }).sorted_by(warning => warning.zone)

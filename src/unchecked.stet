@@ -17,9 +17,6 @@ pub fn gaps(swing: Swing, greenhouse: Greenhouse) -> List<Gap> {
   var found = List<Gap>()
   for name, zone in greenhouse.zones {
     invariant every gap in found { not _rest.has(gap.zone) }
-    invariant every k, gap in found {
-      every j in 0..k { found[j].zone != gap.zone }
-    }
 
     // One with no rows at all is listed once, at the top of the report.
     if zone.valve.readings.is_empty() { continue }

@@ -86,3 +86,91 @@ limits or open questions.
 - **Should the report warn when one of README.md's limits is in play?** A starter that grows by 1.2
   points an hour is said to have followed a zone that began 40 minutes after it. Jitter of 7 points
   either way joins two swings that are a day apart.
+
+## 2027-01-09, a second look
+Four more bugs were found. The program wasn't changed, so the three above are still open too. The
+inputs follow the conventions above. Unless it says otherwise, valves are sampled every minute in
+whole percent, from 00:00 until well after their swings.
+
+### What was tried
+- 2,000 days of a heat model, in which three controllers share a pipe and beans' is overactive. Beans
+  was never called a follower, but on 76 days a follower got a swing of its own, which is bug 5.
+- 4,000 pairs of zones that begin at the same instant, in seven shapes and both kinds of log. A
+  starter was named in 131. Of those, 56 had a sawtooth, which led to bug 4. The rest had a stroke
+  that eases in, and README.md warns of such faint beginnings.
+- 8,000 pairs with steady rhythms. None that differed by 35% or more was linked. Of the 4,000 with
+  the same rhythm, 8 were split into two swings, all with periods of 25 minutes or less.
+- A short outage or one stray sample, moved through the whole of a swing, and a sticking valve at
+  several rates of sampling.
+- Linked folders and files, a pipe, an empty file, bare CRs, spare or repeated columns, zones with
+  names such as `null` or in other scripts, and a full disk. Each was read rightly or refused.
+- A file of 4.5 GB took 4 seconds. 1,000 zones on one pipe took under one, and so did half a year of
+  small hunting on a logger that drops samples.
+
+### Bugs, worst first
+**4. A starter that opens slowly and shuts quickly is dated late, and called a follower.**
+
+- Input: beans rests at 0. From 04:00 it opens by a point a minute to 99 and drops back to 0, four
+  times in a row. Figs rests at 30. From 04:15 it's at 70 for 50 minutes and at 30 for 50, four
+  times. Beans' vent opened at 03:55.
+- Right answer: beans started it, after its vent opened, or at worst no starter is named. Beans had
+  opened by 15 points when figs first moved. README.md only allows a late date for moves of under a
+  quarter of `--min-swing`, which beans passed at 04:05.
+- It printed: "Likely starter: figs, at least 13m ahead of beans", with no disturbance. Beans' onset
+  is "04:28 to 04:49", though it was already 28% open at 04:28. The worklist marks only figs.
+- Also: the same happens in logs of movements. It does with a period of an hour too, if beans goes
+  from 10 to 90 in 55 minutes and back in 5, and figs begins at 04:05.
+
+**5. One missed cycle stretches a zone's period, so the follower is named as a starter.**
+
+- Input: both valves rest at 50, and swing for 6 cycles by `25 * sin(2π * minutes since its start /
+  40)`, beans from 03:00 and figs from 03:20. Beans has no rows between 03:55 and 04:25.
+- Right answer: one swing that beans started, with a period of 40m, as it prints with no rows
+  missing. Both onsets are in plain view, and the valves keep the same time before and after the gap.
+- It printed: two swings. Beans has a period of 50m, and the second says "Likely starter: figs. No
+  other zone followed." The worklist marks both zones alike. Nothing mentions the gap, which is under
+  one period.
+- Also: the same happens if the gap is in figs' log, from 04:15 to 04:45.
+- It needs no gap. From 03:00, let beans rise smoothly from 40 and fall back every 30 minutes, ten
+  times, to 62 and 58 by turns. Figs does so from 03:20, always to 70. Beans gets a period of 1h, and
+  figs is again a likely starter. In the heat model, each of the 76 days had a follower with too long
+  a period, though there the worklist left it unmarked.
+- A stray sample does the reverse. With no rows missing in the first input, but a 0 for beans at
+  04:00, its period is 32m, and figs starts swing 1.
+
+**6. A sticking valve is cleared if the log catches it partway through its jump.**
+
+- Input: figs rests at 30. From 03:00 it goes to 70 and back every 40 minutes, six times. Each stroke
+  takes 30 seconds, and it then sits still for the rest of its 20 minutes. Its temperature is logged
+  every 5 minutes, and swings between 17 and 19 °C to the same rhythm. The valve is sampled every 10
+  seconds.
+- Right answer: "it sat still and then jumped in 6 of 6 cycles", which it prints for the same valve
+  if that's sampled every 30 seconds, every minute or every 5. A better log shouldn't hide the fault.
+- It printed: "No sign of a sticking valve."
+- Also: so it does for a log of every 5 points of movement, and for samples every minute that go
+  30, 40, 70 and, after the rest, 70, 60, 30. Unlike in bug 2, the valve opens first in all of these.
+
+**7. A scheduled change counts toward a swing's width, and takes a wilder neighbor off the worklist.**
+
+- Input: the schedule is `06:00,beans,15`, and beans is at 100 from 06:00 to 06:14. Otherwise it rises
+  smoothly from 40 to 64 and falls back every 40 minutes, ten times from 03:00. Figs does so from 20
+  to 65 every 25 minutes, five times from 07:40.
+- Right answer: both zones are marked `alone`, as they are without the boost. Figs swings by 45
+  points and beans by 24, and SPEC.md says that scheduled changes are never called oscillation.
+- It printed: `40-100%` for beans' swing. In the worklist, figs has no mark, and is "In a wake".
+
+### For the owner to decide
+Each of these was seen, and goes by the rules in NOTES.md or README.md.
+
+- **Should an event before the swing win over a closer one during it?** From 03:00, beans rises
+  smoothly from 30 to 60 and falls back every hour. Its vent opened at 02:50 and closed at 03:08. Only
+  "vent closed at 03:08 (maybe after the swing began)" is given, and never the opening.
+- **Should a sensor's flicker clear a valve?** Both of these get "No sign of a sticking valve", and
+  "may be sticking" without the flicker:
+  - A zone stays at 18 °C whatever its valve does, but its sensor flips between 18.0 and 18.5.
+  - Bug 6's valve is sampled every minute, and its readings are off by a point either way.
+- **Should a neighbor that swung by just under `--min-swing` be mentioned?** Beans goes evenly between
+  38 and 62 every 12 minutes, but its samples, 2 minutes apart, only show 42 to 58. Figs begins a
+  wider swing at the same instant. It's the likely starter, and "No other zone followed".
+- **May a log be a link to a file in another folder?** It's refused with "access is denied", after a
+  message that tells you to edit package.stet. README.md doesn't mention it.

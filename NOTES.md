@@ -1,16 +1,7 @@
 # Notes
 
 ## Open questions about the spec
-- **Are `may have started` and `began apart` right for a history?** The ticket has `started it` for
-  the first row of a swing's table, and `followed` for every other. Where onsets are too close to
-  order, that would blame a zone (rule 5). It would also call the other suspects followers, and a
-  zone that began apart (rule 8). The rules are kept, so those zones get their roles in the report.
-- **Should a follower's line always name the first row's zone?** It does, as the ticket asks, and
-  that zone always began clearly earlier. But it may be just one of several suspects, or the swing
-  may have come from a zone that began apart. So "followed beans" can be misread as blaming beans.
-- **Should a history warn of the swings that its zone may have missed?** It only counts those that
-  the zone is in. If the zone's own logger was down for the whole of a neighbor's swing, the report
-  and the worklist say so, but the zone's history doesn't.
+None.
 
 ## Rules that must always hold
 1. My scheduled day and night changes are never counted as cycles.

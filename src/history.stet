@@ -9,7 +9,8 @@ pub type Part =
   | started
   | may_have_started
   | began_apart
-  | followed(first: Text, delay: Duration)  // `first` has the first row of the swing's table.
+  | followed  // No starter is named.
+  | followed_starter(starter: Text, delay: Duration)
 
 pub data Row { number: Int, heading: Span, cycles: Int, part: Part }
 
@@ -19,16 +20,19 @@ spec fn Part.agrees_with(self, role: Role) -> Bool {
     and (self is :started) == (role is :started)
     and (self is :may_have_started) == (role is :may_have_started)
     and (self is :began_apart) == (role is :began_apart)
-    and (self is :followed(_, _)) == (role is :followed)
+    and (self is :followed | :followed_starter(_, _)) == (role is :followed)
 }
 
-// Says that no zone is said to have started a swing that has another suspect, and that no suspect
-// or zone that began apart is passed off as a follower.
+// Says that no zone is said to have started or led a swing that has another suspect, and that no
+// suspect or zone that began apart is passed off as a follower.
 spec fn Part.does_no_harm(self, swing: Swing, zone: Str) -> Bool {
   (if self is :started {
     every name in swing.suspects { name == zone }
   })
-    and if self is :followed(_, _) {
+    and (if self is :followed_starter(starter, _) {
+      every name in swing.suspects { name == starter }
+    })
+    and if self is :followed | :followed_starter(_, _) {
       (every name in swing.suspects { name != zone })
         and every name in swing.began_apart { name != zone }
     }
@@ -45,11 +49,12 @@ fn part_in(swing: Swing, zone: Str) -> Part {
     :may_have_started => :may_have_started
     :began_apart => :began_apart
     :followed => {
+      [starter] = swing.suspects else return :followed
       first = swing.episodes[0]
       own = swing.episodes.first_where(episode => episode.zone == zone)
         else panic("the zone is in the swing")
       wait = Span { start: first.onset.latest, end: own.onset.latest }
-      :followed(first.zone, wait.as_shown().length())
+      :followed_starter(starter, wait.as_shown().length())
     }
   }
 }

@@ -14,6 +14,7 @@ fn part(zone: Str, swing: Printed) -> Text {
   // Rules 5 and 8 of NOTES.md.
   if own.role is "may have started" | "began apart" { return own.role }
   if first.zone == zone { return "started it" }
+  if swing.text.contains("No starter named") { return "followed" }
   "followed {first.zone} by {clock.show_length(own.onset - first.onset)}"
 }
 

@@ -1063,7 +1063,7 @@ test "a history neither blames nor clears a zone if the onsets are too close" wi
     layout = "beans,north\nfigs,north\nmelons,north\n"
     write_night(layout, [("beans", 60, 4), ("figs", each(60, 62), 4), ("melons", 80, 4)])
     expect ["beans", "figs", "melons"].map(zone => part_of(zone))
-      == ["may have started", "may have started", "followed beans by 20m"]
+      == ["may have started", "may have started", "followed"]
 
     write_night(layout, [("beans", 60, 4), ("figs", 63, 4), ("melons", 80, 4)])
     expect ["beans", "figs"].map(zone => part_of(zone)) == ["started it", "followed beans by 3m"]

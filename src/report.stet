@@ -302,7 +302,8 @@ fn show_part(part: Part) -> Text {
     :started => "started it"
     :may_have_started => "may have started"
     :began_apart => "began apart"
-    :followed(first, delay) => "followed {first} by {clock.show_length(delay)}"
+    :followed => "followed"
+    :followed_starter(starter, delay) => "followed {starter} by {clock.show_length(delay)}"
   }
 }
 

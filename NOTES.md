@@ -20,6 +20,7 @@ None.
 11. Picking dates never changes a swing, its number or whom it marks.
 12. A history has each kept swing that its zone is in, once and under its usual number, and no other.
 13. No "Not checked" warning under a counted swing is left out of the worklist or the history.
+    Nor is one for a history's own zone, under any swing that the dates keep.
 
 ## Other rules that a user would notice
 - A cycle is a stroke out and a stroke back, in either direction.

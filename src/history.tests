@@ -42,11 +42,12 @@ fn expect_agreement(beds: [Bed], outages: [Outage], from: Limit?, to: Limit?, to
   printed =
     swing_texts(report.write(found, greenhouse, criteria, false)).map(text => read_swing(text))
   for zone in greenhouse.zones.keys() {
-    counted = printed.filter(swing => swing.is_kept(from, to) and not swing.own(zone).is_empty())
+    kept = printed.filter(swing => swing.is_kept(from, to))
+    counted = kept.filter(swing => not swing.own(zone).is_empty())
     count = if counted.size == 1 { "1 swing" } else { "{counted.size} swings" }
     expect report.write_history(zone, found, greenhouse, criteria, dates_of(from, to))
       == "Found {count} of 3 or more cycles in {zone}, out of {printed.size} in the logs.\n"
-        + warnings(counted, greenhouse)
+        + warnings(greenhouse, name => if name == zone { kept } else { counted })
         + model(zone, counted)
   }
 }

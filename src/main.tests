@@ -1096,7 +1096,7 @@ test "a history is just its opening lines if its zone is in no swing" with scena
   })
 }
 
-test "a history has the warnings of just the swings that it counts" with scenarios {
+test "a history warns of other zones in just the swings that it counts" with scenarios {
   with_logs(() => {
     write_outages()
     expect run_command("logs --history beans --to '2027-01-05 06:00'").stdout == """
@@ -1108,8 +1108,25 @@ test "a history has the warnings of just the swings that it counts" with scenari
 
       """
 
-    expect run_command("logs --history figs").stdout
-      == "Found 0 swings of 3 or more cycles in figs, out of 3 in the logs.\n"
+    expect run_command("logs --history melons").stdout
+      == "Found 0 swings of 3 or more cycles in melons, out of 3 in the logs.\n"
+  })
+}
+
+test "a history warns of its own zone's gaps in all of the kept swings" with scenarios {
+  with_logs(() => {
+    write_outages()
+    expect run_command("logs --history figs").stdout == """
+      Found 0 swings of 3 or more cycles in figs, out of 3 in the logs.
+      Not checked: figs is missing valve rows in 1 swing.
+
+      """
+
+    expect run_command("logs --history peas --from '2027-01-05 06:00'").stdout == """
+      Found 0 swings of 3 or more cycles in peas, out of 3 in the logs.
+      Not checked: peas is missing valve rows in 1 swing.
+
+      """
   })
 }
 

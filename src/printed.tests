@@ -122,11 +122,12 @@ pub fn swing_texts(report: Str) -> List<Text> {
 
 pub fn Printed.own(self, zone: Str) -> List<Line> { @lines.filter(line => line.zone == zone) }
 
-// Returns the lines that sum up what these swings list as not checked.
-pub fn warnings(counted: [Printed], greenhouse: Greenhouse) -> Text {
+// Returns the lines that sum up what's listed as not checked, in the swings that count for each
+// zone.
+pub fn warnings(greenhouse: Greenhouse, counted: fn(Str) -> List<Printed>) -> Text {
   var text = ""
   for zone in greenhouse.zones.keys().sorted() {
-    count = counted.count(swing => swing.text.contains("Not checked: {zone} "))
+    count = counted(zone).count(swing => swing.text.contains("Not checked: {zone} "))
     swings = if count == 1 { "1 swing" } else { "{count} swings" }
     if count > 0 {
       text.add("Not checked: {zone} is missing valve rows in {swings}.\n")

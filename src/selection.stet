@@ -18,3 +18,9 @@ pub fn Selection.has(self, swing: Swing) -> Bool {
 
   @dates.keep(swing.heading())
 }
+
+// Says whether a gap in this zone's log during the swing is warned of. A history's own zone may be
+// missing from a swing just because of that gap.
+pub fn Selection.warns_of(self, zone: Str, swing: Swing) -> Bool {
+  @has(swing) or (@zone is some(own) and own == zone and @dates.keep(swing.heading()))
+}

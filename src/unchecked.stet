@@ -36,15 +36,15 @@ spec fn lists(swing: Swing, zone: Str, greenhouse: Greenhouse) -> Bool {
 }
 
 spec fn times_listed(zone: Str, found: [Swing], greenhouse: Greenhouse, counted: Selection) -> Int {
-  found.count(swing => counted.has(swing) and lists(swing, zone, greenhouse))
+  found.count(swing => counted.warns_of(zone, swing) and lists(swing, zone, greenhouse))
 }
 
-// Returns the warnings for the counted swings, in order of name.
+// Returns the warnings for a worklist or a history, in order of name.
 pub fn tally(found: [Swing], greenhouse: Greenhouse, counted: Selection) -> List<Warning> {
   // Rule 13 of NOTES.md.
   claim every swing in found {
-    if counted.has(swing) {
-      every gap in gaps(swing, greenhouse) {
+    every gap in gaps(swing, greenhouse) {
+      if counted.has(swing) or (counted.zone == gap.zone and counted.dates.keep(swing.heading())) {
         any warning in result { warning.zone == gap.zone }
       }
     }
@@ -66,12 +66,12 @@ pub fn tally(found: [Swing], greenhouse: Greenhouse, counted: Selection) -> List
     }
 
     invariant every earlier in found[..at] {
-      if counted.has(earlier) {
-        every gap in gaps(earlier, greenhouse) { counts.has(gap.zone) }
+      every gap in gaps(earlier, greenhouse) {
+        if counted.warns_of(gap.zone, earlier) { counts.has(gap.zone) }
       }
     }
 
-    if not counted.has(swing) { continue }
+    if not counted.dates.keep(swing.heading()) { continue }
     listed = gaps(swing, greenhouse)
     spec before = counts
     for k, gap in listed {
@@ -79,10 +79,14 @@ pub fn tally(found: [Swing], greenhouse: Greenhouse, counted: Selection) -> List
       invariant every zone: Text {
         (counts.get(zone) else 0)
           == (before.get(zone) else 0)
-            + if any j in 0..k { listed[j].zone == zone } { 1 } else { 0 }
+            + if counted.warns_of(zone, swing) and any j in 0..k { listed[j].zone == zone } {
+              1
+            } else {
+              0
+            }
       }
 
-      counts.increment(gap.zone)
+      if counted.warns_of(gap.zone, swing) { counts.increment(gap.zone) }
     }
   }
 

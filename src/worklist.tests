@@ -142,7 +142,7 @@ fn expect_agreement(beds: [Bed], outages: [Outage], from: Limit?, to: Limit?, to
   expect shown.starts_with("Found {kept.size} swing")
   expect report.write_worklist(found, greenhouse, criteria, dates)
     == shown.cut_text("\nSwing ").0
-      + warnings(kept, greenhouse)
+      + warnings(greenhouse, _ => kept)
       + model(kept, printed, greenhouse, too_close)
 }
 

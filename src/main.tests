@@ -519,6 +519,47 @@ test "three samples are enough to show a rest" with scenarios {
   })
 }
 
+// Gives figs a temperature that goes from 17 to 19 °C and back every 40 minutes.
+fn write_warming(start: Int, cycles: Int) {
+  degrees = ["17.0", "17.3", "18.0", "18.7", "19.0", "18.7", "18.0", "17.3"]
+  rows = List.filled_by(cycles * 8 + 1, k => {
+    "{clock.show(at(start + k * 5))},figs,{degrees[k % 8]}\n"
+  })
+
+  write_file("logs/temperatures.csv", "time,zone,celsius\n{rows.join("")}")
+}
+
+test "a jump may take several rows" with scenarios {
+  with_logs(() => {
+    write_night("figs,north\n", [])
+    write_file("logs/schedule.csv", "time,zone,minutes\n")
+    write_warming(180, 6)
+    rows = List.filled_by(48, k => {
+      time = at(180 + k / 4 * 20) + k % 4 * 10s
+      "{clock.show(time)},figs,{[40, 50, 60, 70, 60, 50, 40, 30][k % 8]}\n"
+    })
+
+    write_valves(valve_rows("figs", []) + rows.join(""))
+    expect run_command("logs").stdout == """
+      Found 1 swing of 3 or more cycles.
+
+      Swing 1: 2027-01-05 03:00:10 to 06:40:10
+        Likely starter: figs. No other zone followed.
+        Disturbance in figs: none in the 30m before.
+        Valve in figs may be sticking: it sat still and then jumped in 6 of 6 cycles.
+
+        zone  role   onset              until     cycles  period  valve   temperature
+        figs  alone  02:59 to 03:00:10  06:40:10  6       40m     30-70%  17.0 to 19.0 °C
+
+      """
+
+    cycle = [40] + List.filled(19, 70) + [60] + List.filled(19, 30)
+    samples = List.filled_by(240, k => (180 + k, cycle[k % 40]))
+    write_valves(valve_rows("figs", samples))
+    expect run_command("logs").stdout.contains("jumped in 6 of 6 cycles")
+  })
+}
+
 test "the cycles that were counted can be listed" with scenarios {
   with_logs(() => {
     write_valves(valve_rows("figs", swings(320, 20, 5)))

@@ -21,6 +21,7 @@ None.
 12. A history has each kept swing that its zone is in, once and under its usual number, and no other.
 13. No "Not checked" warning under a counted swing is left out of the worklist or the history.
     Nor is one for a history's own zone, under any swing that the dates keep.
+14. A valve that swings smoothly is never said to jump.
 
 ## Other rules that a user would notice
 - A cycle is a stroke out and a stroke back, in either direction.
@@ -62,6 +63,9 @@ None.
   open for a quarter of a period, while the temperature drifts by 0.3 °C, and then jumps. In a
   sampled log, three or more samples have to show that rest. The other is a temperature that doesn't
   follow the valve by 0.3 °C within a period.
+- A valve jumps if it goes `--min-swing` from its rest in one row, or within two minutes of leaving
+  it. A jump of several rows doesn't count if the rest could be the top of a smooth swing: that's if
+  the smallest move that the log shows takes over an eighth as long as the rest.
 - Of a zone's two readings for the same time, the later row stands. A reading that goes back in
   time is refused, so logs have to be split where the clocks go back.
 - Supplies' case is compared in any alphabet, and `ß` counts as `ss`. Accents make a different name.

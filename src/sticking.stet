@@ -3,32 +3,74 @@
 import ./clock { Span }
 import ./episodes { Episode }
 import ./greenhouse { Degrees, Zone }
-import ./valve { Cycle, Percent, Side, Travel }
+import ./valve { Cycle, Log, Percent, Side, Travel }
 
 const noticeable: Degrees = 0.3  // Less than this could be a sensor's noise.
 const play: Percent = 1          // A valve that stays this close to one position is at rest.
 const samples_per_period = 4     // Fewer could miss the temperature's rise and fall.
 const samples_per_rest = 3       // Two could lie on either side of a smooth peak.
+const longest_jump = 2m          // From leaving a rest, if it takes more than one row.
 
 // Each holds the number of cycles that showed it.
 pub type Sign = jumps(Int) | has_no_effect(Int)
 
-// Says whether the valve sat part open while the temperature drifted, and then made its whole
-// stroke back in one move. Resting at either end of its travel is no fault.
-fn rests_then_jumps(zone: Zone, cycle: Cycle, period: Duration, min_swing: Travel) -> Bool {
+// Returns the row by which the valve has gone a whole swing from this one, if that's a jump.
+fn jump_end(log: Log, from: Int, side: Side, min_swing: Travel) -> Int? {
+  rest = log.readings[from].position
+  for row in from + 1..log.readings.size {
+    reading = log.readings[row]
+    if row > from + 1 and reading.at - log.move_began(from + 1) > longest_jump { break }
+    if side.travel(rest, reading.position) >= min_swing { return row }
+  }
+
+  none
+}
+
+// Says whether what looks like a rest before this jump could be the top of a smooth swing, in which
+// the valve moved too little for the log to show. A smooth valve that seems to rest for a quarter
+// of a period takes over an eighth of that time for each such move, even at full speed.
+fn could_be_smooth(log: Log, from: Int, end: Int, still: Span) -> Bool {
+  (rest, first, last) = (log.readings[from], log.readings[from + 1], log.readings[end])
+  step = if log.is_sampled { 0 } else { (first.position - rest.position).abs() }
+  shown = (last.position - first.position).abs()
+  unseen = min(max(step, play * 2), shown)
+  (last.at - first.at) * unseen.units * 8 > still.length() * shown.units
+}
+
+// Says whether the valve sat part open until this row while the temperature drifted, and then
+// jumped to this side. Resting at either end of its travel is no fault.
+fn rests_then_jumps(
+  zone: Zone,
+  last: Int,
+  side: Side,
+  period: Duration,
+  min_swing: Travel,
+) -> Bool {
   readings = zone.valve.readings
-  rest = readings[cycle.after - 1].position
+  rest = readings[last].position
   if not play < rest < 100 - play { return false }
-  if cycle.side.travel(readings[cycle.after].position, rest) < min_swing { return false }
+  if side.travel(rest, readings[last + 1].position) <= 0 { return false }
+  end = jump_end(zone.valve, last, side, min_swing) else return false
 
-  var first = cycle.after - 1
-  while first > cycle.before and (readings[first - 1].position - rest).abs() <= play { first -= 1 }
-  if zone.valve.is_sampled and cycle.after - first < samples_per_rest { return false }
+  moved = readings[..last].find_last_where(reading => {
+    distance = (reading.position - rest).abs()
+    distance > play or distance >= min_swing
+  })
 
-  still = Span { start: readings[first].at, end: zone.valve.move_began(cycle.after) }
+  first = if moved is some(row) { row + 1 } else { 0 }
+  if zone.valve.is_sampled and last - first + 1 < samples_per_rest { return false }
+
+  still = Span { start: readings[first].at, end: zone.valve.move_began(last + 1) }
+  if still.length() < period / 4 or could_be_smooth(zone.valve, last, end, still) { return false }
   temperatures = zone.temperatures_in(still)
   (some(low), some(high)) = (temperatures.min(), temperatures.max()) else return false
-  still.length() >= period / 4 and high - low >= noticeable
+  high - low >= noticeable
+}
+
+fn jumps_back(zone: Zone, cycle: Cycle, period: Duration, min_swing: Travel) -> Bool {
+  any row in cycle.peak..cycle.after {
+    rests_then_jumps(zone, row, cycle.side.opposite(), period, min_swing)
+  }
 }
 
 // Says whether the zone ever warms, for a valve that has opened, or cools, for one that has closed.
@@ -49,7 +91,7 @@ fn responds(temperatures: [Degrees], side: Side) -> Bool {
 pub fn signs(zone: Zone, episode: Episode, min_swing: Travel) -> List<Sign>? {
   var jumps = 0, without_effect = 0, measured = 0
   for cycle in episode.cycles {
-    if rests_then_jumps(zone, cycle, episode.period, min_swing) { jumps += 1 }
+    if jumps_back(zone, cycle, episode.period, min_swing) { jumps += 1 }
 
     // Heat takes a while to arrive, so it's given a whole period.
     start = cycle.span.start

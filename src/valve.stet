@@ -122,6 +122,10 @@ pub fn Log.blind_spot(self, span: Span) -> Span {
 // Where a valve is in the middle of a cycle.
 pub type Side = open | closed
 
+pub fn Side.opposite(self) -> Side {
+  if self is :open { :closed } else { :open }
+}
+
 // Returns how far a move from one position to another goes toward this side.
 pub fn Side.travel(self, from: Position, to: Position) -> Percent {
   match self {
@@ -188,7 +192,7 @@ pub fn Log.cycles(self, min_swing: Travel) -> List<Cycle> {
         cycles.push(Cycle { side, before, peak, after: row, span, blur })
       }
 
-      side = if side is :open { :closed } else { :open }
+      side = side.opposite()
       last_turn = peak
       peak = row
     }

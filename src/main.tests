@@ -949,6 +949,29 @@ test "a wake excuses neither a sticking valve nor a starter with a follower" wit
   })
 }
 
+test "a valve that only rests part open between its cycles is sticking, and is marked"
+    with scenarios {
+  with_logs(() => {
+    write_night("beans,north\nfigs,north\n", [])
+    write_warming(60, 5)
+    beans = List.filled_by(8, k => (k * 40, [100, 10][k % 2]))
+    figs = List.filled_by(10, k => (60 + k * 20, [100, 30][k % 2]))
+    write_valves(
+      "2027-01-04 20:00,beans,10\n{valve_rows("beans", beans)}{valve_rows("figs", figs)}"
+    )
+    expect run_command("logs --worklist").stdout == """
+      Found 2 swings of 3 or more cycles.
+
+        zone   swings  marks  time   sticking  last              why
+        beans  1       1      4h40m  0         2027-01-05 00:00  alone 1
+        figs   1       1      3h     1         2027-01-05 01:00  alone 1
+
+      Undecided: 0. In a wake: 0.
+
+      """
+  })
+}
+
 test "the worklist is just its opening lines if no swing is kept" with scenarios {
   with_logs(() => {
     write_night("beans,north\nfigs,north\n", [("beans", 60, 3)])

@@ -61,6 +61,10 @@ test "a valve whose moves don't reach the temperature is sticking" {
   expect signs_of(t => 80 - triangle(t) * 6, t => 180 + t) == [Sign.has_no_effect(4)]
 }
 
+test "a temperature that climbs steadily doesn't follow a valve that opens first" {
+  expect signs_of(t => 20 + triangle(t) * 6, t => 180 + t) == [Sign.has_no_effect(4)]
+}
+
 test "a sign has to show in half of the cycles" {
   expect signs_of(t => 20 + triangle(t) * 6, t => if t < 40 { 180 + t } else { 220 })
     == [Sign.has_no_effect(2)]

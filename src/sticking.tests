@@ -211,3 +211,60 @@ test "a valve that moves smoothly is never said to jump, however quickly it swin
 
   expect not is_said_to_jump(valve, Criteria { cycles: 2, min_swing: Percent(min_swing) })
 }
+
+type Low = shut | part_open
+type Stroke = jump | glide
+type Slope = Int where -5 <= it <= 5  // In hundredths of a degree for each minute.
+type Lag = Int where 0 <= it <= 39
+
+// A valve that rests at each end of its swing, and then leaves it by a jump or a glide.
+data Habit { low: Low, is_full_at_top: Bool, opening: Stroke, closing: Stroke }
+
+// Its period is 40 minutes, and it begins with the lower rest.
+fn Habit.position(self, minute: Int) -> Int {
+  (low, high) = (if @low is :shut { 0 } else { 30 }, if @is_full_at_top { 100 } else { 70 })
+  (from, to, stroke) = if minute % 40 < 20 { (low, high, @opening) } else { (high, low, @closing) }
+  if stroke is :jump { from } else { from + (to - from) * max(minute % 20 - 11, 0) * 10 / 110 }
+}
+
+// Returns the signs in five cycles from `start`, with the temperature in hundredths of a degree.
+fn Habit.signs(self, start: Int, hundredths: fn(Int) -> Int) -> List<Sign> {
+  minutes = List.filled_by(211, k => start + k)
+  zone = Zone {
+    name: "figs",
+    valve: log_of(minutes.map(minute => (minute, @position(minute)))),
+    temperatures: List.filled_by(300, minute => {
+      Temperature { at: at(minute), celsius: Degrees.units(hundredths(minute)) }
+    }),
+  }
+
+  signs(zone, episodes.find(zone, Criteria {})[0], 20) else panic("there are temperatures")
+}
+
+test "a jump from either rest counts, once for each cycle, whichever stroke came first" (
+  habit: Habit,
+) {
+  sticks = (habit.opening is :jump and habit.low is :part_open)
+    or (habit.closing is :jump and not habit.is_full_at_top)
+  for start in [0, 20] {
+    found = habit.signs(start, minute => 1800 + triangle(minute / 2) * 20)
+    expect found == if sticks { [Sign.jumps(5)] } else { List<Sign>() }
+  }
+}
+
+test "a temperature follows if it swings about its trend, whichever stroke came first" (
+  slope: Slope,
+  lag: Lag,
+  follows: Bool,
+  is_noisy: Bool,
+) {
+  habit = Habit { low: :shut, is_full_at_top: true, opening: :jump, closing: :jump }
+  for start in [0, 20] {
+    found = habit.signs(start, minute => {
+      noise = if is_noisy { minute % 3 * 10 } else { 0 }
+      1800 + slope * minute + if follows { triangle((minute + lag) / 2) * 5 } else { noise }
+    })
+
+    expect found == if follows { List<Sign>() } else { [Sign.has_no_effect(5)] }
+  }
+}

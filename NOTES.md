@@ -62,7 +62,9 @@ None.
 - A sign of sticking has to show in half of an episode's cycles. One is a valve that rests part
   open for a quarter of a period, while the temperature drifts by 0.3 °C, and then jumps. In a
   sampled log, three or more samples have to show that rest. The other is a temperature that doesn't
-  follow the valve by 0.3 °C within a period.
+  follow the valve: for a period, it stays within 0.3 °C of one level or of one steady pace.
+- A cycle's rests are those before its two strokes. The calm before an episode, or after a scheduled
+  change, only counts if one of the episode's other rests shows the sign too.
 - A valve jumps if it goes `--min-swing` from its rest in one row, or within two minutes of leaving
   it. A jump of several rows doesn't count if the rest could be the top of a smooth swing: that's if
   the smallest move that the log shows takes over an eighth as long as the rest.

@@ -19,9 +19,13 @@ pub data Zone {
   temperatures: List<Temperature> = [],  // Oldest first.
 }
 
-pub fn Zone.temperatures_in(self, span: Span) -> List<Degrees> {
+pub fn Zone.temperature_rows(self, span: Span) -> [Temperature] {
   rest = @temperatures[@temperatures.partition_point(reading => reading.at < span.start)..]
-  rest[..rest.partition_point(reading => reading.at <= span.end)].map(r => Degrees(r.celsius))
+  rest[..rest.partition_point(reading => reading.at <= span.end)]
+}
+
+pub fn Zone.temperatures_in(self, span: Span) -> List<Degrees> {
+  @temperature_rows(span).map(reading => Degrees(reading.celsius))
 }
 
 pub data Greenhouse { zones: Map<Text, Zone> = Map() }

@@ -449,7 +449,8 @@ test "a valve that has no effect is reported" with scenarios {
 
 test "signs of sticking are counted by cycle" with scenarios {
   with_logs(() => {
-    // The valve makes four cycles, and the temperature follows the first two.
+    // The valve makes four cycles, and the temperature follows the first two. So it still drifts in
+    // the rest before the third.
     rows = List.filled_by(200, minute => {
       tenths = 180 + if 100 <= minute < 140 { 10 - (minute % 20 - 10).abs() } else { 0 }
       "{clock.show(at(minute))},figs,{tenths / 10}.{tenths % 10}\n"
@@ -458,7 +459,7 @@ test "signs of sticking are counted by cycle" with scenarios {
     write_file("logs/temperatures.csv", "time,zone,celsius\n{rows.join("")}")
     write_valves(valve_rows("figs", swings(100, 20, 4)))
     expect run_command("logs").stdout.contains("""
-      Valve in figs may be sticking: it sat still and then jumped in 2 of 4 cycles.
+      Valve in figs may be sticking: it sat still and then jumped in 3 of 4 cycles.
         Valve in figs may be sticking: the temperature didn't follow it in 2 of 4 cycles.
       """)
 

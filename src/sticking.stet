@@ -2,7 +2,7 @@
 // position rests and then jumps, while a commanded one moves with no effect.
 import ./clock { Span }
 import ./episodes { Episode }
-import ./greenhouse { Degrees, Zone }
+import ./greenhouse { Degrees, Temperature, Zone }
 import ./valve { Cycle, Log, Percent, Side, Travel }
 
 const noticeable: Degrees = 0.3  // Less than this could be a sensor's noise.
@@ -73,32 +73,73 @@ fn jumps_back(zone: Zone, cycle: Cycle, period: Duration, min_swing: Travel) -> 
   }
 }
 
-// Says whether the zone ever warms, for a valve that has opened, or cools, for one that has closed.
-fn responds(temperatures: [Degrees], side: Side) -> Bool {
-  var lowest: Degrees? = none
-  for temperature in temperatures {
-    level = if side is :open { temperature } else { -temperature }
-    base = min(level, lowest else level)
-    if level - base >= noticeable { return true }
-    lowest = base
+fn jumps_out(zone: Zone, cycle: Cycle, period: Duration, min_swing: Travel) -> Bool {
+  for row in reverse cycle.turn..=cycle.before {
+    if cycle.span.start - zone.valve.move_began(row + 1) > period { break }
+    if rests_then_jumps(zone, row, cycle.side, period, min_swing) { return true }
   }
 
   false
 }
 
+// Returns the number of cycles in which either stroke is a jump from a rest.
+fn count_jumps(zone: Zone, episode: Episode, min_swing: Travel) -> Int {
+  var amid_swing = 0, from_calm = 0
+  for k, cycle in episode.cycles {
+    if jumps_back(zone, cycle, episode.period, min_swing) {
+      amid_swing += 1
+    } else if jumps_out(zone, cycle, episode.period, min_swing) {
+      is_fresh_start = k == 0 or zone.schedule.touches(Span {
+        start: episode.cycles[k - 1].span.end,
+        end: cycle.span.start,
+      })
+
+      if is_fresh_start { from_calm += 1 } else { amid_swing += 1 }
+    }
+  }
+
+  // Even a smooth swing may set off briskly from calm, so that's no sign by itself.
+  if amid_swing == 0 { 0 } else { amid_swing + from_calm }
+}
+
+// Says whether one steady pace fits all of the readings, give or take less than can be noticed.
+fn keeps_one_pace(temperatures: [Temperature]) -> Bool {
+  var slowest = -F64.infinity(), fastest = F64.infinity()
+  for k, later in temperatures {
+    for earlier in temperatures[..k] {
+      (rise, seconds) = (later.celsius - earlier.celsius, (later.at - earlier.at).float_seconds())
+      slowest = max(slowest, F64((rise - noticeable).units) / seconds)
+      fastest = min(fastest, F64((rise + noticeable).units) / seconds)
+    }
+
+    if slowest >= fastest { return false }
+  }
+
+  true
+}
+
+// Says whether the zone warms or cools in a period, and not just as part of a steady trend.
+fn responds(temperatures: [Temperature]) -> Bool {
+  degrees = temperatures.map(temperature => Degrees(temperature.celsius))
+  (some(low), some(high)) = (degrees.min(), degrees.max()) else return false
+  if high - low < noticeable { return false }
+
+  // A slanted line could hide a faint swing, but there's no trend if it ends where it began.
+  degrees[0] == degrees[degrees.size - 1] or not keeps_one_pace(temperatures)
+}
+
 // Returns the signs that at least half of the cycles show. Returns none if there are no signs, but
 // too few temperatures to rule them out.
 pub fn signs(zone: Zone, episode: Episode, min_swing: Travel) -> List<Sign>? {
-  var jumps = 0, without_effect = 0, measured = 0
+  jumps = count_jumps(zone, episode, min_swing)
+  var without_effect = 0, measured = 0
   for cycle in episode.cycles {
-    if jumps_back(zone, cycle, episode.period, min_swing) { jumps += 1 }
-
     // Heat takes a while to arrive, so it's given a whole period.
     start = cycle.span.start
-    temperatures = zone.temperatures_in(Span { start, end: start + episode.period })
+    temperatures = zone.temperature_rows(Span { start, end: start + episode.period })
     if temperatures.size < samples_per_period { continue }
     measured += 1
-    if not responds(temperatures, cycle.side) { without_effect += 1 }
+    if not responds(temperatures) { without_effect += 1 }
   }
 
   half = episode.cycles.size.ceil_div(2)

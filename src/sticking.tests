@@ -1,8 +1,7 @@
 import math { tau }
 import ./criteria { Criteria }
 import ./episodes
-import ./greenhouse { Temperature }
-import ./helpers { at, log_of }
+import ./helpers { at, daily, log_of }
 import ./valve { Log, Reading }
 
 // Rises from 0 to 10 and falls back every 20 minutes.
@@ -42,7 +41,7 @@ test "the temperature has to drift during the rest" {
 
 test "the jump has to be a whole swing" {
   expect signs_of(
-    t => if t % 20 == 10 { 65 } else if is_high(t) { 54 } else { 35 },
+    t => if t % 20 == 10 { 65 } else if t % 20 == 0 { 35 } else if is_high(t) { 54 } else { 46 },
     t => 180 - triangle(t),
   ) == List<Sign>()
 }
@@ -65,17 +64,38 @@ test "a temperature that climbs steadily doesn't follow a valve that opens first
   expect signs_of(t => 20 + triangle(t) * 6, t => 180 + t) == [Sign.has_no_effect(4)]
 }
 
+test "a temperature that swings by just 0.3 °C follows, however late" {
+  lag = each(0..20)
+  expect signs_of(t => 20 + triangle(t) * 6, t => 180 + (triangle(t + lag) + 1) / 3) == List<Sign>()
+}
+
+test "the calm before a swing or after a scheduled change is no sign by itself" {
+  burst = [55, 70, 75, 70, 55, 30]
+  positions = List.filled(12, 30) + burst + burst + List.filled(9, 30) + burst + burst
+  zone = Zone {
+    name: "figs",
+    valve: log_of(List.filled_by(positions.size, k => (k * 5, positions[k]))),
+    schedule: daily([125], 10),
+    temperatures: List.filled_by(300, minute => {
+      Temperature { at: at(minute), celsius: Degrees.units(1800 + triangle(minute) * 50) }
+    }),
+  }
+
+  criteria = Criteria { cycles: 2 }
+  expect episodes.find(zone, criteria).all(episode => signs(zone, episode, 20) == List<Sign>())
+}
+
 test "a sign has to show in half of the cycles" {
-  expect signs_of(t => 20 + triangle(t) * 6, t => if t < 40 { 180 + t } else { 220 })
+  expect signs_of(t => 20 + triangle(t) * 6, t => 180 + triangle(min(t, 40)))
     == [Sign.has_no_effect(2)]
-  expect signs_of(t => 20 + triangle(t) * 6, t => if t < 60 { 180 + t } else { 240 })
-    == List<Sign>()
+  expect signs_of(t => 20 + triangle(t) * 6, t => 180 + triangle(min(t, 60))) == List<Sign>()
 }
 
 test "one cycle isn't half of three, or of four" {
-  expect signs_of(t => 20 + triangle(min(t, 60)) * 6, t => 180 + min(t, 40)) == List<Sign>()
+  expect signs_of(t => 20 + triangle(min(t, 60)) * 6, t => 180 + triangle(min(t, 40)))
+    == List<Sign>()
   expect signs_of(
-    t => if not is_high(t) { 35 } else if t < 20 { 65 } else { 100 },
+    t => if not is_high(t) { 0 } else if t < 20 { 65 } else { 100 },
     t => 180 - triangle(t),
   ) == List<Sign>()
 }

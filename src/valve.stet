@@ -142,6 +142,7 @@ fn Side.is_moved_to(self, readings: [Reading], row: Int) -> Bool {
 // valve's furthest point, and the nearest rows around it that are a whole swing away from that.
 pub data Cycle {
   side: Side,
+  turn: Int,  // The row of the valve's furthest point on the other side, before this cycle.
   before: Int,
   peak: Int,
   after: Int,
@@ -189,7 +190,7 @@ pub fn Log.cycles(self, min_swing: Travel) -> List<Cycle> {
         before = last_turn + at
         span = Span { start: @move_began(before + 1), end: reading.at }
         blur = @readings[before + 1].at - span.start
-        cycles.push(Cycle { side, before, peak, after: row, span, blur })
+        cycles.push(Cycle { side, turn: last_turn, before, peak, after: row, span, blur })
       }
 
       side = side.opposite()

@@ -1116,6 +1116,26 @@ test "a history goes by the report, which has no fractions of a second" with sce
   })
 }
 
+test "a starter that opens slowly and drops shut isn't a follower" with scenarios {
+  with_logs(() => {
+    write_night("beans,north\nfigs,north\n", [])
+    write_file("logs/schedule.csv", "time,zone,minutes\n")
+    beans = List.filled_by(721, t => (t, if 240 <= t < 640 { (t - 240) % 100 } else { 0 }))
+    figs =
+      List.filled_by(721, t => (t, if 265 <= t < 665 and (t - 265) % 100 < 50 { 70 } else { 30 }))
+    write_valves(valve_rows("beans", beans) + valve_rows("figs", figs))
+    expect run_command("logs --history figs").stdout == """
+      Found 1 swing of 3 or more cycles in figs, out of 1 in the logs.
+
+        swing  start             length  cycles  part
+        1      2027-01-05 04:20  6h20m   4       followed beans by 5m
+
+      """
+
+    expect run_command("logs").stdout.contains("beans  started   03:59 to 04:20")
+  })
+}
+
 // Returns the `part` column of a zone's history, which has one swing.
 fn part_of(zone: Str) -> Text {
   [_, "", header, row] =

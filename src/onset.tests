@@ -120,3 +120,56 @@ test "a swing may have begun before the log did" {
   expect onset_of([(81, 30)] + swings(100, 20, 3)).may_predate_log
   expect not onset_of([(80, 30)] + swings(100, 20, 3)).may_predate_log
 }
+
+type PeriodMinutes = Int where 20 <= it <= 110
+type Share = Int where 5 <= it <= 95  // How much of a period the stroke out takes, in percent.
+type Width = Int where 30 <= it <= 70
+type Extra = Int where 0 <= it <= 30  // How much further the very first stroke has to go.
+type Logging = samples | movements
+
+// A valve that rests until minute 300, and then goes out and back at two even paces, four times.
+data Ramps { period: PeriodMinutes, share: Share, width: Width, extra: Extra, opens: Bool }
+
+fn Ramps.travel(self, minute: Int) -> Int {
+  out = @period * @share / 100
+  since = minute - 300 - @extra * out / @width
+  if since < 0 { return (@extra + since * @width / out).clamp(0, @extra) }
+  phase = if since < 4 * @period { since % @period } else { 0 }
+  @extra
+    + if phase <= out { @width * phase / out } else { @width * (@period - phase) / (@period - out) }
+}
+
+fn Logging.onset(self, position: fn(Int) -> Int) -> Onset {
+  var rows = List.filled_by(1000, minute => (minute, position(minute)))
+  if self is :movements { rows.dedup_by(row => row.1) }
+  zone = Zone { name: "figs", valve: Log { ..log_of(rows), is_sampled: self is :samples } }
+  episodes.find(zone, Criteria {})[0].onset
+}
+
+test "an onset runs from a quarter of a swing to a whole one, however slow the stroke" (
+  ramps: Ramps,
+  logging: Logging,
+) {
+  onset = logging.onset(t => if ramps.opens { ramps.travel(t) } else { 100 - ramps.travel(t) })
+  travels = List.filled_by(1000, minute => ramps.travel(minute))
+  (some(quarter), some(whole)) = (
+    travels.find_where(travel => travel >= 5),
+    travels.find_where(travel => travel >= 20),
+  ) else panic("it goes a whole swing")
+  expect at(300) - ramps.period * 1m / 2 <= onset.earliest <= at(quarter)
+  expect onset.latest == at(whole)
+}
+
+type MinutesPerPoint = Int where 4 <= it <= 20
+type QuickPeriod = Int where 20 <= it <= 40
+
+test "a slow drift before a quick swing isn't its onset" (
+  drift: MinutesPerPoint,
+  period: QuickPeriod,
+  share: Share,
+  logging: Logging,
+) {
+  ramps = Ramps { period, share, width: 50, extra: 0, opens: true }
+  onset = logging.onset(t => 50 - max(300 - t, 0).clamp(0, 200) / drift + ramps.travel(t))
+  expect at(300 - period / 2) <= onset.earliest and at(300) < onset.latest
+}

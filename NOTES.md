@@ -47,6 +47,8 @@ None.
 - A gap in the samples is over half a period, or over a fifth if it's more than twice their
   interval. Before one, the rhythm may have been slower by half of the gap's length, and any move
   in the last such period may be the swing's first.
+- A first stroke is traced back for half a period, or for as long as the swing's own next strokes
+  would take over it, plus a quarter. What came before that is drift.
 - A first stroke that runs straight on from a scheduled change may have begun during it. A gradual
   one in a log of movements may have been half done by its first row, and there a still valve's
   first move counts as a sign if a small cycle follows it.

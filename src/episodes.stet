@@ -197,7 +197,7 @@ pub fn find(zone: Zone, criteria: Criteria) -> List<Episode> {
     beats = beats_of(candidates[first..=last])
     at_first = mean_period(beats.first_items(3))
     previous = episodes.last().map(done => Previous { onset: done.onset, end: done.span().end })
-    began = onset.find(zone, ripples, candidates[first], at_first, criteria, previous)
+    began = onset.find(zone, ripples, cycles, at_first, criteria, previous)
     last_sign = candidates[last].span.end
     episodes.push(Episode { zone: zone.name, cycles, period, beats, onset: began, last_sign })
     first = last + 2

@@ -1,4 +1,5 @@
 // These tests run the real main on a simulated machine.
+import math { tau }
 import server/scenarios { CommandResult, read_file_bytes, run_command, start_command, write_file }
 import ./clock
 import ./helpers { at, swings }
@@ -1113,6 +1114,67 @@ test "a history goes by the report, which has no fractions of a second" with sce
     write_valves(figs + valve_rows("basil", swings(110, 20, 3)).replace("01:50,", "01:50:00.1,"))
     expect run_command("logs --history basil").stdout
       .ends_with("01:40  1h      3       followed figs by 10m\n")
+  })
+}
+
+test "a follower whose cycles are large and small by turns keeps its period" with scenarios {
+  with_logs(() => {
+    write_night("beans,north\nfigs,north\n", [])
+    figs = List.filled_by(10, k => (80 + k * 20, [52, 30, 46, 30][k % 4]))
+    write_valves(valve_rows("beans", swings(60, 40, 6)) + valve_rows("figs", figs))
+    expect run_command("logs").stdout == """
+      Found 1 swing of 3 or more cycles.
+
+      Swing 1: 2027-01-05 01:00 to 04:40, on north
+        Likely starter: beans, at least 20m ahead of figs.
+        Disturbance in beans: none in the 30m before.
+        Sticking in beans: too few temperatures to tell.
+        Sticking in figs: too few temperatures to tell.
+
+        zone   role      onset  until  cycles  period  valve   temperature
+        beans  started   01:00  04:40  6       40m     30-70%  unknown
+        figs   followed  01:20  04:20  3       40m     30-52%  unknown
+
+      """
+  })
+}
+
+// Returns a sample for each minute of a valve that swings smoothly about a level, every 40 minutes.
+fn sine_samples(
+  start: Int,
+  cycles: Int,
+  amplitude: Int,
+  level: fn(Int) -> Int,
+) -> List<(Int, Int)> {
+  List.filled_by(720, minute => {
+    sine = (F64((minute - start).clamp(0, cycles * 40)) / 40.0 * tau).sin()
+    (minute, level(minute) + ((sine * F64(amplitude)).round().to_int() else panic("it's small")))
+  })
+}
+
+test "a gap in either zone's samples doesn't split their swing" with scenarios {
+  with_logs(() => {
+    write_night("beans,north\nfigs,north\n", [])
+    write_file("logs/schedule.csv", "time,zone,minutes\n")
+    (beans, figs) = (sine_samples(180, 6, 25, _ => 50), sine_samples(200, 6, 25, _ => 50))
+    write_valves(
+      valve_rows("beans", beans.filter(row => not 235 < row.0 < 265)) + valve_rows("figs", figs)
+    )
+
+    expect run_command("logs --history figs").stdout == """
+      Found 1 swing of 3 or more cycles in figs, out of 1 in the logs.
+
+        swing  start             length  cycles  part
+        1      2027-01-05 03:06  3h53m   6       followed beans by 20m
+
+      """
+
+    write_valves(
+      valve_rows("beans", beans) + valve_rows("figs", figs.filter(row => not 255 < row.0 < 285))
+    )
+
+    expect run_command("logs --history figs").stdout.ends_with("5       followed beans by 20m\n")
+    expect run_command("logs").stdout.count(" 40m ") == 2
   })
 }
 

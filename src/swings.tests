@@ -675,3 +675,111 @@ test "each swing's report has all of the zones that moved first, and no others" 
     part => part.lines().filter(line => line.contains("Moved first")).join("\n")
   ) == found.map(swing => model_moved_first(swing, greenhouse).join("\n"))
 }
+
+type Shape = smooth | square | sawtooth
+type Width = Int where 24 <= it <= 60
+type Small = Int where 12 <= it <= 19  // Samples still show it as at least half of --min-swing.
+type Pause = Int where 1 <= it <= 3    // The minutes between samples.
+type SteadyPeriod = Int where 30 <= it <= 90
+
+// A valve that goes out from its rest and back at a perfectly steady rhythm, from minute 200.
+data Steady { shape: Shape, period: SteadyPeriod, width: Width, opens: Bool, interval: Pause }
+
+// Returns how far through its stroke out the valve is, from 0 to 1.
+fn Steady.share(self, minutes: Int) -> F64 {
+  phase = F64(minutes % @period) / F64(@period)
+  match @shape {
+    :smooth => (1.0 - (phase * tau).cos()) / 2.0
+    :square => if phase < 0.5 { 1.0 } else { 0.0 }
+    // It pauses at each end, so that samples show how far it went.
+    :sawtooth => min(phase / 0.7, (0.9 - phase) / 0.1).clamp(0.0, 1.0)
+  }
+}
+
+// Returns the samples of a valve that's `travel` from its rest, for each minute of the swing.
+fn Steady.zone(self, name: Str, lag: Int, cycles: Int, travel: fn(Int) -> F64) -> Zone {
+  rows = List.filled_by(1200 / @interval, k => {
+    minutes = k * @interval - 200 - lag
+    away = if 0 <= minutes < cycles * @period { travel(minutes) } else { 0.0 }
+    offset = away.round().to_int() else panic("it's small")
+    (k * @interval, if @opens { 20 + offset } else { 80 - offset })
+  })
+
+  zone_of(name, log_of(rows))
+}
+
+fn Steady.plain(self, name: Str, lag: Int, cycles: Int) -> Zone {
+  @zone(name, lag, cycles, minutes => @share(minutes) * F64(@width))
+}
+
+type Which = Int where 0 <= it <= 4
+type Percentage = Int where 0 <= it <= 100
+
+type Miss =
+  | small(Which, Small)                 // That cycle doesn't go far enough out.
+  | shallow(Which, Small)               // It doesn't come far enough back.
+  | gap(Which, Percentage, Percentage)  // It begins during that cycle, and lasts up to a period.
+
+// Returns a zone that swings for six cycles, with one missed.
+fn Steady.missing(self, miss: Miss, name: Str, lag: Int) -> Zone {
+  match miss {
+    :small(which, size) => @zone(name, lag, 6, minutes => {
+      @share(minutes) * F64(if minutes / @period == which { size } else { @width })
+    })
+    :shallow(which, size) => @zone(name, lag, 6, minutes => {
+      top = @period * (if @shape is :sawtooth { 7 } else { 4 }) / 10
+      is_shallow = (minutes - top).floor_div(@period) == which
+      max(@share(minutes) * F64(@width), if is_shallow { F64(@width - size) } else { 0.0 })
+    })
+    :gap(which, start, length) => {
+      from = 200 + lag + (which * 100 + start) * @period / 100
+      with_outage(@plain(name, lag, 6), from, from + length * @period / 100)
+    }
+  }
+}
+
+fn Steady.is_period_of(self, episode: Episode) -> Bool {
+  (episode.period - @period * 1m).abs() <= @interval * 1m + @period * 1m / 20
+}
+
+test "one missed cycle isn't counted, and neither stretches a period nor splits a swing" (
+  steady: Steady,
+  miss: Miss,
+  is_in_starter: Bool,
+) {
+  lag = steady.period / 2
+  zones = if is_in_starter {
+    [steady.missing(miss, "starter", 0), steady.plain("follower", lag, 6)]
+  } else {
+    [steady.plain("starter", 0, 6), steady.missing(miss, "follower", lag)]
+  }
+
+  [swing] = swings_in(zones) else panic("one swing was planted")
+  expect swing.episodes.size == 2 and swing.suspects.has("starter")
+  expect swing.episodes.all(episode => steady.is_period_of(episode))
+  counted = swing.episodes.sum(episode => episode.cycles.size)
+  expect match miss {
+    :small(_, _) => counted == 11
+    // The two cycles around it become one, which may be longer than --max-period.
+    :shallow(_, _) => counted == 11 or (counted == 10 and steady.period > 60)
+    :gap(_, _, _) => 10 <= counted <= 12
+  }
+}
+
+test "cycles that are large and small by turns are linked to either rhythm" (
+  steady: Steady,
+  size: Small,
+  is_large_first: Bool,
+) {
+  quick = Steady { ..steady, period: 30 + steady.period / 6 }
+  turns = quick.zone("turns", 0, 8, minutes => {
+    is_large = (minutes / quick.period % 2 == 0) == is_large_first
+    quick.share(minutes) * F64(if is_large { quick.width } else { size })
+  })
+
+  for neighbor in [quick, Steady { ..quick, period: quick.period * 2 }] {
+    [swing] = swings_in([turns, neighbor.plain("neighbor", 60, 4)]) else panic("they're linked")
+    [own] = swing.episodes.filter(episode => episode.zone == "turns") else panic("it has one")
+    expect own.cycles.size == 4 and quick.is_period_of(own)
+  }
+}

@@ -1,7 +1,11 @@
 # Notes
 
 ## Open questions about the spec
-None.
+- **Should a cycle that's over half short count as missed?** The ticket only names those up to half
+  short, and those that a gap hides. So a valve that hardly moves for one cycle has two episodes, or
+  too few cycles for any, and its follower may then be named.
+- **What if a missed cycle leaves the starter with too few?** Rule 15 says that its follower stays
+  with it, but rules 2, 9 and 14 leave it no episode. Those are kept, so at most it "moved first".
 
 ## Rules that must always hold
 1. My scheduled day and night changes are never counted as cycles.
@@ -21,13 +25,21 @@ None.
 12. A history has each kept swing that its zone is in, once and under its usual number, and no other.
 13. No "Not checked" warning under a counted swing is left out of the worklist or the history.
     Nor is one for a history's own zone, under any swing that the dates keep.
-14. A valve that swings smoothly is never said to jump.
+14. A cycle that's too small, or that the log doesn't show, is never counted.
+15. One missed cycle amid a steady rhythm never parts a follower from its starter.
+16. A valve that swings smoothly is never said to jump.
 
 ## Other rules that a user would notice
 - A cycle is a stroke out and a stroke back, in either direction.
 - From one cycle to the next, an episode's period may change by up to half, plus one sample, going
   by either the cycles' starts or their middles.
+- A cycle is missed if it's up to half short of `--min-swing`, out or back, or is hidden by a gap of
+  up to two periods. An episode goes on across one or two in a row, if its period stays within a
+  third, and they don't stretch that period. Nor does a valve that stays out for one whole cycle.
+- Small cycles have to keep time with the large ones. They shorten an episode's period if they fit
+  the rest of its rhythm, or come between most of its cycles.
 - Two rhythms match if their mean periods do, over the whole episodes or while both were swinging.
+  Where cycles are large and small by turns, the period of the large ones alone can match too.
 - A swing that runs through a scheduled change stays one episode, but its cycles there don't count.
 - Linked episodes have to overlap in time, from their first signs to their last. The last is the end
   of any cycles that keep up the rhythm but don't count, down to half of `--min-swing`. Of a gap in

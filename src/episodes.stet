@@ -3,23 +3,20 @@ import ./clock { Span }
 import ./criteria { Criteria }
 import ./greenhouse { Zone }
 import ./onset { Onset, Previous }
+import ./rhythm { Steps, mean }
 import ./schedule { Schedule }
 import ./valve { Cycle }
 
 pub data Episode {
   zone: Text,
   cycles: List<Cycle>,  // Only those that count, so none during a scheduled change.
-  period: Duration,     // The mean time from one cycle to the next.
-  beats: List<Moment>,  // The middle of each of the rhythm's cycles, whether it counts or not.
+  period: Duration,  // The mean time from one cycle to the next, including any that were missed.
+  beats: List<Moment>,  // The middle of each cycle that wasn't missed, whether it counts or not.
+  periods: List<Duration>,  // The period that it had between each two beats.
+  stride: Int,  // If its cycles are large and small by turns, the periods between large ones. Or 1.
   onset: Onset,
   last_sign: Moment,  // The end of the rhythm's last cycle, whether it counts or not.
-} where not cycles.is_empty() and beats.size >= 2
-
-fn mean_period(beats: [Moment]) -> Duration {
-  require beats.size >= 2
-
-  (beats[beats.size - 1] - beats[0]) / (beats.size - 1)
-}
+} where not cycles.is_empty() and beats.size >= 2 and periods.size == beats.size - 1
 
 fn Episode.nearest_beat(self, moment: Moment) -> Int {
   next = @beats.partition_point(beat => beat < moment).clamp(1, @beats.size - 1)
@@ -32,7 +29,7 @@ pub fn Episode.period_alongside(self, other: Episode) -> Duration {
   fewest = min(2, @beats.size - 1)
   first = min(@nearest_beat(other.beats[0]), @beats.size - 1 - fewest)
   last = max(@nearest_beat(other.beats[other.beats.size - 1]), first + fewest)
-  mean_period(@beats[first..=last])
+  mean(@periods[first..last])
 }
 
 pub fn Episode.span(self) -> Span {
@@ -56,58 +53,28 @@ pub fn Episode.width(self, zone: Zone) -> Int {
 
 pub fn is_clearly_wider(width: Int, than: Int) -> Bool { width - than >= 10 }
 
-// A rhythm may speed up or slow down by half from one cycle to the next.
-fn is_much_longer(length: Duration, than: Duration) -> Bool { length * 2 > than * 3 }
-
-fn is_uneven(first: Moment, second: Moment, third: Moment, blur: Duration) -> Bool {
-  (one, other) = (second - first, third - second)
-  is_much_longer(max(one, other) - blur, min(one, other))
-}
-
-// Returns the index of the last cycle that keeps up a rhythm which begins at `first`. Cycles during
-// scheduled changes can carry a rhythm on, so that a swing which outlasts a change stays whole.
-fn rhythm_end(candidates: [Cycle], first: Size, max_period: Duration) -> Int {
+// Returns the index of the last cycle that keeps up a rhythm which begins at `first`.
+fn rhythm_end(candidates: [Cycle], steps: Steps, first: Size) -> Int {
   claim first <= result and (result == first or result < candidates.size)
 
   var last = first
-  while last + 2 < candidates.size {
-    next = candidates[last + 2]
-    period = next.span.start - candidates[last].span.start
-    if period > max_period { break }
-
-    // Sampling alone can make a steady rhythm look uneven.
-    blur = min(candidates[last].blur, next.blur)
-    if is_much_longer(next.span.length() - blur, period) { break }
-
-    // A faint cycle's start is easily mistimed, and a cycle's middle moves if it lasts longer. The
-    // rhythm has only changed if both say so.
-    if last > first {
-      (a, b, c) = (candidates[last - 2].span, candidates[last].span, next.span)
-      if is_uneven(a.start, b.start, c.start, blur)
-          and is_uneven(a.middle(), b.middle(), c.middle(), blur) {
-        break
-      }
-    }
-
-    last += 2
-  }
-
+  while last + 2 < candidates.size and steps.go_on(first, last) { last += 2 }
   last
 }
 
 // Any two cycles look like a rhythm, so a stray move could pair up with the first cycle of a real
 // swing, and take that cycle from it.
-fn is_false_start(candidates: [Cycle], first: Size, max_period: Duration) -> Bool {
-  rhythm_end(candidates, first, max_period) == first + 2
-    and [first + 1, first + 2].any(later => rhythm_end(candidates, later, max_period) >= later + 4)
+fn is_false_start(candidates: [Cycle], steps: Steps, first: Size) -> Bool {
+  rhythm_end(candidates, steps, first) == first + 2
+    and [first + 1, first + 2].any(later => rhythm_end(candidates, steps, later) >= later + 4)
 }
 
 // Returns the middle of every other cycle. The first may reach back into the calm before it, so
 // it's taken to last no more than a period.
-fn beats_of(rhythm: [Cycle]) -> List<Moment> {
-  var beats = List.filled_by(rhythm.size / 2 + 1, k => rhythm[2 * k].span.middle())
-  end = rhythm[0].span.end
-  beats[0] = max(beats[0], end - (rhythm[2].span.end - end) / 2)
+fn beats_of(run: [Cycle]) -> List<Moment> {
+  var beats = List.filled_by(run.size / 2 + 1, k => run[2 * k].span.middle())
+  end = run[0].span.end
+  beats[0] = max(beats[0], end - (run[2].span.end - end) / 2)
   beats
 }
 
@@ -117,7 +84,7 @@ fn Episode.followed_on(self, ripples: [Cycle], until: Moment?) -> Episode {
   claim result.zone == @zone and result.cycles == @cycles
 
   last = @cycles[@cycles.size - 1]
-  var beats = copy @beats, last_sign = @last_sign
+  var beats = copy @beats, periods = copy @periods, last_sign = @last_sign
   for ripple in ripples[ripples.partition_point(cycle => cycle.peak < last.after)..] {
     if until is some(next_start) and ripple.span.end > next_start { break }
     if ripple.side != last.side { continue }
@@ -125,16 +92,16 @@ fn Episode.followed_on(self, ripples: [Cycle], until: Moment?) -> Episode {
     blur = min(ripple.blur, last.blur)
 
     // The last period is easily mistimed, and the mean of two lags behind a changing rhythm.
-    periods = [2, 3].map(count => mean_period(beats.last_items(count)))
-    if periods.all(period => is_much_longer(max(interval, period) - blur, min(interval, period))) {
+    if [1, 2].all(count => rhythm.is_uneven(interval, mean(periods.last_items(count)), blur)) {
       break
     }
 
     beats.push(ripple.span.middle())
+    periods.push(interval)
     last_sign = ripple.span.end
   }
 
-  Episode { ..self, beats, last_sign }
+  Episode { ..self, beats, periods, last_sign }
 }
 
 fn counts(cycle: Cycle, schedule: Schedule, criteria: Criteria) -> Bool {
@@ -164,15 +131,16 @@ pub fn find(zone: Zone, criteria: Criteria) -> List<Episode> {
 
   candidates = zone.valve.cycles(criteria.min_swing)
   ripples = onset.Ripples(zone.valve, criteria.min_swing)
+  steps = Steps(candidates, ripples.half_size, zone.valve, criteria.max_period)
   var episodes = List<Episode>(), first = 0
   while first < candidates.size {
     if not counts(candidates[first], zone.schedule, criteria)
-        or is_false_start(candidates, first, criteria.max_period) {
+        or is_false_start(candidates, steps, first) {
       first += 1
       continue
     }
 
-    end = rhythm_end(candidates, first, criteria.max_period)
+    end = rhythm_end(candidates, steps, first)
     var cycles = List<Cycle>(), last = first, index = first
     while index <= end {
       invariant first <= last <= index and are_separate(cycles)
@@ -193,13 +161,26 @@ pub fn find(zone: Zone, criteria: Criteria) -> List<Episode> {
       continue
     }
 
-    period = (candidates[last].span.start - candidates[first].span.start) / ((last - first) / 2)
     beats = beats_of(candidates[first..=last])
-    at_first = mean_period(beats.first_items(3))
+    starts = List.filled_by(beats.size, k => candidates[first + 2 * k].span.start)
+    period = mean(steps.periods(first, starts))
+    periods = steps.periods(first, beats)
+    stride = steps.stride(first, periods)
+    at_first = mean(periods.first_items(2))
     previous = episodes.last().map(done => Previous { onset: done.onset, end: done.span().end })
     began = onset.find(zone, ripples, cycles, at_first, criteria, previous)
     last_sign = candidates[last].span.end
-    episodes.push(Episode { zone: zone.name, cycles, period, beats, onset: began, last_sign })
+    episodes.push(Episode {
+      zone: zone.name,
+      cycles,
+      period,
+      beats,
+      periods,
+      stride,
+      onset: began,
+      last_sign,
+    })
+
     first = last + 2
   }
 

@@ -87,3 +87,36 @@ test "a swing that a scheduled move sets off begins with the next stroke" {
 test "a swing that outlasts a change is one episode, without the cycles in the change" {
   expect found(swings(300, 20, 8), daily([360], 30)) == [(span(300, 450), 6, 20m)]
 }
+
+// The rows of a valve that opens to each of these positions in turn, and closes to 30 in between.
+fn opening_to(tops: [Int], period: Int) -> List<(Int, Int)> {
+  List.filled_by(
+    2 * tops.size,
+    k => (100 + k * period / 2, if k % 2 == 0 { tops[k / 2] } else { 30 }),
+  )
+}
+
+test "a cycle that's up to half short keeps the rhythm, but doesn't count" {
+  small = each(40, 49)
+  expect found(opening_to([70, 70, small, 70, 70], 20)) == [(span(100, 190), 4, 20m)]
+  expect found(opening_to([70, small, 70, small, 70], 90)) == [(span(100, 505), 3, 90m)]
+  expect found(opening_to([70, small, small, 70, 70], 20)) == [(span(100, 190), 3, 20m)]
+  expect found(opening_to([70, small, 70], 20)).is_empty()
+}
+
+test "a cycle that's smaller still ends an episode, and so do three small ones" {
+  between = each([39, 39], [45, 45, 45], [39])
+  expect found(opening_to([70, 70, 70] + between + [70, 70, 70], 20)).map(episode => episode.1)
+    == [3, 3]
+}
+
+test "a valve that stays out for a whole cycle keeps its period" {
+  rows = swings(100, 20, 5).filter(row => not 130 <= row.0 <= 140)
+  expect found(rows) == [(span(100, 190), 4, 20m)]
+}
+
+test "a stray ripple between two cycles isn't a cycle that was missed" {
+  pulses = [100, 140, 180, 220].flat_map(start => swings(start, 16, 1))
+  rows = (pulses + [(160, 45), (168, 30)]).sorted()
+  expect found(rows) == [(span(100, 228), 4, 40m)]
+}

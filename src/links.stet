@@ -16,11 +16,25 @@ fn periods_match(a: Duration, b: Duration, tolerance: Tolerance) -> Bool {
   max(a, b) * 100 <= min(a, b) * (100 + tolerance)
 }
 
+// Cycles that are large and small by turns have two rhythms, since the large ones keep their own.
+fn either_matches(
+  a: Duration,
+  a_stride: Int,
+  b: Duration,
+  b_stride: Int,
+  tolerance: Tolerance,
+) -> Bool {
+  periods_match(a, b, tolerance)
+    or periods_match(a * a_stride, b, tolerance)
+    or periods_match(a, b * b_stride, tolerance)
+    or periods_match(a * a_stride, b * b_stride, tolerance)
+}
+
 // A rhythm may change as it goes on. A zone that joins late or drops out early then has another
 // mean period than the rest, though it kept time with them for as long as it swung.
 fn rhythms_match(a: Episode, b: Episode, tolerance: Tolerance) -> Bool {
-  periods_match(a.period, b.period, tolerance)
-    or periods_match(a.period_alongside(b), b.period_alongside(a), tolerance)
+  either_matches(a.period, a.stride, b.period, b.stride, tolerance)
+    or either_matches(a.period_alongside(b), a.stride, b.period_alongside(a), b.stride, tolerance)
 }
 
 pub spec fn have_one_supply(a: Episode, b: Episode, greenhouse: Greenhouse) -> Bool {

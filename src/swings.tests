@@ -393,6 +393,13 @@ test "an outage of under half a period can hide the starter's first peak" {
   expect not clears_starter(scene.zones_with(Outage { start: 250, length: 36 }, 0))
 }
 
+test "one lost sample in four to a period can hide the starter's first peak" {
+  lead = Wave { amplitude: 15, noise: 0, is_square: false, opens_first: false, grows: false }
+  follow = Wave { ..lead, amplitude: 20, is_square: true }
+  scene = Scene { lead, follow, start: 255, period: 20, interval: 5 }
+  expect not clears_starter(scene.zones_with(Outage { start: 255, length: 6 }, 0))
+}
+
 type Count = Int where 3 <= it <= 6
 data Spell { period: PeriodMinutes, count: Count }
 type Spells = List<Spell> where 1 <= it.size <= 4

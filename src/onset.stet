@@ -184,11 +184,16 @@ fn Ripples.reach_back(self, log: Log, floor: Moment, before: Moment, period: Dur
 
 // Says whether the time before this sample could hide the peak of a cycle. Half a period always
 // can. Less only counts where samples are missing, since a log may have just four to a period.
+// One lost sample of those four counts if the valve is on the move straight after it.
 fn is_gap(log: Log, row: Int, period: Duration) -> Bool {
   at = log.readings[row].at
   length = at - log.readings[row - 1].at
-  misses_samples = log.readings.get(row + 1) is some(next) and length > (next.at - at) * 2
-  length > period / 2 or (misses_samples and length > period / 5)
+  if length > period / 2 { return true }
+  next = log.readings.get(row + 1) else return false
+  interval = next.at - at
+  is_moving = next.position != log.readings[row].position
+  (length > interval * 2 and length > period / 5)
+    or (length == interval * 2 and length * 2 == period and is_moving)
 }
 
 // Returns when the valve may have begun a cycle whose end is hidden by a gap after this row. That's

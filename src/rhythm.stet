@@ -139,16 +139,31 @@ fn shared_paces(before: [Duration], after: [Duration], blur: Duration) -> List<D
   })
 }
 
-fn seen_at(steps: [Step], k: Int, max_period: Duration) -> List<Duration> {
-  steps.get(k).map(step => step.seen_paces(max_period)) else []
+// Returns the paces of the nearer of these steps that has no gap.
+fn clear_paces(steps: [Step], nearby: [Int], max_period: Duration) -> List<Duration> {
+  clear = nearby.filter_map(k => steps.get(k)).first_where(step => step.gap is none) else return []
+  clear.seen_paces(max_period)
+}
+
+// Returns the paces that the rhythm has around a step. A gap that hides a peak mistimes the whole
+// of its cycle, so steps with gaps are only a last resort.
+fn paces_around(steps: [Step], k: Int, max_period: Duration) -> List<Duration> {
+  before = clear_paces(steps, [k - 2, k - 4], max_period)
+  after = clear_paces(steps, [k + 2, k + 4], max_period)
+  if before.is_empty() and after.is_empty() {
+    return [k - 2, k + 2]
+      .filter_map(near => steps.get(near))
+      .flat_map(step => step.seen_paces(max_period))
+  }
+
+  shared_paces(before, after, steps[k].blur())
 }
 
 fn hidden_paces(steps: [Step], k: Int, max_period: Duration) -> List<Duration> {
   step = steps[k]
   var paces = List<Duration>()
   if step.gap is some(gap) {
-    (before, after) = (seen_at(steps, k - 2, max_period), seen_at(steps, k + 2, max_period))
-    paces = (shared_paces(before, after, step.blur()) + step.seen_paces(max_period)).filter(
+    paces = (paces_around(steps, k, max_period) + step.seen_paces(max_period)).filter(
       pace => step.gap_explains(gap, pace)
     )
 

@@ -773,6 +773,13 @@ test "one missed cycle isn't counted, and neither stretches a period nor splits 
   }
 }
 
+// A longer search of the test above found this.
+test "a gap that hides just the top of a slow stroke doesn't stretch the period" {
+  steady = Steady { shape: :sawtooth, period: 30, width: 46, opens: false, interval: 1 }
+  [swing] = swings_in([steady.missing(:gap(1, 30, 60), "figs", 0)]) else panic("it has one")
+  expect swing.episodes[0].period == 30m
+}
+
 test "cycles that are large and small by turns are linked to either rhythm" (
   steady: Steady,
   size: Small,

@@ -1178,6 +1178,46 @@ test "a gap in either zone's samples doesn't split their swing" with scenarios {
   })
 }
 
+test "a change of level in the morning doesn't cut a swing in two" with scenarios {
+  with_logs(() => {
+    write_night("beans,north\nfigs,north\n", [])
+    write_file("logs/schedule.csv", "time,zone,minutes\n06:00,beans,30\n")
+    beans = List.filled_by(10, k => (280 + k * 20, [45, 20, 45, 20, 45, 50, 75, 50, 75, 50][k]))
+    write_valves(valve_rows("beans", [(0, 20)] + beans) + valve_rows("figs", swings(300, 40, 5)))
+    expect run_command("logs").stdout == """
+      Found 1 swing of 3 or more cycles.
+
+      Swing 1: 2027-01-05 04:40 to 08:00, on north
+        Likely starter: beans, at least 20m ahead of figs.
+        Disturbance in beans: none in the 30m before.
+        Sticking in beans: too few temperatures to tell.
+        Sticking in figs: too few temperatures to tell.
+
+        zone   role      onset  until  cycles  period  valve   temperature
+        beans  started   04:40  07:40  4       40m     20-75%  unknown
+        figs   followed  05:00  08:00  5       40m     30-70%  unknown
+
+      """
+  })
+}
+
+test "a smooth swing that rides up the morning change stays whole" with scenarios {
+  with_logs(() => {
+    write_night("beans,north\nfigs,north\n", [])
+    write_valves(
+      valve_rows("beans", sine_samples(240, 6, 15, t => 30 + (t - 360).clamp(0, 30) * 2 / 3))
+        + valve_rows("figs", sine_samples(270, 7, 15, t => 30 + (t - 360).clamp(0, 30) * 2 / 3))
+    )
+
+    expect ["beans", "figs"].map(zone => part_of(zone)) == ["started it", "followed beans by 30m"]
+    write_valves(
+      valve_rows("beans", sine_samples(160, 12, 15, t => 30 + (t - 360).clamp(0, 30) * 2 / 3))
+    )
+
+    expect part_of("beans") == "alone"
+  })
+}
+
 test "a starter that opens slowly and drops shut isn't a follower" with scenarios {
   with_logs(() => {
     write_night("beans,north\nfigs,north\n", [])

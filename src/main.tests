@@ -1209,12 +1209,14 @@ test "a smooth swing that rides up the morning change stays whole" with scenario
         + valve_rows("figs", sine_samples(270, 7, 15, t => 30 + (t - 360).clamp(0, 30) * 2 / 3))
     )
 
-    expect ["beans", "figs"].map(zone => part_of(zone)) == ["started it", "followed beans by 30m"]
+    report = run_command("logs").stdout
+    expect report.starts_with("Found 1 swing ") and report.count(" 40m ") == 2
+    expect part_of("beans") == "may have started"  // As it is without the change of level.
     write_valves(
       valve_rows("beans", sine_samples(160, 12, 15, t => 30 + (t - 360).clamp(0, 30) * 2 / 3))
     )
 
-    expect part_of("beans") == "alone"
+    expect run_command("logs").stdout.starts_with("Found 1 swing ")
   })
 }
 

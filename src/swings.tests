@@ -797,3 +797,91 @@ test "cycles that are large and small by turns are linked to either rhythm" (
     expect own.cycles.size == 4 and quick.is_period_of(own)
   }
 }
+
+type Level = Int where -19 <= it <= 19
+type ChangeMinutes = Int where 0 <= it <= 180
+type Calm = Int where 0 <= it <= 95  // In percent of a period.
+
+// Two cycles, a scheduled change to another level, and two more cycles.
+data Morning {
+  steady: Steady,
+  lift: Level,
+  minutes: ChangeMinutes,
+  calm_after: Calm,
+  has_boost: Bool,     // Whether the valve opens fully on its way to the new level.
+  turns_around: Bool,  // Whether the later cycles go to the other side.
+}
+
+fn Morning.zone(self, later_period: Int, more_calm: Int = 0) -> Zone {
+  (period, width) = (@steady.period, F64(min(@steady.width, 30)))
+  later = Steady { ..@steady, period: later_period }
+  start = 200 + 2 * period + @steady.interval
+  resumes = start + @minutes + 3 * @steady.interval + @calm_after * (period - 9) / 100 + more_calm
+  rows = List.filled_by(1200 / @steady.interval, k => {
+    minute = k * @steady.interval
+    swing = if 200 <= minute < 200 + 2 * period {
+      @steady.share(minute - 200) * width
+    } else if resumes <= minute < resumes + 2 * later_period {
+      later.share(minute - resumes) * if @turns_around { -width } else { width }
+    } else {
+      0.0
+    }
+
+    offset = swing.round().to_int() else panic("it's small")
+    level = 50 + @lift * (minute - start).clamp(0, @minutes + 1) / (@minutes + 1)
+    is_boosted = @has_boost and start <= minute < start + @minutes
+    (minute, if is_boosted { 100 } else if @steady.opens { level + offset } else { level - offset })
+  })
+
+  Zone { ..zone_of("starter", log_of(rows)), schedule: daily([start], @minutes + @steady.interval) }
+}
+
+test "a swing that's taken up within a period of a change is one episode, at any level" (
+  morning: Morning,
+) {
+  steady = morning.steady
+  zones = [morning.zone(steady.period), steady.plain("follower", steady.period, 4)]
+  [swing] = swings_in(zones) else panic("one swing was planted")
+  expect swing.suspects == ["starter"] and swing.episodes.size == 2
+  own = swing.episodes[0]
+  if morning.minutes >= steady.period and not morning.has_boost {
+    expect own.cycles.size == 4 and steady.is_period_of(own)
+  } else {
+    // The rhythm may have run straight through. It then stays on its first side, and its mean
+    // period takes in a shift of under half a period.
+    expect own.cycles.size == 4 or (own.cycles.size == 3 and morning.turns_around)
+    expect (own.period - steady.period * 1m).abs() <= steady.period * 1m / 5
+  }
+}
+
+// Longer searches found these. In each, noise makes the first cycle look far too long.
+test "a first cycle that reaches back into the calm doesn't lead over a change" {
+  sine = Wave { amplitude: 15, noise: 0, is_square: false, opens_first: false, grows: false }
+  noisy = Wave { ..sine, amplitude: 16, noise: 2, is_square: true, opens_first: true }
+  scene = Scene { lead: noisy, follow: sine, start: 284, period: 29, interval: 4 }
+  expect swings_in([scene.zone("figs", noisy, 284)]).map(swing => swing.episodes[0].period) == [29m]
+
+  lead = Wave { ..noisy, opens_first: false }
+  follow = Wave { ..lead, is_square: false }
+  expect Scene { lead, follow, start: 232, period: 41, interval: 3, drift: -12 }.swings(84).size
+    == 1
+
+  slowing = Scene { lead: sine, follow: noisy, start: 182, period: 21, interval: 3, drift: 4 }
+  expect slowing.swings(slowing.beats(182)[4] - 152).size == 1
+}
+
+test "a change doesn't join swings with other rhythms, or with a long calm between them" (
+  morning: Morning,
+) {
+  // Across a short change, one rhythm could just have drifted into the other.
+  period = 30 + morning.steady.period / 6
+  quick = Morning {
+    ..morning,
+    minutes: max(morning.minutes, 120),
+    steady: Steady { ..morning.steady, period },
+  }
+
+  for zone in [quick.zone(period * 2), quick.zone(period, more_calm: period * 2)] {
+    expect episodes.find(zone, Criteria { cycles: 4 }).is_empty()
+  }
+}

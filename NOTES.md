@@ -41,6 +41,11 @@
 - Two rhythms match if their mean periods do, over the whole episodes or while both were swinging.
   Where cycles are large and small by turns, the period of the large ones alone can match too.
 - A swing that runs through a scheduled change stays one episode, but its cycles there don't count.
+  So does one that swings to within a period of a change, and takes up its rhythm within a period
+  after it, at any level and to either side. The periods have to agree within a third, and a single
+  cycle on one side has to be in time with the rest. Changes within a period of each other are one.
+  If the change broke the rhythm off, or put it nearly half a period out, the time across it is left
+  out of the period, and counting goes on from the first stroke after it.
 - Linked episodes have to overlap in time, from their first signs to their last. The last is the end
   of any cycles that keep up the rhythm but don't count, down to half of `--min-swing`. Of a gap in
   the samples, only the last two periods count for this.

@@ -53,28 +53,18 @@ pub fn Episode.width(self, zone: Zone) -> Int {
 
 pub fn is_clearly_wider(width: Int, than: Int) -> Bool { width - than >= 10 }
 
-// Returns the index of the last cycle that keeps up a rhythm which begins at `first`.
-fn rhythm_end(candidates: [Cycle], steps: Steps, first: Size) -> Int {
-  claim first <= result and (result == first or result < candidates.size)
-
-  var last = first
-  while last + 2 < candidates.size and steps.go_on(first, last) { last += 2 }
-  last
-}
-
 // Any two cycles look like a rhythm, so a stray move could pair up with the first cycle of a real
 // swing, and take that cycle from it.
-fn is_false_start(candidates: [Cycle], steps: Steps, first: Size) -> Bool {
-  rhythm_end(candidates, steps, first) == first + 2
-    and [first + 1, first + 2].any(later => rhythm_end(candidates, steps, later) >= later + 4)
+fn is_false_start(run: [Int], steps: Steps) -> Bool {
+  run.size == 2 and [run[0] + 1, run[1]].any(later => steps.run_from(later).size >= 3)
 }
 
-// Returns the middle of every other cycle. The first may reach back into the calm before it, so
-// it's taken to last no more than a period.
-fn beats_of(run: [Cycle]) -> List<Moment> {
-  var beats = List.filled_by(run.size / 2 + 1, k => run[2 * k].span.middle())
-  end = run[0].span.end
-  beats[0] = max(beats[0], end - (run[2].span.end - end) / 2)
+// Returns the middle of each cycle. The first may reach back into the calm before it, so it's taken
+// to last no more than a period.
+fn beats_of(cycles: [Cycle]) -> List<Moment> {
+  var beats = cycles.map(cycle => cycle.span.middle())
+  end = cycles[0].span.end
+  beats[0] = max(beats[0], end - (cycles[1].span.end - end) / 2)
   beats
 }
 
@@ -131,45 +121,42 @@ pub fn find(zone: Zone, criteria: Criteria) -> List<Episode> {
 
   candidates = zone.valve.cycles(criteria.min_swing)
   ripples = onset.Ripples(zone.valve, criteria.min_swing)
-  steps = Steps(candidates, ripples.half_size, zone.valve, criteria.max_period)
+  steps = Steps(candidates, ripples.half_size, zone, criteria.max_period)
   var episodes = List<Episode>(), first = 0
   while first < candidates.size {
-    if not counts(candidates[first], zone.schedule, criteria)
-        or is_false_start(candidates, steps, first) {
+    if not counts(candidates[first], zone.schedule, criteria) {
       first += 1
       continue
     }
 
-    end = rhythm_end(candidates, steps, first)
-    var cycles = List<Cycle>(), last = first, index = first
-    while index <= end {
-      invariant first <= last <= index and are_separate(cycles)
-      invariant if cycles.last() is some(previous) and index <= end {
-        previous.after <= candidates[index].before
+    run = steps.run_from(first)
+    var cycles = List<Cycle>(), last = 0
+    for k, index in run {
+      invariant are_separate(cycles)
+      invariant if cycles.last() is some(previous) and k < run.size {
+        previous.after <= candidates[run[k]].before
       }
 
       if counts(candidates[index], zone.schedule, criteria) {
         cycles.push(candidates[index])
-        last = index
+        last = k
       }
-
-      index += 2
     }
 
-    if cycles.size < criteria.cycles {
+    if cycles.size < criteria.cycles or is_false_start(run, steps) {
       first += 1
       continue
     }
 
-    beats = beats_of(candidates[first..=last])
-    starts = List.filled_by(beats.size, k => candidates[first + 2 * k].span.start)
-    period = mean(steps.periods(first, starts))
-    periods = steps.periods(first, beats)
-    stride = steps.stride(first, periods)
+    all_cycles = run[..=last].map(index => candidates[index])
+    beats = beats_of(all_cycles)
+    period = mean(steps.periods(run, all_cycles.map(cycle => cycle.span.start)))
+    periods = steps.periods(run, beats)
+    stride = steps.stride(run, periods)
     at_first = mean(periods.first_items(2))
     previous = episodes.last().map(done => Previous { onset: done.onset, end: done.span().end })
     began = onset.find(zone, ripples, cycles, at_first, criteria, previous)
-    last_sign = candidates[last].span.end
+    last_sign = all_cycles[last].span.end
     episodes.push(Episode {
       zone: zone.name,
       cycles,
@@ -181,7 +168,7 @@ pub fn find(zone: Zone, criteria: Criteria) -> List<Episode> {
       last_sign,
     })
 
-    first = last + 2
+    first = run[last] + 2
   }
 
   List.filled_by(episodes.size, k => {

@@ -120,3 +120,31 @@ test "a stray ripple between two cycles isn't a cycle that was missed" {
   rows = (pulses + [(160, 45), (168, 30)]).sorted()
   expect found(rows) == [(span(100, 228), 4, 40m)]
 }
+
+// The rows of a valve that swings between 50 and 90.
+fn lifted(start: Int, period: Int, count: Int) -> List<(Int, Int)> {
+  swings(start, period, count).map(((minute, to)) => (minute, to + 20))
+}
+
+test "a swing has to reach a change, and be taken up again, within a period" {
+  morning = daily([360], 30)
+  expect found(swings(260, 40, 2) + [(360, 50)] + lifted(430, 40, 2), morning)
+    == [(span(260, 490), 4, 40m)]
+  expect found(swings(260, 40, 2) + [(360, 50)] + lifted(431, 40, 2), morning).is_empty()
+  expect found(swings(259, 40, 2) + [(360, 50)] + lifted(430, 40, 2), morning).is_empty()
+}
+
+test "changes that come close together are one pause" {
+  rows = swings(280, 40, 2) + [(360, 40), (410, 50)] + lifted(450, 40, 2)
+  expect found(rows, daily([360, 410], 10)) == [(span(280, 510), 4, 40m)]
+  expect found(rows, daily([359, 410], 10)).is_empty()
+}
+
+test "one cycle on the far side of a change has to be in time with the others" {
+  morning = daily([360], 30)
+  expect found(swings(280, 40, 2) + [(360, 50)] + lifted(400, 40, 1), morning)
+    == [(span(280, 420), 3, 40m)]
+  expect found(swings(320, 40, 1) + [(360, 50)] + lifted(400, 40, 2), morning)
+    == [(span(320, 460), 3, 40m)]
+  expect found(swings(320, 40, 1) + [(360, 50)] + lifted(420, 40, 2), morning).is_empty()
+}

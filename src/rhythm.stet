@@ -1,5 +1,7 @@
 // Follows a valve's rhythm from each cycle to the next, even where a cycle between them was missed.
 import ./clock { Span }
+import ./greenhouse { Zone }
+import ./pause
 import ./valve { Cycle, Log }
 
 const most_missed = 2  // After more than this many in a row, a rhythm has to begin afresh.
@@ -26,13 +28,19 @@ fn is_about(length: Duration, periods: Int, period: Duration, blur: Duration = 0
   (length - period * periods).abs() <= period / 4 + blur
 }
 
-// The way from a cycle to the next one on the same side.
+fn periods_in(length: Duration, period: Duration) -> Int { max((length + period / 2) / period, 1) }
+
+// The way from a cycle to the next one on the same side, or to the first after a scheduled change.
 data Step {
   from: Cycle,
   to: Cycle,
-  small_pace: Duration?,  // The period, if there are small cycles that keep time with these two.
-  gap: Span?,  // The longest time during these two in which samples are missing.
-  hidden_paces: List<Duration> = [],  // The periods that it could keep, if a cycle went unseen.
+  next: Int,  // The index of `to`.
+  // The period, if there are small cycles that keep time with these two.
+  small_pace: Duration? = none,
+  gap: Span? = none,  // The longest time during these two in which samples are missing.
+  // The periods that it could keep, if a gap or a change hid cycles.
+  hidden_paces: List<Duration> = [],
+  is_over_change: Bool = false,  // If so, its own length says nothing about the rhythm.
 }
 
 fn Step.by_starts(self) -> Duration { @to.span.start - @from.span.start }
@@ -84,10 +92,6 @@ fn longest_gap(log: Log, from: Cycle, to: Cycle) -> Span? {
   if is_much_longer(longest.length(), shortest) { longest } else { none }
 }
 
-fn Step.new(from: Cycle, to: Cycle, log: Log, ripples: [Cycle]) -> Step {
-  Step { from, to, small_pace: small_pace(from, to, ripples), gap: longest_gap(log, from, to) }
-}
-
 fn can_hide_a_turn(gap: Span, period: Duration) -> Bool { gap.length() * 5 > period }
 
 // Returns the periods that the step shows by itself, leaving out any that's timed across a gap.
@@ -108,19 +112,17 @@ fn Step.seen_paces(self, max_period: Duration) -> List<Duration> {
   paces.filter(pace => pace <= max_period)
 }
 
-// Says whether the two cycles are a whole number of these periods apart, and no more than `most`.
-fn Step.is_in_time(self, pace: Duration, most: Int) -> Bool {
-  any periods in 1..=most {
-    is_about(@by_starts(), periods, pace, max(@from.blur, @to.blur))
-      or is_about(@by_ends(), periods, pace, @blur())
-  }
+// Says whether the two cycles are a whole number of these periods apart.
+fn Step.is_in_time(self, pace: Duration) -> Bool {
+  is_about(@by_starts(), periods_in(@by_starts(), pace), pace, max(@from.blur, @to.blur))
+    or is_about(@by_ends(), periods_in(@by_ends(), pace), pace, @blur())
 }
 
 // Says whether the valve could have kept this period all through a gap in its samples.
 fn Step.gap_explains(self, gap: Span, pace: Duration) -> Bool {
   if gap.length() > pace * most_missed or not can_hide_a_turn(gap, pace) { return false }
   most = min(gap.length() / pace + 2, most_missed + 1)
-  max(@by_starts(), @by_ends()) <= pace * most + pace / 2 and @is_in_time(pace, most)
+  max(@by_starts(), @by_ends()) <= pace * most + pace / 2 and @is_in_time(pace)
 }
 
 // Says whether the cycle between these steps lasts a period too long, as if it had missed a turn.
@@ -199,6 +201,7 @@ fn Step.is_one_period(self, max_period: Duration) -> Bool {
 // A faint cycle's start is easily mistimed, and a cycle's middle moves if it lasts longer. The
 // rhythm has only changed if both say so.
 fn Step.is_as_long_as(self, before: Step) -> Bool {
+  if @is_over_change or before.is_over_change { return false }
   not is_uneven(before.by_starts(), @by_starts(), @blur())
     or not is_uneven(before.by_middles(), @by_middles(), @blur())
 }
@@ -212,32 +215,161 @@ fn Step.is_mended_by(self, other: Step, max_period: Duration) -> Bool {
   })
 }
 
+// Says whether a rhythm can take this step, after the one before it if it had one.
+fn Step.follows(self, previous: Step?, max_period: Duration) -> Bool {
+  if not @is_one_period(max_period) and @mended_paces(max_period).is_empty() { return false }
+  before = previous else return true
+  @is_as_long_as(before)
+    or @is_mended_by(before, max_period)
+    or before.is_mended_by(self, max_period)
+}
+
+// Says whether a rhythm leads from one cycle to another. Those during scheduled changes can carry
+// it on like any others.
+fn runs_through(steps: [Step], first: Int, last: Int, max_period: Duration) -> Bool {
+  for k in first..last by 2 {
+    if not steps[k].follows(if k == first { none } else { steps[k - 2] }, max_period) {
+      return false
+    }
+  }
+
+  true
+}
+
+// Says whether the step is nearly half a period off this many, though the periods on its two sides
+// are the same. If they differ, the rhythm may just be wandering.
+fn Step.has_slipped(self, periods: Int, before: Duration, after: Duration) -> Bool {
+  pace = (before + after) / 2
+  (before - after).abs() <= @blur() and (@by_starts() - pace * periods).abs() * 5 >= pace * 2
+}
+
+// Returns the paces that a step shows, unless a scheduled change comes in it.
+fn unscheduled_paces(steps: [Step], k: Int, zone: Zone, max_period: Duration) -> List<Duration> {
+  step = steps.get(k) else return []
+  is_scheduled = zone.schedule.touches(Span { start: step.from.span.start, end: step.to.span.end })
+  if is_scheduled { [] } else { step.seen_paces(max_period) }
+}
+
+// Returns the periods with which the valve swung up to a scheduled change after `last`, and then on
+// from `next`. There are none if it swung straight through the change, since nothing needs mending.
+fn resumed_paces(
+  candidates: [Cycle],
+  steps: [Step],
+  last: Int,
+  next: Int,
+  zone: Zone,
+  max_period: Duration,
+) -> List<Duration> {
+  same_side = next + (next - last) % 2
+  (from, to) = (candidates[last], candidates[next])
+  whole = Step { from, to: candidates.get(same_side) else return [], next: same_side }
+  before = unscheduled_paces(steps, last - 2, zone, max_period)
+  after = unscheduled_paces(steps, next, zone, max_period)
+
+  // One cycle has no rhythm of its own, so it has to fit that of the other side.
+  longest = max(from.span.length(), to.span.length()) - whole.blur()
+  has_both_sides = not before.is_empty() and not after.is_empty()
+  paces = shared_paces(before, after, whole.blur()).filter(pace => {
+    (has_both_sides or (whole.is_in_time(pace) and not is_much_longer(longest, pace)))
+      and pause.is_for_changes(zone, Span { start: from.span.end, end: to.span.start }, pace)
+  })
+
+  first = if before.is_empty() { last } else { last - 2 }
+  end = if after.is_empty() or next != same_side { same_side } else { same_side + 2 }
+  has_slipped = has_both_sides and whole.has_slipped((same_side - last) / 2, before[0], after[0])
+  if not has_slipped and runs_through(steps, first, end, max_period) { [] } else { paces }
+}
+
+// Says that each step leads to a later cycle, which has none of the same strokes.
+spec fn lead_on(steps: [Step], candidates: [Cycle]) -> Bool {
+  every k, step in steps {
+    k < step.next < candidates.size and candidates[k].after <= candidates[step.next].before
+  }
+}
+
+// Returns the steps that go over scheduled changes, with the index of the cycle that each is from.
+fn steps_over_changes(
+  candidates: [Cycle],
+  steps: [Step],
+  zone: Zone,
+  max_period: Duration,
+) -> List<(Int, Step)> {
+  claim every (k, step) in result {
+    0 <= k < steps.size
+      and k < step.next < candidates.size
+      and candidates[k].after <= candidates[step.next].before
+  }
+
+  var found = List<(Int, Step)>()
+  var change =
+    zone.schedule.next_change((candidates.first() else return found).span.start) else return found
+  for last, step in steps {
+    from = candidates[last]
+    if change.end < from.span.start {
+      change = zone.schedule.next_change(from.span.start) else break
+    }
+
+    if not from.span.end < change.start <= step.to.span.end { continue }
+    skipped = candidates[last + 1..].find_where(cycle => {
+      cycle.span.start > change.end
+        and cycle.before >= from.after
+        and not zone.schedule.touches(cycle.span)
+    }) else continue
+
+    next = last + 1 + skipped
+    paces = resumed_paces(candidates, steps, last, next, zone, max_period)
+    if not paces.is_empty() {
+      found.push(
+        (last, Step { from, to: candidates[next], next, hidden_paces: paces, is_over_change: true })
+      )
+    }
+  }
+
+  found
+}
+
 // All of the ways from one of a valve's cycles to the next. Each is at its first cycle's index.
 pub type Steps { steps: List<Step>, max_period: Duration }
 
-pub fn Steps.new(candidates: [Cycle], ripples: [Cycle], log: Log, max_period: Duration) -> Steps {
+pub spec fn Steps.are_among(self, candidates: [Cycle]) -> Bool { lead_on(@steps, candidates) }
+
+pub fn Steps.new(candidates: [Cycle], ripples: [Cycle], zone: Zone, max_period: Duration) -> Steps {
+  proved require every k in 2..candidates.size { candidates[k - 2].after <= candidates[k].before }
+
+  claim result.are_among(candidates)
+
   var steps = List.filled_by(max(candidates.size - 2, 0), k => {
-    Step(candidates[k], candidates[k + 2], log, ripples)
+    (from, to) = (candidates[k], candidates[k + 2])
+    Step {
+      from,
+      to,
+      next: k + 2,
+      small_pace: small_pace(from, to, ripples),
+      gap: longest_gap(zone.valve, from, to),
+    }
   })
 
   for k in 0..steps.size { steps[k].hidden_paces = hidden_paces(steps, k, max_period) }
-
+  for (k, step) in steps_over_changes(candidates, steps, zone, max_period) { steps[k] = step }
   Steps { steps, max_period }
 }
 
-// Says whether a rhythm that began at `first` goes on from `last`. Cycles during scheduled changes
-// can carry it on, so that a swing which outlasts a change stays whole.
-pub fn Steps.go_on(self, first: Int, last: Int) -> Bool {
-  step = @steps[last]
-  if not step.is_one_period(@max_period) and step.mended_paces(@max_period).is_empty() {
-    return false
+// Returns the indexes of the cycles that keep up a rhythm which begins at `first`.
+pub fn Steps.run_from(self, first: Size) -> List<Int> {
+  claim not result.is_empty()
+    and result[0] == first
+    and every k in 1..result.size { @steps.get(result[k - 1])?.next == result[k] }
+
+  var run: List<Int> = [first]
+  while @steps.get(run[run.size - 1]) is some(step) {
+    if not step.follows(if run.size == 1 { none } else { @steps[run[run.size - 2]] }, @max_period) {
+      break
+    }
+
+    run.push(step.next)
   }
 
-  if last == first { return true }
-  before = @steps[last - 2]
-  step.is_as_long_as(before)
-    or step.is_mended_by(before, @max_period)
-    or before.is_mended_by(step, @max_period)
+  run
 }
 
 // Returns the period in each of these steps, none of which hides anything. Small cycles are part of
@@ -262,10 +394,10 @@ fn plain_periods(steps: [(Step, Duration)], max_period: Duration) -> List<Durati
   periods
 }
 
-// Takes the time of each of a rhythm's cycles from `first` on, and returns the period that it had
+// Takes a run and the time of each of its cycles, and returns the period that it had
 // between each two. That's the time between them, unless a cycle was missed.
-pub fn Steps.periods(self, first: Int, times: [Moment]) -> List<Duration> {
-  taken = List.filled_by(times.size - 1, k => (@steps[first + 2 * k], times[k + 1] - times[k]))
+pub fn Steps.periods(self, run: [Int], times: [Moment]) -> List<Duration> {
+  taken = List.filled_by(times.size - 1, k => (@steps[run[k]], times[k + 1] - times[k]))
   plain = plain_periods(taken.filter(((step, _)) => step.hidden_paces.is_empty()), @max_period)
   var periods = List<Duration>(), done = 0
   for (step, _) in taken {
@@ -283,14 +415,10 @@ pub fn Steps.periods(self, first: Int, times: [Moment]) -> List<Duration> {
 
 // Takes what `periods` returned. Where cycles are large and small by turns, this returns how many
 // periods there are from one large cycle to the next. Otherwise it returns 1.
-pub fn Steps.stride(self, first: Int, periods: [Duration]) -> Int {
+pub fn Steps.stride(self, run: [Int], periods: [Duration]) -> Int {
   strides = List.filled_by(periods.size, k => {
-    step = @steps[first + 2 * k]
-    if step.small_pace is none {
-      1
-    } else {
-      max((step.by_starts() + periods[k] / 2) / periods[k], 1)
-    }
+    step = @steps[run[k]]
+    if step.small_pace is none { 1 } else { periods_in(step.by_starts(), periods[k]) }
   })
 
   if strides.size == 1 { return strides[0] }

@@ -60,3 +60,21 @@ pub fn Schedule.touches(self, span: Span) -> Bool {
 
   @changes.any(change => change.touches(span))
 }
+
+fn Change.next(self, after: Moment) -> Span? {
+  length = @minutes * 1m
+  start = match @when {
+    :once(moment) => moment
+    :daily(time_of_day) => {
+      offset = time_of_day.ms_since_midnight() * 1ms
+      (after - length - offset).round_up(24h) + offset
+    }
+  }
+
+  if start + length < after { none } else { Span { start, end: start + length } }
+}
+
+// Returns the first change that hasn't ended before this time.
+pub fn Schedule.next_change(self, after: Moment) -> Span? {
+  @changes.filter_map(change => change.next(after)).min_by(change => change.start)
+}

@@ -20,3 +20,13 @@ test "a dated change happens only once" {
   expect sunrise.touches(span(490, 495))
   expect not sunrise.touches(span(1440 + 490, 1440 + 495))
 }
+
+test "the next change is the first that hasn't ended" {
+  twice = daily([1430, 360], 30)
+  expect twice.next_change(at(20)) == span(-10, 20)
+  expect twice.next_change(at(21)) == span(360, 390)
+  expect twice.next_change(at(391 - 30_000 * 1440))
+    == span(1430 - 30_000 * 1440, 1460 - 30_000 * 1440)
+  sunrise = Schedule { changes: [Change { when: :once(at(480)), minutes: 20 }] }
+  expect sunrise.next_change(at(0)) == span(480, 500) and sunrise.next_change(at(501)) is none
+}

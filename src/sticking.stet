@@ -102,11 +102,33 @@ fn count_jumps(zone: Zone, episode: Episode, min_swing: Travel) -> Int {
   if amid_swing == 0 { 0 } else { amid_swing + from_calm }
 }
 
+// Returns the readings that a string would touch, if it were pulled tight over them all. With a
+// `sign` of -1, it goes under them.
+fn outline(temperatures: [Temperature], sign: Int) -> List<Temperature> {
+  var corners = List<Temperature>()
+  for next in temperatures {
+    while corners.last_items(2) is [first, second] {
+      to_second = (second.celsius - first.celsius).units * (next.at - first.at).micros()
+      to_next = (next.celsius - first.celsius).units * (second.at - first.at).micros()
+      if sign * to_second > sign * to_next { break }
+      _ = corners.pop()
+    }
+
+    corners.push(next)
+  }
+
+  corners
+}
+
 // Says whether one steady pace fits all of the readings, give or take less than can be noticed.
 fn keeps_one_pace(temperatures: [Temperature]) -> Bool {
+  // Only the outermost readings can rule a pace out, and there are few of those.
+  var corners =
+    (outline(temperatures, 1) + outline(temperatures, -1)).sorted_by(corner => corner.at)
+  corners.dedup()
   var slowest = -F64.infinity(), fastest = F64.infinity()
-  for k, later in temperatures {
-    for earlier in temperatures[..k] {
+  for k, later in corners {
+    for earlier in corners[..k] {
       (rise, seconds) = (later.celsius - earlier.celsius, (later.at - earlier.at).float_seconds())
       slowest = max(slowest, F64((rise - noticeable).units) / seconds)
       fastest = min(fastest, F64((rise + noticeable).units) / seconds)

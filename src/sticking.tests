@@ -288,3 +288,25 @@ test "a temperature follows if it swings about its trend, whichever stroke came 
     expect found == if follows { List<Sign>() } else { [Sign.has_no_effect(5)] }
   }
 }
+
+type Hundredths = Int where 0 <= it <= 45
+
+test "one pace fits unless a reading is 0.3 °C off the line between two others" (
+  offsets: List<Hundredths>,
+  slope: Slope,
+) {
+  temperatures = List.filled_by(min(offsets.size, 20), k => {
+    Temperature { at: at(k), celsius: Degrees.units(1800 + slope * k + offsets[k]) }
+  })
+
+  is_bent = any c in 0..temperatures.size {
+    any b in 0..c {
+      any a in 0..b {
+        ((offsets[b] - offsets[a]) * (c - a) - (offsets[c] - offsets[a]) * (b - a)).abs()
+          >= 30 * (c - a)
+      }
+    }
+  }
+
+  expect keeps_one_pace(temperatures) == not is_bent
+}

@@ -81,8 +81,8 @@ test "the calm before a swing or after a scheduled change is no sign by itself" 
     }),
   }
 
-  criteria = Criteria { cycles: 2 }
-  expect episodes.find(zone, criteria).all(episode => signs(zone, episode, 20) == List<Sign>())
+  [episode] = episodes.find(zone, Criteria {}) else panic("it only pauses for the change")
+  expect signs(zone, episode, 20) == List<Sign>()
 }
 
 test "a sign has to show in half of the cycles" {

@@ -2,8 +2,8 @@
 
 ## Open questions about the spec
 - **Should a cycle that's over half short count as missed?** The ticket only names those up to half
-  short, and those that a gap hides. So a valve that hardly moves for one cycle has two episodes, or
-  too few cycles for any, and its follower may then be named.
+  short, and those that a gap hides. So a valve that hardly moves for one cycle may have two episodes,
+  or too few cycles for any, and its follower may then be named.
 - **What if a missed cycle leaves the starter with too few?** Rule 15 says that its follower stays
   with it, but rules 2, 9 and 14 leave it no episode. Those are kept, so at most it "moved first".
 
@@ -63,7 +63,8 @@
   periods, or if they keep a rhythm that began from calm within a day. Others are jitter.
 - A gap in the samples is over half a period, or over a fifth if it's more than twice their
   interval. Before one, the rhythm may have been slower by half of the gap's length, and any move
-  in the last such period may be the swing's first.
+  in the last such period may be the swing's first. With four samples to a period, one that's lost
+  is a gap too, if the valve is on the move straight after it.
 - A first stroke is traced back for half a period, or for as long as the swing's own next strokes
   would take over it, plus a quarter. What came before that is drift.
 - A first stroke that runs straight on from a scheduled change may have begun during it. A gradual

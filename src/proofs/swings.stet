@@ -16,9 +16,11 @@ proof fn reordered(a: [Swing], b: [Swing]) {
   spec ours = a.flat_map(swing => swing.episodes)
   spec theirs = b.flat_map(swing => swing.episodes)
   prove every episode in ours + theirs { ours.count_of(episode) == theirs.count_of(episode) } by {
-    // Each count is a sum over the swings, which doesn't depend on their order.
+    // Each count is a sum over the swings.
     count_by_swings(a, episode)
     count_by_swings(b, episode)
+
+    // A sum doesn't depend on their order.
     permutation_sum(a, b, swing => swing.episodes.count_of(episode))
   }
 }

@@ -2,8 +2,8 @@
 
 ## Open questions about the spec
 - **Should a cycle that's over half short count as missed?** The ticket only names those up to half
-  short, and those that a gap hides. So a valve that hardly moves for one cycle may have two episodes,
-  or too few cycles for any, and its follower may then be named.
+  short, and those that a gap hides. So a valve that hardly moves for one cycle may have two
+  episodes, or too few cycles for any, and its follower may then be named.
 - **What if a missed cycle leaves the starter with too few?** Rule 15 says that its follower stays
   with it, but rules 2, 9 and 14 leave it no episode. Those are kept, so at most it "moved first".
 

@@ -124,15 +124,25 @@ pub fn find(zone: Zone, criteria: Criteria) -> List<Episode> {
   steps = Steps(candidates, ripples.half_size, zone, criteria.max_period)
   var episodes = List<Episode>(), first = 0
   while first < candidates.size {
+    invariant every episode in episodes { is_sound(episode, zone, criteria) }
+
     if not counts(candidates[first], zone.schedule, criteria) {
       first += 1
       continue
     }
 
     run = steps.run_from(first)
+
+    // No two cycles in a run share a stroke, even if it skips some.
+    prove every k in 1..run.size {
+      0 <= run[k - 1] < run[k] < candidates.size
+        and candidates[run[k - 1]].after <= candidates[run[k]].before
+    }
+
     var cycles = List<Cycle>(), last = 0
     for k, index in run {
       invariant are_separate(cycles)
+        and every cycle in cycles { is_countable(cycle, zone, criteria) }
       invariant if cycles.last() is some(previous) and k < run.size {
         previous.after <= candidates[run[k]].before
       }

@@ -39,7 +39,7 @@ spec fn Part.does_no_harm(self, swing: Swing, zone: Str) -> Bool {
 }
 
 // This goes by the zone's role, and not just by its place in the table. The first row may be only
-// one of several suspects, and a later one needn't have followed (rules 5 and 8 of NOTES.md).
+// one of several suspects, and a later one needn't have followed (rules 4 and 5 of NOTES.md).
 fn part_in(swing: Swing, zone: Str) -> Part {
   claim result.agrees_with(swing.role(zone)) and result.does_no_harm(swing, zone)
 
@@ -65,7 +65,7 @@ spec fn belongs(swing: Swing, zone: Str, dates: Dates) -> Bool {
 
 // Returns a row for each kept swing that the zone is in. It needs them all, to number them.
 pub fn find(zone: Str, found: [Swing], dates: Dates) -> List<Row> {
-  // Rule 12 of NOTES.md.
+  // Rule 8 of NOTES.md.
   claim every k, swing in found {
     belongs(swing, zone, dates) == any row in result { row.number == k + 1 }
   }
@@ -74,7 +74,7 @@ pub fn find(zone: Str, found: [Swing], dates: Dates) -> List<Row> {
     every j in 0..k { result[j].number < row.number }
   }
 
-  // Rules 5 and 8.
+  // Rules 4 and 5.
   claim every row in result {
     found.get(row.number - 1) is some(swing)
       and row.heading == swing.heading()

@@ -11,7 +11,7 @@ fn part(zone: Str, swing: Printed) -> Text {
   (first, own) = (swing.lines[0], swing.own(zone)[0])
   if swing.lines.all(line => line.zone == zone) { return "alone" }
 
-  // Rules 5 and 8 of NOTES.md.
+  // Rules 4 and 5 of NOTES.md.
   if own.role is "may have started" | "began apart" { return own.role }
   if first.zone == zone { return "started it" }
   if swing.text.contains("No starter named") { return "followed" }

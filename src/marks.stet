@@ -143,7 +143,7 @@ fn advise(swing: Swing, is_stirred: Bool, greenhouse: Greenhouse, criteria: Crit
 
 // Returns the advice for each swing. It needs them all, oldest first, since any can leave a wake.
 pub fn find(found: [Swing], greenhouse: Greenhouse, criteria: Criteria) -> List<Advice> {
-  // Rule 10 of NOTES.md.
+  // Rules 4 and 8 of NOTES.md.
   claim result.size == found.size and every k, advice in result {
     advice.agrees_with(found[k])
       and advice.blames_nobody(found[k])

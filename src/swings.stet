@@ -203,12 +203,12 @@ pub fn find(greenhouse: Greenhouse, criteria: Criteria) -> List<Swing> {
   // Each of the zones' episodes is in just one swing.
   claim is_permutation(result.flat_map(swing => swing.episodes), all_episodes(greenhouse, criteria))
 
-  // Rules 1 to 3 of NOTES.md.
+  // Rules 1 and 2 of NOTES.md.
   claim every swing in result {
     every episode in swing.episodes { is_real(episode, greenhouse, criteria) }
   }
 
-  // Rules 4, 5 and 6.
+  // Rules 3 to 6.
   claim every swing in result {
     swing.is_one_group(all_episodes(greenhouse, criteria), greenhouse, criteria.tolerance)
   }

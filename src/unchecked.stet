@@ -41,7 +41,7 @@ spec fn times_listed(zone: Str, found: [Swing], greenhouse: Greenhouse, counted:
 
 // Returns the warnings for a worklist or a history, in order of name.
 pub fn tally(found: [Swing], greenhouse: Greenhouse, counted: Selection) -> List<Warning> {
-  // Rule 13 of NOTES.md.
+  // Rule 10 of NOTES.md.
   claim every swing in found {
     every gap in gaps(swing, greenhouse) {
       if counted.has(swing) or (counted.zone == gap.zone and counted.dates.keep(swing.heading())) {

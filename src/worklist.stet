@@ -20,7 +20,7 @@ spec fn kept_entries(advice: [Advice], dates: Dates) -> [Entry] {
 }
 
 pub fn tally(advice: [Advice], dates: Dates) -> Worklist {
-  // Rule 11 of NOTES.md. The dates only decide which swings' entries are counted.
+  // Rule 9 of NOTES.md. The dates only decide which swings' entries are counted.
   claim every row in result.rows {
     not row.entries.is_empty()
       and row.entries == kept_entries(advice, dates).filter(entry => entry.zone == row.zone)

@@ -178,7 +178,7 @@ pub fn find(zone: Zone, criteria: Criteria) -> List<Episode> {
       last_sign,
     })
 
-    first = run[last] + 2
+    first = valve.later_on_side(run[last])
   }
 
   List.filled_by(episodes.size, k => {

@@ -2,8 +2,9 @@
 import ./clock { Span }
 import ./criteria { Criteria }
 import ./greenhouse { Zone }
+import ./rhythm
 import ./schedule { Schedule }
-import ./valve { Cycle, Log, Percent, Travel }
+import ./valve { Cycle, Log, Percent, Travel, earlier_on_side, later_on_side }
 
 pub data Onset {
   earliest: Moment,  // Nothing in the log suggests that it began before this.
@@ -148,10 +149,13 @@ fn first_ripple(ripples: [Cycle], floor: Moment, before: Moment, period: Duratio
 fn keep_rhythm(ripples: [Cycle], span: Span, period: Duration) -> Bool {
   run = ripples_before(ripples, span.end)[ripples_before(ripples, span.start).size..]
   var uneven = 0
-  for k in 4..run.size {
-    (first, second, third) = (run[k - 4].span, run[k - 2].span, run[k].span)
-    (one, other) = (second.middle() - first.middle(), third.middle() - second.middle())
-    if max(one, other) * 2 > min(one, other) * 3 { uneven += 1 }
+  for k, ripple in run {
+    (some(before), some(after)) =
+      (run.get(earlier_on_side(k)), run.get(later_on_side(k))) else continue
+    middle = ripple.span.middle()
+    if rhythm.is_uneven(middle - before.span.middle(), after.span.middle() - middle, blur: 0s) {
+      uneven += 1
+    }
   }
 
   is_unbroken = run.map(ripple => ripple.span.length()).sum() * 4 >= span.length() * 3

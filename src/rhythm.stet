@@ -3,7 +3,7 @@ part rhythm/missed, rhythm/changes
 
 import ./clock { Span }
 import ./greenhouse { Zone }
-import ./valve { Cycle, Log }
+import ./valve { Cycle, Log, cycles_per_period, earlier_on_side, later_on_side }
 
 const most_missed = 2  // After more than this many in a row, a rhythm has to begin afresh.
 
@@ -105,16 +105,19 @@ pub spec fn Steps.lead_on(self, candidates: [Cycle]) -> Bool {
 }
 
 pub fn Steps.new(candidates: [Cycle], ripples: [Cycle], zone: Zone, max_period: Duration) -> Steps {
-  proved require every k in 2..candidates.size { candidates[k - 2].after <= candidates[k].before }
+  proved require every k in cycles_per_period..candidates.size {
+    candidates[earlier_on_side(k)].after <= candidates[k].before
+  }
 
   claim result.lead_on(candidates)
 
-  var steps = List.filled_by(max(candidates.size - 2, 0), k => {
-    (from, to) = (candidates[k], candidates[k + 2])
+  var steps = List.filled_by(max(candidates.size - cycles_per_period, 0), k => {
+    next = later_on_side(k)
+    (from, to) = (candidates[k], candidates[next])
     Step {
       from,
       to,
-      next: k + 2,
+      next,
       small_pace: small_pace(from, to, ripples),
       gap: longest_gap(zone.valve, from, to),
     }

@@ -201,3 +201,11 @@ pub fn Log.cycles(self, min_swing: Travel) -> List<Cycle> {
 
   cycles
 }
+
+// `Log.cycles` go to the two sides by turns, so a rhythm is made of every other one.
+pub const cycles_per_period = 2
+
+// Takes a cycle's index, and returns that of the one on the same side, this many periods later.
+pub fn later_on_side(index: Int, periods: Int = 1) -> Int { index + periods * cycles_per_period }
+
+pub fn earlier_on_side(index: Int, periods: Int = 1) -> Int { index - periods * cycles_per_period }

@@ -35,8 +35,8 @@ fn only_paused(zone: Zone, between: Span, period: Duration) -> Bool {
 // Says whether a rhythm leads from one cycle to another. Those during scheduled changes can carry
 // it on like any others.
 fn runs_through(steps: [Step], first: Int, last: Int, max_period: Duration) -> Bool {
-  for k in first..last by 2 {
-    if not steps[k].follows(if k == first { none } else { steps[k - 2] }, max_period) {
+  for k in first..last by cycles_per_period {
+    if not steps[k].follows(if k == first { none } else { steps[earlier_on_side(k)] }, max_period) {
       return false
     }
   }
@@ -68,10 +68,10 @@ fn resumed_paces(
   zone: Zone,
   max_period: Duration,
 ) -> List<Duration> {
-  same_side = next + (next - last) % 2
+  same_side = next + (next - last) % cycles_per_period
   (from, to) = (candidates[last], candidates[next])
   whole = Step { from, to: candidates.get(same_side) else return [], next: same_side }
-  before = unscheduled_paces(steps, last - 2, zone, max_period)
+  before = unscheduled_paces(steps, earlier_on_side(last), zone, max_period)
   after = unscheduled_paces(steps, next, zone, max_period)
 
   // One cycle has no rhythm of its own, so it has to fit that of the other side.
@@ -82,9 +82,10 @@ fn resumed_paces(
       and only_paused(zone, Span { start: from.span.end, end: to.span.start }, pace)
   })
 
-  first = if before.is_empty() { last } else { last - 2 }
-  end = if after.is_empty() or next != same_side { same_side } else { same_side + 2 }
-  has_slipped = has_both_sides and whole.has_slipped((same_side - last) / 2, before[0], after[0])
+  first = if before.is_empty() { last } else { earlier_on_side(last) }
+  end = if after.is_empty() or next != same_side { same_side } else { later_on_side(same_side) }
+  periods = (same_side - last) / cycles_per_period
+  has_slipped = has_both_sides and whole.has_slipped(periods, before[0], after[0])
   if not has_slipped and runs_through(steps, first, end, max_period) { [] } else { paces }
 }
 

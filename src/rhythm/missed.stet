@@ -1,14 +1,26 @@
 // Finds what a step may have missed: cycles that were too small, or that a gap in the samples hid.
 part of rhythm
 
+// A step's own two cycles show among the ripples as two crests and the trough between them. Each
+// small cycle adds one more of both.
+const own_crests = 2
+const fewest_crests = own_crests + 1
+const fewest_ripples = fewest_crests * 2 - 1
+
+// Says whether the crest ends in time for a trough to come before the next. A lopsided cycle may
+// leave very little for that, so a tenth of the pace is enough.
+fn leaves_room(crest: Cycle, pace: Duration, blur: Duration) -> Bool {
+  (crest.span.length() - blur) * 10 <= pace * 9
+}
+
 // Returns the period of the ripples from the start of one cycle to the end of the other, if there
 // are more than just those two and they keep time. Any others are jitter.
 fn small_pace(from: Cycle, to: Cycle, ripples: [Cycle]) -> Duration? {
   later = ripples[ripples.partition_point(ripple => ripple.peak <= from.before)..]
   within = later[..later.find_where(ripple => ripple.peak >= to.after) else later.size]
-  if within.size < 5 { return none }
+  if within.size < fewest_ripples { return none }
   crests = within.filter(ripple => ripple.side == from.side)
-  if crests.size < 3 { return none }
+  if crests.size < fewest_crests { return none }
 
   blur = min(from.blur, to.blur)
   keeps_time = [
@@ -24,8 +36,9 @@ fn small_pace(from: Cycle, to: Cycle, ripples: [Cycle]) -> Duration? {
   // A large cycle has to fit that period too, or the ripples only ride on a slower rhythm.
   pace = (crests[crests.size - 1].span.middle() - crests[0].span.middle()) / (crests.size - 1)
   tops = crests.filter(crest => crest.peak == from.peak or crest.peak == to.peak)
-  fits = tops.all(top => (top.span.length() - blur) * 10 <= pace * 9)
-    and (crests.size <= most_missed + 2 or max(from.span.length(), to.span.length()) - blur <= pace)
+  small_cycles = crests.size - own_crests
+  fits = tops.all(top => leaves_room(top, pace, blur))
+    and (small_cycles <= most_missed or max(from.span.length(), to.span.length()) - blur <= pace)
   if keeps_time and fits { pace } else { none }
 }
 
@@ -99,10 +112,10 @@ fn clear_paces(steps: [Step], nearby: [Int], max_period: Duration) -> List<Durat
 // Returns the paces that the rhythm has around a step. A gap that hides a peak mistimes the whole
 // of its cycle, so steps with gaps are only a last resort.
 fn paces_around(steps: [Step], k: Int, max_period: Duration) -> List<Duration> {
-  before = clear_paces(steps, [k - 2, k - 4], max_period)
-  after = clear_paces(steps, [k + 2, k + 4], max_period)
+  before = clear_paces(steps, [earlier_on_side(k), earlier_on_side(k, periods: 2)], max_period)
+  after = clear_paces(steps, [later_on_side(k), later_on_side(k, periods: 2)], max_period)
   if before.is_empty() and after.is_empty() {
-    return [k - 2, k + 2]
+    return [earlier_on_side(k), later_on_side(k)]
       .filter_map(near => steps.get(near))
       .flat_map(step => step.seen_paces(max_period))
   }
@@ -127,7 +140,13 @@ fn hidden_paces(steps: [Step], k: Int, max_period: Duration) -> List<Duration> {
     }
   }
 
-  if steps.get(k + 2) is some(after) and is_held(step, after) { paces.push(step.by_starts()) }
-  if steps.get(k - 2) is some(before) and is_held(before, step) { paces.push(step.by_ends()) }
+  if steps.get(later_on_side(k)) is some(after) and is_held(step, after) {
+    paces.push(step.by_starts())
+  }
+
+  if steps.get(earlier_on_side(k)) is some(before) and is_held(before, step) {
+    paces.push(step.by_ends())
+  }
+
   paces.filter(pace => pace <= max_period)
 }

@@ -1,8 +1,14 @@
 // Follows a valve's rhythm from each cycle to the next, even where a cycle between them was missed.
-part rhythm/missed, rhythm/changes
+//
+// A *step* is the way from one cycle to the next, and a *run* is a chain of steps that keep up one
+// rhythm. Most steps are one period long. A longer one can still be in a run, if it has a *pace*
+// that fits its neighbor's. That's a period which the rhythm may have had on the way.
+// rhythm/paces.stet says where paces come from.
+part rhythm/paces, rhythm/missed, rhythm/changes
 
 import ./clock { Span }
 import ./greenhouse { Zone }
+import ./schedule { Schedule }
 import ./valve { Cycle, Log, cycles_per_period, earlier_on_side, later_on_side }
 
 const most_missed = 2  // After more than this many in a row, a rhythm has to begin afresh.
@@ -31,16 +37,27 @@ fn is_about(length: Duration, periods: Int, period: Duration, blur: Duration = 0
 
 fn periods_in(length: Duration, period: Duration) -> Int { max((length + period / 2) / period, 1) }
 
+type Paces = List<Duration> where not it.is_empty()
+
+// Why a step may have more periods in it than the log shows, and the paces that it then had.
+type Interruption =
+  | missed_turn(Paces)       // A gap in the samples hid the turn, or the valve was held through it.
+  | scheduled_change(Paces)  // The swing paused for it, so the step's length says nothing.
+
+fn Interruption.paces(self) -> [Duration] {
+  match self {
+    :missed_turn(paces) | :scheduled_change(paces) => paces
+  }
+}
+
 // The way from a cycle to the next one on the same side, or to the first after a scheduled change.
-// A pace is a period that the rhythm may have had on the way.
 data Step {
   from: Cycle,
   to: Cycle,
-  next: Int,                          // The index of `to`.
-  small_pace: Duration? = none,       // The period, if small cycles keep time with these two.
-  gap: Span? = none,                  // The longest time during these two with samples missing.
-  hidden_paces: List<Duration> = [],  // The periods it could keep, if a gap or a change hid cycles.
-  is_over_change: Bool = false,       // If so, its own length says nothing about the rhythm.
+  next: Int,                     // The index of `to`.
+  small_pace: Duration? = none,  // The period, if small cycles keep time with these two.
+  gap: Span? = none,             // The longest time during these two with samples missing.
+  interruption: Interruption? = none,
 }
 
 fn Step.by_starts(self) -> Duration { @to.span.start - @from.span.start }
@@ -52,17 +69,7 @@ fn Step.by_ends(self) -> Duration { @to.span.end - @from.span.end }
 // Sampling alone can make a steady rhythm look uneven by this much.
 fn Step.blur(self) -> Duration { min(@from.blur, @to.blur) }
 
-// Returns the periods that the step could keep if a cycle was missed.
-fn Step.mended_paces(self, max_period: Duration) -> List<Duration> {
-  var paces = copy @hidden_paces
-  if @small_pace is some(pace)
-      and pace <= max_period
-      and max(@by_starts(), @by_ends()) <= pace * (most_missed + 1) + pace / 2 {
-    paces.push(pace)
-  }
-
-  paces
-}
+fn Step.is_over_change(self) -> Bool { @interruption is some(:scheduled_change(_)) }
 
 fn Step.is_one_period(self, max_period: Duration) -> Bool {
   @by_starts() <= max_period and not is_much_longer(@to.span.length() - @blur(), @by_starts())
@@ -71,7 +78,7 @@ fn Step.is_one_period(self, max_period: Duration) -> Bool {
 // A faint cycle's start is easily mistimed, and a cycle's middle moves if it lasts longer. The
 // rhythm has only changed if both say so.
 fn Step.is_as_long_as(self, before: Step) -> Bool {
-  if @is_over_change or before.is_over_change { return false }
+  if @is_over_change() or before.is_over_change() { return false }
   not is_uneven(before.by_starts(), @by_starts(), @blur())
     or not is_uneven(before.by_middles(), @by_middles(), @blur())
 }
@@ -123,7 +130,7 @@ pub fn Steps.new(candidates: [Cycle], ripples: [Cycle], zone: Zone, max_period: 
     }
   })
 
-  for k in 0..steps.size { steps[k].hidden_paces = hidden_paces(steps, k, max_period) }
+  for k in 0..steps.size { steps[k].interruption = missed_turn(steps, k, max_period) }
   for (k, step) in steps_over_changes(candidates, steps, zone, max_period) { steps[k] = step }
   Steps { steps, max_period }
 }
@@ -146,8 +153,8 @@ pub fn Steps.run_from(self, first: Size) -> List<Int> {
   run
 }
 
-// Returns the period in each of these steps, none of which hides anything. Small cycles are part of
-// the rhythm if most of the steps have them, or if it would be too slow without them. Otherwise
+// Returns the period in each of these steps, none of which was interrupted. Small cycles are part
+// of the rhythm if most of the steps have them, or if it would be too slow without them. Otherwise
 // they only are where they fit in with the rest.
 fn plain_periods(steps: [(Step, Duration)], max_period: Duration) -> List<Duration> {
   by_turns = steps.count(((step, _)) => step.small_pace is not none) * 2 > steps.size
@@ -172,15 +179,15 @@ fn plain_periods(steps: [(Step, Duration)], max_period: Duration) -> List<Durati
 // two. That's the time between them, unless a cycle was missed.
 pub fn Steps.periods(self, run: [Int], times: [Moment]) -> List<Duration> {
   taken = List.filled_by(times.size - 1, k => (@steps[run[k]], times[k + 1] - times[k]))
-  plain = plain_periods(taken.filter(((step, _)) => step.hidden_paces.is_empty()), @max_period)
+  plain = plain_periods(taken.filter(((step, _)) => step.interruption is none), @max_period)
   var periods = List<Duration>(), done = 0
   for (step, _) in taken {
-    if step.hidden_paces.is_empty() {
+    if step.interruption is some(interruption) {
+      nearby = plain[..done].last_items(2) + plain[done..].first_items(2)
+      periods.push(mean(if nearby.is_empty() { interruption.paces() } else { nearby }))
+    } else {
       periods.push(plain[done])
       done += 1
-    } else {
-      nearby = plain[..done].last_items(2) + plain[done..].first_items(2)
-      periods.push(mean(if nearby.is_empty() { step.hidden_paces } else { nearby }))
     }
   }
 

@@ -51,16 +51,13 @@ fn Step.has_slipped(self, periods: Int, before: Duration, after: Duration) -> Bo
   (before - after).abs() <= @blur() and (@by_starts() - pace * periods).abs() * 5 >= pace * 2
 }
 
-// Returns the paces that a step shows, unless a scheduled change comes in it.
-fn unscheduled_paces(steps: [Step], k: Int, zone: Zone, max_period: Duration) -> List<Duration> {
-  step = steps.get(k) else return []
-  is_scheduled = zone.schedule.touches(Span { start: step.from.span.start, end: step.to.span.end })
-  if is_scheduled { [] } else { step.seen_paces(max_period) }
+fn Step.is_clear_of(self, schedule: Schedule) -> Bool {
+  not schedule.touches(Span { start: @from.span.start, end: @to.span.end })
 }
 
 // Returns the periods with which the valve swung up to a scheduled change after `last`, and then on
 // from `next`. There are none if it swung straight through the change, since nothing needs mending.
-fn resumed_paces(
+fn paces_over_change(
   candidates: [Cycle],
   steps: [Step],
   last: Int,
@@ -71,8 +68,9 @@ fn resumed_paces(
   same_side = next + (next - last) % cycles_per_period
   (from, to) = (candidates[last], candidates[next])
   whole = Step { from, to: candidates.get(same_side) else return [], next: same_side }
-  before = unscheduled_paces(steps, earlier_on_side(last), zone, max_period)
-  after = unscheduled_paces(steps, next, zone, max_period)
+  leading_up = earlier_on_side(last)
+  before = seen_in_first(steps, [leading_up], max_period, step => step.is_clear_of(zone.schedule))
+  after = seen_in_first(steps, [next], max_period, step => step.is_clear_of(zone.schedule))
 
   // One cycle has no rhythm of its own, so it has to fit that of the other side.
   longest = max(from.span.length(), to.span.length()) - whole.blur()
@@ -82,7 +80,7 @@ fn resumed_paces(
       and only_paused(zone, Span { start: from.span.end, end: to.span.start }, pace)
   })
 
-  first = if before.is_empty() { last } else { earlier_on_side(last) }
+  first = if before.is_empty() { last } else { leading_up }
   end = if after.is_empty() or next != same_side { same_side } else { later_on_side(same_side) }
   periods = (same_side - last) / cycles_per_period
   has_slipped = has_both_sides and whole.has_slipped(periods, before[0], after[0])
@@ -121,11 +119,10 @@ fn steps_over_changes(
     }) else continue
 
     next = last + 1 + skipped
-    paces = resumed_paces(candidates, steps, last, next, zone, max_period)
+    paces = paces_over_change(candidates, steps, last, next, zone, max_period)
     if not paces.is_empty() {
-      found.push(
-        (last, Step { from, to: candidates[next], next, hidden_paces: paces, is_over_change: true })
-      )
+      interruption = Interruption.scheduled_change(paces)
+      found.push((last, Step { from, to: candidates[next], next, interruption }))
     }
   }
 

@@ -1,4 +1,4 @@
-// Finds what a step may have missed: cycles that were too small, or that a gap in the samples hid.
+// Finds what a step may have missed: small cycles, or a turn that the log doesn't show.
 part of rhythm
 
 // A step's own two cycles show among the ripples as two crests and the trough between them. Each
@@ -56,35 +56,42 @@ fn longest_gap(log: Log, from: Cycle, to: Cycle) -> Span? {
 
 fn can_hide_a_turn(gap: Span, period: Duration) -> Bool { gap.length() * 5 > period }
 
-// Returns the periods that the step shows by itself, leaving out any that's timed across a gap.
-fn Step.seen_paces(self, max_period: Duration) -> List<Duration> {
-  var paces = List<Duration>()
-  for timed in [
-    Span { start: @from.span.start, end: @to.span.start },
-    Span { start: @from.span.end, end: @to.span.end },
-  ] {
-    if @gap is some(gap) and gap.overlaps(timed) and can_hide_a_turn(gap, timed.length()) {
-      continue
-    }
-
-    paces.push(timed.length())
-  }
-
-  if @small_pace is some(pace) { paces.push(pace) }
-  paces.filter(pace => pace <= max_period)
-}
-
-// Says whether the two cycles are a whole number of these periods apart.
-fn Step.is_in_time(self, pace: Duration) -> Bool {
-  is_about(@by_starts(), periods_in(@by_starts(), pace), pace, max(@from.blur, @to.blur))
-    or is_about(@by_ends(), periods_in(@by_ends(), pace), pace, @blur())
-}
-
 // Says whether the valve could have kept this period all through a gap in its samples.
 fn Step.gap_explains(self, gap: Span, pace: Duration) -> Bool {
   if gap.length() > pace * most_missed or not can_hide_a_turn(gap, pace) { return false }
   most = min(gap.length() / pace + 2, most_missed + 1)
   max(@by_starts(), @by_ends()) <= pace * most + pace / 2 and @is_in_time(pace)
+}
+
+// Returns the paces that the rhythm has around a step. A gap that hides a peak mistimes the whole
+// of its cycle, so steps with gaps are only a last resort.
+fn paces_around(steps: [Step], k: Int, max_period: Duration) -> List<Duration> {
+  earlier = [earlier_on_side(k), earlier_on_side(k, periods: 2)]
+  later = [later_on_side(k), later_on_side(k, periods: 2)]
+  before = seen_in_first(steps, earlier, max_period, step => step.gap is none)
+  after = seen_in_first(steps, later, max_period, step => step.gap is none)
+  if before.is_empty() and after.is_empty() {
+    return [earlier[0], later[0]]
+      .filter_map(near => steps.get(near))
+      .flat_map(step => step.seen_paces(max_period))
+  }
+
+  shared_paces(before, after, steps[k].blur())
+}
+
+// Returns the paces that a step could have kept, if its gap hid a turn.
+fn paces_through_gap(steps: [Step], k: Int, max_period: Duration) -> List<Duration> {
+  step = steps[k]
+  gap = step.gap else return []
+  paces = (paces_around(steps, k, max_period) + step.seen_paces(max_period)).filter(
+    pace => step.gap_explains(gap, pace)
+  )
+
+  // A lost sample or two that hid no cycle only blurs the times, and that evens out.
+  longest = max(step.by_starts(), step.by_ends())
+  only_blurs =
+    gap.length() <= step.blur() * 3 and paces.any(pace => is_same_pace(pace, longest, step.blur()))
+  if only_blurs { [] } else { paces }
 }
 
 // Says whether the cycle between these steps lasts a period too long, as if it had missed a turn.
@@ -95,51 +102,10 @@ fn is_held(before: Step, after: Step) -> Bool {
     and is_about(after.by_ends(), 1, period)
 }
 
-// Returns the paces that the rhythm has on both sides of a step, or on the only side that has any.
-fn shared_paces(before: [Duration], after: [Duration], blur: Duration) -> List<Duration> {
-  if before.is_empty() or after.is_empty() { return before + after }
-  before.flat_map(one => {
-    after.filter(other => is_same_pace(one, other, blur)).map(other => (one + other) / 2)
-  })
-}
-
-// Returns the paces of the nearer of these steps that has no gap.
-fn clear_paces(steps: [Step], nearby: [Int], max_period: Duration) -> List<Duration> {
-  clear = nearby.filter_map(k => steps.get(k)).first_where(step => step.gap is none) else return []
-  clear.seen_paces(max_period)
-}
-
-// Returns the paces that the rhythm has around a step. A gap that hides a peak mistimes the whole
-// of its cycle, so steps with gaps are only a last resort.
-fn paces_around(steps: [Step], k: Int, max_period: Duration) -> List<Duration> {
-  before = clear_paces(steps, [earlier_on_side(k), earlier_on_side(k, periods: 2)], max_period)
-  after = clear_paces(steps, [later_on_side(k), later_on_side(k, periods: 2)], max_period)
-  if before.is_empty() and after.is_empty() {
-    return [earlier_on_side(k), later_on_side(k)]
-      .filter_map(near => steps.get(near))
-      .flat_map(step => step.seen_paces(max_period))
-  }
-
-  shared_paces(before, after, steps[k].blur())
-}
-
-// Returns the periods that a step could keep, if a gap or a cycle that was held hid a turn.
-fn hidden_paces(steps: [Step], k: Int, max_period: Duration) -> List<Duration> {
+// Returns the step's pace if one of its cycles was held, going by the strokes that came on time.
+fn paces_if_held(steps: [Step], k: Int) -> List<Duration> {
   step = steps[k]
   var paces = List<Duration>()
-  if step.gap is some(gap) {
-    paces = (paces_around(steps, k, max_period) + step.seen_paces(max_period)).filter(
-      pace => step.gap_explains(gap, pace)
-    )
-
-    // A lost sample or two that hid no cycle only blurs the times, and that evens out.
-    longest = max(step.by_starts(), step.by_ends())
-    if gap.length() <= step.blur() * 3
-        and paces.any(pace => is_same_pace(pace, longest, step.blur())) {
-      paces.clear()
-    }
-  }
-
   if steps.get(later_on_side(k)) is some(after) and is_held(step, after) {
     paces.push(step.by_starts())
   }
@@ -148,5 +114,12 @@ fn hidden_paces(steps: [Step], k: Int, max_period: Duration) -> List<Duration> {
     paces.push(step.by_ends())
   }
 
-  paces.filter(pace => pace <= max_period)
+  paces
+}
+
+fn missed_turn(steps: [Step], k: Int, max_period: Duration) -> Interruption? {
+  var paces = paces_through_gap(steps, k, max_period)
+  paces.append(paces_if_held(steps, k))
+  paces.retain(pace => pace <= max_period)
+  if paces.is_empty() { none } else { :missed_turn(paces) }
 }

@@ -3,34 +3,17 @@ import ./clock { Span }
 import ./criteria { Criteria }
 import ./greenhouse { Zone }
 import ./onset { Onset, Previous }
-import ./rhythm { Steps, mean }
+import ./rhythm { Rhythm, Steps, mean }
 import ./schedule { Schedule }
 import ./valve { Cycle }
 
 pub data Episode {
   zone: Text,
   cycles: List<Cycle>,  // Only those that count, so none during a scheduled change.
-  period: Duration,  // The mean time from one cycle to the next, including any that were missed.
-  beats: List<Moment>,  // The middle of each cycle that wasn't missed, whether it counts or not.
-  periods: List<Duration>,  // The period that it had between each two beats.
-  stride: Int,  // If its cycles are large and small by turns, the periods between large ones. Or 1.
+  rhythm: Rhythm,
   onset: Onset,
   last_sign: Moment,  // The end of the rhythm's last cycle, whether it counts or not.
-} where not cycles.is_empty() and beats.size >= 2 and periods.size == beats.size - 1
-
-fn Episode.nearest_beat(self, moment: Moment) -> Int {
-  next = @beats.partition_point(beat => beat < moment).clamp(1, @beats.size - 1)
-  if moment - @beats[next - 1] < @beats[next] - moment { next - 1 } else { next }
-}
-
-// Returns the mean period while the other was swinging too. One period alone is easily mistimed, so
-// if they shared fewer than two, this takes the nearest two.
-pub fn Episode.period_alongside(self, other: Episode) -> Duration {
-  fewest = min(2, @beats.size - 1)
-  first = min(@nearest_beat(other.beats[0]), @beats.size - 1 - fewest)
-  last = max(@nearest_beat(other.beats[other.beats.size - 1]), first + fewest)
-  mean(@periods[first..last])
-}
+} where not cycles.is_empty()
 
 pub fn Episode.span(self) -> Span {
   Span { start: @cycles[0].span.start, end: @cycles[@cycles.size - 1].span.end }
@@ -59,22 +42,13 @@ fn is_false_start(run: [Int], steps: Steps) -> Bool {
   run.size == 2 and [run[0] + 1, run[1]].any(later => steps.run_from(later).size >= 3)
 }
 
-// Returns the middle of each cycle. The first may reach back into the calm before it, so it's taken
-// to last no more than a period.
-fn beats_of(cycles: [Cycle]) -> List<Moment> {
-  var beats = cycles.map(cycle => cycle.span.middle())
-  end = cycles[0].span.end
-  beats[0] = max(beats[0], end - (cycles[1].span.end - end) / 2)
-  beats
-}
-
 // Follows the rhythm on past the last cycle that counts, through ones that are smaller or come in a
 // scheduled change. It stops at `until`, where the zone's next episode starts.
 fn Episode.followed_on(self, ripples: [Cycle], until: Moment?) -> Episode {
   claim result.zone == @zone and result.cycles == @cycles
 
   last = @cycles[@cycles.size - 1]
-  var beats = copy @beats, periods = copy @periods, last_sign = @last_sign
+  var beats = copy @rhythm.beats, periods = copy @rhythm.periods, last_sign = @last_sign
   for ripple in ripples[ripples.partition_point(cycle => cycle.peak < last.after)..] {
     if until is some(next_start) and ripple.span.end > next_start { break }
     if ripple.side != last.side { continue }
@@ -91,7 +65,7 @@ fn Episode.followed_on(self, ripples: [Cycle], until: Moment?) -> Episode {
     last_sign = ripple.span.end
   }
 
-  Episode { ..self, beats, periods, last_sign }
+  Episode { ..self, rhythm: Rhythm { ..@rhythm, beats, periods }, last_sign }
 }
 
 fn counts(cycle: Cycle, schedule: Schedule, criteria: Criteria) -> Bool {
@@ -158,26 +132,11 @@ pub fn find(zone: Zone, criteria: Criteria) -> List<Episode> {
       continue
     }
 
-    all_cycles = run[..=last].map(index => candidates[index])
-    beats = beats_of(all_cycles)
-    period = mean(steps.periods(run, all_cycles.map(cycle => cycle.span.start)))
-    periods = steps.periods(run, beats)
-    stride = steps.stride(run, periods)
-    at_first = mean(periods.first_items(2))
+    measured = steps.measure(run[..=last], candidates)
     previous = episodes.last().map(done => Previous { onset: done.onset, end: done.span().end })
-    began = onset.find(zone, ripples, cycles, at_first, criteria, previous)
-    last_sign = all_cycles[last].span.end
-    episodes.push(Episode {
-      zone: zone.name,
-      cycles,
-      period,
-      beats,
-      periods,
-      stride,
-      onset: began,
-      last_sign,
-    })
-
+    began = onset.find(zone, ripples, cycles, measured.period_at_first(), criteria, previous)
+    last_sign = candidates[run[last]].span.end
+    episodes.push(Episode { zone: zone.name, cycles, rhythm: measured, onset: began, last_sign })
     first = valve.later_on_side(run[last])
   }
 

@@ -7,7 +7,7 @@ fn found(
   criteria: Criteria = Criteria {},
 ) -> List<(Span, Int, Duration)> {
   find(Zone { name: "figs", valve: log_of([(-600, 30)] + rows), schedule }, criteria)
-    .map(episode => (episode.span(), episode.cycles.size, episode.period))
+    .map(episode => (episode.span(), episode.cycles.size, episode.rhythm.period))
 }
 
 test "an episode needs the stated number of complete cycles" {

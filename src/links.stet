@@ -5,6 +5,7 @@ import ./clock { Span }
 import ./criteria { Tolerance }
 import ./episodes { Episode }
 import ./greenhouse { Greenhouse }
+import ./rhythm { Rhythm, Tempo }
 
 // Returns the time for which the zone may have been swinging. If this left out the cycles that
 // didn't count, a follower could be cut off from its starter, and then take the blame.
@@ -17,24 +18,18 @@ fn periods_match(a: Duration, b: Duration, tolerance: Tolerance) -> Bool {
 }
 
 // Cycles that are large and small by turns have two rhythms, since the large ones keep their own.
-fn either_matches(
-  a: Duration,
-  a_stride: Int,
-  b: Duration,
-  b_stride: Int,
-  tolerance: Tolerance,
-) -> Bool {
-  periods_match(a, b, tolerance)
-    or periods_match(a * a_stride, b, tolerance)
-    or periods_match(a, b * b_stride, tolerance)
-    or periods_match(a * a_stride, b * b_stride, tolerance)
+fn tempos_match(a: Tempo, b: Tempo, tolerance: Tolerance) -> Bool {
+  periods_match(a.period, b.period, tolerance)
+    or periods_match(a.large_period, b.period, tolerance)
+    or periods_match(a.period, b.large_period, tolerance)
+    or periods_match(a.large_period, b.large_period, tolerance)
 }
 
 // A rhythm may change as it goes on. A zone that joins late or drops out early then has another
 // mean period than the rest, though it kept time with them for as long as it swung.
-fn rhythms_match(a: Episode, b: Episode, tolerance: Tolerance) -> Bool {
-  either_matches(a.period, a.stride, b.period, b.stride, tolerance)
-    or either_matches(a.period_alongside(b), a.stride, b.period_alongside(a), b.stride, tolerance)
+fn rhythms_match(a: Rhythm, b: Rhythm, tolerance: Tolerance) -> Bool {
+  tempos_match(a.tempo(), b.tempo(), tolerance)
+    or tempos_match(a.tempo_alongside(b), b.tempo_alongside(a), tolerance)
 }
 
 pub spec fn have_one_supply(a: Episode, b: Episode, greenhouse: Greenhouse) -> Bool {
@@ -56,7 +51,7 @@ pub spec fn belong_together(
     and have_one_supply(a, b, greenhouse)
     and a.onset.first_sign <= b.last_sign
     and b.onset.first_sign <= a.last_sign
-    and rhythms_match(a, b, tolerance)
+    and rhythms_match(a.rhythm, b.rhythm, tolerance)
 }
 
 pub fn are_linked(a: Episode, b: Episode, greenhouse: Greenhouse, tolerance: Tolerance) -> Bool {
@@ -65,7 +60,7 @@ pub fn are_linked(a: Episode, b: Episode, greenhouse: Greenhouse, tolerance: Tol
 
   a.zone != b.zone
     and extent(a).overlaps(extent(b))
-    and rhythms_match(a, b, tolerance)
+    and rhythms_match(a.rhythm, b.rhythm, tolerance)
     and greenhouse.share_a_supply(a.zone, b.zone)
 }
 

@@ -62,7 +62,7 @@ fn episode_table(swing: Swing, greenhouse: Greenhouse) -> Text {
       show_onset(episode.onset, start),
       clock.show_near(episode.span().end, start),
       "{episode.cycles.size}",
-      clock.show_length(episode.period),
+      clock.show_length(episode.rhythm.period),
       valve_range(episode, zone),
       temperature_range(episode, zone),
     ])

@@ -4,7 +4,7 @@
 // rhythm. Most steps are one period long. A longer one can still be in a run, if it has a *pace*
 // that fits its neighbor's. That's a period which the rhythm may have had on the way.
 // rhythm/paces.stet says where paces come from.
-part rhythm/paces, rhythm/missed, rhythm/changes
+part rhythm/paces, rhythm/missed, rhythm/changes, rhythm/measure
 
 import ./clock { Span }
 import ./greenhouse { Zone }
@@ -151,61 +151,4 @@ pub fn Steps.run_from(self, first: Size) -> List<Int> {
   }
 
   run
-}
-
-// Returns the period in each of these steps, none of which was interrupted. Small cycles are part
-// of the rhythm if most of the steps have them, or if it would be too slow without them. Otherwise
-// they only are where they fit in with the rest.
-fn plain_periods(steps: [(Step, Duration)], max_period: Duration) -> List<Duration> {
-  by_turns = steps.count(((step, _)) => step.small_pace is not none) * 2 > steps.size
-    or steps.any(((step, _)) => step.by_starts() > max_period)
-  (typical, typical_length) =
-    steps.first_where(((step, _)) => (step.small_pace is not none) == by_turns) else return []
-  var periods = List<Duration>(), period = typical.small_pace else typical_length
-  for (step, length) in steps {
-    if step.small_pace is some(pace) and (period - pace).abs() < (period - length).abs() {
-      period = pace
-    } else if not (by_turns and is_much_longer(length, period)) {
-      period = length
-    }
-
-    periods.push(period)
-  }
-
-  periods
-}
-
-// Takes a run and the time of each of its cycles, and returns the period that it had between each
-// two. That's the time between them, unless a cycle was missed.
-pub fn Steps.periods(self, run: [Int], times: [Moment]) -> List<Duration> {
-  taken = List.filled_by(times.size - 1, k => (@steps[run[k]], times[k + 1] - times[k]))
-  plain = plain_periods(taken.filter(((step, _)) => step.interruption is none), @max_period)
-  var periods = List<Duration>(), done = 0
-  for (step, _) in taken {
-    if step.interruption is some(interruption) {
-      nearby = plain[..done].last_items(2) + plain[done..].first_items(2)
-      periods.push(mean(if nearby.is_empty() { interruption.paces() } else { nearby }))
-    } else {
-      periods.push(plain[done])
-      done += 1
-    }
-  }
-
-  periods
-}
-
-// Takes what `periods` returned. Where cycles are large and small by turns, this returns how many
-// periods there are from one large cycle to the next. Otherwise it returns 1.
-pub fn Steps.stride(self, run: [Int], periods: [Duration]) -> Int {
-  strides = List.filled_by(periods.size, k => {
-    step = @steps[run[k]]
-    if step.small_pace is none { 1 } else { periods_in(step.by_starts(), periods[k]) }
-  })
-
-  if strides.size == 1 { return strides[0] }
-  for k in 1..strides.size {
-    if strides[k] > 1 and strides[k] == strides[k - 1] { return strides[k] }
-  }
-
-  1
 }

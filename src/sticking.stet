@@ -86,9 +86,9 @@ fn jumps_out(zone: Zone, cycle: Cycle, period: Duration, min_swing: Travel) -> B
 fn count_jumps(zone: Zone, episode: Episode, min_swing: Travel) -> Int {
   var amid_swing = 0, from_calm = 0
   for k, cycle in episode.cycles {
-    if jumps_back(zone, cycle, episode.period, min_swing) {
+    if jumps_back(zone, cycle, episode.rhythm.period, min_swing) {
       amid_swing += 1
-    } else if jumps_out(zone, cycle, episode.period, min_swing) {
+    } else if jumps_out(zone, cycle, episode.rhythm.period, min_swing) {
       is_fresh_start = k == 0 or zone.schedule.touches(Span {
         start: episode.cycles[k - 1].span.end,
         end: cycle.span.start,
@@ -158,7 +158,7 @@ pub fn signs(zone: Zone, episode: Episode, min_swing: Travel) -> List<Sign>? {
   for cycle in episode.cycles {
     // Heat takes a while to arrive, so it's given a whole period.
     start = cycle.span.start
-    temperatures = zone.temperature_rows(Span { start, end: start + episode.period })
+    temperatures = zone.temperature_rows(Span { start, end: start + episode.rhythm.period })
     if temperatures.size < samples_per_period { continue }
     measured += 1
     if not responds(temperatures) { without_effect += 1 }

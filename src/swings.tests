@@ -746,7 +746,7 @@ fn Steady.missing(self, miss: Miss, name: Str, lag: Int) -> Zone {
 }
 
 fn Steady.is_period_of(self, episode: Episode) -> Bool {
-  (episode.period - @period * 1m).abs() <= @interval * 1m + @period * 1m / 20
+  (episode.rhythm.period - @period * 1m).abs() <= @interval * 1m + @period * 1m / 20
 }
 
 test "one missed cycle isn't counted, and neither stretches a period nor splits a swing" (
@@ -777,7 +777,7 @@ test "one missed cycle isn't counted, and neither stretches a period nor splits 
 test "a gap that hides just the top of a slow stroke doesn't stretch the period" {
   steady = Steady { shape: :sawtooth, period: 30, width: 46, opens: false, interval: 1 }
   [swing] = swings_in([steady.missing(:gap(1, 30, 60), "figs", 0)]) else panic("it has one")
-  expect swing.episodes[0].period == 30m
+  expect swing.episodes[0].rhythm.period == 30m
 }
 
 test "cycles that are large and small by turns are linked to either rhythm" (
@@ -850,7 +850,7 @@ test "a swing that's taken up within a period of a change is one episode, at any
     // The rhythm may have run straight through. It then stays on its first side, and its mean
     // period takes in a shift of under half a period.
     expect own.cycles.size == 4 or (own.cycles.size == 3 and morning.turns_around)
-    expect (own.period - steady.period * 1m).abs() <= steady.period * 1m / 5
+    expect (own.rhythm.period - steady.period * 1m).abs() <= steady.period * 1m / 5
   }
 }
 
@@ -859,7 +859,8 @@ test "a first cycle that reaches back into the calm doesn't lead over a change" 
   sine = Wave { amplitude: 15, noise: 0, is_square: false, opens_first: false, grows: false }
   noisy = Wave { ..sine, amplitude: 16, noise: 2, is_square: true, opens_first: true }
   scene = Scene { lead: noisy, follow: sine, start: 284, period: 29, interval: 4 }
-  expect swings_in([scene.zone("figs", noisy, 284)]).map(swing => swing.episodes[0].period) == [29m]
+  expect swings_in([scene.zone("figs", noisy, 284)]).map(swing => swing.episodes[0].rhythm.period)
+    == [29m]
 
   lead = Wave { ..noisy, opens_first: false }
   follow = Wave { ..lead, is_square: false }

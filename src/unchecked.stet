@@ -22,7 +22,7 @@ pub fn gaps(swing: Swing, greenhouse: Greenhouse) -> List<Gap> {
     if zone.valve.readings.is_empty() { continue }
     if not swung.any(other => greenhouse.share_a_supply(name, other)) { continue }
     missed = zone.valve.blind_spot(span)
-    if missed.length() > swing.episodes[0].period { found.push(Gap { zone: name, missed }) }
+    if missed.length() > swing.episodes[0].rhythm.period { found.push(Gap { zone: name, missed }) }
   }
 
   found

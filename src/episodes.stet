@@ -2,7 +2,7 @@
 import ./clock { Span }
 import ./criteria { Criteria }
 import ./greenhouse { Zone }
-import ./onset { Onset, Previous }
+import ./onset { Onset, Previous, Ripples }
 import ./rhythm { Rhythm, Steps, mean }
 import ./schedule { Schedule }
 import ./valve { Cycle }
@@ -90,54 +90,105 @@ pub spec fn is_sound(episode: Episode, zone: Zone, criteria: Criteria) -> Bool {
     and every cycle in episode.cycles { is_countable(cycle, zone, criteria) }
 }
 
-pub fn find(zone: Zone, criteria: Criteria) -> List<Episode> {
-  claim every episode in result { is_sound(episode, zone, criteria) }
+// Returns the cycles of a run that count.
+fn counted_in(run: [Int], candidates: [Cycle], zone: Zone, criteria: Criteria) -> List<Cycle> {
+  proved require every cycle in candidates { zone.valve.shows(cycle, criteria.min_swing) }
 
-  candidates = zone.valve.cycles(criteria.min_swing)
-  ripples = onset.Ripples(zone.valve, criteria.min_swing)
-  steps = Steps(candidates, ripples.half_size, zone, criteria.max_period)
-  var episodes = List<Episode>(), first = 0
+  // No two cycles in a run share a stroke, even if it skips some.
+  proved require every k in 1..run.size {
+    0 <= run[k - 1] < run[k] < candidates.size
+      and candidates[run[k - 1]].after <= candidates[run[k]].before
+  }
+
+  claim are_separate(result) and every cycle in result { is_countable(cycle, zone, criteria) }
+
+  var cycles = List<Cycle>()
+  for k, index in run {
+    invariant are_separate(cycles) and every cycle in cycles { is_countable(cycle, zone, criteria) }
+    invariant if cycles.last() is some(previous) and k < run.size {
+      previous.after <= candidates[run[k]].before
+    }
+
+    if counts(candidates[index], zone.schedule, criteria) { cycles.push(candidates[index]) }
+  }
+
+  cycles
+}
+
+// A run that makes an episode, from the first of its cycles that count to the last.
+data Pick { run: List<Int>, counted: List<Cycle> }
+
+spec fn Pick.is_sound(self, zone: Zone, criteria: Criteria) -> Bool {
+  @counted.size >= criteria.cycles
+    and are_separate(@counted)
+    and every cycle in @counted { is_countable(cycle, zone, criteria) }
+}
+
+// Goes through the cycles in order, and takes each run that has enough which count.
+fn pick_runs(candidates: [Cycle], steps: Steps, zone: Zone, criteria: Criteria) -> List<Pick> {
+  proved require every cycle in candidates { zone.valve.shows(cycle, criteria.min_swing) }
+  proved require steps.lead_on(candidates)
+
+  claim every pick in result { pick.is_sound(zone, criteria) }
+
+  var picks = List<Pick>(), first = 0
   while first < candidates.size {
-    invariant every episode in episodes { is_sound(episode, zone, criteria) }
+    invariant every pick in picks { pick.is_sound(zone, criteria) }
 
     if not counts(candidates[first], zone.schedule, criteria) {
       first += 1
       continue
     }
 
-    run = steps.run_from(first)
-
-    // No two cycles in a run share a stroke, even if it skips some.
-    prove every k in 1..run.size {
-      0 <= run[k - 1] < run[k] < candidates.size
-        and candidates[run[k - 1]].after <= candidates[run[k]].before
-    }
-
-    var cycles = List<Cycle>(), last = 0
-    for k, index in run {
-      invariant are_separate(cycles)
-        and every cycle in cycles { is_countable(cycle, zone, criteria) }
-      invariant if cycles.last() is some(previous) and k < run.size {
-        previous.after <= candidates[run[k]].before
-      }
-
-      if counts(candidates[index], zone.schedule, criteria) {
-        cycles.push(candidates[index])
-        last = k
-      }
-    }
-
-    if cycles.size < criteria.cycles or is_false_start(run, steps) {
+    var run = steps.run_from(first)
+    counted = counted_in(run, candidates, zone, criteria)
+    if counted.size < criteria.cycles or is_false_start(run, steps) {
       first += 1
       continue
     }
 
-    measured = steps.measure(run[..=last], candidates)
-    previous = episodes.last().map(done => Previous { onset: done.onset, end: done.span().end })
-    began = onset.find(zone, ripples, cycles, measured.period_at_first(), criteria, previous)
-    last_sign = candidates[run[last]].span.end
-    episodes.push(Episode { zone: zone.name, cycles, rhythm: measured, onset: began, last_sign })
+    last = run.find_last_where(index => candidates[index] == counted[counted.size - 1])
+      else panic("the cycles that count are from the run")
+    run.truncate(last + 1)
     first = valve.later_on_side(run[last])
+    picks.push(Pick { run, counted })
+  }
+
+  picks
+}
+
+// Dates the onset of these cycles. `previous` is the zone's episode before them.
+fn Episode.new(
+  zone: Zone,
+  take cycles: List<Cycle>,
+  take measured: Rhythm,
+  ripples: Ripples,
+  previous: Previous?,
+  criteria: Criteria,
+) -> Episode {
+  Episode {
+    zone: zone.name,
+    onset: onset.find(zone, ripples, cycles, measured.period_at_first(), criteria, previous),
+    last_sign: cycles[cycles.size - 1].span.end,
+    cycles,
+    rhythm: measured,
+  }
+}
+
+pub fn find(zone: Zone, criteria: Criteria) -> List<Episode> {
+  claim every episode in result { is_sound(episode, zone, criteria) }
+
+  candidates = zone.valve.cycles(criteria.min_swing)
+  ripples = Ripples(zone.valve, criteria.min_swing)
+  steps = Steps(candidates, ripples.half_size, zone, criteria.max_period)
+  picks = pick_runs(candidates, steps, zone, criteria)
+  var episodes = List<Episode>()
+  for pick in take picks {
+    invariant every episode in episodes { is_sound(episode, zone, criteria) }
+
+    measured = steps.measure(pick.run, candidates)
+    previous = episodes.last().map(done => Previous { onset: done.onset, end: done.span().end })
+    episodes.push(Episode(zone, pick.counted, measured, ripples, previous, criteria))
   }
 
   List.filled_by(episodes.size, k => {

@@ -18,6 +18,24 @@ pub data Onset {
 // The zone's last episode.
 pub data Previous { onset: Onset, end: Moment }
 
+// Widens the onset of a valve that may have been swinging for as long as we've known it to.
+fn Onset.running_on_from(self, previous: Previous?) -> Onset {
+  before = previous?.onset else return Onset { ..self, may_predate_log: true }
+  Onset {
+    ..self,
+    earliest: min(before.earliest, @earliest),
+    may_predate_log: before.may_predate_log,
+  }
+}
+
+// How far back from its first stroke a swing can be traced.
+data Trace {
+  floor: Moment,  // There's no need to look before this.
+  earliest: Moment,
+  signs_since: Moment,  // A long gap ends the signs here, though `earliest` goes on across it.
+  pace: Duration,       // The slowest that the rhythm may have been by then.
+}
+
 pub fn find(
   zone: Zone,
   ripples: Ripples,
@@ -27,50 +45,19 @@ pub fn find(
   previous: Previous?,
 ) -> Onset {
   log = zone.valve
-  first = cycles[0]
-  gait = Gait(log, cycles[1..].first_items(2), criteria.min_swing)
-  stroke = first_stroke(log, zone.schedule, first, gait, period, criteria.min_swing)
-  var hidden = stroke.hidden_start
-
-  // A stroke that runs straight on from a scheduled change may have begun during it.
-  if zone.schedule.touches(Span { start: stroke.start - period / 5, end: stroke.start }) {
-    unscheduled = first_stroke(log, Schedule {}, first, gait, period, criteria.min_swing)
-    hidden = min(hidden, unscheduled.hidden_start)
-  }
-
+  stroke = first_stroke(zone, cycles, period, criteria.min_swing)
   known_since = previous?.end else log.readings[0].at
-  floor = min(known_since, hidden)
-  var earliest = min(ripples.reach_back(log, floor, stroke.start, period), hidden), pace = period
-  var signs_since = floor
-
-  // A gap in the samples could hide a cycle, unless a period of calm follows it.
-  rows = if log.is_sampled { log.readings.partition_point(r => r.at <= stroke.end) } else { 0 }
-  for row in reverse 1..rows {
-    gap = Span { start: log.readings[row - 1].at, end: log.readings[row].at }
-    if earliest <= floor or earliest - gap.end > pace { break }
-    if not is_gap(log, row, period) { continue }
-
-    // A long gap widens the range, but is no sign that the valve swung all through it.
-    if gap.length() > period * 2 { signs_since = max(signs_since, gap.end - period * 2) }
-
-    // Each of the cycles that it hides may have been half as long again as the next.
-    pace = max(pace, min(period + gap.length() / 2, criteria.max_period))
-    earliest = min(earliest, start_before_gap(log, row - 1, pace))
-    earliest = min(earliest, ripples.reach_back(log, floor, gap.start, pace))
-  }
-
+  floor = min(known_since, stroke.hidden_start)
+  earliest = min(ripples.reach_back(log, floor, stroke.start, period), stroke.hidden_start)
+  traced = Trace { floor, earliest, signs_since: floor, pace: period }.across_gaps(
+    log, ripples, stroke.end, period, criteria.max_period,
+  )
   own = Onset {
-    earliest: max(earliest, floor),
-    first_sign: max(earliest, signs_since),
+    earliest: max(traced.earliest, floor),
+    first_sign: max(traced.earliest, traced.signs_since),
     latest: stroke.end,
   }
 
-  // Without a period of calm, the valve may have been swinging for as long as we've known it to.
-  if earliest - known_since >= pace { return own }
-  before = previous?.onset else return Onset { ..own, may_predate_log: true }
-  Onset {
-    ..own,
-    earliest: min(before.earliest, own.earliest),
-    may_predate_log: before.may_predate_log,
-  }
+  was_calm_before = traced.earliest - known_since >= traced.pace
+  if was_calm_before { own } else { own.running_on_from(previous) }
 }

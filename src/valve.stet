@@ -94,6 +94,11 @@ pub fn Log.new(take readings: List<Reading>) -> Log {
   Log { is_sampled: repeats_itself(readings) or keeps_a_beat(readings), readings }
 }
 
+// Returns the time from the row before to this one.
+pub fn Log.wait_for(self, row: Int) -> Span {
+  Span { start: @readings[row - 1].at, end: @readings[row].at }
+}
+
 // Returns the earliest time at which the valve can have made the move that this row shows.
 pub fn Log.move_began(self, row: Int) -> Moment {
   require 1 <= row < @readings.size
@@ -103,6 +108,7 @@ pub fn Log.move_began(self, row: Int) -> Moment {
 
 // Returns the longest part of the span in which the log can't show what the valve did. A log of
 // movements is silent while its valve rests, so that only misses what came before its first row.
+// onset/gaps.stet says how this differs from the other kinds of gap.
 pub fn Log.blind_spot(self, span: Span) -> Span {
   if not @is_sampled {
     seen = min(@readings.first()?.at else span.end, span.end)

@@ -51,7 +51,7 @@ fn stroke_rows(travels: [Percent], min_swing: Travel) -> (Int, Int) {
 
 // Times the cycle's first stroke. The cycle's own span won't do, since a wide stroke is mostly over
 // by the time that begins.
-fn first_stroke(
+fn time_stroke(
   log: Log,
   schedule: Schedule,
   cycle: Cycle,
@@ -94,4 +94,16 @@ fn first_stroke(
   }
 
   Stroke { start, end, hidden_start }
+}
+
+// Times the first stroke of an episode that has these cycles.
+fn first_stroke(zone: Zone, cycles: [Cycle], period: Duration, min_swing: Travel) -> Stroke {
+  gait = Gait(zone.valve, cycles[1..].first_items(2), min_swing)
+  stroke = time_stroke(zone.valve, zone.schedule, cycles[0], gait, period, min_swing)
+  just_before = Span { start: stroke.start - period / 5, end: stroke.start }
+  if not zone.schedule.touches(just_before) { return stroke }
+
+  // A stroke that runs straight on from a scheduled change may have begun during it.
+  unscheduled = time_stroke(zone.valve, Schedule {}, cycles[0], gait, period, min_swing)
+  Stroke { ..stroke, hidden_start: min(stroke.hidden_start, unscheduled.hidden_start) }
 }

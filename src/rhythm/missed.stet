@@ -42,11 +42,13 @@ fn small_pace(from: Cycle, to: Cycle, ripples: [Cycle]) -> Duration? {
   if keeps_time and fits { pace } else { none }
 }
 
+// Returns the longest wait during two cycles, if it's so much longer than the others that samples
+// are missing. onset/gaps.stet says how that differs from the other kinds of gap.
 fn longest_gap(log: Log, from: Cycle, to: Cycle) -> Span? {
   if not log.is_sampled { return none }
   var longest = Span { start: from.span.start, end: from.span.start }, shortest = from.blur
   for row in from.before..to.after {
-    wait = Span { start: log.readings[row].at, end: log.readings[row + 1].at }
+    wait = log.wait_for(row + 1)
     if wait.length() > longest.length() { longest = wait }
     shortest = min(shortest, wait.length())
   }
@@ -54,7 +56,7 @@ fn longest_gap(log: Log, from: Cycle, to: Cycle) -> Span? {
   if is_much_longer(longest.length(), shortest) { longest } else { none }
 }
 
-fn can_hide_a_turn(gap: Span, period: Duration) -> Bool { gap.length() * 5 > period }
+pub fn can_hide_a_turn(gap: Span, period: Duration) -> Bool { gap.length() * 5 > period }
 
 // Says whether the valve could have kept this period all through a gap in its samples.
 fn Step.gap_explains(self, gap: Span, pace: Duration) -> Bool {

@@ -64,10 +64,12 @@ spec fn belongs(swing: Swing, zone: Str, dates: Dates) -> Bool {
 }
 
 // Returns a row for each kept swing that the zone is in. It needs them all, to number them.
-pub fn find(zone: Str, found: [Swing], dates: Dates) -> List<Row> {
+pub fn find(zone: Str, found: [Swing], counted: Selection) -> List<Row> {
+  proved require counted.zone == zone
+
   // Rule 8 of NOTES.md.
   claim every k, swing in found {
-    belongs(swing, zone, dates) == any row in result { row.number == k + 1 }
+    belongs(swing, zone, counted.dates) == any row in result { row.number == k + 1 }
   }
 
   claim every k, row in result {
@@ -82,18 +84,14 @@ pub fn find(zone: Str, found: [Swing], dates: Dates) -> List<Row> {
       and row.part.does_no_harm(swing, zone)
   }
 
-  counted = Selection { dates, zone }
-  var rows = List<Row>()
-  for index, swing in found {
-    if not counted.has(swing) { continue }
+  counted.pick(found).map(index => {
+    swing = found[index]
     own = swing.episodes.filter(episode => episode.zone == zone)
-    rows.push(Row {
+    Row {
       number: index + 1,
       heading: swing.heading(),
       cycles: own.sum(episode => episode.cycles.size),
       part: part_in(swing, zone),
-    })
-  }
-
-  rows
+    }
+  })
 }

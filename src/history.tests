@@ -45,7 +45,8 @@ fn expect_agreement(beds: [Bed], outages: [Outage], from: Limit?, to: Limit?, to
     kept = printed.filter(swing => swing.is_kept(from, to))
     counted = kept.filter(swing => not swing.own(zone).is_empty())
     count = if counted.size == 1 { "1 swing" } else { "{counted.size} swings" }
-    expect report.write_history(zone, found, greenhouse, criteria, dates_of(from, to))
+    selection = Selection { dates: dates_of(from, to), zone }
+    expect report.write_history(zone, found, greenhouse, criteria, selection)
       == "Found {count} of 3 or more cycles in {zone}, out of {printed.size} in the logs.\n"
         + warnings(greenhouse, name => if name == zone { kept } else { counted })
         + model(zone, counted)

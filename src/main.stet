@@ -7,6 +7,7 @@ import ./dates { Bound, Dates }
 import ./greenhouse { Greenhouse }
 import ./input
 import ./report
+import ./selection { Selection }
 import ./swings
 import ./valve { Travel }
 
@@ -52,6 +53,10 @@ fn Options.criteria(self) -> Criteria {
   }
 }
 
+fn Options.selection(self) -> Selection {
+  Selection { dates: Dates { from: @from, to: @to }, zone: @history }
+}
+
 type Failure =
   | bad_row(file: Text, input.BadRow)
   | not_text(file: Text, line: Int)
@@ -93,13 +98,13 @@ fn main() -> u8 {
   }
 
   found = swings.find(greenhouse, criteria)
-  dates = Dates { from: options.from, to: options.to }
-  text = if options.history is some(zone) {
-    report.write_history(zone, found, greenhouse, criteria, dates)
+  counted = options.selection()
+  text = if counted.zone is some(zone) {
+    report.write_history(zone, found, greenhouse, criteria, counted)
   } else if options.worklist {
-    report.write_worklist(found, greenhouse, criteria, dates)
+    report.write_worklist(found, greenhouse, criteria, counted)
   } else {
-    report.write(found, greenhouse, criteria, options.list_cycles, dates)
+    report.write(found, greenhouse, criteria, options.list_cycles, counted)
   }
 
   io.with_stdout(print => print(text)) catch e {

@@ -20,7 +20,6 @@ pub data Entry {
 }
 
 pub data Advice {
-  heading: Span,
   entries: List<Entry>,  // One for each of the swing's zones.
   is_undecided: Bool,
   is_in_a_wake: Bool,
@@ -138,7 +137,7 @@ fn advise(swing: Swing, is_stirred: Bool, greenhouse: Greenhouse, criteria: Crit
     }
   })
 
-  Advice { heading, entries, is_undecided: swing.suspects.size > 1 and best is none, is_in_a_wake }
+  Advice { entries, is_undecided: swing.suspects.size > 1 and best is none, is_in_a_wake }
 }
 
 // Returns the advice for each swing. It needs them all, oldest first, since any can leave a wake.

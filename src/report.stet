@@ -3,7 +3,6 @@ import unicode
 import ./clock { Span }
 import ./clues { Clue }
 import ./criteria { Criteria }
-import ./dates { Dates }
 import ./disturbance { Disturbance }
 import ./episodes { Episode }
 import ./greenhouse { Greenhouse, Zone }
@@ -193,12 +192,10 @@ fn describe(
 }
 
 fn opening(found: [Swing], greenhouse: Greenhouse, criteria: Criteria, counted: Selection) -> Text {
-  count = found.count(swing => counted.has(swing)).with_noun("swing", "swings")
+  count = counted.pick(found).size.with_noun("swing", "swings")
   var text = "Found {count} of {criteria.cycles} or more cycles"
   if counted.zone is some(zone) { text.add(" in {zone}") }
-  if counted.zone is not none or counted.dates.are_given() {
-    text.add(", out of {found.size.with_commas()} in the logs")
-  }
+  if counted.is_narrowed() { text.add(", out of {found.size.with_commas()} in the logs") }
 
   text.add(".\n")
 
@@ -215,12 +212,12 @@ pub fn write(
   greenhouse: Greenhouse,
   criteria: Criteria,
   list_cycles: Bool,
-  dates: Dates = Dates {},
+  counted: Selection = Selection {},
 ) -> Text {
-  var text = opening(found, greenhouse, criteria, Selection { dates })
+  var text = opening(found, greenhouse, criteria, counted)
   moved_first = movers.find(found, greenhouse, criteria)
-  for index, swing in found {
-    if not dates.keep(swing.heading()) { continue }
+  for index in counted.pick(found) {
+    swing = found[index]
     text.add("\n{describe(index + 1, swing, moved_first[index], greenhouse, criteria)}")
     if list_cycles { text.add("\n{indent(cycle_table(swing, greenhouse))}") }
   }
@@ -283,11 +280,10 @@ pub fn write_worklist(
   found: [Swing],
   greenhouse: Greenhouse,
   criteria: Criteria,
-  dates: Dates,
+  counted: Selection,
 ) -> Text {
-  counted = Selection { dates }
   text = opening(found, greenhouse, criteria, counted) + warnings(found, greenhouse, counted)
-  list = worklist.tally(marks.find(found, greenhouse, criteria), dates)
+  list = worklist.tally(found, marks.find(found, greenhouse, criteria), counted)
   if list.rows.is_empty() { return text }
 
   var rows: List<List<Text>> = [["zone", "swings", "marks", "time", "sticking", "last", "why"]]
@@ -312,11 +308,12 @@ pub fn write_history(
   found: [Swing],
   greenhouse: Greenhouse,
   criteria: Criteria,
-  dates: Dates,
+  counted: Selection,
 ) -> Text {
-  counted = Selection { dates, zone }
+  proved require counted.zone == zone
+
   text = opening(found, greenhouse, criteria, counted) + warnings(found, greenhouse, counted)
-  past = history.find(zone, found, dates)
+  past = history.find(zone, found, counted)
   if past.is_empty() { return text }
 
   var rows: List<List<Text>> = [["swing", "start", "length", "cycles", "part"]]

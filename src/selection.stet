@@ -1,9 +1,15 @@
-// Says which swings a report, a worklist or a history counts.
+// Says which swings a report, a worklist or a history counts. main makes the one Selection, and
+// everything else asks that.
 import ./dates { Dates }
 import ./swings { Swing }
 
 // The swings that the dates keep. If there's a zone, it's just those that the zone is in.
-pub data Selection { dates: Dates, zone: Text? = none }
+pub data Selection { dates: Dates = Dates {}, zone: Text? = none }
+
+// Says whether the grower asked for less than every swing.
+pub fn Selection.is_narrowed(self) -> Bool { @zone is not none or @dates.are_given() }
+
+pub fn Selection.is_in_dates(self, swing: Swing) -> Bool { @dates.keep(swing.heading()) }
 
 pub fn Selection.has(self, swing: Swing) -> Bool {
   claim result
@@ -16,11 +22,26 @@ pub fn Selection.has(self, swing: Swing) -> Bool {
     return false
   }
 
-  @dates.keep(swing.heading())
+  @is_in_dates(swing)
+}
+
+// Takes all of the swings, and returns the indexes of those that are counted.
+pub fn Selection.pick(self, found: [Swing]) -> List<Int> {
+  claim every k, swing in found { result.has(k) == @has(swing) }
+  claim every k, index in result {
+    0 <= index < found.size and every j in 0..k { result[j] < index }
+  }
+
+  var picked = List<Int>()
+  for index, swing in found {
+    if @has(swing) { picked.push(index) }
+  }
+
+  picked
 }
 
 // Says whether a gap in this zone's log during the swing is warned of. A history's own zone may be
 // missing from a swing just because of that gap.
 pub fn Selection.warns_of(self, zone: Str, swing: Swing) -> Bool {
-  @has(swing) or (@zone is some(own) and own == zone and @dates.keep(swing.heading()))
+  @has(swing) or (@zone is some(own) and own == zone and @is_in_dates(swing))
 }

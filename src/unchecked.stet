@@ -71,7 +71,7 @@ pub fn tally(found: [Swing], greenhouse: Greenhouse, counted: Selection) -> List
       }
     }
 
-    if not counted.dates.keep(swing.heading()) { continue }
+    if not counted.is_in_dates(swing) { continue }
     listed = gaps(swing, greenhouse)
     spec before = counts
     for k, gap in listed {

@@ -8,7 +8,6 @@ import ./printed {
   warnings,
 }
 import ./report
-import ./swings
 
 fn Printed.sticks(self, zone: Str) -> Bool { @text.contains("Valve in {zone} may be sticking") }
 
@@ -136,11 +135,11 @@ fn expect_agreement(beds: [Bed], outages: [Outage], from: Limit?, to: Limit?, to
   printed =
     swing_texts(report.write(found, greenhouse, criteria, false)).map(text => read_swing(text))
   kept = printed.filter(swing => swing.is_kept(from, to))
-  dates = dates_of(from, to)
-  shown = report.write(found, greenhouse, criteria, false, dates)
+  selection = Selection { dates: dates_of(from, to) }
+  shown = report.write(found, greenhouse, criteria, false, selection)
   expect swing_texts(shown) == kept.map(swing => swing.text)
   expect shown.starts_with("Found {kept.size} swing")
-  expect report.write_worklist(found, greenhouse, criteria, dates)
+  expect report.write_worklist(found, greenhouse, criteria, selection)
     == shown.cut_text("\nSwing ").0
       + warnings(greenhouse, _ => kept)
       + model(kept, printed, greenhouse, too_close)

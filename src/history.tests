@@ -1,6 +1,7 @@
 // These tests page through the printed report, as a grower would, and expect the same history.
 import unicode
 import ./criteria { Criteria }
+import ./history_page
 import ./printed {
   Bed, Beds, Limit, Outage, Outages, Printed, dates_of, greenhouse_of, read_swing, swing_texts,
   warnings,
@@ -46,7 +47,7 @@ fn expect_agreement(beds: [Bed], outages: [Outage], from: Limit?, to: Limit?, to
     counted = kept.filter(swing => not swing.own(zone).is_empty())
     count = if counted.size == 1 { "1 swing" } else { "{counted.size} swings" }
     selection = Selection { dates: dates_of(from, to), zone }
-    expect report.write_history(zone, found, greenhouse, criteria, selection)
+    expect history_page.write(zone, found, greenhouse, criteria, selection)
       == "Found {count} of 3 or more cycles in {zone}, out of {printed.size} in the logs.\n"
         + warnings(greenhouse, name => if name == zone { kept } else { counted })
         + model(zone, counted)

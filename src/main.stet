@@ -5,11 +5,13 @@ import system
 import ./criteria { Criteria, CycleCount, Period, Tolerance, Window }
 import ./dates { Bound, Dates }
 import ./greenhouse { Greenhouse }
+import ./history_page
 import ./input
 import ./report
 import ./selection { Selection }
 import ./swings
 import ./valve { Travel }
+import ./worklist_page
 
 const defaults = Criteria {}
 
@@ -100,9 +102,9 @@ fn main() -> u8 {
   found = swings.find(greenhouse, criteria)
   counted = options.selection()
   text = if counted.zone is some(zone) {
-    report.write_history(zone, found, greenhouse, criteria, counted)
+    history_page.write(zone, found, greenhouse, criteria, counted)
   } else if options.worklist {
-    report.write_worklist(found, greenhouse, criteria, counted)
+    worklist_page.write(found, greenhouse, criteria, counted)
   } else {
     report.write(found, greenhouse, criteria, options.list_cycles, counted)
   }

@@ -1,20 +1,17 @@
-// Words the findings for the grower.
+// Words the full report, which has a heading, a verdict and a table for each swing.
 import unicode
 import ./clock { Span }
-import ./clues { Clue }
 import ./criteria { Criteria }
 import ./disturbance { Disturbance }
 import ./episodes { Episode }
 import ./greenhouse { Greenhouse, Zone }
-import ./history { Part }
-import ./marks { Reason }
 import ./movers { Mover }
 import ./onset { Onset }
+import ./page { indent }
 import ./selection { Selection }
 import ./sticking { Sign }
 import ./swings { Role, Swing }
 import ./unchecked
-import ./worklist { Row }
 
 fn show_onset(onset: Onset, context: Moment) -> Text {
   latest = clock.show_near(onset.latest, context)
@@ -157,10 +154,6 @@ fn cycle_table(swing: Swing, greenhouse: Greenhouse) -> Text {
   unicode.format_table(rows, [])
 }
 
-fn indent(text: Str) -> Text {
-  text.lines().map(line => if line.is_empty() { "\n" } else { "  {line}\n" }).join("")
-}
-
 fn describe(
   number: Int,
   swing: Swing,
@@ -191,22 +184,6 @@ fn describe(
     + indent(lines.join("\n"))
 }
 
-fn opening(found: [Swing], greenhouse: Greenhouse, criteria: Criteria, counted: Selection) -> Text {
-  count = counted.pick(found).size.with_noun("swing", "swings")
-  var text = "Found {count} of {criteria.cycles} or more cycles"
-  if counted.zone is some(zone) { text.add(" in {zone}") }
-  if counted.is_narrowed() { text.add(", out of {found.size.with_commas()} in the logs") }
-
-  text.add(".\n")
-
-  // A zone that we can't see could be the real starter.
-  for name, zone in greenhouse.zones {
-    if zone.valve.readings.is_empty() { text.add("Not checked: {name} has no valve rows.\n") }
-  }
-
-  text
-}
-
 pub fn write(
   found: [Swing],
   greenhouse: Greenhouse,
@@ -214,7 +191,7 @@ pub fn write(
   list_cycles: Bool,
   counted: Selection = Selection {},
 ) -> Text {
-  var text = opening(found, greenhouse, criteria, counted)
+  var text = page.opening(found, greenhouse, criteria, counted)
   moved_first = movers.find(found, greenhouse, criteria)
   for index in counted.pick(found) {
     swing = found[index]
@@ -223,109 +200,4 @@ pub fn write(
   }
 
   text
-}
-
-// Sums up the swings' own warnings, for the top of a page that doesn't show those swings in full.
-fn warnings(found: [Swing], greenhouse: Greenhouse, counted: Selection) -> Text {
-  var text = ""
-  for warning in unchecked.tally(found, greenhouse, counted) {
-    count = warning.swings.with_noun("swing", "swings")
-    text.add("Not checked: {warning.zone} is missing valve rows in {count}.\n")
-  }
-
-  text
-}
-
-table show_reason(reason: Reason) -> Str {
-  :started     => "started"
-  :alone       => "alone"
-  :began_apart => "began apart"
-  :by_clues    => "by clues"
-}
-
-table show_clue(clue: Clue) -> Str {
-  :sticking      => "sticking"
-  :widest        => "widest"
-  :first_in_full => "first in full"
-  :disturbed     => "disturbed"
-}
-
-// Returns "a 2, c 1", leaving out what has a count of zero.
-fn show_counts(counts: [(Str, Int)]) -> Text {
-  counts.filter(((_, count)) => count > 0).map(((name, count)) => "{name} {count}").join(", ")
-}
-
-fn show_why(row: Row) -> Text {
-  reasons = show_counts(Reason.all.map(reason => {
-    (show_reason(reason), row.entries.count(entry => entry.mark == reason))
-  }))
-
-  clues = show_counts(Clue.all.map(clue => {
-    (show_clue(clue), row.entries.count(entry => entry.clues.has(clue)))
-  }))
-
-  if clues.is_empty() { reasons } else { "{reasons} ({clues})" }
-}
-
-fn worklist_cells(row: Row) -> List<Text> {
-  (time, last, why): (Text, Text, Text) = match row.last() {
-    some(start) => (clock.show_length(row.time()), clock.show(start), show_why(row))
-    none => ("-", "-", "-")
-  }
-
-  [row.zone, "{row.entries.size}", "{row.marked().size}", time, "{row.sticking()}", last, why]
-}
-
-pub fn write_worklist(
-  found: [Swing],
-  greenhouse: Greenhouse,
-  criteria: Criteria,
-  counted: Selection,
-) -> Text {
-  text = opening(found, greenhouse, criteria, counted) + warnings(found, greenhouse, counted)
-  list = worklist.tally(found, marks.find(found, greenhouse, criteria), counted)
-  if list.rows.is_empty() { return text }
-
-  var rows: List<List<Text>> = [["zone", "swings", "marks", "time", "sticking", "last", "why"]]
-  for row in list.rows { rows.push(worklist_cells(row)) }
-  totals = "Undecided: {list.undecided}. In a wake: {list.in_a_wake}."
-  "{text}\n{indent(unicode.format_table(rows, []))}\n{totals}\n"
-}
-
-fn show_part(part: Part) -> Text {
-  match part {
-    :alone => "alone"
-    :started => "started it"
-    :may_have_started => "may have started"
-    :began_apart => "began apart"
-    :followed => "followed"
-    :followed_starter(starter, delay) => "followed {starter} by {clock.show_length(delay)}"
-  }
-}
-
-pub fn write_history(
-  zone: Str,
-  found: [Swing],
-  greenhouse: Greenhouse,
-  criteria: Criteria,
-  counted: Selection,
-) -> Text {
-  proved require counted.zone == zone
-
-  text = opening(found, greenhouse, criteria, counted) + warnings(found, greenhouse, counted)
-  past = history.find(zone, found, counted)
-  if past.is_empty() { return text }
-
-  var rows: List<List<Text>> = [["swing", "start", "length", "cycles", "part"]]
-  for row in past {
-    rows.push([
-      "{row.number}",
-      clock.show(row.heading.start),
-      clock.show_length(row.heading.length()),
-      "{row.cycles}",
-      show_part(row.part),
-    ])
-  }
-
-  "{text}\n{indent(unicode.format_table(rows, []))}"
 }

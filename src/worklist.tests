@@ -8,6 +8,7 @@ import ./printed {
   warnings,
 }
 import ./report
+import ./worklist_page
 
 fn Printed.sticks(self, zone: Str) -> Bool { @text.contains("Valve in {zone} may be sticking") }
 
@@ -139,7 +140,7 @@ fn expect_agreement(beds: [Bed], outages: [Outage], from: Limit?, to: Limit?, to
   shown = report.write(found, greenhouse, criteria, false, selection)
   expect swing_texts(shown) == kept.map(swing => swing.text)
   expect shown.starts_with("Found {kept.size} swing")
-  expect report.write_worklist(found, greenhouse, criteria, selection)
+  expect worklist_page.write(found, greenhouse, criteria, selection)
     == shown.cut_text("\nSwing ").0
       + warnings(greenhouse, _ => kept)
       + model(kept, printed, greenhouse, too_close)

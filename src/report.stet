@@ -1,8 +1,9 @@
 // Words the full report, which has a heading, a verdict and a table for each swing.
 import unicode
-import ./clock { Span }
+import ./clock
 import ./criteria { Criteria }
 import ./disturbance { Disturbance }
+import ./doubts { Doubts }
 import ./episodes { Episode }
 import ./greenhouse { Greenhouse, Zone }
 import ./movers { Mover }
@@ -83,25 +84,19 @@ fn unchecked_lines(swing: Swing, greenhouse: Greenhouse) -> List<Text> {
   })
 }
 
-// An onset is a range, so what falls within it may have been the swing's effect and not its cause.
-fn show_doubt(came_first: Bool) -> Str {
-  if came_first { "" } else { " (maybe after the swing began)" }
+fn show_doubt(is_doubtful: Bool) -> Str {
+  if is_doubtful { " (maybe after the swing began)" } else { "" }
 }
 
 fn disturbance_line(found: Disturbance, zone: Zone, swing: Swing, criteria: Criteria) -> Text {
-  earliest = swing.earliest()
+  Doubts { about_event, about_change } = doubts.find(found, zone, swing, criteria.lookback)
   var causes = List<Text>()
   if found.event is some(event) {
     time = clock.show_near(event.at, swing.span().start)
-    came_first = earliest is some(start) and event.at <= start
-    causes.push("{event.device.name} {event.action} at {time}{show_doubt(came_first)}")
+    causes.push("{event.device.name} {event.action} at {time}{show_doubt(about_event)}")
   }
 
-  if found.is_after_scheduled_change {
-    came_first =
-      earliest is some(end) and zone.schedule.touches(Span { start: end - criteria.lookback, end })
-    causes.push("a scheduled change{show_doubt(came_first)}")
-  }
+  if found.is_after_scheduled_change { causes.push("a scheduled change{show_doubt(about_change)}") }
 
   if causes.is_empty() {
     causes.push("none in the {clock.show_length(criteria.lookback)} before")

@@ -51,8 +51,7 @@ fn part_in(swing: Swing, zone: Str) -> Part {
     :followed => {
       [starter] = swing.suspects else return :followed
       first = swing.episodes[0]
-      own = swing.episodes.first_where(episode => episode.zone == zone)
-        else panic("the zone is in the swing")
+      own = swing.episodes_of(zone)[0]
       wait = Span { start: first.onset.latest, end: own.onset.latest }
       :followed_starter(starter, wait.as_shown().length())
     }
@@ -86,11 +85,10 @@ pub fn find(zone: Str, found: [Swing], counted: Selection) -> List<Row> {
 
   counted.pick(found).map(index => {
     swing = found[index]
-    own = swing.episodes.filter(episode => episode.zone == zone)
     Row {
       number: index + 1,
       heading: swing.heading(),
-      cycles: own.sum(episode => episode.cycles.size),
+      cycles: swing.episodes_of(zone).sum(episode => episode.cycles.size),
       part: part_in(swing, zone),
     }
   })

@@ -26,14 +26,13 @@ pub data Advice {
 }
 
 fn is_sticking(zone: Str, swing: Swing, greenhouse: Greenhouse, criteria: Criteria) -> Bool {
-  swing.episodes.any(episode => {
-    episode.zone == zone
-      and sticking.signs(greenhouse.zones[zone], episode, criteria.min_swing) is some([_, ..])
+  swing.episodes_of(zone).any(episode => {
+    sticking.signs(greenhouse.zones[zone], episode, criteria.min_swing) is some([_, ..])
   })
 }
 
 fn suspect(zone: Str, swing: Swing, greenhouse: Greenhouse, criteria: Criteria) -> Suspect {
-  own = swing.episodes.filter(episode => episode.zone == zone)
+  own = swing.episodes_of(zone)
   widths = own.map(episode => episode.width(greenhouse.zones[zone]))
   Suspect {
     zone,

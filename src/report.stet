@@ -157,7 +157,8 @@ fn describe(
   criteria: Criteria,
 ) -> Text {
   span = swing.span()
-  pipes = if swing.supplies.is_empty() { "" } else { ", on {show_names(swing.supplies)}" }
+  supplies = swing.shared_supplies(greenhouse)
+  pipes = if supplies.is_empty() { "" } else { ", on {show_names(supplies)}" }
   var lines: List<Text> = [verdict(swing)]
   for zone in swing.began_apart {
     lines.push("Began apart: {zone}, before the swing could reach its pipes.")

@@ -18,7 +18,6 @@ pub data Swing {
   began_apart: List<Text>,          // The other zones that can't have followed, in the same order.
   lead: Lead?,                      // The starter's, if one is named and another zone followed it.
   disturbances: List<Disturbance>,  // One for each suspect.
-  supplies: List<Text>,             // The pipes that feed more than one of its zones.
 } where not episodes.is_empty() and not suspects.is_empty()
 
 pub type Role = alone | started | may_have_started | began_apart | followed
@@ -51,9 +50,17 @@ pub fn Swing.zones(self) -> List<Text> {
     (any episode in @episodes { episode.zone == zone }) and every j in 0..k { result[j] != zone }
   }
 
-  var zones = List<Text>()
-  for episode in @episodes { zones.push_unique(episode.zone) }
-  zones
+  Set.of(@episodes.map(episode => episode.zone)).keys()
+}
+
+// Returns one zone's episodes, in order of their onsets.
+pub fn Swing.episodes_of(self, zone: Str) -> List<read Episode> {
+  var own = List<read Episode>()
+  for episode in @episodes {
+    if episode.zone == zone { own.push(episode) }
+  }
+
+  own
 }
 
 // Returns the times in the swing's heading.
@@ -78,9 +85,10 @@ pub fn Swing.earliest(self) -> Moment? {
   first.onset.earliest
 }
 
-fn shared_supplies(group: [Episode], greenhouse: Greenhouse) -> List<Text> {
+// Returns the pipes that feed more than one of its zones.
+pub fn Swing.shared_supplies(self, greenhouse: Greenhouse) -> List<Text> {
   var zones_fed = Map<Text, Int>()
-  for zone in Set.of(group.map(episode => episode.zone)) {
+  for zone in @zones() {
     for supply in greenhouse.zones[zone].supplies { zones_fed.increment(supply) }
   }
 
@@ -165,7 +173,6 @@ fn judge(members: [Episode], greenhouse: Greenhouse, criteria: Criteria) -> Swin
     began_apart: spread.out_of_reach(group, greenhouse, criteria.too_close)
       .filter(zone => not suspects.has(zone)),
     suspects,
-    supplies: shared_supplies(group, greenhouse),
     episodes: group,
   }
 }

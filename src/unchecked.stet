@@ -13,7 +13,7 @@ pub fn gaps(swing: Swing, greenhouse: Greenhouse) -> List<Gap> {
   }
 
   span = swing.span()
-  swung = Set.of(swing.episodes.map(episode => episode.zone))
+  swung = swing.zones()
   var found = List<Gap>()
   for name, zone in greenhouse.zones {
     invariant every gap in found { not _rest.has(gap.zone) }

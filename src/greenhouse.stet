@@ -19,13 +19,14 @@ pub data Zone {
   temperatures: List<Temperature> = [],  // Oldest first.
 }
 
-pub fn Zone.temperature_rows(self, span: Span) -> [Temperature] {
+pub fn Zone.temperatures_during(self, span: Span) -> [Temperature] {
   rest = @temperatures[@temperatures.partition_point(reading => reading.at < span.start)..]
   rest[..rest.partition_point(reading => reading.at <= span.end)]
 }
 
-pub fn Zone.temperatures_in(self, span: Span) -> List<Degrees> {
-  @temperature_rows(span).map(reading => Degrees(reading.celsius))
+pub fn lowest_and_highest(temperatures: [Temperature]) -> (Degrees, Degrees)? {
+  degrees = temperatures.map(reading => Degrees(reading.celsius))
+  (try degrees.min(), try degrees.max())
 }
 
 pub data Greenhouse { zones: Map<Text, Zone> = Map() }

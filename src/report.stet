@@ -5,7 +5,7 @@ import ./criteria { Criteria }
 import ./disturbance { Disturbance }
 import ./doubts { Doubts }
 import ./episodes { Episode }
-import ./greenhouse { Greenhouse, Zone }
+import ./greenhouse { Greenhouse, Zone, lowest_and_highest }
 import ./movers { Mover }
 import ./onset { Onset }
 import ./page { indent }
@@ -27,8 +27,7 @@ fn valve_range(episode: Episode, zone: Zone) -> Text {
 }
 
 fn temperature_range(episode: Episode, zone: Zone) -> Text {
-  temperatures = zone.temperatures_in(episode.span())
-  (some(low), some(high)) = (temperatures.min(), temperatures.max()) else return "unknown"
+  (low, high) = lowest_and_highest(zone.temperatures_during(episode.span())) else return "unknown"
   "{F64(low).to_fixed(1)} to {F64(high).to_fixed(1)} °C"
 }
 

@@ -2,7 +2,7 @@
 // position rests and then jumps, while a commanded one moves with no effect.
 import ./clock { Span }
 import ./episodes { Episode }
-import ./greenhouse { Degrees, Temperature, Zone }
+import ./greenhouse { Degrees, Temperature, Zone, lowest_and_highest }
 import ./valve { Cycle, Log, Percent, Side, Travel }
 
 const noticeable: Degrees = 0.3  // Less than this could be a sensor's noise.
@@ -62,8 +62,7 @@ fn rests_then_jumps(
 
   still = Span { start: readings[first].at, end: zone.valve.move_began(last + 1) }
   if still.length() < period / 4 or could_be_smooth(zone.valve, last, end, still) { return false }
-  temperatures = zone.temperatures_in(still)
-  (some(low), some(high)) = (temperatures.min(), temperatures.max()) else return false
+  (low, high) = lowest_and_highest(zone.temperatures_during(still)) else return false
   high - low >= noticeable
 }
 
@@ -142,12 +141,12 @@ fn keeps_one_pace(temperatures: [Temperature]) -> Bool {
 
 // Says whether the zone warms or cools in a period, and not just as part of a steady trend.
 fn responds(temperatures: [Temperature]) -> Bool {
-  degrees = temperatures.map(temperature => Degrees(temperature.celsius))
-  (some(low), some(high)) = (degrees.min(), degrees.max()) else return false
+  (low, high) = lowest_and_highest(temperatures) else return false
   if high - low < noticeable { return false }
 
   // A slanted line could hide a faint swing, but there's no trend if it ends where it began.
-  degrees[0] == degrees[degrees.size - 1] or not keeps_one_pace(temperatures)
+  temperatures[0].celsius == temperatures[temperatures.size - 1].celsius
+    or not keeps_one_pace(temperatures)
 }
 
 // Returns the signs that at least half of the cycles show. Returns none if there are no signs, but
@@ -158,7 +157,7 @@ pub fn signs(zone: Zone, episode: Episode, min_swing: Travel) -> List<Sign>? {
   for cycle in episode.cycles {
     // Heat takes a while to arrive, so it's given a whole period.
     start = cycle.span.start
-    temperatures = zone.temperature_rows(Span { start, end: start + episode.rhythm.period })
+    temperatures = zone.temperatures_during(Span { start, end: start + episode.rhythm.period })
     if temperatures.size < samples_per_period { continue }
     measured += 1
     if not responds(temperatures) { without_effect += 1 }

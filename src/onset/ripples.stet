@@ -16,13 +16,13 @@ fn ripples_before(ripples: [Cycle], before: Moment) -> [Cycle] {
   ripples[..ripples.partition_point(cycle => cycle.span.start < before)]
 }
 
-// Where a run of ripples began, and the period to go back by from there.
-data Run { start: Moment, period: Duration }
+// Where a trail of ripples began, and the period to go back by from there.
+data Trail { start: Moment, period: Duration }
 
 // Goes back through cycles that didn't count, because they were small, out of step or during a
 // scheduled change, until the valve was calm for two periods or `floor` is reached. Their rhythm
 // may have been slower at first.
-fn first_ripple(ripples: [Cycle], floor: Moment, before: Moment, period: Duration) -> Run {
+fn first_ripple(ripples: [Cycle], floor: Moment, before: Moment, period: Duration) -> Trail {
   var earliest = before, pace = period, other_half = 0s
   for ripple in reverse ripples_before(ripples, before) {
     if earliest <= floor or earliest - ripple.span.end > pace * 2 { break }
@@ -34,26 +34,26 @@ fn first_ripple(ripples: [Cycle], floor: Moment, before: Moment, period: Duratio
     other_half = ripple.span.length()
   }
 
-  Run { start: earliest, period: pace }
+  Trail { start: earliest, period: pace }
 }
 
 // Says whether the ripples that begin in the span keep a rhythm: an even one, with hardly a
 // break, and with at least a quarter of this period.
 fn keep_rhythm(ripples: [Cycle], span: Span, period: Duration) -> Bool {
-  run = ripples_before(ripples, span.end)[ripples_before(ripples, span.start).size..]
+  within = ripples_before(ripples, span.end)[ripples_before(ripples, span.start).size..]
   var uneven = 0
-  for k, ripple in run {
+  for k, ripple in within {
     (some(before), some(after)) =
-      (run.get(earlier_on_side(k)), run.get(later_on_side(k))) else continue
+      (within.get(earlier_on_side(k)), within.get(later_on_side(k))) else continue
     middle = ripple.span.middle()
     if rhythm.is_uneven(middle - before.span.middle(), after.span.middle() - middle, blur: 0s) {
       uneven += 1
     }
   }
 
-  is_unbroken = run.map(ripple => ripple.span.length()).sum() * 4 >= span.length() * 3
-  is_slow = span.length() * 8 >= period * run.size
-  uneven * 5 <= run.size and is_unbroken and is_slow
+  is_unbroken = within.map(ripple => ripple.span.length()).sum() * 4 >= span.length() * 3
+  is_slow = span.length() * 8 >= period * within.size
+  uneven * 5 <= within.size and is_unbroken and is_slow
 }
 
 // The smallest ripples are taken for the swing's beginning if they began shortly before it, or if
@@ -66,7 +66,7 @@ fn Ripples.reach_back(self, log: Log, floor: Moment, before: Moment, period: Dur
   faint_span = Span { start: faint.start, end: plain.start }
   is_beginning = faint.start > lately
     or (faint.start > long_ago and keep_rhythm(@quarter_size, faint_span, period))
-  Run { start: seen, period: pace } = if is_beginning { faint } else { plain }
+  Trail { start: seen, period: pace } = if is_beginning { faint } else { plain }
   if seen == before { return before }
 
   // A log that leaves out small moves may show the half cycle before as just one of them. That's

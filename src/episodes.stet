@@ -3,7 +3,7 @@ import ./clock { Span }
 import ./criteria { Criteria }
 import ./greenhouse { Zone }
 import ./onset { Onset, Previous, Ripples }
-import ./rhythm { Rhythm, Steps, mean }
+import ./rhythm { Rhythm, Steps }
 import ./schedule { Schedule }
 import ./valve { Cycle }
 
@@ -44,28 +44,16 @@ fn is_false_start(run: [Int], steps: Steps) -> Bool {
 
 // Follows the rhythm on past the last cycle that counts, through ones that are smaller or come in a
 // scheduled change. It stops at `until`, where the zone's next episode starts.
-fn Episode.followed_on(self, ripples: [Cycle], until: Moment?) -> Episode {
-  claim result.zone == @zone and result.cycles == @cycles
+fn Episode.follow_on(edit self, ripples: [Cycle], until: Moment?) {
+  claim @zone == old @zone and @cycles == old @cycles
 
   last = @cycles[@cycles.size - 1]
-  var beats = copy @rhythm.beats, periods = copy @rhythm.periods, last_sign = @last_sign
   for ripple in ripples[ripples.partition_point(cycle => cycle.peak < last.after)..] {
     if until is some(next_start) and ripple.span.end > next_start { break }
     if ripple.side != last.side { continue }
-    interval = ripple.span.middle() - beats[beats.size - 1]
-    blur = min(ripple.blur, last.blur)
-
-    // The last period is easily mistimed, and the mean of two lags behind a changing rhythm.
-    if [1, 2].all(count => rhythm.is_uneven(interval, mean(periods.last_items(count)), blur)) {
-      break
-    }
-
-    beats.push(ripple.span.middle())
-    periods.push(interval)
-    last_sign = ripple.span.end
+    if not @rhythm.add_beat(ripple.span.middle(), min(ripple.blur, last.blur)) { break }
+    @last_sign = ripple.span.end
   }
-
-  Episode { ..self, rhythm: Rhythm { ..@rhythm, beats, periods }, last_sign }
 }
 
 fn counts(cycle: Cycle, schedule: Schedule, criteria: Criteria) -> Bool {
@@ -124,43 +112,37 @@ spec fn Pick.is_sound(self, zone: Zone, criteria: Criteria) -> Bool {
     and every cycle in @counted { is_countable(cycle, zone, criteria) }
 }
 
-// Goes through the cycles in order, and takes each run that has enough which count.
-fn pick_runs(candidates: [Cycle], steps: Steps, zone: Zone, criteria: Criteria) -> List<Pick> {
+// Returns the first run from this cycle on that has enough cycles which count.
+fn pick_run(
+  from: Size,
+  candidates: [Cycle],
+  steps: Steps,
+  zone: Zone,
+  criteria: Criteria,
+) -> Pick? {
   proved require every cycle in candidates { zone.valve.shows(cycle, criteria.min_swing) }
   proved require steps.lead_on(candidates)
 
-  claim every pick in result { pick.is_sound(zone, criteria) }
+  claim if result is some(pick) { pick.is_sound(zone, criteria) }
 
-  var picks = List<Pick>(), first = 0
-  while first < candidates.size {
-    invariant every pick in picks { pick.is_sound(zone, criteria) }
-
-    if not counts(candidates[first], zone.schedule, criteria) {
-      first += 1
-      continue
-    }
-
+  for first in from..candidates.size {
+    if not counts(candidates[first], zone.schedule, criteria) { continue }
     var run = steps.run_from(first)
     counted = counted_in(run, candidates, zone, criteria)
-    if counted.size < criteria.cycles or is_false_start(run, steps) {
-      first += 1
-      continue
-    }
-
+    if counted.size < criteria.cycles or is_false_start(run, steps) { continue }
     last = run.find_last_where(index => candidates[index] == counted[counted.size - 1])
       else panic("the cycles that count are from the run")
     run.truncate(last + 1)
-    first = valve.later_on_side(run[last])
-    picks.push(Pick { run, counted })
+    return Pick { run, counted }
   }
 
-  picks
+  none
 }
 
 // Dates the onset of these cycles. `previous` is the zone's episode before them.
 fn Episode.new(
   zone: Zone,
-  take cycles: List<Cycle>,
+  cycles: [Cycle],
   take measured: Rhythm,
   ripples: Ripples,
   previous: Previous?,
@@ -181,17 +163,22 @@ pub fn find(zone: Zone, criteria: Criteria) -> List<Episode> {
   candidates = zone.valve.cycles(criteria.min_swing)
   ripples = Ripples(zone.valve, criteria.min_swing)
   steps = Steps(candidates, ripples.half_size, zone, criteria.max_period)
-  picks = pick_runs(candidates, steps, zone, criteria)
-  var episodes = List<Episode>()
-  for pick in take picks {
+  var episodes = List<Episode>(), from = 0
+  while pick_run(from, candidates, steps, zone, criteria) is some(pick) {
     invariant every episode in episodes { is_sound(episode, zone, criteria) }
 
     measured = steps.measure(pick.run, candidates)
     previous = episodes.last().map(done => Previous { onset: done.onset, end: done.span().end })
     episodes.push(Episode(zone, pick.counted, measured, ripples, previous, criteria))
+    from = valve.later_on_side(pick.run[pick.run.size - 1])
   }
 
-  List.filled_by(episodes.size, k => {
-    episodes[k].followed_on(ripples.half_size, episodes.get(k + 1).map(next => next.span().start))
-  })
+  for k in 0..episodes.size {
+    invariant every episode in episodes { is_sound(episode, zone, criteria) }
+
+    until = if episodes.get(k + 1) is some(next) { next.span().start } else { none }
+    episodes[k].follow_on(ripples.half_size, until)
+  }
+
+  episodes
 }

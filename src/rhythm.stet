@@ -13,7 +13,7 @@ import ./valve { Cycle, Log, cycles_per_period, earlier_on_side, later_on_side }
 
 const most_missed = 2  // After more than this many in a row, a rhythm has to begin afresh.
 
-pub fn mean(periods: [Duration]) -> Duration {
+fn mean(periods: [Duration]) -> Duration {
   require not periods.is_empty()
 
   periods.sum() / periods.size

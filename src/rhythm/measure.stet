@@ -36,6 +36,17 @@ pub fn Rhythm.tempo_alongside(self, other: Rhythm) -> Tempo {
 
 pub fn Rhythm.period_at_first(self) -> Duration { mean(@periods.first_items(2)) }
 
+// Adds a later beat, or returns false if that wouldn't keep up the rhythm.
+pub fn Rhythm.add_beat(edit self, beat: Moment, blur: Duration) -> Bool {
+  period = beat - @beats[@beats.size - 1]
+
+  // The last period is easily mistimed, and the mean of two lags behind a changing rhythm.
+  if [1, 2].all(count => is_uneven(period, mean(@periods.last_items(count)), blur)) { return false }
+  @beats.push(beat)
+  @periods.push(period)
+  true
+}
+
 // Returns the period in each of these steps, none of which was interrupted. Small cycles are part
 // of the rhythm if most of the steps have them, or if it would be too slow without them. Otherwise
 // they only are where they fit in with the rest.

@@ -30,9 +30,22 @@ pub fn log_of(rows: [(Int, Int)]) -> Log {
   Log(rows.map(((minute, position)) => Reading { at: at(minute), position: Percent(position) }))
 }
 
-// The rows of a valve that opens to 70 and closes to 30, `count` times.
-pub fn swings(start: Int, period: Int, count: Int) -> List<(Int, Int)> {
-  List.filled_by(2 * count, k => (start + k * period / 2, if k % 2 == 0 { 70 } else { 30 }))
+// The rows of a valve that opens to `top` and closes to 30, `count` times.
+pub fn swings(start: Int, period: Int, count: Int, top: Int = 70) -> List<(Int, Int)> {
+  List.filled_by(2 * count, k => (start + k * period / 2, if k % 2 == 0 { top } else { 30 }))
+}
+
+// What a logger would see of these moves, from one minute to another. The valve begins at 30.
+pub fn sampled(moves: [(Int, Int)], from: Int, to: Int, interval: Int) -> List<(Int, Int)> {
+  List.filled_by((to - from) / interval + 1, k => {
+    minute = from + k * interval
+    (minute, moves.last_where(move => move.0 <= minute)?.1 else 30)
+  })
+}
+
+// The rows, without those between two minutes.
+pub fn with_gap(rows: [(Int, Int)], from: Int, to: Int) -> List<(Int, Int)> {
+  rows.filter(row => not from < row.0 < to)
 }
 
 // The episode of a valve that's calm for hours, and then swings `count` times.

@@ -2,12 +2,15 @@
 import math { tau }
 import server/scenarios { CommandResult, read_file_bytes, run_command, start_command, write_file }
 import ./clock
-import ./helpers { at, swings }
+import ./helpers { at, sampled, swings, with_gap }
 
-// Returns a zone's rows for valves.csv. Its valve is at 30 from midnight.
-fn valve_rows(zone: Str, rows: [(Int, Int)]) -> Text {
-  ([(0, 30)] + rows).map(((minute, to)) => "{clock.show(at(minute))},{zone},{to}\n").join("")
+// Returns a zone's rows for valves.csv.
+fn csv_rows(zone: Str, rows: [(Int, Int)]) -> Text {
+  rows.map(((minute, to)) => "{clock.show(at(minute))},{zone},{to}\n").join("")
 }
+
+// The same, for a valve that's at 30 from midnight.
+fn valve_rows(zone: Str, rows: [(Int, Int)]) -> Text { csv_rows(zone, [(0, 30)] + rows) }
 
 fn write_valves(rows: Str) { write_file("logs/valves.csv", "time,zone,position\n{rows}") }
 
@@ -400,7 +403,7 @@ test "what happened once the swing was under way isn't its disturbance" with sce
 test "an event that may have come after the swing began is marked as that" with scenarios {
   with_logs(() => {
     // Figs has swung by 18% for nearly two hours when its vent opens.
-    small = swings(100, 20, 6).map(((minute, to)) => (minute, min(to, 48)))
+    small = swings(100, 20, 6, top: 48)
     write_valves(valve_rows("figs", small + swings(220, 20, 3)))
     write_events([(215, "figs")])
     expect run_command("logs").stdout
@@ -620,7 +623,7 @@ test "a zone with no valve rows is pointed out" with scenarios {
 
 test "a zone whose logger was down during a swing is pointed out" with scenarios {
   with_logs(() => {
-    samples = List.filled_by(60, k => (5 + k * 5, 30)).filter(row => not 50 < row.0 < 140)
+    samples = with_gap(sampled([], 5, 300, 5), 50, 140)
     write_valves(valve_rows("figs", swings(100, 20, 3)) + valve_rows("basil", samples))
     expect run_command("logs").stdout.contains("""
       Likely starter: figs. No other zone followed.
@@ -814,19 +817,6 @@ test "a zone counts once for a swing, and ties go by sticking and then by name" 
   })
 }
 
-// Returns a zone's samples, five minutes apart from 23:00 the day before. Its valve opens from 30
-// for three cycles of 40 minutes, from each of these minutes and to each of these positions.
-fn sampled_rows(zone: Str, bursts: [(Int, Int)], until: Int) -> Text {
-  rows = List.filled_by(13 + until / 5, k => {
-    minute = k * 5 - 60
-    burst =
-      bursts.first_where(((start, _)) => 0 <= minute - start < 120 and (minute - start) % 40 < 20)
-    "{clock.show(at(minute))},{zone},{burst?.1 else 30}\n"
-  })
-
-  rows.join("")
-}
-
 // Gives the zone a temperature that drifts while its valve rests, for three cycles of 40 minutes.
 fn write_drift(zone: Str, start: Int) {
   rows = List.filled_by(25, k => {
@@ -839,7 +829,9 @@ fn write_drift(zone: Str, start: Int) {
 test "a suspect can have all four clues" with scenarios {
   with_logs(() => {
     write_night("beans,north\nfigs,north\n", [])
-    write_valves(sampled_rows("beans", [(60, 60)], 240) + sampled_rows("figs", [(65, 50)], 240))
+    beans = sampled(swings(60, 40, 3, top: 60), -60, 240, 5)
+    figs = sampled(swings(65, 40, 3, top: 50), -60, 240, 5)
+    write_valves(csv_rows("beans", beans) + csv_rows("figs", figs))
     write_drift("beans", 60)
     write_events([(50, "beans")])
     expect run_command("logs --worklist").stdout == """
@@ -858,11 +850,9 @@ test "a suspect can have all four clues" with scenarios {
 test "a swing is undecided with one clue, or with two each" with scenarios {
   with_logs(() => {
     write_night("beans,north\nfigs,north\n", [])
-    write_valves(
-      sampled_rows("beans", [(60, 59), (420, 70)], 600)
-        + sampled_rows("figs", [(65, 50), (425, 50)], 600)
-    )
-
+    beans = sampled(swings(60, 40, 3, top: 59) + swings(420, 40, 3), -60, 600, 5)
+    figs = sampled(swings(65, 40, 3, top: 50) + swings(425, 40, 3, top: 50), -60, 600, 5)
+    write_valves(csv_rows("beans", beans) + csv_rows("figs", figs))
     write_drift("figs", 425)
     write_file("logs/schedule.csv", "time,zone,minutes\n")
     write_file("logs/events.csv", "time,zone,device,action\n2027-01-05 06:50,figs,lamp,on\n")
@@ -890,19 +880,14 @@ test "widths are compared as they're printed" with scenarios {
   })
 }
 
-// Returns the rows of a valve that swings from 30 to `top`, for three cycles.
-fn narrow_rows(zone: Str, start: Int, period: Int, top: Int) -> Text {
-  valve_rows(zone, swings(start, period, 3).map(((minute, to)) => (minute, min(to, top))))
-}
-
 test "a lone zone is in the wake of a wider one on its pipe, which needn't be kept" with scenarios {
   with_logs(() => {
     write_night("beans,north\nfigs,north\nmelons,north\npeas,south\n", [])
     write_valves(
       valve_rows("beans", swings(60, 20, 6))
-        + narrow_rows("figs", 120, 60, 60)
-        + narrow_rows("melons", 120, 90, 61)
-        + narrow_rows("peas", 120, 60, 60)
+        + valve_rows("figs", swings(120, 60, 3, top: 60))
+        + valve_rows("melons", swings(120, 90, 3, top: 61))
+        + valve_rows("peas", swings(120, 60, 3, top: 60))
     )
 
     expect run_command("logs --worklist --from '2027-01-05 03:00'").stdout == """
@@ -924,7 +909,7 @@ test "a wake runs from the end of the onset's range to the episode's end" with s
     // Basil has a small cycle first, so its onset is 00:35 to 01:00. It swings until 02:50.
     basil = valve_rows("basil", [(40, 42), (50, 30)] + swings(60, 20, 6))
     (start, count) = each((59, 0), (60, 1), (170, 1), (171, 0))
-    write_valves(basil + narrow_rows("figs", start, 60, 60))
+    write_valves(basil + valve_rows("figs", swings(start, 60, 3, top: 60)))
     expect run_command("logs --worklist").stdout.ends_with("In a wake: {count}.\n")
   })
 }
@@ -932,7 +917,9 @@ test "a wake runs from the end of the onset's range to the episode's end" with s
 test "wakes and times go by the report, which has no fractions of a second" with scenarios {
   with_logs(() => {
     basil = valve_rows("basil", swings(60, 20, 6)).replace("01:00,", "01:00:00.9,")
-    write_valves(basil + narrow_rows("figs", 170, 60, 60).replace("02:50,", "02:50:00.9,"))
+    write_valves(
+      basil + valve_rows("figs", swings(170, 60, 3, top: 60)).replace("02:50,", "02:50:00.9,")
+    )
     worklist = run_command("logs --worklist").stdout
     expect worklist.contains("basil  1       1      1h50m  ") and worklist.ends_with("wake: 1.\n")
   })
@@ -941,8 +928,8 @@ test "wakes and times go by the report, which has no fractions of a second" with
 test "a wake excuses neither a sticking valve nor a starter with a follower" with scenarios {
   with_logs(() => {
     write_night("basil,north\nfigs,north\nmint,north\n", [])
-    rows = valve_rows("basil", swings(60, 20, 6)) + narrow_rows("figs", 120, 60, 60)
-    write_valves(rows + narrow_rows("mint", 130, 60, 60))
+    rows = valve_rows("basil", swings(60, 20, 6)) + valve_rows("figs", swings(120, 60, 3, top: 60))
+    write_valves(rows + valve_rows("mint", swings(130, 60, 3, top: 60)))
     expect run_command("logs --worklist").stdout.contains("02:00  started 1\n")
 
     write_valves(rows)
@@ -987,23 +974,17 @@ test "the worklist is just its opening lines if no swing is kept" with scenarios
   })
 }
 
-// Returns a calm zone's samples, ten minutes apart from 23:00 the day before until 16:00. There are
-// none between these two minutes.
-fn rows_with_a_gap(zone: Str, from: Int, to: Int) -> Text {
-  minutes = List.filled_by(103, k => k * 10 - 60).filter(minute => not from < minute < to)
-  minutes.map(minute => "{clock.show(at(minute))},{zone},30\n").join("")
-}
-
 // Beans swings three times. The log of peas misses the first two, and that of figs the second.
 // Melons is on another pipe.
 fn write_outages(more_layout: Str = "") {
   write_night("peas,north\nbeans,north\nfigs,north\nmelons,south\n{more_layout}", [])
   write_file("logs/schedule.csv", "time,zone,minutes\n")
+  calm = sampled([], -60, 960, 10)
   write_valves(
     valve_rows("beans", [60, 420, 780].flat_map(start => swings(start, 40, 3)))
-      + rows_with_a_gap("figs", 420, 540)
-      + rows_with_a_gap("melons", 30, 600)
-      + rows_with_a_gap("peas", 30, 600)
+      + csv_rows("figs", with_gap(calm, 420, 540))
+      + csv_rows("melons", with_gap(calm, 30, 600))
+      + csv_rows("peas", with_gap(calm, 30, 600))
   )
 }
 
@@ -1095,8 +1076,8 @@ test "a history adds up a zone's episodes, and times the first of them" with sce
     // Both are sampled, figs 30 seconds after beans. Figs pauses for hours while beans swings on.
     write_night("beans,north\nfigs,north\n", [])
     write_file("logs/schedule.csv", "time,zone,minutes\n")
-    beans = sampled_rows("beans", [60, 180, 300, 420, 500].map(start => (start, 70)), 660)
-    figs = sampled_rows("figs", [(90, 70), (420, 70), (460, 70)], 655)
+    beans = csv_rows("beans", sampled(swings(60, 40, 14), -60, 660, 5))
+    figs = csv_rows("figs", sampled(swings(90, 40, 3) + swings(420, 40, 4), -60, 655, 5))
     write_valves(beans + figs.replace(",figs", ":30,figs"))
     expect run_command("logs --history figs").stdout == """
       Found 1 swing of 3 or more cycles in figs, out of 1 in the logs.
@@ -1157,9 +1138,7 @@ test "a gap in either zone's samples doesn't split their swing" with scenarios {
     write_night("beans,north\nfigs,north\n", [])
     write_file("logs/schedule.csv", "time,zone,minutes\n")
     (beans, figs) = (sine_samples(180, 6, 25, _ => 50), sine_samples(200, 6, 25, _ => 50))
-    write_valves(
-      valve_rows("beans", beans.filter(row => not 235 < row.0 < 265)) + valve_rows("figs", figs)
-    )
+    write_valves(valve_rows("beans", with_gap(beans, 235, 265)) + valve_rows("figs", figs))
 
     expect run_command("logs --history figs").stdout == """
       Found 1 swing of 3 or more cycles in figs, out of 1 in the logs.
@@ -1169,9 +1148,7 @@ test "a gap in either zone's samples doesn't split their swing" with scenarios {
 
       """
 
-    write_valves(
-      valve_rows("beans", beans) + valve_rows("figs", figs.filter(row => not 255 < row.0 < 285))
-    )
+    write_valves(valve_rows("beans", beans) + valve_rows("figs", with_gap(figs, 255, 285)))
 
     expect run_command("logs --history figs").stdout.ends_with("5       followed beans by 20m\n")
     expect run_command("logs").stdout.count(" 40m ") == 2

@@ -1,5 +1,5 @@
 import ./episodes
-import ./helpers { at, between, daily, log_of, swings }
+import ./helpers { at, between, daily, log_of, sampled, swings, with_gap }
 import ./schedule { Schedule }
 
 fn onset_of(rows: [(Int, Int)], schedule: Schedule = Schedule {}) -> Onset {
@@ -8,21 +8,16 @@ fn onset_of(rows: [(Int, Int)], schedule: Schedule = Schedule {}) -> Onset {
   episode.onset
 }
 
-// Returns what a logger would see of these moves, every five minutes until 300.
-fn sampled(moves: [(Int, Int)]) -> List<(Int, Int)> {
-  List.filled_by(61, k => (k * 5, moves.last_where(move => move.0 <= k * 5)?.1 else 30))
-}
-
 test "a clean start in a log of movements is exact" {
   expect onset_of([(0, 30)] + swings(100, 20, 3)) == between(100, 100)
 }
 
 test "a sampled start lies between two samples" {
-  expect onset_of(sampled(swings(102, 20, 3))) == between(100, 105)
+  expect onset_of(sampled(swings(102, 20, 3), 0, 300, 5)) == between(100, 105)
 }
 
 test "a sample that's just off its rest may show a stroke under way" {
-  expect onset_of(sampled([(99, 34)] + swings(102, 20, 3))) == between(98, 105)
+  expect onset_of(sampled([(99, 34)] + swings(102, 20, 3), 0, 300, 5)) == between(98, 105)
 }
 
 test "a wide stroke is timed from its beginning" {
@@ -94,21 +89,21 @@ test "a swing may have begun during a scheduled change" {
 }
 
 test "a swing may have begun while the logger was down" {
-  expect onset_of(sampled(swings(112, 20, 3)).filter(row => not 50 < row.0 < 100))
+  expect onset_of(with_gap(sampled(swings(112, 20, 3), 0, 300, 5), 50, 100))
     == Onset { ..between(50, 115), first_sign: at(60) }
 }
 
 test "a gap can hide a cycle if it's over half a period, and the search goes on before it" {
-  rows = sampled(swings(112, 20, 3))
-  expect onset_of(rows.filter(row => not 90 < row.0 < 100)) == between(110, 115)
-  expect onset_of(rows.filter(row => not 85 < row.0 < 100)) == between(85, 115)
-  rippled = sampled([(27, 42), (37, 30)] + swings(112, 20, 3))
-  expect onset_of(rippled.filter(row => not 50 < row.0 < 100)).earliest == at(13)
+  rows = sampled(swings(112, 20, 3), 0, 300, 5)
+  expect onset_of(with_gap(rows, 90, 100)) == between(110, 115)
+  expect onset_of(with_gap(rows, 85, 100)) == between(85, 115)
+  rippled = sampled([(27, 42), (37, 30)] + swings(112, 20, 3), 0, 300, 5)
+  expect onset_of(with_gap(rippled, 50, 100)).earliest == at(13)
 }
 
 test "a move just before a gap may be half of a cycle that the gap hides" {
-  rows = sampled([(82, 45)] + swings(122, 20, 3))
-  expect onset_of(rows.filter(row => not 90 < row.0 < 120)) == between(80, 125)
+  rows = sampled([(82, 45)] + swings(122, 20, 3), 0, 300, 5)
+  expect onset_of(with_gap(rows, 90, 120)) == between(80, 125)
 }
 
 test "a rhythm that speeds up is traced back at the pace that it began with" {

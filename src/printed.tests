@@ -3,7 +3,7 @@ import time
 import ./clock
 import ./dates { Bound, Dates }
 import ./greenhouse { Event, Greenhouse, Temperature, Zone }
-import ./helpers { at }
+import ./helpers { at, log_of, sampled, with_gap }
 import ./valve { Log, Percent, Reading }
 
 pub type Slot = Int where 0 <= it <= 4
@@ -59,12 +59,8 @@ pub data Outage { pipes: Pipes, from: Minute, until: Minute }
 pub type Outages = List<Outage> where it.size <= 3
 
 fn Outage.zone(self, name: Str) -> Zone {
-  minutes = List.filled_by(200, k => 1300 + k * 5).filter(minute => not @from < minute < @until)
-  Zone {
-    name,
-    supplies: @pipes.names(),
-    valve: helpers.log_of(minutes.map(minute => (minute, 30))),
-  }
+  valve = log_of(with_gap(sampled([], 1300, 2295, 5), @from, @until))
+  Zone { name, supplies: @pipes.names(), valve }
 }
 
 pub fn greenhouse_of(beds: [Bed], outages: [Outage]) -> Greenhouse {

@@ -3,7 +3,7 @@ import math { tau }
 import random
 import ./clock
 import ./greenhouse { Event, Zone }
-import ./helpers { at, daily, log_of }
+import ./helpers { at, daily, log_of, sampled }
 import ./report
 import ./schedule { Change, Schedule }
 import ./valve { Log, Percent, Reading }
@@ -302,16 +302,11 @@ test "a log of fine movements isn't taken for samples with gaps in them" {
   expect swings_in(zones).map(swing => swing.suspects) == [["figs"]]
 }
 
-// Returns what a logger would see of these moves at these minutes.
-fn samples_of(moves: [(Int, Int)], minutes: [Int]) -> Log {
-  log_of(minutes.map(minute => (minute, moves.last_where(move => move.0 <= minute)?.1 else 30)))
-}
-
 test "samples aren't taken for exact times because the logger was sped up later" {
   later = List.filled_by(1000, k => (14410 + k, 30 + (k % 20 - 10).abs() * 4))
   zones = [("figs", 302, 0), ("basil", 306, 7)].map(((name, start, offset)) => {
-    minutes = List.filled_by(960, k => offset + k * 15) + List.filled_by(1010, k => 14400 + k)
-    zone_of(name, samples_of(helpers.swings(start, 90, 4) + later, minutes))
+    moves = helpers.swings(start, 90, 4) + later
+    zone_of(name, log_of(sampled(moves, offset, 14399, 15) + sampled(moves, 14400, 15409, 1)))
   })
 
   expect swings_in(zones)[0].role("figs") is :may_have_started
@@ -425,7 +420,7 @@ test "no change of rhythm makes a follower of a zone that has swung all along" (
 // Four days of samples from a valve that swings for four cycles at each of these minutes.
 fn sampled_zone(name: Str, starts: [Int]) -> Zone {
   moves = starts.flat_map(start => helpers.swings(start, 20, 4))
-  zone_of(name, samples_of(moves, List.filled_by(4 * 288, k => k * 5)))
+  zone_of(name, log_of(sampled(moves, 0, 4 * 1440 - 5, 5)))
 }
 
 fn nightly(name: Str, minute: Int) -> Zone {
@@ -455,10 +450,7 @@ test "swings on different nights stay apart, whatever a neighbor's logger does" 
 
 test "a zone that joins during the starter's uncounted cycles is still its follower" {
   is_scheduled = each(true, false)
-  later = helpers.swings(360, 20, 3).map(((minute, to)) => {
-    (minute, if is_scheduled { to } else { min(to, 48) })
-  })
-
+  later = helpers.swings(360, 20, 3, top: if is_scheduled { 70 } else { 48 })
   schedule = if is_scheduled { daily([360], 60) } else { daily([], 0) }
   figs = zone_of("figs", log_of([(0, 30)] + helpers.swings(280, 20, 4) + later))
   basil = zone_of("basil", log_of([(0, 30)] + helpers.swings(370, 20, 8)))
@@ -643,7 +635,7 @@ type Bursts = List<Burst> where 2 <= it.size <= 6
 fn Burst.zone(self, name: Str) -> Zone {
   moves = [1410, 2850].flat_map(night => helpers.swings(night + @start, @period, @count))
   valve = if @is_sampled {
-    samples_of(moves, List.filled_by(650, k => 1200 + k * 3))
+    log_of(sampled(moves, 1200, 3147, 3))
   } else {
     log_of([(0, 30)] + moves)
   }

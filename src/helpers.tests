@@ -25,9 +25,35 @@ pub fn daily(starts: [Int], minutes: Minutes) -> Schedule {
   }
 }
 
-// A valve's log, from pairs of a time and a position.
-pub fn log_of(rows: [(Int, Int)]) -> Log {
-  Log(rows.map(((minute, position)) => Reading { at: at(minute), position: Percent(position) }))
+// A valve's readings, from pairs of a time and a position.
+pub fn readings_of(rows: [(Int, Int)]) -> List<Reading> {
+  rows.map(((minute, position)) => Reading { at: at(minute), position: Percent(position) })
+}
+
+// The same as a log, whose kind the program guesses.
+pub fn log_of(rows: [(Int, Int)]) -> Log { Log(readings_of(rows)) }
+
+pub type Step = Int where 1 <= it <= 10  // The smallest move that gets a row.
+pub type Logging = samples | movements(Step)
+
+// Returns the readings that this kind of logger would write.
+pub fn Logging.keep(self, readings: [Reading]) -> List<Reading> {
+  :movements(step) = self else return copy readings
+  var moves = List<Reading>()
+  for reading in readings {
+    if moves.last() is some(last) and (reading.position - last.position).abs() < Percent(step) {
+      continue
+    }
+
+    moves.push(reading)
+  }
+
+  moves
+}
+
+// The same as a log, whose kind is known.
+pub fn Logging.log(self, readings: [Reading]) -> Log {
+  Log { readings: @keep(readings), is_sampled: self is :samples }
 }
 
 // The rows of a valve that opens to `top` and closes to 30, `count` times.

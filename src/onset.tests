@@ -1,5 +1,5 @@
 import ./episodes
-import ./helpers { at, between, daily, log_of, sampled, swings, with_gap }
+import ./helpers { Logging, at, between, daily, log_of, readings_of, sampled, swings, with_gap }
 import ./schedule { Schedule }
 
 fn onset_of(rows: [(Int, Int)], schedule: Schedule = Schedule {}) -> Onset {
@@ -120,7 +120,6 @@ type PeriodMinutes = Int where 20 <= it <= 110
 type Share = Int where 5 <= it <= 95  // How much of a period the stroke out takes, in percent.
 type Width = Int where 30 <= it <= 70
 type Extra = Int where 0 <= it <= 30  // How much further the very first stroke has to go.
-type Logging = samples | movements
 
 // A valve that rests until minute 300, and then goes out and back at two even paces, four times.
 data Ramps { period: PeriodMinutes, share: Share, width: Width, extra: Extra, opens: Bool }
@@ -134,18 +133,17 @@ fn Ramps.travel(self, minute: Int) -> Int {
     + if phase <= out { @width * phase / out } else { @width * (@period - phase) / (@period - out) }
 }
 
-fn Logging.onset(self, position: fn(Int) -> Int) -> Onset {
-  var rows = List.filled_by(1000, minute => (minute, position(minute)))
-  if self is :movements { rows.dedup_by(row => row.1) }
-  zone = Zone { name: "figs", valve: Log { ..log_of(rows), is_sampled: self is :samples } }
-  episodes.find(zone, Criteria {})[0].onset
+// The test that calls this runs twice, for samples every minute and for a log of every movement.
+fn onset_when_logged(position: fn(Int) -> Int) -> Onset {
+  logging = each(Logging.samples, Logging.movements(1))
+  valve = logging.log(readings_of(List.filled_by(1000, minute => (minute, position(minute)))))
+  episodes.find(Zone { name: "figs", valve }, Criteria {})[0].onset
 }
 
 test "an onset runs from a quarter of a swing to a whole one, however slow the stroke" (
   ramps: Ramps,
-  logging: Logging,
 ) {
-  onset = logging.onset(t => if ramps.opens { ramps.travel(t) } else { 100 - ramps.travel(t) })
+  onset = onset_when_logged(t => if ramps.opens { ramps.travel(t) } else { 100 - ramps.travel(t) })
   travels = List.filled_by(1000, minute => ramps.travel(minute))
   (some(quarter), some(whole)) = (
     travels.find_where(travel => travel >= 5),
@@ -162,9 +160,8 @@ test "a slow drift before a quick swing isn't its onset" (
   drift: MinutesPerPoint,
   period: QuickPeriod,
   share: Share,
-  logging: Logging,
 ) {
   ramps = Ramps { period, share, width: 50, extra: 0, opens: true }
-  onset = logging.onset(t => 50 - max(300 - t, 0).clamp(0, 200) / drift + ramps.travel(t))
+  onset = onset_when_logged(t => 50 - max(300 - t, 0).clamp(0, 200) / drift + ramps.travel(t))
   expect at(300 - period / 2) <= onset.earliest and at(300) < onset.latest
 }

@@ -1,7 +1,7 @@
 import math { tau }
 import ./criteria { Criteria }
 import ./episodes
-import ./helpers { at, daily, log_of }
+import ./helpers { Logging, at, daily, log_of }
 import ./valve { Log, Reading }
 
 // Rises from 0 to 10 and falls back every 20 minutes.
@@ -151,30 +151,21 @@ test "a rest needs three samples, but only one row in a log of movements" (
 }
 
 type Seconds = Int where 1 <= it <= 60
-type Step = Int where 1 <= it <= 10
-type Logger = samples(Seconds) | movements(Step)
 
-// Returns the log, in whole percent, of a valve that's at `position` for each second.
-fn Logger.log(self, seconds: Int, position: fn(Int) -> Int) -> Log {
+// Returns the log, in whole percent, of a valve that's at `position` for each second. `interval` is
+// the time between samples, since a log of movements is always watching.
+fn log_by_seconds(logging: Logging, interval: Int, seconds: Int, position: fn(Int) -> Int) -> Log {
   var readings = List<Reading>()
-  interval = if self is :samples(interval) { interval } else { 1 }
-  for second in 0..seconds by interval {
-    reading = Reading { at: at(0) + second * 1s, position: Percent(position(second)) }
-    if self is :movements(step)
-        and readings.last() is some(last)
-        and (reading.position - last.position).abs() < Percent(step) {
-      continue
-    }
-
-    readings.push(reading)
+  for second in 0..seconds by if logging is :samples { interval } else { 1 } {
+    readings.push(Reading { at: at(0) + second * 1s, position: Percent(position(second)) })
   }
 
-  Log { readings, is_sampled: self is :samples(_) }
+  logging.log(readings)
 }
 
 // The log of a valve that goes between 30 and 80 every 20 minutes, at 20 points in `seconds`.
-fn motor(logger: Logger, seconds: Int) -> Log {
-  logger.log(4 * 2400, second => {
+fn motor(logging: Logging, interval: Int, seconds: Int) -> Log {
+  log_by_seconds(logging, interval, 4 * 2400, second => {
     travel = min(second % 1200 * 20 / seconds, 50)
     if second < 1200 { 30 } else if second % 2400 >= 1200 { 30 + travel } else { 80 - travel }
   })
@@ -184,27 +175,25 @@ type Quick = Int where 1 <= it <= 55    // That leaves time for any of the logge
 type Slow = Int where 250 <= it <= 400  // Even a log of every 10 points shows that it's too slow.
 
 test "a quick motor is said to jump and a slow one isn't, however they're logged" (
-  logger: Logger,
+  logging: Logging,
+  interval: Seconds,
   quick: Quick,
   slow: Slow,
 ) {
-  expect is_said_to_jump(motor(logger, quick))
-  expect not is_said_to_jump(motor(logger, slow))
+  expect is_said_to_jump(motor(logging, interval, quick))
+  expect not is_said_to_jump(motor(logging, interval, slow))
 }
 
 test "a jump may take two minutes, but no longer" {
-  (seconds, is_sampled) = (each(120, 121), each(true, false))
-  valve = Logger.samples(1).log(4 * 2400, second => {
+  (seconds, logging) = (each(120, 121), each(Logging.samples, Logging.movements(1)))
+  valve = log_by_seconds(logging, 1, 4 * 2400, second => {
     // A sample dates a move from the second before it.
-    moving = second % 1200 + if is_sampled { 1 } else { 0 }
+    moving = second % 1200 + if logging is :samples { 1 } else { 0 }
     travel = if moving >= 150 { 40 } else if moving >= seconds { 20 } else { 5 }
     if second < 1200 { 30 } else if second % 2400 >= 1200 { 30 + travel } else { 70 - travel }
   })
 
-  var moves = copy valve.readings
-  moves.dedup_by(reading => reading.position)
-  expect is_said_to_jump(if is_sampled { valve } else { Log { readings: moves, is_sampled } })
-    == (seconds == 120)
+  expect is_said_to_jump(valve) == (seconds == 120)
 }
 
 type PeriodMinutes = Int where 4 <= it <= 60
@@ -212,19 +201,20 @@ type AnyAmplitude = Int where 3 <= it <= 48
 type MinSwing = Int where 5 <= it <= 30
 
 test "a valve that moves smoothly is never said to jump, however quickly it swings" (
-  logger: Logger,
+  logging: Logging,
+  interval: Seconds,
   period: PeriodMinutes,
   amplitude: AnyAmplitude,
   min_swing: MinSwing,
 ) {
   // In a log of movements, a whole swing in one row is a jump by definition.
-  fine: Logger = if logger is :movements(step) {
+  fine: Logging = if logging is :movements(step) {
     :movements(min(step, min_swing / 2))
   } else {
-    logger
+    logging
   }
 
-  valve = fine.log(period * 60 * 5, second => {
+  valve = log_by_seconds(fine, interval, period * 60 * 5, second => {
     sine = (F64(max(second - period * 90, 0)) / F64(period * 60) * tau).sin()
     50 + ((sine * F64(amplitude)).round().to_int() else panic("it's small"))
   })

@@ -3,7 +3,7 @@ import math { tau }
 import random
 import ./clock
 import ./greenhouse { Event, Zone }
-import ./helpers { at, daily, log_of, sampled }
+import ./helpers { Logging, at, daily, log_of, readings_of, sampled }
 import ./report
 import ./schedule { Change, Schedule }
 import ./valve { Log, Percent, Reading }
@@ -15,8 +15,7 @@ type Interval = Int where 1 <= it <= 5
 type Start = Int where 180 <= it <= 420  // Before, during or after the scheduled change.
 type Lag = Int where 0 <= it <= 90
 type Drift = Int where -20 <= it <= 20  // How much longer each cycle is than the last, in percent.
-type Step = Int where 1 <= it <= 5      // The smallest move that gets a row.
-type Logging = samples | movements(Step)
+type FineLogging = Logging where it is :samples | :movements(1..=5)
 
 data Wave {
   amplitude: Amplitude,
@@ -24,7 +23,7 @@ data Wave {
   is_square: Bool,
   opens_first: Bool,
   grows: Bool,
-  logging: Logging = :samples,
+  logging: FineLogging = :samples,
 }
 
 data Scene {
@@ -46,16 +45,6 @@ fn Scene.beats(self, start: Int, count: Int = 10) -> List<Int> {
   var beats: List<Int> = [start]
   for k in 0..count { beats.push(beats[k] + @period_at(beats[k])) }
   beats
-}
-
-fn only_moves(rows: [(Int, Int)], step: Step) -> List<(Int, Int)> {
-  var moves = List<(Int, Int)>()
-  for row in rows {
-    if moves.last() is some(last) and (row.1 - last.1).abs() < step { continue }
-    moves.push(row)
-  }
-
-  moves
 }
 
 fn Scene.zone(self, name: Str, wave: Wave, start: Int, count: Int = 10) -> Zone {
@@ -83,8 +72,8 @@ fn Scene.zone(self, name: Str, wave: Wave, start: Int, count: Int = 10) -> Zone 
     )
   })
 
-  logged = if wave.logging is :movements(step) { only_moves(rows, step) } else { rows }
-  Zone { name, supplies: ["north"], valve: log_of(logged), schedule: daily([360], 20) }
+  valve = Log(wave.logging.keep(readings_of(rows)))
+  Zone { name, supplies: ["north"], valve, schedule: daily([360], 20) }
 }
 
 fn swings_in(zones: [Zone]) -> List<Swing> {

@@ -14,6 +14,19 @@ fn valve_rows(zone: Str, rows: [(Int, Int)]) -> Text { csv_rows(zone, [(0, 30)] 
 
 fn write_valves(rows: Str) { write_file("logs/valves.csv", "time,zone,position\n{rows}") }
 
+// Gives one zone a temperature from one minute to another, which goes round and round `degrees`.
+fn write_temperatures(zone: Str, from: Int, to: Int, interval: Int, degrees: [F64]) {
+  rows = List.filled_by((to - from) / interval + 1, k => {
+    "{clock.show(at(from + k * interval))},{zone},{degrees[k % degrees.size]}\n"
+  })
+
+  write_file("logs/temperatures.csv", "time,zone,celsius\n{rows.join("")}")
+}
+
+// At 5 minutes apart, each of these takes a period of 40 minutes.
+const warming = [17.0, 17.3, 18.0, 18.7, 19.0, 18.7, 18.0, 17.3]
+const drifting = [18.0, 18.5, 19.0, 19.5, 20.0, 19.5, 19.0, 18.5]
+
 // Runs a test's commands on a machine where figs swings for three cycles, and basil is calm.
 fn with_logs(scene: fn()) {
   files: List<(Str, [u8])> = [
@@ -444,8 +457,7 @@ test "the temperatures during an episode are summed up" with scenarios {
 
 test "a valve that has no effect is reported" with scenarios {
   with_logs(() => {
-    rows = List.filled_by(200, minute => "{clock.show(at(minute))},figs,18\n").join("")
-    write_file("logs/temperatures.csv", "time,zone,celsius\n{rows}")
+    write_temperatures("figs", 0, 199, 1, [18.0])
     expect run_command("logs").stdout
       .contains("figs may be sticking: the temperature didn't follow it in 3 of 3 cycles.\n")
   })
@@ -455,12 +467,11 @@ test "signs of sticking are counted by cycle" with scenarios {
   with_logs(() => {
     // The valve makes four cycles, and the temperature follows the first two. So it still drifts in
     // the rest before the third.
-    rows = List.filled_by(200, minute => {
-      tenths = 180 + if 100 <= minute < 140 { 10 - (minute % 20 - 10).abs() } else { 0 }
-      "{clock.show(at(minute))},figs,{tenths / 10}.{tenths % 10}\n"
+    tenths = List.filled_by(200, minute => {
+      180 + if 100 <= minute < 140 { 10 - (minute % 20 - 10).abs() } else { 0 }
     })
 
-    write_file("logs/temperatures.csv", "time,zone,celsius\n{rows.join("")}")
+    write_temperatures("figs", 0, 199, 1, tenths.map(tenth => F64(tenth) / 10.0))
     write_valves(valve_rows("figs", swings(100, 20, 4)))
     expect run_command("logs").stdout.contains("""
       Valve in figs may be sticking: it sat still and then jumped in 3 of 4 cycles.
@@ -474,23 +485,19 @@ test "signs of sticking are counted by cycle" with scenarios {
 
 // Writes four hours of samples from beans, 5 minutes apart. From 01:05, it goes four times through
 // these positions and temperatures.
-fn write_samples(cycle: [(Int, Str)]) {
-  var valves = "", temperatures = "time,zone,celsius\n"
-  for k in 0..=48 {
-    is_swinging = 13 <= k < 13 + 4 * cycle.size
-    (position, celsius) = if is_swinging { cycle[(k - 13) % cycle.size] } else { (50, "18.0") }
-    valves.add("{clock.show(at(k * 5))},beans,{position}\n")
-    temperatures.add("{clock.show(at(k * 5))},beans,{celsius}\n")
-  }
+fn write_samples(cycle: [(Int, F64)]) {
+  samples = List.filled_by(49, k => {
+    if 13 <= k < 13 + 4 * cycle.size { cycle[(k - 13) % cycle.size] } else { (50, 18.0) }
+  })
 
   write_night("beans,north\n", [])
-  write_valves(valves)
-  write_file("logs/temperatures.csv", temperatures)
+  write_valves(csv_rows("beans", List.filled_by(samples.size, k => (k * 5, samples[k].0))))
+  write_temperatures("beans", 0, 240, 5, samples.map(sample => sample.1))
 }
 
 test "a smooth valve that's sampled four times a period isn't sticking" with scenarios {
   with_logs(() => {
-    write_samples([(71, "17.5"), (71, "18.5"), (29, "18.5"), (29, "17.5")])
+    write_samples([(71, 17.5), (71, 18.5), (29, 18.5), (29, 17.5)])
     expect run_command("logs").stdout == """
       Found 1 swing of 3 or more cycles.
 
@@ -508,7 +515,7 @@ test "a smooth valve that's sampled four times a period isn't sticking" with sce
 
 test "three samples are enough to show a rest" with scenarios {
   with_logs(() => {
-    write_samples([(71, "17.5"), (71, "18"), (71, "18.5"), (29, "18.5"), (29, "18"), (29, "17.5")])
+    write_samples([(71, 17.5), (71, 18.0), (71, 18.5), (29, 18.5), (29, 18.0), (29, 17.5)])
     expect run_command("logs").stdout == """
       Found 1 swing of 3 or more cycles.
 
@@ -524,21 +531,11 @@ test "three samples are enough to show a rest" with scenarios {
   })
 }
 
-// Gives figs a temperature that goes from 17 to 19 °C and back every 40 minutes.
-fn write_warming(start: Int, cycles: Int) {
-  degrees = ["17.0", "17.3", "18.0", "18.7", "19.0", "18.7", "18.0", "17.3"]
-  rows = List.filled_by(cycles * 8 + 1, k => {
-    "{clock.show(at(start + k * 5))},figs,{degrees[k % 8]}\n"
-  })
-
-  write_file("logs/temperatures.csv", "time,zone,celsius\n{rows.join("")}")
-}
-
 test "a jump may take several rows" with scenarios {
   with_logs(() => {
     write_night("figs,north\n", [])
     write_file("logs/schedule.csv", "time,zone,minutes\n")
-    write_warming(180, 6)
+    write_temperatures("figs", 180, 420, 5, warming)
     rows = List.filled_by(48, k => {
       time = at(180 + k / 4 * 20) + k % 4 * 10s
       "{clock.show(time)},figs,{[40, 50, 60, 70, 60, 50, 40, 30][k % 8]}\n"
@@ -781,15 +778,6 @@ test "the worklist adds up each zone's marks" with scenarios {
   })
 }
 
-// Gives these zones a temperature that never follows the valve, from one minute up to another.
-fn write_flat_temperatures(stretches: [(Str, Int, Int)]) {
-  rows = stretches.flat_map(((zone, start, end)) => {
-    List.filled_by(end - start, k => "{clock.show(at(start + k))},{zone},18\n")
-  })
-
-  write_file("logs/temperatures.csv", "time,zone,celsius\n{rows.join("")}")
-}
-
 test "a zone counts once for a swing, and ties go by sticking and then by name" with scenarios {
   with_logs(() => {
     // Figs and sage each swing twice. Only sage's second episode has a sign of sticking.
@@ -801,7 +789,7 @@ test "a zone counts once for a swing, and ties go by sticking and then by name" 
         + valve_rows("basil", swings(90, 20, 3))
     )
 
-    write_flat_temperatures([("sage", 200, 300)])
+    write_temperatures("sage", 200, 299, 1, [18.0])
     expect run_command("logs --worklist").stdout == """
       Found 1 swing of 3 or more cycles.
 
@@ -817,22 +805,13 @@ test "a zone counts once for a swing, and ties go by sticking and then by name" 
   })
 }
 
-// Gives the zone a temperature that drifts while its valve rests, for three cycles of 40 minutes.
-fn write_drift(zone: Str, start: Int) {
-  rows = List.filled_by(25, k => {
-    "{clock.show(at(start + k * 5))},{zone},{20.0 - F64((k % 8 - 4).abs()) / 2.0}\n"
-  })
-
-  write_file("logs/temperatures.csv", "time,zone,celsius\n{rows.join("")}")
-}
-
 test "a suspect can have all four clues" with scenarios {
   with_logs(() => {
     write_night("beans,north\nfigs,north\n", [])
     beans = sampled(swings(60, 40, 3, top: 60), -60, 240, 5)
     figs = sampled(swings(65, 40, 3, top: 50), -60, 240, 5)
     write_valves(csv_rows("beans", beans) + csv_rows("figs", figs))
-    write_drift("beans", 60)
+    write_temperatures("beans", 60, 180, 5, drifting)
     write_events([(50, "beans")])
     expect run_command("logs --worklist").stdout == """
       Found 1 swing of 3 or more cycles.
@@ -853,7 +832,7 @@ test "a swing is undecided with one clue, or with two each" with scenarios {
     beans = sampled(swings(60, 40, 3, top: 59) + swings(420, 40, 3), -60, 600, 5)
     figs = sampled(swings(65, 40, 3, top: 50) + swings(425, 40, 3, top: 50), -60, 600, 5)
     write_valves(csv_rows("beans", beans) + csv_rows("figs", figs))
-    write_drift("figs", 425)
+    write_temperatures("figs", 425, 545, 5, drifting)
     write_file("logs/schedule.csv", "time,zone,minutes\n")
     write_file("logs/events.csv", "time,zone,device,action\n2027-01-05 06:50,figs,lamp,on\n")
     expect run_command("logs --worklist").stdout == """
@@ -933,7 +912,7 @@ test "a wake excuses neither a sticking valve nor a starter with a follower" wit
     expect run_command("logs --worklist").stdout.contains("02:00  started 1\n")
 
     write_valves(rows)
-    write_flat_temperatures([("figs", 100, 300)])
+    write_temperatures("figs", 100, 299, 1, [18.0])
     expect run_command("logs --worklist").stdout.contains("1         2027-01-05 02:00  alone 1\n")
   })
 }
@@ -942,7 +921,7 @@ test "a valve that only rests part open between its cycles is sticking, and is m
     with scenarios {
   with_logs(() => {
     write_night("beans,north\nfigs,north\n", [])
-    write_warming(60, 5)
+    write_temperatures("figs", 60, 260, 5, warming)
     beans = List.filled_by(8, k => (k * 40, [100, 10][k % 2]))
     figs = List.filled_by(10, k => (60 + k * 20, [100, 30][k % 2]))
     write_valves(

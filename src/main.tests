@@ -27,19 +27,37 @@ fn write_temperatures(zone: Str, from: Int, to: Int, interval: Int, degrees: [F6
 const warming = [17.0, 17.3, 18.0, 18.7, 19.0, 18.7, 18.0, 17.3]
 const drifting = [18.0, 18.5, 19.0, 19.5, 20.0, 19.5, 19.0, 18.5]
 
-// Runs a test's commands on a machine where figs swings for three cycles, and basil is calm.
-fn with_logs(scene: fn()) {
-  files: List<(Str, [u8])> = [
-    ("logs/layout.csv", "zone,supply\nbasil,north\nfigs,north\n"),
-    ("logs/events.csv", "time,zone,device,action\n2027-01-05 01:32,figs,vent,opened\n"),
+fn write_schedule(rows: Str) { write_file("logs/schedule.csv", "time,zone,minutes\n{rows}") }
+
+// Runs a test's commands on a machine whose folder `logs` has these rows, and no readings.
+fn with_rows(layout: Str, schedule: Str, events: Str, scene: fn()) {
+  texts: List<(Str, Text)> = [
+    ("logs/layout.csv", "zone,supply\n{layout}"),
+    ("logs/schedule.csv", "time,zone,minutes\n{schedule}"),
+    ("logs/events.csv", "time,zone,device,action\n{events}"),
+    ("logs/valves.csv", "time,zone,position\n"),
     ("logs/temperatures.csv", "time,zone,celsius\n"),
-    ("logs/schedule.csv", "time,zone,minutes\n06:00,,30\n"),
   ]
 
-  scenarios.run(main, autostart: false, files: files, () => {
-    write_valves(valve_rows("figs", swings(100, 20, 3)) + valve_rows("basil", []))
-    scene()
-  })
+  files: List<(Str, [u8])> = List.filled_by(texts.size, k => (texts[k].0, texts[k].1.bytes))
+  scenarios.run(main, autostart: false, files: files, scene)
+}
+
+// Runs them on logs that have just a layout.
+fn with_layout(layout: Str, scene: fn()) { with_rows(layout, "", "", scene) }
+
+// Runs them on logs in which figs swings for three cycles after its vent opens, and basil is calm.
+// There's a change at 06:00.
+fn with_logs(scene: fn()) {
+  with_rows(
+    "basil,north\nfigs,north\n",
+    "06:00,,30\n",
+    "2027-01-05 01:32,figs,vent,opened\n",
+    () => {
+      write_valves(valve_rows("figs", swings(100, 20, 3)) + valve_rows("basil", []))
+      scene()
+    },
+  )
 }
 
 test "a zone that swings by itself is its own starter" with scenarios {
@@ -85,9 +103,7 @@ test "the starter is told from its follower" with scenarios {
 }
 
 test "the lead is over the follower that may have begun soonest" with scenarios {
-  with_logs(() => {
-    write_file("logs/layout.csv", "zone,supply\nbasil,north\nfigs,north\nmint,north\n")
-
+  with_layout("basil,north\nfigs,north\nmint,north\n", () => {
     // Basil is the first follower to swing fully, but mint had a small cycle before that.
     write_valves(
       valve_rows("figs", swings(100, 20, 4))
@@ -121,12 +137,8 @@ test "no starter is named if the onsets are too close" with scenarios {
 }
 
 test "several swings are reported in order, each with all of its suspects" with scenarios {
-  with_logs(() => {
-    write_file(
-      "logs/layout.csv",
-      "zone,supply\nbasil,north\nfigs,north\nfigs,east\nmint,north\nsage,north\nkale,south\n",
-    )
-
+  layout = "basil,north\nfigs,north\nfigs,east\nmint,north\nsage,north\nkale,south\n"
+  with_layout(layout, () => {
     // Figs pauses and resumes, and mint has a small cycle first. Kale's swing is within theirs.
     write_valves(
       valve_rows("figs", swings(1300, 20, 4) + swings(1400, 20, 4))
@@ -169,25 +181,19 @@ test "several swings are reported in order, each with all of its suspects" with 
   })
 }
 
-// Writes logs in which each of these zones swings every 40 minutes, from a minute and for a count.
-fn write_night(layout: Str, zones: [(Str, Int, Int)]) {
-  write_file("logs/layout.csv", "zone,supply\n{layout}")
-  write_events([])
+// Has each of these zones swing every 40 minutes, from a minute and for a count.
+fn write_swings(zones: [(Str, Int, Int)]) {
   write_valves(
     zones.map(((zone, start, count)) => valve_rows(zone, swings(start, 40, count))).join("")
   )
 }
 
+const one_pipe = "beans,north\nfigs,north\n"
 const two_pipes = "beans,north\nfigs,south\nmelons,north\nmelons,south\n"
 
 test "a zone isn't cleared by one that couldn't have reached it" with scenarios {
-  with_logs(() => {
-    write_night("{two_pipes}peppers,south\n", [
-      ("beans", 60, 4),
-      ("figs", 80, 4),
-      ("peppers", 90, 4),
-      ("melons", 120, 3),
-    ])
+  with_layout("{two_pipes}peppers,south\n", () => {
+    write_swings([("beans", 60, 4), ("figs", 80, 4), ("peppers", 90, 4), ("melons", 120, 3)])
 
     expect run_command("logs").stdout == """
       Found 1 swing of 3 or more cycles.
@@ -212,8 +218,8 @@ test "a zone isn't cleared by one that couldn't have reached it" with scenarios 
 }
 
 test "a swing can pass through a zone that isn't clearly later" with scenarios {
-  with_logs(() => {
-    write_night(two_pipes, [("beans", 60, 4), ("figs", 78, 4), ("melons", 80, 4)])
+  with_layout(two_pipes, () => {
+    write_swings([("beans", 60, 4), ("figs", 78, 4), ("melons", 80, 4)])
     expect run_command("logs").stdout == """
       Found 1 swing of 3 or more cycles.
 
@@ -236,8 +242,7 @@ test "a swing can pass through a zone that isn't clearly later" with scenarios {
 }
 
 test "zones that began apart together are each listed once, in the table's order" with scenarios {
-  with_logs(() => {
-    write_file("logs/layout.csv", "zone,supply\n{two_pipes}sage,south\n")
+  with_layout("{two_pipes}sage,south\n", () => {
     write_valves(
       valve_rows("beans", swings(60, 20, 10))
         + valve_rows("sage", swings(80, 20, 3) + swings(200, 20, 3))
@@ -257,14 +262,14 @@ test "zones that began apart together are each listed once, in the table's order
 }
 
 test "each step of a route is judged by itself" with scenarios {
-  with_logs(() => {
-    // Beans are on north, and figs on south. Melons and kale carry the swing across, through west.
-    layout = "beans,north\nmelons,north\nmelons,west\nkale,west\nkale,south\nfigs,south\n"
+  // Beans are on north, and figs on south. Melons and kale carry the swing across, through west.
+  layout = "beans,north\nmelons,north\nmelons,west\nkale,west\nkale,south\nfigs,south\n"
+  with_layout(layout, () => {
     ends: List<(Str, Int, Int)> = [("beans", 60, 4), ("figs", 80, 4)]
-    write_night(layout, ends + [("melons", 84, 4), ("kale", 82, 4)])
+    write_swings(ends + [("melons", 84, 4), ("kale", 82, 4)])
     expect run_command("logs").stdout.count(" followed ") == 3
 
-    write_night(layout, ends + [("melons", 85, 4), ("kale", 82, 4)])
+    write_swings(ends + [("melons", 85, 4), ("kale", 82, 4)])
     expect run_command("logs").stdout.count("Began apart") == 2
   })
 }
@@ -283,33 +288,24 @@ const figs_alone = """
   """
 
 test "a zone that moved first is mentioned, though it had too few cycles" with scenarios {
-  with_logs(() => {
-    write_night("beans,north\nfigs,north\n", [("beans", 60, 2), ("figs", 80, 4)])
+  with_layout(one_pipe, () => {
+    write_swings([("beans", 60, 2), ("figs", 80, 4)])
     line = "  Moved first: beans at 01:00, with too few cycles for an episode.\n"
     expect run_command("logs").stdout == figs_alone.replace("followed.\n", "followed.\n{line}")
   })
 }
 
 test "a zone on another pipe, one that's too close and a single cycle aren't" with scenarios {
-  with_logs(() => {
-    write_night("beans,south\nfigs,north\nmelons,north\npeppers,north\n", [
-      ("beans", 60, 2),
-      ("figs", 80, 4),
-      ("melons", 78, 2),
-      ("peppers", 60, 1),
-    ])
+  with_layout("beans,south\nfigs,north\nmelons,north\npeppers,north\n", () => {
+    write_swings([("beans", 60, 2), ("figs", 80, 4), ("melons", 78, 2), ("peppers", 60, 1)])
 
     expect run_command("logs").stdout == figs_alone
   })
 }
 
 test "first movers come by time and name, after those that began apart" with scenarios {
-  with_logs(() => {
-    write_file(
-      "logs/layout.csv",
-      "zone,supply\n{two_pipes}sage,north\nmint,north\nkale,north\ndill,south\nleeks,north\n",
-    )
-
+  layout = "{two_pipes}sage,north\nmint,north\nkale,north\ndill,south\nleeks,north\n"
+  with_layout(layout, () => {
     // Dill is only linked to figs, which is no suspect. The log of leeks begins late.
     swinging: List<(Str, Int, Int)> = [
       ("beans", 1450, 4),
@@ -358,7 +354,7 @@ test "no starter is named if the swing was under way when the log began" with sc
 
 test "a disturbance has to have reached the starter" with scenarios {
   with_logs(() => {
-    write_file("logs/schedule.csv", "time,zone,minutes\n01:00,,15\n")
+    write_schedule("01:00,,15\n")
     write_file(
       "logs/events.csv",
       """
@@ -490,13 +486,12 @@ fn write_samples(cycle: [(Int, F64)]) {
     if 13 <= k < 13 + 4 * cycle.size { cycle[(k - 13) % cycle.size] } else { (50, 18.0) }
   })
 
-  write_night("beans,north\n", [])
   write_valves(csv_rows("beans", List.filled_by(samples.size, k => (k * 5, samples[k].0))))
   write_temperatures("beans", 0, 240, 5, samples.map(sample => sample.1))
 }
 
 test "a smooth valve that's sampled four times a period isn't sticking" with scenarios {
-  with_logs(() => {
+  with_layout("beans,north\n", () => {
     write_samples([(71, 17.5), (71, 18.5), (29, 18.5), (29, 17.5)])
     expect run_command("logs").stdout == """
       Found 1 swing of 3 or more cycles.
@@ -514,7 +509,7 @@ test "a smooth valve that's sampled four times a period isn't sticking" with sce
 }
 
 test "three samples are enough to show a rest" with scenarios {
-  with_logs(() => {
+  with_layout("beans,north\n", () => {
     write_samples([(71, 17.5), (71, 18.0), (71, 18.5), (29, 18.5), (29, 18.0), (29, 17.5)])
     expect run_command("logs").stdout == """
       Found 1 swing of 3 or more cycles.
@@ -532,9 +527,7 @@ test "three samples are enough to show a rest" with scenarios {
 }
 
 test "a jump may take several rows" with scenarios {
-  with_logs(() => {
-    write_night("figs,north\n", [])
-    write_file("logs/schedule.csv", "time,zone,minutes\n")
+  with_layout("figs,north\n", () => {
     write_temperatures("figs", 180, 420, 5, warming)
     rows = List.filled_by(48, k => {
       time = at(180 + k / 4 * 20) + k % 4 * 10s
@@ -606,7 +599,7 @@ test "a threshold that makes no sense is refused" with scenarios {
 
 test "the schedule is applied" with scenarios {
   with_logs(() => {
-    write_file("logs/schedule.csv", "time,zone,minutes\n01:40,figs,0\n")
+    write_schedule("01:40,figs,0\n")
     expect run_command("logs") == CommandResult { stdout: "Found 0 swings of 3 or more cycles.\n" }
   })
 }
@@ -644,11 +637,10 @@ test "a neighbor is pointed out just when its log misses over a period of the sw
   loss: Loss,
   shares_a_pipe: Bool,
 ) with scenarios {
-  with_logs(() => {
-    pipe = if shares_a_pipe { "north" } else { "south" }
-    write_file("logs/layout.csv", "zone,supply\nbasil,{pipe}\nfigs,north\n")
+  pipe = if shares_a_pipe { "north" } else { "south" }
+  with_layout("basil,{pipe}\nfigs,north\n", () => {
     minutes = List.filled_by(320, k => k - 10).filter(minute => loss.spares(minute))
-    basil = minutes.map(minute => "{clock.show(at(minute))},basil,30\n").join("")
+    basil = csv_rows("basil", minutes.map(minute => (minute, 30)))
     write_valves(valve_rows("figs", swings(100, 20, 3)) + basil)
 
     // Figs swings from 100 to 150, with a period of 20.
@@ -658,18 +650,19 @@ test "a neighbor is pointed out just when its log misses over a period of the sw
   })
 }
 
-// Writes four swings. The second ends as January 6 begins, and the third begins as that day ends.
-fn write_three_days() {
-  write_night("beans,north\nfigs,north\n", [])
-  write_valves(
-    valve_rows("beans", swings(60, 40, 3) + swings(2879, 40, 3))
-      + valve_rows("figs", swings(1340, 40, 3) + swings(3600, 40, 3))
-  )
+// Has four swings. The second ends as January 6 begins, and the third begins as that day ends.
+fn with_three_days(scene: fn()) {
+  with_layout(one_pipe, () => {
+    write_valves(
+      valve_rows("beans", swings(60, 40, 3) + swings(2879, 40, 3))
+        + valve_rows("figs", swings(1340, 40, 3) + swings(3600, 40, 3))
+    )
+    scene()
+  })
 }
 
 test "dates keep the swings that overlap them, whole and under their usual numbers" with scenarios {
-  with_logs(() => {
-    write_three_days()
+  with_three_days(() => {
     expect run_command("logs --from 2027-01-06 --to 2027-01-06") == CommandResult {
       stdout: """
         Found 2 swings of 3 or more cycles, out of 4 in the logs.
@@ -703,8 +696,7 @@ fn swings_shown(options: Str) -> List<Int> {
 }
 
 test "a stretch includes its ends, and may be open at one" with scenarios {
-  with_logs(() => {
-    write_three_days()
+  with_three_days(() => {
     expect swings_shown("--from '2027-01-06 00:00'") == [2, 3, 4]
     expect swings_shown("--from 2027-01-06T00:00:01") == [3, 4]
     expect swings_shown("--to '2027-01-06 23:59'") == [1, 2, 3]
@@ -752,15 +744,13 @@ test "dates that run backward are refused" with scenarios {
 }
 
 test "the worklist adds up each zone's marks" with scenarios {
-  with_logs(() => {
-    write_night("{two_pipes}peas,north\n", [])
+  with_layout("{two_pipes}peas,north\n", () => {
     write_valves(
       valve_rows("beans", swings(60, 40, 4) + swings(1500, 40, 3))
         + valve_rows("figs", swings(80, 40, 4) + swings(2940, 40, 9))
         + valve_rows("melons", swings(120, 40, 3))
     )
 
-    write_file("logs/schedule.csv", "time,zone,minutes\n")
     expect run_command("logs --worklist") == CommandResult {
       stdout: """
         Found 3 swings of 3 or more cycles.
@@ -779,9 +769,8 @@ test "the worklist adds up each zone's marks" with scenarios {
 }
 
 test "a zone counts once for a swing, and ties go by sticking and then by name" with scenarios {
-  with_logs(() => {
+  with_layout("figs,north\nsage,north\nmint,north\nbasil,north\n", () => {
     // Figs and sage each swing twice. Only sage's second episode has a sign of sticking.
-    write_night("figs,north\nsage,north\nmint,north\nbasil,north\n", [])
     write_valves(
       valve_rows("figs", swings(60, 20, 3) + swings(200, 20, 3))
         + valve_rows("mint", swings(70, 20, 10))
@@ -806,8 +795,7 @@ test "a zone counts once for a swing, and ties go by sticking and then by name" 
 }
 
 test "a suspect can have all four clues" with scenarios {
-  with_logs(() => {
-    write_night("beans,north\nfigs,north\n", [])
+  with_layout(one_pipe, () => {
     beans = sampled(swings(60, 40, 3, top: 60), -60, 240, 5)
     figs = sampled(swings(65, 40, 3, top: 50), -60, 240, 5)
     write_valves(csv_rows("beans", beans) + csv_rows("figs", figs))
@@ -827,13 +815,11 @@ test "a suspect can have all four clues" with scenarios {
 }
 
 test "a swing is undecided with one clue, or with two each" with scenarios {
-  with_logs(() => {
-    write_night("beans,north\nfigs,north\n", [])
+  with_layout(one_pipe, () => {
     beans = sampled(swings(60, 40, 3, top: 59) + swings(420, 40, 3), -60, 600, 5)
     figs = sampled(swings(65, 40, 3, top: 50) + swings(425, 40, 3, top: 50), -60, 600, 5)
     write_valves(csv_rows("beans", beans) + csv_rows("figs", figs))
     write_temperatures("figs", 425, 545, 5, drifting)
-    write_file("logs/schedule.csv", "time,zone,minutes\n")
     write_file("logs/events.csv", "time,zone,device,action\n2027-01-05 06:50,figs,lamp,on\n")
     expect run_command("logs --worklist").stdout == """
       Found 2 swings of 3 or more cycles.
@@ -860,8 +846,7 @@ test "widths are compared as they're printed" with scenarios {
 }
 
 test "a lone zone is in the wake of a wider one on its pipe, which needn't be kept" with scenarios {
-  with_logs(() => {
-    write_night("beans,north\nfigs,north\nmelons,north\npeas,south\n", [])
+  with_layout("beans,north\nfigs,north\nmelons,north\npeas,south\n", () => {
     write_valves(
       valve_rows("beans", swings(60, 20, 6))
         + valve_rows("figs", swings(120, 60, 3, top: 60))
@@ -905,8 +890,7 @@ test "wakes and times go by the report, which has no fractions of a second" with
 }
 
 test "a wake excuses neither a sticking valve nor a starter with a follower" with scenarios {
-  with_logs(() => {
-    write_night("basil,north\nfigs,north\nmint,north\n", [])
+  with_layout("basil,north\nfigs,north\nmint,north\n", () => {
     rows = valve_rows("basil", swings(60, 20, 6)) + valve_rows("figs", swings(120, 60, 3, top: 60))
     write_valves(rows + valve_rows("mint", swings(130, 60, 3, top: 60)))
     expect run_command("logs --worklist").stdout.contains("02:00  started 1\n")
@@ -919,8 +903,7 @@ test "a wake excuses neither a sticking valve nor a starter with a follower" wit
 
 test "a valve that only rests part open between its cycles is sticking, and is marked"
     with scenarios {
-  with_logs(() => {
-    write_night("beans,north\nfigs,north\n", [])
+  with_layout(one_pipe, () => {
     write_temperatures("figs", 60, 260, 5, warming)
     beans = List.filled_by(8, k => (k * 40, [100, 10][k % 2]))
     figs = List.filled_by(10, k => (60 + k * 20, [100, 30][k % 2]))
@@ -941,8 +924,8 @@ test "a valve that only rests part open between its cycles is sticking, and is m
 }
 
 test "the worklist is just its opening lines if no swing is kept" with scenarios {
-  with_logs(() => {
-    write_night("beans,north\nfigs,north\n", [("beans", 60, 3)])
+  with_layout(one_pipe, () => {
+    write_swings([("beans", 60, 3)])
     expect run_command("logs --worklist --to '2027-01-05 00:59'") == CommandResult {
       stdout: """
         Found 0 swings of 3 or more cycles, out of 1 in the logs.
@@ -955,21 +938,21 @@ test "the worklist is just its opening lines if no swing is kept" with scenarios
 
 // Beans swings three times. The log of peas misses the first two, and that of figs the second.
 // Melons is on another pipe.
-fn write_outages(more_layout: Str = "") {
-  write_night("peas,north\nbeans,north\nfigs,north\nmelons,south\n{more_layout}", [])
-  write_file("logs/schedule.csv", "time,zone,minutes\n")
-  calm = sampled([], -60, 960, 10)
-  write_valves(
-    valve_rows("beans", [60, 420, 780].flat_map(start => swings(start, 40, 3)))
-      + csv_rows("figs", with_gap(calm, 420, 540))
-      + csv_rows("melons", with_gap(calm, 30, 600))
-      + csv_rows("peas", with_gap(calm, 30, 600))
-  )
+fn with_outages(more_layout: Str, scene: fn()) {
+  with_layout("peas,north\nbeans,north\nfigs,north\nmelons,south\n{more_layout}", () => {
+    calm = sampled([], -60, 960, 10)
+    write_valves(
+      valve_rows("beans", [60, 420, 780].flat_map(start => swings(start, 40, 3)))
+        + csv_rows("figs", with_gap(calm, 420, 540))
+        + csv_rows("melons", with_gap(calm, 30, 600))
+        + csv_rows("peas", with_gap(calm, 30, 600))
+    )
+    scene()
+  })
 }
 
 test "the worklist warns of each log that misses part of a swing" with scenarios {
-  with_logs(() => {
-    write_outages()
+  with_outages("", () => {
     expect run_command("logs --worklist") == CommandResult {
       stdout: """
         Found 3 swings of 3 or more cycles.
@@ -989,8 +972,7 @@ test "the worklist warns of each log that misses part of a swing" with scenarios
 }
 
 test "the warnings are for the kept swings, and end the opening lines" with scenarios {
-  with_logs(() => {
-    write_outages("sage,north\n")
+  with_outages("sage,north\n", () => {
     expect run_command("logs --worklist --to '2027-01-05 06:00'").stdout.starts_with("""
       Found 1 swing of 3 or more cycles, out of 3 in the logs.
       Not checked: sage has no valve rows.
@@ -1010,19 +992,20 @@ test "the worklist has no cycles to list" with scenarios {
   })
 }
 
-// Writes four swings. Figs starts the first, is alone in the third and follows in the fourth.
-fn write_four_swings() {
-  write_night("beans,north\nfigs,north\nmelons,north\n", [])
-  write_valves(
-    valve_rows("beans", swings(80, 40, 4) + swings(2940, 40, 4))
-      + valve_rows("figs", swings(60, 40, 4) + swings(1500, 40, 3) + swings(2990, 40, 4))
-      + valve_rows("melons", swings(720, 40, 3) + swings(2960, 40, 3))
-  )
+// Has four swings. Figs starts the first, is alone in the third and follows in the fourth.
+fn with_four_swings(scene: fn()) {
+  with_layout("beans,north\nfigs,north\nmelons,north\n", () => {
+    write_valves(
+      valve_rows("beans", swings(80, 40, 4) + swings(2940, 40, 4))
+        + valve_rows("figs", swings(60, 40, 4) + swings(1500, 40, 3) + swings(2990, 40, 4))
+        + valve_rows("melons", swings(720, 40, 3) + swings(2960, 40, 3))
+    )
+    scene()
+  })
 }
 
 test "a history has a line for each swing that its zone is in" with scenarios {
-  with_logs(() => {
-    write_four_swings()
+  with_four_swings(() => {
     expect run_command("logs --history figs") == CommandResult {
       stdout: """
         Found 3 swings of 3 or more cycles in figs, out of 4 in the logs.
@@ -1038,8 +1021,7 @@ test "a history has a line for each swing that its zone is in" with scenarios {
 }
 
 test "dates narrow a history" with scenarios {
-  with_logs(() => {
-    write_four_swings()
+  with_four_swings(() => {
     expect run_command("logs --history beans --from 2027-01-06").stdout == """
       Found 1 swing of 3 or more cycles in beans, out of 4 in the logs.
 
@@ -1051,10 +1033,8 @@ test "dates narrow a history" with scenarios {
 }
 
 test "a history adds up a zone's episodes, and times the first of them" with scenarios {
-  with_logs(() => {
+  with_layout(one_pipe, () => {
     // Both are sampled, figs 30 seconds after beans. Figs pauses for hours while beans swings on.
-    write_night("beans,north\nfigs,north\n", [])
-    write_file("logs/schedule.csv", "time,zone,minutes\n")
     beans = csv_rows("beans", sampled(swings(60, 40, 14), -60, 660, 5))
     figs = csv_rows("figs", sampled(swings(90, 40, 3) + swings(420, 40, 4), -60, 655, 5))
     write_valves(beans + figs.replace(",figs", ":30,figs"))
@@ -1078,8 +1058,7 @@ test "a history goes by the report, which has no fractions of a second" with sce
 }
 
 test "a follower whose cycles are large and small by turns keeps its period" with scenarios {
-  with_logs(() => {
-    write_night("beans,north\nfigs,north\n", [])
+  with_layout(one_pipe, () => {
     figs = List.filled_by(10, k => (80 + k * 20, [52, 30, 46, 30][k % 4]))
     write_valves(valve_rows("beans", swings(60, 40, 6)) + valve_rows("figs", figs))
     expect run_command("logs").stdout == """
@@ -1113,9 +1092,7 @@ fn sine_samples(
 }
 
 test "a gap in either zone's samples doesn't split their swing" with scenarios {
-  with_logs(() => {
-    write_night("beans,north\nfigs,north\n", [])
-    write_file("logs/schedule.csv", "time,zone,minutes\n")
+  with_layout(one_pipe, () => {
     (beans, figs) = (sine_samples(180, 6, 25, _ => 50), sine_samples(200, 6, 25, _ => 50))
     write_valves(valve_rows("beans", with_gap(beans, 235, 265)) + valve_rows("figs", figs))
 
@@ -1135,9 +1112,8 @@ test "a gap in either zone's samples doesn't split their swing" with scenarios {
 }
 
 test "a change of level in the morning doesn't cut a swing in two" with scenarios {
-  with_logs(() => {
-    write_night("beans,north\nfigs,north\n", [])
-    write_file("logs/schedule.csv", "time,zone,minutes\n06:00,beans,30\n")
+  with_layout(one_pipe, () => {
+    write_schedule("06:00,beans,30\n")
     beans = List.filled_by(10, k => (280 + k * 20, [45, 20, 45, 20, 45, 50, 75, 50, 75, 50][k]))
     write_valves(valve_rows("beans", [(0, 20)] + beans) + valve_rows("figs", swings(300, 40, 5)))
     expect run_command("logs").stdout == """
@@ -1158,8 +1134,8 @@ test "a change of level in the morning doesn't cut a swing in two" with scenario
 }
 
 test "a smooth swing that rides up the morning change stays whole" with scenarios {
-  with_logs(() => {
-    write_night("beans,north\nfigs,north\n", [])
+  with_layout(one_pipe, () => {
+    write_schedule("06:00,,30\n")
     write_valves(
       valve_rows("beans", sine_samples(240, 6, 15, t => 30 + (t - 360).clamp(0, 30) * 2 / 3))
         + valve_rows("figs", sine_samples(270, 7, 15, t => 30 + (t - 360).clamp(0, 30) * 2 / 3))
@@ -1177,9 +1153,7 @@ test "a smooth swing that rides up the morning change stays whole" with scenario
 }
 
 test "a starter that opens slowly and drops shut isn't a follower" with scenarios {
-  with_logs(() => {
-    write_night("beans,north\nfigs,north\n", [])
-    write_file("logs/schedule.csv", "time,zone,minutes\n")
+  with_layout(one_pipe, () => {
     beans = List.filled_by(721, t => (t, if 240 <= t < 640 { (t - 240) % 100 } else { 0 }))
     figs =
       List.filled_by(721, t => (t, if 265 <= t < 665 and (t - 265) % 100 < 50 { 70 } else { 30 }))
@@ -1204,32 +1178,29 @@ fn part_of(zone: Str) -> Text {
 }
 
 test "a history neither blames nor clears a zone if the onsets are too close" with scenarios {
-  with_logs(() => {
-    layout = "beans,north\nfigs,north\nmelons,north\n"
-    write_night(layout, [("beans", 60, 4), ("figs", each(60, 62), 4), ("melons", 80, 4)])
+  layout = "beans,north\nfigs,north\nmelons,north\n"
+  with_layout(layout, () => {
+    write_swings([("beans", 60, 4), ("figs", each(60, 62), 4), ("melons", 80, 4)])
     expect ["beans", "figs", "melons"].map(zone => part_of(zone))
       == ["may have started", "may have started", "followed"]
 
-    write_night(layout, [("beans", 60, 4), ("figs", 63, 4), ("melons", 80, 4)])
+    write_swings([("beans", 60, 4), ("figs", 63, 4), ("melons", 80, 4)])
     expect ["beans", "figs"].map(zone => part_of(zone)) == ["started it", "followed beans by 3m"]
   })
 }
 
 test "a history doesn't call a zone that began apart a follower" with scenarios {
-  with_logs(() => {
-    write_night(two_pipes, [("beans", 60, 4), ("figs", 80, 4), ("melons", 120, 3)])
+  with_layout(two_pipes, () => {
+    write_swings([("beans", 60, 4), ("figs", 80, 4), ("melons", 120, 3)])
     expect ["beans", "figs", "melons"].map(zone => part_of(zone))
       == ["started it", "began apart", "followed beans by 1h"]
   })
 }
 
 test "a history is just its opening lines if its zone is in no swing" with scenarios {
-  with_logs(() => {
+  with_layout("beans,north\nfigs,north\npeas,north\n", () => {
     // Figs is calm, or only moves first. Peas has no rows.
-    write_night("beans,north\nfigs,north\npeas,north\n", [
-      ("beans", 60, 3),
-      ("figs", 40, each(0, 2)),
-    ])
+    write_swings([("beans", 60, 3), ("figs", 40, each(0, 2))])
     zone = each("figs", "peas")
     expect run_command("logs --history {zone}") == CommandResult {
       stdout: """
@@ -1242,8 +1213,7 @@ test "a history is just its opening lines if its zone is in no swing" with scena
 }
 
 test "a history warns of other zones in just the swings that it counts" with scenarios {
-  with_logs(() => {
-    write_outages()
+  with_outages("", () => {
     expect run_command("logs --history beans --to '2027-01-05 06:00'").stdout == """
       Found 1 swing of 3 or more cycles in beans, out of 3 in the logs.
       Not checked: peas is missing valve rows in 1 swing.
@@ -1259,8 +1229,7 @@ test "a history warns of other zones in just the swings that it counts" with sce
 }
 
 test "a history warns of its own zone's gaps in all of the kept swings" with scenarios {
-  with_logs(() => {
-    write_outages()
+  with_outages("", () => {
     expect run_command("logs --history figs").stdout == """
       Found 0 swings of 3 or more cycles in figs, out of 3 in the logs.
       Not checked: figs is missing valve rows in 1 swing.
@@ -1311,8 +1280,8 @@ test "a bad row exits with 1, and a missing file with 2" with scenarios {
 }
 
 test "a supply that's spelled in two cases is refused" with scenarios {
-  with_logs(() => {
-    write_night("beans,North\nfigs,north\n", [("beans", 60, 4), ("figs", 80, 4)])
+  with_layout("beans,North\nfigs,north\n", () => {
+    write_swings([("beans", 60, 4), ("figs", 80, 4)])
     problem = `supply: "north" differs only in upper and lower case from "North" in an earlier row`
     expect run_command("logs")
       == CommandResult { exit_code: 1, stderr: "valveswing: layout.csv, line 3: {problem}\n" }

@@ -1,12 +1,7 @@
 // These tests page through the printed report, as a grower would, and expect the same history.
 import unicode
-import ./criteria { Criteria }
 import ./history_page
-import ./printed {
-  Bed, Beds, Limit, Outage, Outages, Printed, dates_of, greenhouse_of, read_swing, swing_texts,
-  warnings,
-}
-import ./report
+import ./printed { Beds, Limit, Margin, Outages, Printed, Season, dates_of, warnings }
 
 fn part(zone: Str, swing: Printed) -> Text {
   (first, own) = (swing.lines[0], swing.own(zone)[0])
@@ -36,12 +31,8 @@ fn model(zone: Str, counted: [Printed]) -> Text {
   "\n" + unicode.format_table(rows, []).lines().map(line => "  {line}\n").join("")
 }
 
-fn expect_agreement(beds: [Bed], outages: [Outage], from: Limit?, to: Limit?, too_close: Duration) {
-  greenhouse = greenhouse_of(beds, outages)
-  criteria = Criteria { too_close }
-  found = swings.find(greenhouse, criteria)
-  printed =
-    swing_texts(report.write(found, greenhouse, criteria, false)).map(text => read_swing(text))
+fn expect_agreement(season: Season, from: Limit?, to: Limit?) {
+  Season { greenhouse, criteria, found, printed } = season
   for zone in greenhouse.zones.keys() {
     kept = printed.filter(swing => swing.is_kept(from, to))
     counted = kept.filter(swing => not swing.own(zone).is_empty())
@@ -54,10 +45,8 @@ fn expect_agreement(beds: [Bed], outages: [Outage], from: Limit?, to: Limit?, to
   }
 }
 
-type Margin = Int where 0 <= it <= 4
-
 test "every zone's history agrees with the report" (beds: Beds, outages: Outages, margin: Margin) {
-  expect_agreement(beds, outages, none, none, margin * 1m)
+  expect_agreement(Season(beds, outages, margin), none, none)
 }
 
 test "picking dates only leaves lines out of a history" (
@@ -66,5 +55,5 @@ test "picking dates only leaves lines out of a history" (
   from: Limit?,
   to: Limit?,
 ) {
-  expect_agreement(beds, outages, from, to, 2m)
+  expect_agreement(Season(beds, outages), from, to)
 }

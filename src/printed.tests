@@ -1,9 +1,12 @@
 // Generated greenhouses, and a reader of their printed reports, for the models that go by those.
 import time
 import ./clock
+import ./criteria { Criteria }
 import ./dates { Bound, Dates }
 import ./greenhouse { Event, Greenhouse, Temperature, Zone }
 import ./helpers { at, log_of, sampled, with_gap }
+import ./report
+import ./swings { Swing }
 import ./valve { Log, Percent, Reading }
 
 pub type Slot = Int where 0 <= it <= 4
@@ -63,7 +66,7 @@ fn Outage.zone(self, name: Str) -> Zone {
   Zone { name, supplies: @pipes.names(), valve }
 }
 
-pub fn greenhouse_of(beds: [Bed], outages: [Outage]) -> Greenhouse {
+fn greenhouse_of(beds: [Bed], outages: [Outage]) -> Greenhouse {
   var greenhouse = Greenhouse {}
   for k, bed in beds { greenhouse.zones["bed{9 - k}"] = bed.zone("bed{9 - k}") }
   for k, outage in outages { greenhouse.zones["bed{k}"] = outage.zone("bed{k}") }
@@ -103,7 +106,7 @@ fn read_line(text: Str, start: Moment) -> Line {
   }
 }
 
-pub fn read_swing(text: Str) -> Printed {
+fn read_swing(text: Str) -> Printed {
   heading = text.lines()[0].cut(',').0.cut_text(": ").1 else panic("it has a number")
   (from, some(to)) = heading.cut_text(" to ") else panic("it has two times")
   start = clock.parse(from) else panic("it has a date")
@@ -114,6 +117,24 @@ pub fn read_swing(text: Str) -> Printed {
 // Returns each swing's text, from its number on.
 pub fn swing_texts(report: Str) -> List<Text> {
   report.split_text("\nSwing ").list()[1..].map(text => "{text}")
+}
+
+pub type Margin = Int where 0 <= it <= 4  // --too-close, in minutes.
+
+// A generated greenhouse, with the swings that the program finds in it and those that it prints.
+pub data Season {
+  greenhouse: Greenhouse,
+  criteria: Criteria,
+  found: List<Swing>,
+  printed: List<Printed>,
+}
+
+pub fn Season.new(beds: [Bed], outages: [Outage], margin: Margin = 2) -> Season {
+  greenhouse = greenhouse_of(beds, outages)
+  criteria = Criteria { too_close: margin * 1m }
+  found = swings.find(greenhouse, criteria)
+  texts = swing_texts(report.write(found, greenhouse, criteria, false))
+  Season { greenhouse, criteria, found, printed: texts.map(text => read_swing(text)) }
 }
 
 pub fn Printed.own(self, zone: Str) -> List<Line> { @lines.filter(line => line.zone == zone) }

@@ -1,12 +1,8 @@
 // These tests weigh the printed report by hand, as a grower would, and expect the same worklist.
 import unicode
 import ./clock
-import ./criteria { Criteria }
 import ./greenhouse { Greenhouse }
-import ./printed {
-  Bed, Beds, Limit, Outage, Outages, Printed, dates_of, greenhouse_of, read_swing, swing_texts,
-  warnings,
-}
+import ./printed { Beds, Limit, Margin, Outages, Printed, Season, dates_of, swing_texts, warnings }
 import ./report
 import ./worklist_page
 
@@ -127,14 +123,8 @@ fn model(kept: [Printed], swings: [Printed], greenhouse: Greenhouse, too_close: 
   "\n{table.lines().map(line => "  {line}\n").join("")}\nUndecided: {undecided}. In a wake: {in_a_wake}.\n"
 }
 
-type Margin = Int where 0 <= it <= 4
-
-fn expect_agreement(beds: [Bed], outages: [Outage], from: Limit?, to: Limit?, too_close: Duration) {
-  greenhouse = greenhouse_of(beds, outages)
-  criteria = Criteria { too_close }
-  found = swings.find(greenhouse, criteria)
-  printed =
-    swing_texts(report.write(found, greenhouse, criteria, false)).map(text => read_swing(text))
+fn expect_agreement(season: Season, from: Limit?, to: Limit?) {
+  Season { greenhouse, criteria, found, printed } = season
   kept = printed.filter(swing => swing.is_kept(from, to))
   selection = Selection { dates: dates_of(from, to) }
   shown = report.write(found, greenhouse, criteria, false, selection)
@@ -143,11 +133,11 @@ fn expect_agreement(beds: [Bed], outages: [Outage], from: Limit?, to: Limit?, to
   expect worklist_page.write(found, greenhouse, criteria, selection)
     == shown.cut_text("\nSwing ").0
       + warnings(greenhouse, _ => kept)
-      + model(kept, printed, greenhouse, too_close)
+      + model(kept, printed, greenhouse, criteria.too_close)
 }
 
 test "the worklist agrees with the report" (beds: Beds, outages: Outages, margin: Margin) {
-  expect_agreement(beds, outages, none, none, margin * 1m)
+  expect_agreement(Season(beds, outages, margin), none, none)
 }
 
 test "picking dates never changes a swing, its number or whom it marks" (
@@ -156,5 +146,5 @@ test "picking dates never changes a swing, its number or whom it marks" (
   from: Limit?,
   to: Limit?,
 ) {
-  expect_agreement(beds, outages, from, to, 2m)
+  expect_agreement(Season(beds, outages), from, to)
 }

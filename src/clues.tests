@@ -1,4 +1,4 @@
-import ./helpers { at }
+import ./testing/helpers { at }
 
 fn plain(zone: Str) -> Suspect {
   Suspect {

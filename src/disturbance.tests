@@ -1,4 +1,4 @@
-import ./helpers { at, between, daily }
+import ./testing/helpers { at, between, daily }
 
 // Returns the time of the event that's picked for an onset between 100 and 110.
 fn picked(minutes: [Int]) -> Moment? {

@@ -1,4 +1,4 @@
-import ./helpers { at, daily, log_of, span, swings }
+import ./testing/helpers { at, daily, log_of, span, swings }
 
 // Returns each episode's span, count of cycles and period, for a valve that starts at 30.
 fn found(

@@ -1,7 +1,7 @@
 // These tests page through the printed report, as a grower would, and expect the same history.
 import unicode
 import ./history_page
-import ./printed { Beds, Limit, Margin, Outages, Printed, Season, dates_of, warnings }
+import ./testing/printed { Beds, Limit, Margin, Outages, Printed, Season, dates_of, warnings }
 
 fn part(zone: Str, swing: Printed) -> Text {
   (first, own) = (swing.lines[0], swing.own(zone)[0])

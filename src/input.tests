@@ -1,4 +1,4 @@
-import ./helpers { at, daily, log_of }
+import ./testing/helpers { at, daily, log_of }
 
 fn two_zones() -> Greenhouse {
   var greenhouse = Greenhouse {}

@@ -1,6 +1,6 @@
 import ./criteria { Criteria }
 import ./greenhouse { Zone }
-import ./helpers { between, episode_of, log_of, swings }
+import ./testing/helpers { between, episode_of, log_of, swings }
 import ./input
 
 // a and b are on north, c and d are on south, and x is on both.

@@ -84,7 +84,7 @@ fn report_error(exit_code: u8, message: Str) -> u8 {
   io.report(exit_code, "valveswing: {system.unquoted_line(message)}")
 }
 
-fn main() -> u8 {
+pub fn main() -> u8 {
   options = cli.read<Options>("valveswing") catch e { return cli.report(e) }
   criteria = options.criteria()
   greenhouse = read_greenhouse(options.folder.path()) catch failure {

@@ -2,62 +2,111 @@
 import math { tau }
 import server/scenarios { CommandResult, read_file_bytes, run_command, start_command, write_file }
 import ./clock
-import ./helpers { at, sampled, swings, with_gap }
-
-// Returns a zone's rows for valves.csv.
-fn csv_rows(zone: Str, rows: [(Int, Int)]) -> Text {
-  rows.map(((minute, to)) => "{clock.show(at(minute))},{zone},{to}\n").join("")
+import ./testing/helpers { at, sampled, swings, with_gap }
+import ./testing/logs {
+  csv_rows, drifting, one_pipe, part_of, two_pipes, valve_rows, warming, with_layout, with_logs,
+  with_outages, write_events, write_schedule, write_swings, write_temperatures, write_valves,
 }
 
-// The same, for a valve that's at 30 from midnight.
-fn valve_rows(zone: Str, rows: [(Int, Int)]) -> Text { csv_rows(zone, [(0, 30)] + rows) }
+const figs_alone = """
+  Found 1 swing of 3 or more cycles.
 
-fn write_valves(rows: Str) { write_file("logs/valves.csv", "time,zone,position\n{rows}") }
+  Swing 1: 2027-01-05 01:20 to 03:40
+    Likely starter: figs. No other zone followed.
+    Disturbance in figs: none in the 30m before.
+    Sticking in figs: too few temperatures to tell.
 
-// Gives one zone a temperature from one minute to another, which goes round and round `degrees`.
-fn write_temperatures(zone: Str, from: Int, to: Int, interval: Int, degrees: [F64]) {
-  rows = List.filled_by((to - from) / interval + 1, k => {
-    "{clock.show(at(from + k * interval))},{zone},{degrees[k % degrees.size]}\n"
+    zone  role   onset  until  cycles  period  valve   temperature
+    figs  alone  01:20  03:40  4       40m     30-70%  unknown
+
+  """
+
+// Writes four hours of samples from beans, 5 minutes apart. From 01:05, it goes four times through
+// these positions and temperatures.
+fn write_samples(cycle: [(Int, F64)]) {
+  samples = List.filled_by(49, k => {
+    if 13 <= k < 13 + 4 * cycle.size { cycle[(k - 13) % cycle.size] } else { (50, 18.0) }
   })
 
-  write_file("logs/temperatures.csv", "time,zone,celsius\n{rows.join("")}")
+  write_valves(csv_rows("beans", List.filled_by(samples.size, k => (k * 5, samples[k].0))))
+  write_temperatures("beans", 0, 240, 5, samples.map(sample => sample.1))
 }
 
-// At 5 minutes apart, each of these takes a period of 40 minutes.
-const warming = [17.0, 17.3, 18.0, 18.7, 19.0, 18.7, 18.0, 17.3]
-const drifting = [18.0, 18.5, 19.0, 19.5, 20.0, 19.5, 19.0, 18.5]
+type Minute = Int where 0 <= it <= 300
+type Loss = none_before(Minute) | none_after(Minute) | none_between(Minute, Minute)
 
-fn write_schedule(rows: Str) { write_file("logs/schedule.csv", "time,zone,minutes\n{rows}") }
-
-// Runs a test's commands on a machine whose folder `logs` has these rows, and no readings.
-fn with_rows(layout: Str, schedule: Str, events: Str, scene: fn()) {
-  texts: List<(Str, Text)> = [
-    ("logs/layout.csv", "zone,supply\n{layout}"),
-    ("logs/schedule.csv", "time,zone,minutes\n{schedule}"),
-    ("logs/events.csv", "time,zone,device,action\n{events}"),
-    ("logs/valves.csv", "time,zone,position\n"),
-    ("logs/temperatures.csv", "time,zone,celsius\n"),
-  ]
-
-  files: List<(Str, [u8])> = List.filled_by(texts.size, k => (texts[k].0, texts[k].1.bytes))
-  scenarios.run(main, autostart: false, files: files, scene)
+fn Loss.spares(self, minute: Int) -> Bool {
+  match self {
+    :none_before(first) => minute >= first
+    :none_after(last) => minute <= last
+    :none_between(start, end) => not start < minute < end
+  }
 }
 
-// Runs them on logs that have just a layout.
-fn with_layout(layout: Str, scene: fn()) { with_rows(layout, "", "", scene) }
+// Has four swings. The second ends as January 6 begins, and the third begins as that day ends.
+fn with_three_days(scene: fn()) {
+  with_layout(one_pipe, () => {
+    write_valves(
+      valve_rows("beans", swings(60, 40, 3) + swings(2879, 40, 3))
+        + valve_rows("figs", swings(1340, 40, 3) + swings(3600, 40, 3))
+    )
+    scene()
+  })
+}
 
-// Runs them on logs in which figs swings for three cycles after its vent opens, and basil is calm.
-// There's a change at 06:00.
-fn with_logs(scene: fn()) {
-  with_rows(
-    "basil,north\nfigs,north\n",
-    "06:00,,30\n",
-    "2027-01-05 01:32,figs,vent,opened\n",
-    () => {
-      write_valves(valve_rows("figs", swings(100, 20, 3)) + valve_rows("basil", []))
-      scene()
-    },
-  )
+// Returns the numbers of the swings that are shown with these options.
+fn swings_shown(options: Str) -> List<Int> {
+  outcome = run_command("logs {options}")
+  expect outcome.exit_code == 0
+  outcome.stdout.lines().filter_map(line => (try line.strip_prefix("Swing ")).cut(':').0.to_int())
+}
+
+// Has four swings. Figs starts the first, is alone in the third and follows in the fourth.
+fn with_four_swings(scene: fn()) {
+  with_layout("beans,north\nfigs,north\nmelons,north\n", () => {
+    write_valves(
+      valve_rows("beans", swings(80, 40, 4) + swings(2940, 40, 4))
+        + valve_rows("figs", swings(60, 40, 4) + swings(1500, 40, 3) + swings(2990, 40, 4))
+        + valve_rows("melons", swings(720, 40, 3) + swings(2960, 40, 3))
+    )
+    scene()
+  })
+}
+
+// Returns a sample for each minute of a valve that swings smoothly about a level, every 40 minutes.
+fn sine_samples(
+  start: Int,
+  cycles: Int,
+  amplitude: Int,
+  level: fn(Int) -> Int,
+) -> List<(Int, Int)> {
+  List.filled_by(720, minute => {
+    sine = (F64((minute - start).clamp(0, cycles * 40)) / 40.0 * tau).sin()
+    (minute, level(minute) + ((sine * F64(amplitude)).round().to_int() else panic("it's small")))
+  })
+}
+
+type File = layout | schedule | events | valves | temperatures
+
+table sample(file: File) -> (Str, Str) {
+  :layout       => ("zone,supply", "figs,north")
+  :schedule     => ("time,zone,minutes", "06:00,figs,30")
+  :events       => ("time,zone,device,action", "2027-01-05 01:00,figs,vent,opened")
+  :valves       => ("time,zone,position", "2027-01-05 01:00,figs,30")
+  :temperatures => ("time,zone,celsius", "2027-01-05 01:00,figs,18")
+}
+
+type Filler = row | blank | row_of_two_lines
+type Fault = blank_cell | missing_cell | extra_cell | stray_quote | not_utf8
+
+fn filler_text(fillers: [Filler], row: Str) -> Text {
+  fillers
+    .map(filler => match filler {
+      :row => "{row},\n"
+      :blank => "\n"
+      :row_of_two_lines => "{row},\"a\nnote\"\n"
+    })
+    .join("")
 }
 
 test "a zone that swings by itself is its own starter" with scenarios {
@@ -181,16 +230,6 @@ test "several swings are reported in order, each with all of its suspects" with 
   })
 }
 
-// Has each of these zones swing every 40 minutes, from a minute and for a count.
-fn write_swings(zones: [(Str, Int, Int)]) {
-  write_valves(
-    zones.map(((zone, start, count)) => valve_rows(zone, swings(start, 40, count))).join("")
-  )
-}
-
-const one_pipe = "beans,north\nfigs,north\n"
-const two_pipes = "beans,north\nfigs,south\nmelons,north\nmelons,south\n"
-
 test "a zone isn't cleared by one that couldn't have reached it" with scenarios {
   with_layout("{two_pipes}peppers,south\n", () => {
     write_swings([("beans", 60, 4), ("figs", 80, 4), ("peppers", 90, 4), ("melons", 120, 3)])
@@ -274,19 +313,6 @@ test "each step of a route is judged by itself" with scenarios {
   })
 }
 
-const figs_alone = """
-  Found 1 swing of 3 or more cycles.
-
-  Swing 1: 2027-01-05 01:20 to 03:40
-    Likely starter: figs. No other zone followed.
-    Disturbance in figs: none in the 30m before.
-    Sticking in figs: too few temperatures to tell.
-
-    zone  role   onset  until  cycles  period  valve   temperature
-    figs  alone  01:20  03:40  4       40m     30-70%  unknown
-
-  """
-
 test "a zone that moved first is mentioned, though it had too few cycles" with scenarios {
   with_layout(one_pipe, () => {
     write_swings([("beans", 60, 2), ("figs", 80, 4)])
@@ -367,11 +393,6 @@ test "a disturbance has to have reached the starter" with scenarios {
     expect run_command("logs").stdout.contains("figs: lamp off at 01:30 and a scheduled change.\n")
     expect run_command("logs --lookback 9m").stdout.contains("figs: none in the 9m before.\n")
   })
-}
-
-fn write_events(rows: [(Int, Str)]) {
-  lines = rows.map(((minute, zone)) => "{clock.show(at(minute))},{zone},vent,opened\n")
-  write_file("logs/events.csv", "time,zone,device,action\n{lines.join("")}")
 }
 
 test "each suspect's disturbance goes by its own onset" with scenarios {
@@ -477,17 +498,6 @@ test "signs of sticking are counted by cycle" with scenarios {
     write_valves(valve_rows("figs", [100, 120, 140].flat_map(t => [(t, 100), (t + 10, 0)])))
     expect run_command("logs").stdout.contains("\n  No sign of a sticking valve.\n")
   })
-}
-
-// Writes four hours of samples from beans, 5 minutes apart. From 01:05, it goes four times through
-// these positions and temperatures.
-fn write_samples(cycle: [(Int, F64)]) {
-  samples = List.filled_by(49, k => {
-    if 13 <= k < 13 + 4 * cycle.size { cycle[(k - 13) % cycle.size] } else { (50, 18.0) }
-  })
-
-  write_valves(csv_rows("beans", List.filled_by(samples.size, k => (k * 5, samples[k].0))))
-  write_temperatures("beans", 0, 240, 5, samples.map(sample => sample.1))
 }
 
 test "a smooth valve that's sampled four times a period isn't sticking" with scenarios {
@@ -622,17 +632,6 @@ test "a zone whose logger was down during a swing is pointed out" with scenarios
   })
 }
 
-type Minute = Int where 0 <= it <= 300
-type Loss = none_before(Minute) | none_after(Minute) | none_between(Minute, Minute)
-
-fn Loss.spares(self, minute: Int) -> Bool {
-  match self {
-    :none_before(first) => minute >= first
-    :none_after(last) => minute <= last
-    :none_between(start, end) => not start < minute < end
-  }
-}
-
 test "a neighbor is pointed out just when its log misses over a period of the swing" (
   loss: Loss,
   shares_a_pipe: Bool,
@@ -647,17 +646,6 @@ test "a neighbor is pointed out just when its log misses over a period of the sw
     is_missed = any start in 100..130 { not minutes.any(minute => start < minute <= start + 20) }
     expect run_command("logs").stdout.contains("Not checked: basil")
       == (shares_a_pipe and is_missed)
-  })
-}
-
-// Has four swings. The second ends as January 6 begins, and the third begins as that day ends.
-fn with_three_days(scene: fn()) {
-  with_layout(one_pipe, () => {
-    write_valves(
-      valve_rows("beans", swings(60, 40, 3) + swings(2879, 40, 3))
-        + valve_rows("figs", swings(1340, 40, 3) + swings(3600, 40, 3))
-    )
-    scene()
   })
 }
 
@@ -686,13 +674,6 @@ test "dates keep the swings that overlap them, whole and under their usual numbe
         """,
     }
   })
-}
-
-// Returns the numbers of the swings that are shown with these options.
-fn swings_shown(options: Str) -> List<Int> {
-  outcome = run_command("logs {options}")
-  expect outcome.exit_code == 0
-  outcome.stdout.lines().filter_map(line => (try line.strip_prefix("Swing ")).cut(':').0.to_int())
 }
 
 test "a stretch includes its ends, and may be open at one" with scenarios {
@@ -936,21 +917,6 @@ test "the worklist is just its opening lines if no swing is kept" with scenarios
   })
 }
 
-// Beans swings three times. The log of peas misses the first two, and that of figs the second.
-// Melons is on another pipe.
-fn with_outages(more_layout: Str, scene: fn()) {
-  with_layout("peas,north\nbeans,north\nfigs,north\nmelons,south\n{more_layout}", () => {
-    calm = sampled([], -60, 960, 10)
-    write_valves(
-      valve_rows("beans", [60, 420, 780].flat_map(start => swings(start, 40, 3)))
-        + csv_rows("figs", with_gap(calm, 420, 540))
-        + csv_rows("melons", with_gap(calm, 30, 600))
-        + csv_rows("peas", with_gap(calm, 30, 600))
-    )
-    scene()
-  })
-}
-
 test "the worklist warns of each log that misses part of a swing" with scenarios {
   with_outages("", () => {
     expect run_command("logs --worklist") == CommandResult {
@@ -989,18 +955,6 @@ test "the worklist has no cycles to list" with scenarios {
       exit_code: 2,
       stderr: "valveswing: --worklist can't be used with --list-cycles (see --help)\n",
     }
-  })
-}
-
-// Has four swings. Figs starts the first, is alone in the third and follows in the fourth.
-fn with_four_swings(scene: fn()) {
-  with_layout("beans,north\nfigs,north\nmelons,north\n", () => {
-    write_valves(
-      valve_rows("beans", swings(80, 40, 4) + swings(2940, 40, 4))
-        + valve_rows("figs", swings(60, 40, 4) + swings(1500, 40, 3) + swings(2990, 40, 4))
-        + valve_rows("melons", swings(720, 40, 3) + swings(2960, 40, 3))
-    )
-    scene()
   })
 }
 
@@ -1075,19 +1029,6 @@ test "a follower whose cycles are large and small by turns keeps its period" wit
         figs   followed  01:20  04:20  3       40m     30-52%  unknown
 
       """
-  })
-}
-
-// Returns a sample for each minute of a valve that swings smoothly about a level, every 40 minutes.
-fn sine_samples(
-  start: Int,
-  cycles: Int,
-  amplitude: Int,
-  level: fn(Int) -> Int,
-) -> List<(Int, Int)> {
-  List.filled_by(720, minute => {
-    sine = (F64((minute - start).clamp(0, cycles * 40)) / 40.0 * tau).sin()
-    (minute, level(minute) + ((sine * F64(amplitude)).round().to_int() else panic("it's small")))
   })
 }
 
@@ -1168,13 +1109,6 @@ test "a starter that opens slowly and drops shut isn't a follower" with scenario
 
     expect run_command("logs").stdout.contains("beans  started   03:59 to 04:20")
   })
-}
-
-// Returns the `part` column of a zone's history, which has one swing.
-fn part_of(zone: Str) -> Text {
-  [_, "", header, row] =
-    run_command("logs --history {zone}").stdout.lines() else panic("there's one swing")
-  row[header.size - "part".size..]
 }
 
 test "a history neither blames nor clears a zone if the onsets are too close" with scenarios {
@@ -1286,29 +1220,6 @@ test "a supply that's spelled in two cases is refused" with scenarios {
     expect run_command("logs")
       == CommandResult { exit_code: 1, stderr: "valveswing: layout.csv, line 3: {problem}\n" }
   })
-}
-
-type File = layout | schedule | events | valves | temperatures
-
-table sample(file: File) -> (Str, Str) {
-  :layout       => ("zone,supply", "figs,north")
-  :schedule     => ("time,zone,minutes", "06:00,figs,30")
-  :events       => ("time,zone,device,action", "2027-01-05 01:00,figs,vent,opened")
-  :valves       => ("time,zone,position", "2027-01-05 01:00,figs,30")
-  :temperatures => ("time,zone,celsius", "2027-01-05 01:00,figs,18")
-}
-
-type Filler = row | blank | row_of_two_lines
-type Fault = blank_cell | missing_cell | extra_cell | stray_quote | not_utf8
-
-fn filler_text(fillers: [Filler], row: Str) -> Text {
-  fillers
-    .map(filler => match filler {
-      :row => "{row},\n"
-      :blank => "\n"
-      :row_of_two_lines => "{row},\"a\nnote\"\n"
-    })
-    .join("")
 }
 
 test "a bad row is refused with its file and line, wherever it is" (

@@ -1,5 +1,7 @@
 import ./episodes
-import ./helpers { Logging, at, between, daily, log_of, readings_of, sampled, swings, with_gap }
+import ./testing/helpers {
+  Logging, at, between, daily, log_of, readings_of, sampled, swings, with_gap,
+}
 import ./schedule { Schedule }
 
 fn onset_of(rows: [(Int, Int)], schedule: Schedule = Schedule {}) -> Onset {

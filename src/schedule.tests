@@ -1,4 +1,4 @@
-import ./helpers { at, daily, span }
+import ./testing/helpers { at, daily, span }
 
 test "a daily change covers both of its ends, on every day" {
   midnight = each(-30_000, -1, 0, 1, 900_000) * 1440

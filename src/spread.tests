@@ -1,6 +1,6 @@
 import ./criteria { Criteria }
 import ./greenhouse { Zone }
-import ./helpers { log_of }
+import ./testing/helpers { log_of }
 import ./swings { Swing }
 
 type Pipe = Int where 0 <= it <= 5

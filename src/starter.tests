@@ -1,4 +1,4 @@
-import ./helpers { between, episode_of }
+import ./testing/helpers { between, episode_of }
 
 fn began(zone: Str, earliest: Int, latest: Int, may_predate_log: Bool = false) -> Episode {
   onset = Onset { ..between(earliest, latest), may_predate_log }

@@ -1,7 +1,7 @@
 import math { tau }
 import ./criteria { Criteria }
 import ./episodes
-import ./helpers { Logging, at, daily, log_of }
+import ./testing/helpers { Logging, at, daily, log_of }
 import ./valve { Log, Reading }
 
 // Rises from 0 to 10 and falls back every 20 minutes.

@@ -3,7 +3,7 @@ import math { tau }
 import random
 import ./clock
 import ./greenhouse { Event, Zone }
-import ./helpers { Logging, at, daily, log_of, readings_of, sampled }
+import ./testing/helpers { Logging, at, daily, log_of, readings_of, sampled }
 import ./report
 import ./schedule { Change, Schedule }
 import ./valve { Log, Percent, Reading }

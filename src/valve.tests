@@ -1,5 +1,5 @@
 import math { tau }
-import ./helpers { at, log_of, span, swings }
+import ./testing/helpers { at, log_of, span, swings }
 
 fn spans(rows: [(Int, Int)]) -> List<Span> { log_of(rows).cycles(20).map(cycle => cycle.span) }
 

@@ -2,7 +2,9 @@
 import unicode
 import ./clock
 import ./greenhouse { Greenhouse }
-import ./printed { Beds, Limit, Margin, Outages, Printed, Season, dates_of, swing_texts, warnings }
+import ./testing/printed {
+  Beds, Limit, Margin, Outages, Printed, Season, dates_of, swing_texts, warnings,
+}
 import ./report
 import ./worklist_page
 

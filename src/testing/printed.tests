@@ -1,13 +1,13 @@
 // Generated greenhouses, and a reader of their printed reports, for the models that go by those.
 import time
-import ./clock
-import ./criteria { Criteria }
-import ./dates { Bound, Dates }
-import ./greenhouse { Event, Greenhouse, Temperature, Zone }
+import ../clock
+import ../criteria { Criteria }
+import ../dates { Bound, Dates }
+import ../greenhouse { Event, Greenhouse, Temperature, Zone }
 import ./helpers { at, log_of, sampled, with_gap }
-import ./report
-import ./swings { Swing }
-import ./valve { Log, Percent, Reading }
+import ../report
+import ../swings { Swing }
+import ../valve { Log, Percent, Reading }
 
 pub type Slot = Int where 0 <= it <= 4
 pub type Pace = quick | slow

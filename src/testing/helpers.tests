@@ -1,12 +1,12 @@
 // Short ways to write the tests' inputs. Times are in minutes after 2027-01-05 00:00.
 import time
-import ./clock { Span }
-import ./criteria { Criteria }
-import ./episodes { Episode }
-import ./greenhouse { Zone }
-import ./onset { Onset }
-import ./schedule { Change, Minutes, Schedule }
-import ./valve { Log, Percent, Reading }
+import ../clock { Span }
+import ../criteria { Criteria }
+import ../episodes { Episode }
+import ../greenhouse { Zone }
+import ../onset { Onset }
+import ../schedule { Change, Minutes, Schedule }
+import ../valve { Log, Percent, Reading }
 
 pub fn at(minutes: Int) -> Moment {
   (clock.parse("2027-01-05 00:00") else panic("that's a time")) + minutes * 1m

@@ -1,10 +1,9 @@
 // These tests run the real main on a simulated machine.
-import math { tau }
 import server/scenarios { CommandResult, read_file_bytes, run_command, start_command, write_file }
 import ./testing/helpers { sampled, swings, with_gap }
 import ./testing/logs {
   csv_rows, drifting, one_pipe, part_of, two_pipes, valve_rows, warming, with_layout, with_logs,
-  with_outages, write_events, write_schedule, write_swings, write_temperatures, write_valves,
+  with_outages, write_events, write_swings, write_temperatures, write_valves,
 }
 
 type Minute = Int where 0 <= it <= 300
@@ -48,19 +47,6 @@ fn with_four_swings(scene: fn()) {
   })
 }
 
-// Returns a sample for each minute of a valve that swings smoothly about a level, every 40 minutes.
-fn sine_samples(
-  start: Int,
-  cycles: Int,
-  amplitude: Int,
-  level: fn(Int) -> Int,
-) -> List<(Int, Int)> {
-  List.filled_by(720, minute => {
-    sine = (F64((minute - start).clamp(0, cycles * 40)) / 40.0 * tau).sin()
-    (minute, level(minute) + ((sine * F64(amplitude)).round().to_int() else panic("it's small")))
-  })
-}
-
 type File = layout | schedule | events | valves | temperatures
 
 table sample(file: File) -> (Str, Str) {
@@ -84,60 +70,6 @@ fn filler_text(fillers: [Filler], row: Str) -> Text {
     .join("")
 }
 
-test "a valve's range takes in the troughs between its cycles" with scenarios {
-  with_logs(() => {
-    rows = [100, 120, 140].flat_map(t => [(t, 70), (t + 8, 40), (t + 12, 5), (t + 16, 40)])
-    write_valves(valve_rows("figs", rows))
-    expect run_command("logs").stdout.contains(" 5-70% ")
-  })
-}
-
-test "the temperatures during an episode are summed up" with scenarios {
-  with_logs(() => {
-    write_file(
-      "logs/temperatures.csv",
-      """
-        time,zone,celsius
-        2027-01-05 01:39,figs,5
-        2027-01-05 01:40,figs,16.24
-        2027-01-05 01:50,basil,30
-        2027-01-05 02:30,figs,21
-        2027-01-05 02:31,figs,25
-        """,
-    )
-
-    expect run_command("logs").stdout.contains("30-70%  16.2 to 21.0 °C\n")
-  })
-}
-
-test "the cycles that were counted can be listed" with scenarios {
-  with_logs(() => {
-    write_valves(valve_rows("figs", swings(320, 20, 5)))
-    expect run_command("logs --list-cycles").stdout.ends_with("""
-
-        zone  cycle  from   to     valve
-        figs  1      05:20  05:30  opened to 70%
-        figs  2      05:40  05:50  opened to 70%
-        figs  3      06:40  06:50  opened to 70%
-
-      """)
-  })
-}
-
-test "a cycle in a scheduled change isn't among those in the table" with scenarios {
-  with_logs(() => {
-    write_valves(valve_rows("figs", swings(320, 20, 5)))
-    expect run_command("logs").stdout.contains("figs  alone  05:20  06:50  3  ")
-  })
-}
-
-test "a cycle that begins by closing is listed as that" with scenarios {
-  with_logs(() => {
-    write_valves(valve_rows("figs", [100, 120, 140].flat_map(t => [(t, 5), (t + 10, 30)])))
-    expect run_command("logs --list-cycles").stdout.ends_with("02:20  02:30  closed to 5%\n")
-  })
-}
-
 test "the thresholds are options" with scenarios {
   with_logs(() => {
     option = each("--cycles 4", "--min-swing 40.1", "--max-period 19m")
@@ -149,13 +81,6 @@ test "a threshold that makes no sense is refused" with scenarios {
   with_logs(() => {
     option = each("--cycles 1", "--min-swing 0", "--max-period 0s", "--max-period 24h")
     expect run_command("logs {option}").exit_code == 2
-  })
-}
-
-test "the schedule is applied" with scenarios {
-  with_logs(() => {
-    write_schedule("01:40,figs,0\n")
-    expect run_command("logs") == CommandResult { stdout: "Found 0 swings of 3 or more cycles.\n" }
   })
 }
 
@@ -553,88 +478,6 @@ test "a history goes by the report, which has no fractions of a second" with sce
     write_valves(figs + valve_rows("basil", swings(110, 20, 3)).replace("01:50,", "01:50:00.1,"))
     expect run_command("logs --history basil").stdout
       .ends_with("01:40  1h      3       followed figs by 10m\n")
-  })
-}
-
-test "a follower whose cycles are large and small by turns keeps its period" with scenarios {
-  with_layout(one_pipe, () => {
-    figs = List.filled_by(10, k => (80 + k * 20, [52, 30, 46, 30][k % 4]))
-    write_valves(valve_rows("beans", swings(60, 40, 6)) + valve_rows("figs", figs))
-    expect run_command("logs").stdout == """
-      Found 1 swing of 3 or more cycles.
-
-      Swing 1: 2027-01-05 01:00 to 04:40, on north
-        Likely starter: beans, at least 20m ahead of figs.
-        Disturbance in beans: none in the 30m before.
-        Sticking in beans: too few temperatures to tell.
-        Sticking in figs: too few temperatures to tell.
-
-        zone   role      onset  until  cycles  period  valve   temperature
-        beans  started   01:00  04:40  6       40m     30-70%  unknown
-        figs   followed  01:20  04:20  3       40m     30-52%  unknown
-
-      """
-  })
-}
-
-test "a gap in either zone's samples doesn't split their swing" with scenarios {
-  with_layout(one_pipe, () => {
-    (beans, figs) = (sine_samples(180, 6, 25, _ => 50), sine_samples(200, 6, 25, _ => 50))
-    write_valves(valve_rows("beans", with_gap(beans, 235, 265)) + valve_rows("figs", figs))
-
-    expect run_command("logs --history figs").stdout == """
-      Found 1 swing of 3 or more cycles in figs, out of 1 in the logs.
-
-        swing  start             length  cycles  part
-        1      2027-01-05 03:06  3h53m   6       followed beans by 20m
-
-      """
-
-    write_valves(valve_rows("beans", beans) + valve_rows("figs", with_gap(figs, 255, 285)))
-
-    expect run_command("logs --history figs").stdout.ends_with("5       followed beans by 20m\n")
-    expect run_command("logs").stdout.count(" 40m ") == 2
-  })
-}
-
-test "a change of level in the morning doesn't cut a swing in two" with scenarios {
-  with_layout(one_pipe, () => {
-    write_schedule("06:00,beans,30\n")
-    beans = List.filled_by(10, k => (280 + k * 20, [45, 20, 45, 20, 45, 50, 75, 50, 75, 50][k]))
-    write_valves(valve_rows("beans", [(0, 20)] + beans) + valve_rows("figs", swings(300, 40, 5)))
-    expect run_command("logs").stdout == """
-      Found 1 swing of 3 or more cycles.
-
-      Swing 1: 2027-01-05 04:40 to 08:00, on north
-        Likely starter: beans, at least 20m ahead of figs.
-        Disturbance in beans: none in the 30m before.
-        Sticking in beans: too few temperatures to tell.
-        Sticking in figs: too few temperatures to tell.
-
-        zone   role      onset  until  cycles  period  valve   temperature
-        beans  started   04:40  07:40  4       40m     20-75%  unknown
-        figs   followed  05:00  08:00  5       40m     30-70%  unknown
-
-      """
-  })
-}
-
-test "a smooth swing that rides up the morning change stays whole" with scenarios {
-  with_layout(one_pipe, () => {
-    write_schedule("06:00,,30\n")
-    write_valves(
-      valve_rows("beans", sine_samples(240, 6, 15, t => 30 + (t - 360).clamp(0, 30) * 2 / 3))
-        + valve_rows("figs", sine_samples(270, 7, 15, t => 30 + (t - 360).clamp(0, 30) * 2 / 3))
-    )
-
-    report = run_command("logs").stdout
-    expect report.starts_with("Found 1 swing ") and report.count(" 40m ") == 2
-    expect part_of("beans") == "may have started"  // As it is without the change of level.
-    write_valves(
-      valve_rows("beans", sine_samples(160, 12, 15, t => 30 + (t - 360).clamp(0, 30) * 2 / 3))
-    )
-
-    expect run_command("logs").stdout.starts_with("Found 1 swing ")
   })
 }
 

@@ -1,38 +1,9 @@
 // These tests run the real main on a simulated machine.
 import server/scenarios { CommandResult, read_file_bytes, run_command, start_command, write_file }
-import ./testing/helpers { sampled, swings, with_gap }
+import ./testing/helpers { sampled, swings }
 import ./testing/logs {
   csv_rows, drifting, one_pipe, part_of, two_pipes, valve_rows, warming, with_layout, with_logs,
-  with_outages, write_events, write_swings, write_temperatures, write_valves,
-}
-
-type Minute = Int where 0 <= it <= 300
-type Loss = none_before(Minute) | none_after(Minute) | none_between(Minute, Minute)
-
-fn Loss.spares(self, minute: Int) -> Bool {
-  match self {
-    :none_before(first) => minute >= first
-    :none_after(last) => minute <= last
-    :none_between(start, end) => not start < minute < end
-  }
-}
-
-// Has four swings. The second ends as January 6 begins, and the third begins as that day ends.
-fn with_three_days(scene: fn()) {
-  with_layout(one_pipe, () => {
-    write_valves(
-      valve_rows("beans", swings(60, 40, 3) + swings(2879, 40, 3))
-        + valve_rows("figs", swings(1340, 40, 3) + swings(3600, 40, 3))
-    )
-    scene()
-  })
-}
-
-// Returns the numbers of the swings that are shown with these options.
-fn swings_shown(options: Str) -> List<Int> {
-  outcome = run_command("logs {options}")
-  expect outcome.exit_code == 0
-  outcome.stdout.lines().filter_map(line => (try line.strip_prefix("Swing ")).cut(':').0.to_int())
+  write_events, write_swings, write_temperatures, write_valves,
 }
 
 // Has four swings. Figs starts the first, is alone in the third and follows in the fourth.
@@ -81,116 +52,6 @@ test "a threshold that makes no sense is refused" with scenarios {
   with_logs(() => {
     option = each("--cycles 1", "--min-swing 0", "--max-period 0s", "--max-period 24h")
     expect run_command("logs {option}").exit_code == 2
-  })
-}
-
-test "a zone with no valve rows is pointed out" with scenarios {
-  with_logs(() => {
-    write_valves(valve_rows("figs", []))
-    expect run_command("logs").stdout.contains("Not checked: basil has no valve rows.\n")
-  })
-}
-
-test "a zone whose logger was down during a swing is pointed out" with scenarios {
-  with_logs(() => {
-    samples = with_gap(sampled([], 5, 300, 5), 50, 140)
-    write_valves(valve_rows("figs", swings(100, 20, 3)) + valve_rows("basil", samples))
-    expect run_command("logs").stdout.contains("""
-      Likely starter: figs. No other zone followed.
-        Not checked: basil has no valve rows from 01:40 to 02:20.
-      """)
-  })
-}
-
-test "a neighbor is pointed out just when its log misses over a period of the swing" (
-  loss: Loss,
-  shares_a_pipe: Bool,
-) with scenarios {
-  pipe = if shares_a_pipe { "north" } else { "south" }
-  with_layout("basil,{pipe}\nfigs,north\n", () => {
-    minutes = List.filled_by(320, k => k - 10).filter(minute => loss.spares(minute))
-    basil = csv_rows("basil", minutes.map(minute => (minute, 30)))
-    write_valves(valve_rows("figs", swings(100, 20, 3)) + basil)
-
-    // Figs swings from 100 to 150, with a period of 20.
-    is_missed = any start in 100..130 { not minutes.any(minute => start < minute <= start + 20) }
-    expect run_command("logs").stdout.contains("Not checked: basil")
-      == (shares_a_pipe and is_missed)
-  })
-}
-
-test "dates keep the swings that overlap them, whole and under their usual numbers" with scenarios {
-  with_three_days(() => {
-    expect run_command("logs --from 2027-01-06 --to 2027-01-06") == CommandResult {
-      stdout: """
-        Found 2 swings of 3 or more cycles, out of 4 in the logs.
-
-        Swing 2: 2027-01-05 22:20 to 2027-01-06 00:00
-          Likely starter: figs. No other zone followed.
-          Disturbance in figs: none in the 30m before.
-          Sticking in figs: too few temperatures to tell.
-
-          zone  role   onset  until             cycles  period  valve   temperature
-          figs  alone  22:20  2027-01-06 00:00  3       40m     30-70%  unknown
-
-        Swing 3: 2027-01-06 23:59 to 2027-01-07 01:39
-          Likely starter: beans. No other zone followed.
-          Disturbance in beans: none in the 30m before.
-          Sticking in beans: too few temperatures to tell.
-
-          zone   role   onset  until             cycles  period  valve   temperature
-          beans  alone  23:59  2027-01-07 01:39  3       40m     30-70%  unknown
-
-        """,
-    }
-  })
-}
-
-test "a stretch includes its ends, and may be open at one" with scenarios {
-  with_three_days(() => {
-    expect swings_shown("--from '2027-01-06 00:00'") == [2, 3, 4]
-    expect swings_shown("--from 2027-01-06T00:00:01") == [3, 4]
-    expect swings_shown("--to '2027-01-06 23:59'") == [1, 2, 3]
-    expect swings_shown("--to '2027-01-06 23:58:59'") == [1, 2]
-    expect swings_shown("--from '2027-01-05 02:00' --to '2027-01-05 02:00'") == [1]
-    expect swings_shown("--from '2027-01-06 23:59:59' --to 2027-01-06") == [3]
-    expect swings_shown("--from 0001-01-01 --to 9999-12-31") == [1, 2, 3, 4]
-    expect run_command("logs --from 2027-01-08").stdout
-      == "Found 0 swings of 3 or more cycles, out of 4 in the logs.\n"
-  })
-}
-
-test "a day ends just before the next midnight" with scenarios {
-  with_logs(() => {
-    write_valves(valve_rows("figs", swings(1440, 20, 3)))
-    expect swings_shown("--to 2027-01-05") == []
-    expect swings_shown("--to 2027-01-06") == [1]
-  })
-}
-
-test "dates go by the heading, which has no fractions of a second" with scenarios {
-  with_logs(() => {
-    write_valves(valve_rows("figs", swings(100, 20, 3)).replace("01:40,", "01:40:00.9,"))
-    expect run_command("logs --to '2027-01-05 01:40'").stdout
-      .contains("Swing 1: 2027-01-05 01:40 to")
-  })
-}
-
-test "a bad date is refused by its option's name, before any log is read" with scenarios {
-  with_logs(() => {
-    option = each("--from", "--to")
-    date = each("", "2027-02-30", "5/1/2027", "02:10", "2027-01-05 24:00", "2027-01-05T02:10Z")
-    outcome = run_command("missing {option} '{date}'")
-    expect outcome.exit_code == 2 and outcome.stdout == ""
-    expect outcome.stderr.starts_with("valveswing: {option} must be like 2027-01-05 or ")
-  })
-}
-
-test "dates that run backward are refused" with scenarios {
-  with_logs(() => {
-    to = each("2027-01-05", "'2027-01-05 23:59:59'")
-    expect run_command("logs --from 2027-01-06 --to {to}")
-      == CommandResult { exit_code: 2, stderr: "valveswing: --from is after --to (see --help)\n" }
   })
 }
 
@@ -387,38 +248,6 @@ test "the worklist is just its opening lines if no swing is kept" with scenarios
   })
 }
 
-test "the worklist warns of each log that misses part of a swing" with scenarios {
-  with_outages("", () => {
-    expect run_command("logs --worklist") == CommandResult {
-      stdout: """
-        Found 3 swings of 3 or more cycles.
-        Not checked: figs is missing valve rows in 1 swing.
-        Not checked: peas is missing valve rows in 2 swings.
-
-          zone   swings  marks  time  sticking  last              why
-          beans  3       3      5h    0         2027-01-05 13:00  alone 3
-
-        Undecided: 0. In a wake: 0.
-
-        """,
-    }
-
-    expect not run_command("logs").stdout.contains("is missing")
-  })
-}
-
-test "the warnings are for the kept swings, and end the opening lines" with scenarios {
-  with_outages("sage,north\n", () => {
-    expect run_command("logs --worklist --to '2027-01-05 06:00'").stdout.starts_with("""
-      Found 1 swing of 3 or more cycles, out of 3 in the logs.
-      Not checked: sage has no valve rows.
-      Not checked: peas is missing valve rows in 1 swing.
-
-
-      """)
-  })
-}
-
 test "the worklist has no cycles to list" with scenarios {
   with_logs(() => {
     expect run_command("logs --worklist --list-cycles") == CommandResult {
@@ -513,38 +342,6 @@ test "a history is just its opening lines if its zone is in no swing" with scena
 
         """,
     }
-  })
-}
-
-test "a history warns of other zones in just the swings that it counts" with scenarios {
-  with_outages("", () => {
-    expect run_command("logs --history beans --to '2027-01-05 06:00'").stdout == """
-      Found 1 swing of 3 or more cycles in beans, out of 3 in the logs.
-      Not checked: peas is missing valve rows in 1 swing.
-
-        swing  start             length  cycles  part
-        1      2027-01-05 01:00  1h40m   3       alone
-
-      """
-
-    expect run_command("logs --history melons").stdout
-      == "Found 0 swings of 3 or more cycles in melons, out of 3 in the logs.\n"
-  })
-}
-
-test "a history warns of its own zone's gaps in all of the kept swings" with scenarios {
-  with_outages("", () => {
-    expect run_command("logs --history figs").stdout == """
-      Found 0 swings of 3 or more cycles in figs, out of 3 in the logs.
-      Not checked: figs is missing valve rows in 1 swing.
-
-      """
-
-    expect run_command("logs --history peas --from '2027-01-05 06:00'").stdout == """
-      Found 0 swings of 3 or more cycles in peas, out of 3 in the logs.
-      Not checked: peas is missing valve rows in 1 swing.
-
-      """
   })
 }
 

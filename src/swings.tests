@@ -1,87 +1,275 @@
 // These tests plant a swing whose starter is known, and see what's made of its logs.
 import math { tau }
-import random
 import ./clock
-import ./greenhouse { Event, Zone }
-import ./testing/helpers { Logging, at, daily, log_of, readings_of, sampled }
+import ./episodes
+import ./greenhouse { Event }
 import ./report
 import ./schedule { Change, Schedule }
+import ./testing/helpers { at, daily, log_of, sampled, swings }
+import ./testing/planted {
+  Lag, Minute, PeriodMinutes, Scene, Wave, clears_starter, swings_in, with_outage, zone_of,
+}
 import ./valve { Log, Percent, Reading }
-
-type Amplitude = Int where 15 <= it <= 45
-type Noise = Int where 0 <= it <= 2
-type PeriodMinutes = Int where 20 <= it <= 90
-type Interval = Int where 1 <= it <= 5
-type Start = Int where 180 <= it <= 420  // Before, during or after the scheduled change.
-type Lag = Int where 0 <= it <= 90
-type Drift = Int where -20 <= it <= 20  // How much longer each cycle is than the last, in percent.
-type FineLogging = Logging where it is :samples | :movements(1..=5)
-
-data Wave {
-  amplitude: Amplitude,
-  noise: Noise,
-  is_square: Bool,
-  opens_first: Bool,
-  grows: Bool,
-  logging: FineLogging = :samples,
-}
-
-data Scene {
-  lead: Wave,
-  follow: Wave,
-  start: Start,
-  period: PeriodMinutes,  // That of the starter's first cycle.
-  interval: Interval,
-  drift: Drift = 0,
-}
-
-// Every zone keeps to the rhythm that the swing has at the time.
-fn Scene.period_at(self, minute: Int) -> Int {
-  (@period + (minute - @start) * @drift / 100).clamp(20, 90)
-}
-
-// Returns when each cycle begins for a zone that joins at `start`, and then when the last one ends.
-fn Scene.beats(self, start: Int, count: Int = 10) -> List<Int> {
-  var beats: List<Int> = [start]
-  for k in 0..count { beats.push(beats[k] + @period_at(beats[k])) }
-  beats
-}
-
-fn Scene.zone(self, name: Str, wave: Wave, start: Int, count: Int = 10) -> Zone {
-  interval = if wave.logging is :samples { @interval } else { 1 }
-  var rng = random.new(start + wave.amplitude)
-  beats = @beats(start, count)
-  rows = List.filled_by(beats[count] / interval, k => {
-    minute = k * interval
-    done = beats.find_last_where(beat => beat <= minute) else 0
-    periods = F64(done) + F64(minute - beats[done]) / F64(beats[done + 1] - beats[done])
-    sine = (periods * tau).sin()
-    shape = if not wave.is_square { sine } else if sine >= 0.0 { 1.0 } else { -1.0 }
-    strength = if periods < 0.0 {
-      0.0
-    } else if wave.grows {
-      min(0.5 + periods / 4.0, 1.0)
-    } else {
-      1.0
-    }
-
-    offset = (shape * strength * F64(wave.amplitude)).round().to_int() else panic("it's small")
-    (
-      minute,
-      50 + (if wave.opens_first { offset } else { -offset }) + rng.between(-wave.noise, wave.noise),
-    )
-  })
-
-  valve = Log(wave.logging.keep(readings_of(rows)))
-  Zone { name, supplies: ["north"], valve, schedule: daily([360], 20) }
-}
-
-fn swings_in(zones: [Zone]) -> List<Swing> {
-  find(Greenhouse { zones: Map.of(zones, zone => (zone.name, zone)) }, Criteria {})
-}
 
 fn Scene.swings(self, lag: Int) -> List<Swing> {
   swings_in([@zone("follower", @follow, @start + lag), @zone("starter", @lead, @start)])
+}
+
+data Follower { wave: Wave, lag: Lag }
+type Followers = List<Follower> where 1 <= it.size <= 4
+
+data Row { is_figs: Bool, wait: u8, position: u8 }
+
+// A motor that's trimmed shortly before it starts to swing, and logs each half percent.
+fn motor(start: Int) -> Log {
+  var readings = log_of([(0, 29), (start - 20, 30)]).readings
+  for stroke in 0..6 {
+    for step in 1..=80 {
+      tenths = if stroke % 2 == 0 { 300 + step * 5 } else { 700 - step * 5 }
+      readings.push(Reading {
+        at: at(start + stroke * 20) + step * 1s,
+        position: Percent.units(tenths),
+      })
+    }
+  }
+
+  Log(readings)
+}
+
+type Downtime = Int where 0 <= it <= 400
+data Outage { start: Minute, length: Downtime }
+
+// Returns the starter and a follower. The starter's valve is sampled, but not during the outage.
+fn Scene.zones_with(self, outage: Outage, lag: Int) -> List<Zone> {
+  starter = @zone("starter", Wave { ..@lead, logging: :samples }, @start)
+  [
+    with_outage(starter, outage.start, outage.start + outage.length),
+    @zone("follower", @follow, @start + lag),
+  ]
+}
+
+type Count = Int where 3 <= it <= 6
+data Spell { period: PeriodMinutes, count: Count }
+type Spells = List<Spell> where 1 <= it.size <= 4
+
+// Four days of samples from a valve that swings for four cycles at each of these minutes.
+fn sampled_zone(name: Str, starts: [Int]) -> Zone {
+  moves = starts.flat_map(start => swings(start, 20, 4))
+  zone_of(name, log_of(sampled(moves, 0, 4 * 1440 - 5, 5)))
+}
+
+fn nightly(name: Str, minute: Int) -> Zone {
+  sampled_zone(name, List.filled_by(4, night => night * 1440 + minute))
+}
+
+type AnyMinute = Int where 0 <= it <= 5600
+
+type Tail = small | scheduled
+type Beat = Int where 6 <= it <= 8
+
+// Returns the zone with no cycle that counts after this minute, though its valve swings on.
+fn with_tail(zone: Zone, tail: Tail, minute: Int) -> Zone {
+  match tail {
+    :small => {
+      readings = zone.valve.readings.map(reading => {
+        if reading.at < at(minute) { return reading }
+        Reading { ..reading, position: reading.position.clamp(42, 58) }
+      })
+
+      Zone { ..zone, valve: Log { ..zone.valve, readings } }
+    }
+    :scheduled => {
+      changes = zone.schedule.changes + [Change { when: :once(at(minute)), minutes: 1000 }]
+      Zone { ..zone, schedule: Schedule { changes } }
+    }
+  }
+}
+
+// Returns a starter whose last seven cycles don't count, and a zone that joins it at this beat.
+fn Scene.zones_ending(self, tail: Tail, joins: Beat) -> List<Zone> {
+  beats = @beats(@start)
+  [
+    with_tail(@zone("starter", @lead, @start, count: 14), tail, beats[7]),
+    @zone("follower", @follow, beats[joins]),
+  ]
+}
+
+// A valve that's calm until `start`, and then swings by each of these widths in turn.
+fn growing(start: Int, period: Int, widths: [Int]) -> List<(Int, Int)> {
+  var rows: List<(Int, Int)> = [(0, 30)]
+  for k, width in widths {
+    rows.extend([(start + k * period, 30 + width), (start + k * period + period / 2, 30)])
+  }
+
+  rows
+}
+
+type Cycles = Int where 1 <= it <= 12
+
+// Returns a starter whose first `slow` cycles are faint, and a follower.
+fn Scene.zones_growing(self, slow: Int, lag: Int) -> List<Zone> {
+  full = @zone("starter", @lead, @start, count: slow + 10)
+  grown = at(@beats(@start, slow)[slow])
+
+  // Each stroke, even the first, is over a quarter of --min-swing and under half.
+  low: Percent = if @lead.opens_first { 48 } else { 43 }
+  readings = full.valve.readings.map(reading => {
+    if reading.at >= grown { return reading }
+    Reading { ..reading, position: reading.position.clamp(low, low + 9) }
+  })
+
+  [
+    Zone { ..full, valve: Log { ..full.valve, readings } },
+    @zone("follower", @follow, @start + lag, count: slow + 10),
+  ]
+}
+
+type Offset = Int where -40 <= it <= 80
+
+type Pipes = north | south | both
+type Few = Int where 1 <= it <= 4
+type Early = Int where 0 <= it <= 60
+type Pace = Int where 20 <= it <= 28
+
+// A zone that swings for a few cycles, and does so again each night.
+data Burst { pipes: Pipes, start: Early, period: Pace, count: Few, is_sampled: Bool }
+type Bursts = List<Burst> where 2 <= it.size <= 6
+
+fn Burst.zone(self, name: Str) -> Zone {
+  moves = [1410, 2850].flat_map(night => swings(night + @start, @period, @count))
+  valve = if @is_sampled {
+    log_of(sampled(moves, 1200, 3147, 3))
+  } else {
+    log_of([(0, 30)] + moves)
+  }
+
+  Zone { name, supplies: if @pipes is :both { ["north", "south"] } else { [@pipes.name] }, valve }
+}
+
+// Tries every episode that `--cycles 2` would give against every suspect.
+fn model_moved_first(swing: Swing, greenhouse: Greenhouse) -> List<Text> {
+  suspected = swing.episodes.filter(episode => swing.suspects.has(episode.zone))
+  var moved = List<(Moment, Text)>()
+  for name, zone in greenhouse.zones {
+    if swing.episodes.any(episode => episode.zone == name) { continue }
+    earlier = episodes.find(zone, Criteria { cycles: 2 }).filter(brief => {
+      suspected.any(other => links.are_linked(brief, other, greenhouse, 20))
+        and suspected.all(other => {
+          not other.onset.may_predate_log and brief.onset.latest + 2m < other.onset.earliest
+        })
+    })
+
+    if earlier.map(brief => brief.onset.latest).min() is some(time) { moved.push((time, name)) }
+  }
+
+  moved.sorted().map(((time, name)) => {
+    shown = clock.show_near(time, swing.span().start)
+    "  Moved first: {name} at {shown}, with too few cycles for an episode."
+  })
+}
+
+type Shape = smooth | square | sawtooth
+type Width = Int where 24 <= it <= 60
+type Small = Int where 12 <= it <= 19  // Samples still show it as at least half of --min-swing.
+type Pause = Int where 1 <= it <= 3    // The minutes between samples.
+type SteadyPeriod = Int where 30 <= it <= 90
+
+// A valve that goes out from its rest and back at a perfectly steady rhythm, from minute 200.
+data Steady { shape: Shape, period: SteadyPeriod, width: Width, opens: Bool, interval: Pause }
+
+// Returns how far through its stroke out the valve is, from 0 to 1.
+fn Steady.share(self, minutes: Int) -> F64 {
+  phase = F64(minutes % @period) / F64(@period)
+  match @shape {
+    :smooth => (1.0 - (phase * tau).cos()) / 2.0
+    :square => if phase < 0.5 { 1.0 } else { 0.0 }
+    // It pauses at each end, so that samples show how far it went.
+    :sawtooth => min(phase / 0.7, (0.9 - phase) / 0.1).clamp(0.0, 1.0)
+  }
+}
+
+// Returns the samples of a valve that's `travel` from its rest, for each minute of the swing.
+fn Steady.zone(self, name: Str, lag: Int, cycles: Int, travel: fn(Int) -> F64) -> Zone {
+  rows = List.filled_by(1200 / @interval, k => {
+    minutes = k * @interval - 200 - lag
+    away = if 0 <= minutes < cycles * @period { travel(minutes) } else { 0.0 }
+    offset = away.round().to_int() else panic("it's small")
+    (k * @interval, if @opens { 20 + offset } else { 80 - offset })
+  })
+
+  zone_of(name, log_of(rows))
+}
+
+fn Steady.plain(self, name: Str, lag: Int, cycles: Int) -> Zone {
+  @zone(name, lag, cycles, minutes => @share(minutes) * F64(@width))
+}
+
+type Which = Int where 0 <= it <= 4
+type Percentage = Int where 0 <= it <= 100
+
+type Miss =
+  | small(Which, Small)                 // That cycle doesn't go far enough out.
+  | shallow(Which, Small)               // It doesn't come far enough back.
+  | gap(Which, Percentage, Percentage)  // It begins during that cycle, and lasts up to a period.
+
+// Returns a zone that swings for six cycles, with one missed.
+fn Steady.missing(self, miss: Miss, name: Str, lag: Int) -> Zone {
+  match miss {
+    :small(which, size) => @zone(name, lag, 6, minutes => {
+      @share(minutes) * F64(if minutes / @period == which { size } else { @width })
+    })
+    :shallow(which, size) => @zone(name, lag, 6, minutes => {
+      top = @period * (if @shape is :sawtooth { 7 } else { 4 }) / 10
+      is_shallow = (minutes - top).floor_div(@period) == which
+      max(@share(minutes) * F64(@width), if is_shallow { F64(@width - size) } else { 0.0 })
+    })
+    :gap(which, start, length) => {
+      from = 200 + lag + (which * 100 + start) * @period / 100
+      with_outage(@plain(name, lag, 6), from, from + length * @period / 100)
+    }
+  }
+}
+
+fn Steady.is_period_of(self, episode: Episode) -> Bool {
+  (episode.rhythm.period - @period * 1m).abs() <= @interval * 1m + @period * 1m / 20
+}
+
+type Level = Int where -19 <= it <= 19
+type ChangeMinutes = Int where 0 <= it <= 180
+type Calm = Int where 0 <= it <= 95  // In percent of a period.
+
+// Two cycles, a scheduled change to another level, and two more cycles.
+data Morning {
+  steady: Steady,
+  lift: Level,
+  minutes: ChangeMinutes,
+  calm_after: Calm,
+  has_boost: Bool,     // Whether the valve opens fully on its way to the new level.
+  turns_around: Bool,  // Whether the later cycles go to the other side.
+}
+
+fn Morning.zone(self, later_period: Int, more_calm: Int = 0) -> Zone {
+  (period, width) = (@steady.period, F64(min(@steady.width, 30)))
+  later = Steady { ..@steady, period: later_period }
+  start = 200 + 2 * period + @steady.interval
+  resumes = start + @minutes + 3 * @steady.interval + @calm_after * (period - 9) / 100 + more_calm
+  rows = List.filled_by(1200 / @steady.interval, k => {
+    minute = k * @steady.interval
+    swing = if 200 <= minute < 200 + 2 * period {
+      @steady.share(minute - 200) * width
+    } else if resumes <= minute < resumes + 2 * later_period {
+      later.share(minute - resumes) * if @turns_around { -width } else { width }
+    } else {
+      0.0
+    }
+
+    offset = swing.round().to_int() else panic("it's small")
+    level = 50 + @lift * (minute - start).clamp(0, @minutes + 1) / (@minutes + 1)
+    is_boosted = @has_boost and start <= minute < start + @minutes
+    (minute, if is_boosted { 100 } else if @steady.opens { level + offset } else { level - offset })
+  })
+
+  Zone { ..zone_of("starter", log_of(rows)), schedule: daily([start], @minutes + @steady.interval) }
 }
 
 test "the zone that really started is never cleared" (scene: Scene, lag: Lag) {
@@ -105,9 +293,6 @@ test "a starter whose first counted cycle is only just ahead isn't named" {
   expect scene.swings(lag + 20).map(swing => swing.suspects) == [["starter", "follower"]]
   expect scene.swings(lag + 30).map(swing => swing.suspects) == [["starter"]]
 }
-
-data Follower { wave: Wave, lag: Lag }
-type Followers = List<Follower> where 1 <= it.size <= 4
 
 test "among several followers, none is blamed and no lead is overstated" (
   scene: Scene,
@@ -250,8 +435,6 @@ test "a follower's jitter isn't taken for its beginning" {
   expect scene.swings(128).map(swing => swing.suspects) == [["starter"]]
 }
 
-data Row { is_figs: Bool, wait: u8, position: u8 }
-
 test "any log gets a report" (rows: List<Row>, is_tight: Bool) {
   var greenhouse = Greenhouse {}
   for name in ["figs", "basil"] {
@@ -268,24 +451,6 @@ test "any log gets a report" (rows: List<Row>, is_tight: Bool) {
   expect report.write(find(greenhouse, criteria), greenhouse, criteria, true).starts_with("Found ")
 }
 
-fn zone_of(name: Str, valve: Log) -> Zone { Zone { name, supplies: ["north"], valve } }
-
-// A motor that's trimmed shortly before it starts to swing, and logs each half percent.
-fn motor(start: Int) -> Log {
-  var readings = log_of([(0, 29), (start - 20, 30)]).readings
-  for stroke in 0..6 {
-    for step in 1..=80 {
-      tenths = if stroke % 2 == 0 { 300 + step * 5 } else { 700 - step * 5 }
-      readings.push(Reading {
-        at: at(start + stroke * 20) + step * 1s,
-        position: Percent.units(tenths),
-      })
-    }
-  }
-
-  Log(readings)
-}
-
 test "a log of fine movements isn't taken for samples with gaps in them" {
   zones = [zone_of("figs", motor(200)), zone_of("basil", motor(260))]
   expect swings_in(zones).map(swing => swing.suspects) == [["figs"]]
@@ -294,17 +459,11 @@ test "a log of fine movements isn't taken for samples with gaps in them" {
 test "samples aren't taken for exact times because the logger was sped up later" {
   later = List.filled_by(1000, k => (14410 + k, 30 + (k % 20 - 10).abs() * 4))
   zones = [("figs", 302, 0), ("basil", 306, 7)].map(((name, start, offset)) => {
-    moves = helpers.swings(start, 90, 4) + later
+    moves = swings(start, 90, 4) + later
     zone_of(name, log_of(sampled(moves, offset, 14399, 15) + sampled(moves, 14400, 15409, 1)))
   })
 
   expect swings_in(zones)[0].role("figs") is :may_have_started
-}
-
-// Returns the zone as it's seen if its logger was down for these minutes.
-fn with_outage(zone: Zone, start: Int, end: Int) -> Zone {
-  readings = zone.valve.readings.filter(reading => not at(start) < reading.at < at(end))
-  Zone { ..zone, valve: Log { ..zone.valve, readings } }
 }
 
 test "a starter whose logger comes back in the middle of a stroke isn't cleared" {
@@ -315,25 +474,6 @@ test "a starter whose logger comes back in the middle of a stroke isn't cleared"
     scene.zone("follower", sine, 450),
   ]
   expect swings_in(zones).map(swing => swing.role("starter")) == [Role.may_have_started]
-}
-
-type Minute = Int where 100 <= it <= 700
-type Downtime = Int where 0 <= it <= 400
-data Outage { start: Minute, length: Downtime }
-
-// Returns the starter and a follower. The starter's valve is sampled, but not during the outage.
-fn Scene.zones_with(self, outage: Outage, lag: Int) -> List<Zone> {
-  starter = @zone("starter", Wave { ..@lead, logging: :samples }, @start)
-  [
-    with_outage(starter, outage.start, outage.start + outage.length),
-    @zone("follower", @follow, @start + lag),
-  ]
-}
-
-fn clears_starter(zones: [Zone]) -> Bool {
-  swings_in(zones).any(swing => {
-    swing.episodes.any(episode => episode.zone == "starter") and swing.role("starter") is :followed
-  })
 }
 
 test "no outage makes a follower of the starter" (scene: Scene, outage: Outage, lag: Lag) {
@@ -349,8 +489,8 @@ test "a zone that never stopped swinging isn't a follower of one that began mean
 
   // The starter's first quick cycle is taken for the last of its slow ones.
   quickened: List<Zone> = [
-    zone_of("starter", log_of([(0, 30)] + helpers.swings(100, 60, 3) + helpers.swings(280, 20, 6))),
-    zone_of("follower", log_of([(0, 30)] + helpers.swings(285, 20, 6))),
+    zone_of("starter", log_of([(0, 30)] + swings(100, 60, 3) + swings(280, 20, 6))),
+    zone_of("follower", log_of([(0, 30)] + swings(285, 20, 6))),
   ]
 
   expect swings_in(split).map(swing => swing.role("starter")) == [Role.started]
@@ -384,10 +524,6 @@ test "one lost sample in four to a period can hide the starter's first peak" {
   expect not clears_starter(scene.zones_with(Outage { start: 255, length: 6 }, 0))
 }
 
-type Count = Int where 3 <= it <= 6
-data Spell { period: PeriodMinutes, count: Count }
-type Spells = List<Spell> where 1 <= it.size <= 4
-
 test "no change of rhythm makes a follower of a zone that has swung all along" (
   spells: Spells,
   follower: Spell,
@@ -395,25 +531,15 @@ test "no change of rhythm makes a follower of a zone that has swung all along" (
 ) {
   var rows: List<(Int, Int)> = [(-200, 30)], start = 100
   for spell in spells {
-    rows.append(helpers.swings(start, spell.period, spell.count))
+    rows.append(swings(start, spell.period, spell.count))
     start += spell.period * spell.count
   }
 
-  followed = [(-200, 30)] + helpers.swings(joins, follower.period, follower.count)
+  followed = [(-200, 30)] + swings(joins, follower.period, follower.count)
   expect not clears_starter([
     zone_of("starter", log_of(rows)),
     zone_of("follower", log_of(followed)),
   ])
-}
-
-// Four days of samples from a valve that swings for four cycles at each of these minutes.
-fn sampled_zone(name: Str, starts: [Int]) -> Zone {
-  moves = starts.flat_map(start => helpers.swings(start, 20, 4))
-  zone_of(name, log_of(sampled(moves, 0, 4 * 1440 - 5, 5)))
-}
-
-fn nightly(name: Str, minute: Int) -> Zone {
-  sampled_zone(name, List.filled_by(4, night => night * 1440 + minute))
 }
 
 test "a logger that's down for days doesn't join each night's swing into one" {
@@ -421,8 +547,6 @@ test "a logger that's down for days doesn't join each night's swing into one" {
   expect swings_in([nightly("figs", 100), nightly("basil", 120), mint]).map(swing => swing.suspects)
     == [["figs"], ["figs"], ["figs"], ["figs"], ["mint"]]
 }
-
-type AnyMinute = Int where 0 <= it <= 5600
 
 test "swings on different nights stay apart, whatever a neighbor's logger does" (
   down: AnyMinute,
@@ -439,10 +563,10 @@ test "swings on different nights stay apart, whatever a neighbor's logger does" 
 
 test "a zone that joins during the starter's uncounted cycles is still its follower" {
   is_scheduled = each(true, false)
-  later = helpers.swings(360, 20, 3, top: if is_scheduled { 70 } else { 48 })
+  later = swings(360, 20, 3, top: if is_scheduled { 70 } else { 48 })
   schedule = if is_scheduled { daily([360], 60) } else { daily([], 0) }
-  figs = zone_of("figs", log_of([(0, 30)] + helpers.swings(280, 20, 4) + later))
-  basil = zone_of("basil", log_of([(0, 30)] + helpers.swings(370, 20, 8)))
+  figs = zone_of("figs", log_of([(0, 30)] + swings(280, 20, 4) + later))
+  basil = zone_of("basil", log_of([(0, 30)] + swings(370, 20, 8)))
   zones = [figs, basil].map(zone => Zone { ..zone, schedule })
   expect swings_in(zones).map(swing => swing.suspects) == [["figs"]]
 }
@@ -450,36 +574,6 @@ test "a zone that joins during the starter's uncounted cycles is still its follo
 test "a cycle that spans a long outage doesn't carry a rhythm on" {
   mint = with_outage(sampled_zone("mint", [1, 1501]), 61, 1521)
   expect swings_in([nightly("figs", 100), mint]).all(swing => swing.span().length() < 3h)
-}
-
-type Tail = small | scheduled
-type Beat = Int where 6 <= it <= 8
-
-// Returns the zone with no cycle that counts after this minute, though its valve swings on.
-fn with_tail(zone: Zone, tail: Tail, minute: Int) -> Zone {
-  match tail {
-    :small => {
-      readings = zone.valve.readings.map(reading => {
-        if reading.at < at(minute) { return reading }
-        Reading { ..reading, position: reading.position.clamp(42, 58) }
-      })
-
-      Zone { ..zone, valve: Log { ..zone.valve, readings } }
-    }
-    :scheduled => {
-      changes = zone.schedule.changes + [Change { when: :once(at(minute)), minutes: 1000 }]
-      Zone { ..zone, schedule: Schedule { changes } }
-    }
-  }
-}
-
-// Returns a starter whose last seven cycles don't count, and a zone that joins it at this beat.
-fn Scene.zones_ending(self, tail: Tail, joins: Beat) -> List<Zone> {
-  beats = @beats(@start)
-  [
-    with_tail(@zone("starter", @lead, @start, count: 14), tail, beats[7]),
-    @zone("follower", @follow, beats[joins]),
-  ]
 }
 
 test "a follower is linked for as long as the starter swings, whether that counts or not" (
@@ -506,41 +600,11 @@ test "uncounted cycles are followed while they quicken" {
   expect swings_in(scene.zones_ending(:scheduled, 6)).map(swing => swing.suspects) == [["starter"]]
 }
 
-// A valve that's calm until `start`, and then swings by each of these widths in turn.
-fn growing(start: Int, period: Int, widths: [Int]) -> List<(Int, Int)> {
-  var rows: List<(Int, Int)> = [(0, 30)]
-  for k, width in widths {
-    rows.extend([(start + k * period, 30 + width), (start + k * period + period / 2, 30)])
-  }
-
-  rows
-}
-
 test "a starter whose swing grows slowly isn't cleared" {
   expect not clears_starter([
     zone_of("starter", log_of(growing(200, 30, [6, 7, 8, 9, 12, 16, 20, 30, 40]))),
     zone_of("follower", log_of(growing(260, 30, [30, 40, 40, 40, 40, 40]))),
   ])
-}
-
-type Cycles = Int where 1 <= it <= 12
-
-// Returns a starter whose first `slow` cycles are faint, and a follower.
-fn Scene.zones_growing(self, slow: Int, lag: Int) -> List<Zone> {
-  full = @zone("starter", @lead, @start, count: slow + 10)
-  grown = at(@beats(@start, slow)[slow])
-
-  // Each stroke, even the first, is over a quarter of --min-swing and under half.
-  low: Percent = if @lead.opens_first { 48 } else { 43 }
-  readings = full.valve.readings.map(reading => {
-    if reading.at >= grown { return reading }
-    Reading { ..reading, position: reading.position.clamp(low, low + 9) }
-  })
-
-  [
-    Zone { ..full, valve: Log { ..full.valve, readings } },
-    @zone("follower", @follow, @start + lag, count: slow + 10),
-  ]
 }
 
 test "faint cycles are traced back, though their rhythm wasn't yet the swing's" {
@@ -579,8 +643,6 @@ test "however long a starter takes to grow, it isn't cleared" (
   expect not clears_starter(scene.zones_growing(slow, lag))
 }
 
-type Offset = Int where -40 <= it <= 80
-
 test "a disturbance that's reported without a doubt came before the swing" (
   scene: Scene,
   lag: Lag,
@@ -612,48 +674,6 @@ test "a disturbance that's reported without a doubt came before the swing" (
   }
 }
 
-type Pipes = north | south | both
-type Few = Int where 1 <= it <= 4
-type Early = Int where 0 <= it <= 60
-type Pace = Int where 20 <= it <= 28
-
-// A zone that swings for a few cycles, and does so again each night.
-data Burst { pipes: Pipes, start: Early, period: Pace, count: Few, is_sampled: Bool }
-type Bursts = List<Burst> where 2 <= it.size <= 6
-
-fn Burst.zone(self, name: Str) -> Zone {
-  moves = [1410, 2850].flat_map(night => helpers.swings(night + @start, @period, @count))
-  valve = if @is_sampled {
-    log_of(sampled(moves, 1200, 3147, 3))
-  } else {
-    log_of([(0, 30)] + moves)
-  }
-
-  Zone { name, supplies: if @pipes is :both { ["north", "south"] } else { [@pipes.name] }, valve }
-}
-
-// Tries every episode that `--cycles 2` would give against every suspect.
-fn model_moved_first(swing: Swing, greenhouse: Greenhouse) -> List<Text> {
-  suspected = swing.episodes.filter(episode => swing.suspects.has(episode.zone))
-  var moved = List<(Moment, Text)>()
-  for name, zone in greenhouse.zones {
-    if swing.episodes.any(episode => episode.zone == name) { continue }
-    earlier = episodes.find(zone, Criteria { cycles: 2 }).filter(brief => {
-      suspected.any(other => links.are_linked(brief, other, greenhouse, 20))
-        and suspected.all(other => {
-          not other.onset.may_predate_log and brief.onset.latest + 2m < other.onset.earliest
-        })
-    })
-
-    if earlier.map(brief => brief.onset.latest).min() is some(time) { moved.push((time, name)) }
-  }
-
-  moved.sorted().map(((time, name)) => {
-    shown = clock.show_near(time, swing.span().start)
-    "  Moved first: {name} at {shown}, with too few cycles for an episode."
-  })
-}
-
 test "each swing's report has all of the zones that moved first, and no others" (bursts: Bursts) {
   var greenhouse = Greenhouse {}
   for k, burst in bursts { greenhouse.zones["bed {9 - k}"] = burst.zone("bed {9 - k}") }
@@ -662,72 +682,6 @@ test "each swing's report has all of the zones that moved first, and no others" 
   expect parts[1..].map(
     part => part.lines().filter(line => line.contains("Moved first")).join("\n")
   ) == found.map(swing => model_moved_first(swing, greenhouse).join("\n"))
-}
-
-type Shape = smooth | square | sawtooth
-type Width = Int where 24 <= it <= 60
-type Small = Int where 12 <= it <= 19  // Samples still show it as at least half of --min-swing.
-type Pause = Int where 1 <= it <= 3    // The minutes between samples.
-type SteadyPeriod = Int where 30 <= it <= 90
-
-// A valve that goes out from its rest and back at a perfectly steady rhythm, from minute 200.
-data Steady { shape: Shape, period: SteadyPeriod, width: Width, opens: Bool, interval: Pause }
-
-// Returns how far through its stroke out the valve is, from 0 to 1.
-fn Steady.share(self, minutes: Int) -> F64 {
-  phase = F64(minutes % @period) / F64(@period)
-  match @shape {
-    :smooth => (1.0 - (phase * tau).cos()) / 2.0
-    :square => if phase < 0.5 { 1.0 } else { 0.0 }
-    // It pauses at each end, so that samples show how far it went.
-    :sawtooth => min(phase / 0.7, (0.9 - phase) / 0.1).clamp(0.0, 1.0)
-  }
-}
-
-// Returns the samples of a valve that's `travel` from its rest, for each minute of the swing.
-fn Steady.zone(self, name: Str, lag: Int, cycles: Int, travel: fn(Int) -> F64) -> Zone {
-  rows = List.filled_by(1200 / @interval, k => {
-    minutes = k * @interval - 200 - lag
-    away = if 0 <= minutes < cycles * @period { travel(minutes) } else { 0.0 }
-    offset = away.round().to_int() else panic("it's small")
-    (k * @interval, if @opens { 20 + offset } else { 80 - offset })
-  })
-
-  zone_of(name, log_of(rows))
-}
-
-fn Steady.plain(self, name: Str, lag: Int, cycles: Int) -> Zone {
-  @zone(name, lag, cycles, minutes => @share(minutes) * F64(@width))
-}
-
-type Which = Int where 0 <= it <= 4
-type Percentage = Int where 0 <= it <= 100
-
-type Miss =
-  | small(Which, Small)                 // That cycle doesn't go far enough out.
-  | shallow(Which, Small)               // It doesn't come far enough back.
-  | gap(Which, Percentage, Percentage)  // It begins during that cycle, and lasts up to a period.
-
-// Returns a zone that swings for six cycles, with one missed.
-fn Steady.missing(self, miss: Miss, name: Str, lag: Int) -> Zone {
-  match miss {
-    :small(which, size) => @zone(name, lag, 6, minutes => {
-      @share(minutes) * F64(if minutes / @period == which { size } else { @width })
-    })
-    :shallow(which, size) => @zone(name, lag, 6, minutes => {
-      top = @period * (if @shape is :sawtooth { 7 } else { 4 }) / 10
-      is_shallow = (minutes - top).floor_div(@period) == which
-      max(@share(minutes) * F64(@width), if is_shallow { F64(@width - size) } else { 0.0 })
-    })
-    :gap(which, start, length) => {
-      from = 200 + lag + (which * 100 + start) * @period / 100
-      with_outage(@plain(name, lag, 6), from, from + length * @period / 100)
-    }
-  }
-}
-
-fn Steady.is_period_of(self, episode: Episode) -> Bool {
-  (episode.rhythm.period - @period * 1m).abs() <= @interval * 1m + @period * 1m / 20
 }
 
 test "one missed cycle isn't counted, and neither stretches a period nor splits a swing" (
@@ -777,44 +731,6 @@ test "cycles that are large and small by turns are linked to either rhythm" (
     [own] = swing.episodes.filter(episode => episode.zone == "turns") else panic("it has one")
     expect own.cycles.size == 4 and quick.is_period_of(own)
   }
-}
-
-type Level = Int where -19 <= it <= 19
-type ChangeMinutes = Int where 0 <= it <= 180
-type Calm = Int where 0 <= it <= 95  // In percent of a period.
-
-// Two cycles, a scheduled change to another level, and two more cycles.
-data Morning {
-  steady: Steady,
-  lift: Level,
-  minutes: ChangeMinutes,
-  calm_after: Calm,
-  has_boost: Bool,     // Whether the valve opens fully on its way to the new level.
-  turns_around: Bool,  // Whether the later cycles go to the other side.
-}
-
-fn Morning.zone(self, later_period: Int, more_calm: Int = 0) -> Zone {
-  (period, width) = (@steady.period, F64(min(@steady.width, 30)))
-  later = Steady { ..@steady, period: later_period }
-  start = 200 + 2 * period + @steady.interval
-  resumes = start + @minutes + 3 * @steady.interval + @calm_after * (period - 9) / 100 + more_calm
-  rows = List.filled_by(1200 / @steady.interval, k => {
-    minute = k * @steady.interval
-    swing = if 200 <= minute < 200 + 2 * period {
-      @steady.share(minute - 200) * width
-    } else if resumes <= minute < resumes + 2 * later_period {
-      later.share(minute - resumes) * if @turns_around { -width } else { width }
-    } else {
-      0.0
-    }
-
-    offset = swing.round().to_int() else panic("it's small")
-    level = 50 + @lift * (minute - start).clamp(0, @minutes + 1) / (@minutes + 1)
-    is_boosted = @has_boost and start <= minute < start + @minutes
-    (minute, if is_boosted { 100 } else if @steady.opens { level + offset } else { level - offset })
-  })
-
-  Zone { ..zone_of("starter", log_of(rows)), schedule: daily([start], @minutes + @steady.interval) }
 }
 
 test "a swing that's taken up within a period of a change is one episode, at any level" (

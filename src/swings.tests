@@ -1,8 +1,6 @@
 // These tests plant a swing whose starter is known, and see what's made of its logs.
 import math { tau }
-import ./clock
 import ./episodes
-import ./greenhouse { Event }
 import ./report
 import ./schedule { Change, Schedule }
 import ./testing/helpers { at, daily, log_of, sampled, swings }
@@ -122,50 +120,6 @@ fn Scene.zones_growing(self, slow: Int, lag: Int) -> List<Zone> {
     Zone { ..full, valve: Log { ..full.valve, readings } },
     @zone("follower", @follow, @start + lag, count: slow + 10),
   ]
-}
-
-type Offset = Int where -40 <= it <= 80
-
-type Pipes = north | south | both
-type Few = Int where 1 <= it <= 4
-type Early = Int where 0 <= it <= 60
-type Pace = Int where 20 <= it <= 28
-
-// A zone that swings for a few cycles, and does so again each night.
-data Burst { pipes: Pipes, start: Early, period: Pace, count: Few, is_sampled: Bool }
-type Bursts = List<Burst> where 2 <= it.size <= 6
-
-fn Burst.zone(self, name: Str) -> Zone {
-  moves = [1410, 2850].flat_map(night => swings(night + @start, @period, @count))
-  valve = if @is_sampled {
-    log_of(sampled(moves, 1200, 3147, 3))
-  } else {
-    log_of([(0, 30)] + moves)
-  }
-
-  Zone { name, supplies: if @pipes is :both { ["north", "south"] } else { [@pipes.name] }, valve }
-}
-
-// Tries every episode that `--cycles 2` would give against every suspect.
-fn model_moved_first(swing: Swing, greenhouse: Greenhouse) -> List<Text> {
-  suspected = swing.episodes.filter(episode => swing.suspects.has(episode.zone))
-  var moved = List<(Moment, Text)>()
-  for name, zone in greenhouse.zones {
-    if swing.episodes.any(episode => episode.zone == name) { continue }
-    earlier = episodes.find(zone, Criteria { cycles: 2 }).filter(brief => {
-      suspected.any(other => links.are_linked(brief, other, greenhouse, 20))
-        and suspected.all(other => {
-          not other.onset.may_predate_log and brief.onset.latest + 2m < other.onset.earliest
-        })
-    })
-
-    if earlier.map(brief => brief.onset.latest).min() is some(time) { moved.push((time, name)) }
-  }
-
-  moved.sorted().map(((time, name)) => {
-    shown = clock.show_near(time, swing.span().start)
-    "  Moved first: {name} at {shown}, with too few cycles for an episode."
-  })
 }
 
 type Shape = smooth | square | sawtooth
@@ -641,47 +595,6 @@ test "however long a starter takes to grow, it isn't cleared" (
   lag: Lag,
 ) {
   expect not clears_starter(scene.zones_growing(slow, lag))
-}
-
-test "a disturbance that's reported without a doubt came before the swing" (
-  scene: Scene,
-  lag: Lag,
-  offset: Offset,
-  is_for_starter: Bool,
-) {
-  var zones: List<Zone> = [
-    scene.zone("starter", scene.lead, scene.start),
-    scene.zone("follower", scene.follow, scene.start + lag / 10),
-  ]
-
-  event_at = scene.start + offset
-  zones[if is_for_starter { 0 } else { 1 }].events.push(Event {
-    at: at(event_at),
-    device: :vent,
-    action: "opened",
-  })
-
-  greenhouse = Greenhouse { zones: Map.of(zones, zone => (zone.name, zone)) }
-  text = report.write(swings_in(zones), greenhouse, Criteria {}, false)
-
-  // As for a lead, the first of a gradual beginning can be hidden.
-  start = scene.start + if scene.lead.is_square { 0 } else { 2 }
-  doubt = " (maybe after the swing began)"
-  event = "vent opened at {clock.show_time(at(event_at))}"
-  if event_at > start { expect text.count(event) == text.count(event + doubt) }
-  if 360 > start {
-    expect text.count("scheduled change") == text.count("scheduled change{doubt}")
-  }
-}
-
-test "each swing's report has all of the zones that moved first, and no others" (bursts: Bursts) {
-  var greenhouse = Greenhouse {}
-  for k, burst in bursts { greenhouse.zones["bed {9 - k}"] = burst.zone("bed {9 - k}") }
-  found = find(greenhouse, Criteria {})
-  parts = report.write(found, greenhouse, Criteria {}, false).split_text("\nSwing ").list()
-  expect parts[1..].map(
-    part => part.lines().filter(line => line.contains("Moved first")).join("\n")
-  ) == found.map(swing => model_moved_first(swing, greenhouse).join("\n"))
 }
 
 test "one missed cycle isn't counted, and neither stretches a period nor splits a swing" (

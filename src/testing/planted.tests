@@ -16,8 +16,8 @@ pub type Lag = Int where 0 <= it <= 90
 
 // How much longer each cycle is than the last, in percent.
 pub type Drift = Int where -20 <= it <= 20
-pub type FineLogging = Logging where it is :samples | :movements(1..=5)
 
+pub type FineLogging = Logging where it is :samples | :movements(1..=5)
 pub type Minute = Int where 100 <= it <= 700
 
 pub data Wave {

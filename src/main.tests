@@ -1,6 +1,8 @@
 // Runs the command with bad options and bad files. The tests of what it finds are in command/.
 import server/scenarios { CommandResult, read_file_bytes, run_command, start_command, write_file }
-import ./testing/logs { valve_rows, with_layout, with_logs, write_swings, write_valves }
+import ./testing/logs {
+  csv_rows, one_pipe, valve_rows, with_layout, with_logs, write_swings, write_valves,
+}
 
 type File = layout | schedule | events | valves | temperatures
 
@@ -51,6 +53,17 @@ test "a bad row exits with 1, and a missing file with 2" with scenarios {
       exit_code: 2,
       stderr: "valveswing: x/layout.csv: no such file or folder\n",
     }
+  })
+}
+
+test "a zone's rows can't go back in time, even with another zone's between them" with scenarios {
+  with_layout(one_pipe, () => {
+    write_valves(
+      csv_rows("figs", [(170, 30)]) + csv_rows("beans", [(120, 30)]) + csv_rows("figs", [(130, 70)])
+    )
+    problem = "time: is before this zone's previous row (did the clocks go back?)"
+    expect run_command("logs")
+      == CommandResult { exit_code: 1, stderr: "valveswing: valves.csv, line 4: {problem}\n" }
   })
 }
 

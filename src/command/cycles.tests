@@ -1,7 +1,9 @@
 // Runs the command, to see which cycles it counts, and how the table sums them up.
 import server/scenarios { CommandResult, run_command, write_file }
 import ../testing/helpers { swings }
-import ../testing/logs { valve_rows, with_logs, write_schedule, write_valves }
+import ../testing/logs {
+  valve_rows, with_layout, with_logs, write_events, write_schedule, write_valves,
+}
 
 test "the cycles that were counted can be listed" with scenarios {
   with_logs(() => {
@@ -61,5 +63,34 @@ test "the temperatures during an episode are summed up" with scenarios {
     )
 
     expect run_command("logs").stdout.contains("30-70%  16.2 to 21.0 °C\n")
+  })
+}
+
+test "the listed cycles are numbered without the one in a scheduled change" with scenarios {
+  with_layout("figs,north\n", () => {
+    write_schedule("06:00,,30\n")
+    write_events("2027-01-05 04:30,figs,vent,opened\n")
+    cycles = [0, 1, 2, 3, 4].flat_map(k => swings(280 + k * 40, 40, 1, top: 70 + k * 2))
+    write_valves(valve_rows("figs", cycles))
+    expect run_command("logs --list-cycles") == CommandResult {
+      stdout: """
+        Found 1 swing of 3 or more cycles.
+
+        Swing 1: 2027-01-05 04:40 to 07:40
+          Likely starter: figs. No other zone followed.
+          Disturbance in figs: vent opened at 04:30.
+          Sticking in figs: too few temperatures to tell.
+
+          zone  role   onset  until  cycles  period  valve   temperature
+          figs  alone  04:40  07:40  4       40m     30-78%  unknown
+
+          zone  cycle  from   to     valve
+          figs  1      04:40  05:00  opened to 70%
+          figs  2      05:20  05:40  opened to 72%
+          figs  3      06:40  07:00  opened to 76%
+          figs  4      07:20  07:40  opened to 78%
+
+        """,
+    }
   })
 }

@@ -1,5 +1,5 @@
 // Runs the command, to see which zones it says moved first.
-import server/scenarios { run_command }
+import server/scenarios { CommandResult, run_command }
 import ../testing/helpers { swings }
 import ../testing/logs {
   one_pipe, two_pipes, valve_rows, with_layout, with_logs, write_swings, write_valves,
@@ -72,5 +72,27 @@ test "a zone that moved first twice is mentioned once, with the earlier time" wi
     expect run_command("logs --cycles 2").stdout.count("  basil  started ") == 2
     report = run_command("logs --cycles 6").stdout
     expect report.count("basil") == 1 and report.contains("Moved first: basil at 01:40,")
+  })
+}
+
+test "a starter that a missed cycle leaves with too few only moved first" with scenarios {
+  with_layout(one_pipe, () => {
+    beans = swings(60, 40, 1) + swings(100, 40, 1, top: 45) + swings(140, 40, 1)
+    write_valves(valve_rows("beans", beans) + valve_rows("figs", swings(80, 40, 4)))
+    expect run_command("logs") == CommandResult {
+      stdout: """
+        Found 1 swing of 3 or more cycles.
+
+        Swing 1: 2027-01-05 01:20 to 03:40
+          Likely starter: figs. No other zone followed.
+          Moved first: beans at 01:00, with too few cycles for an episode.
+          Disturbance in figs: none in the 30m before.
+          Sticking in figs: too few temperatures to tell.
+
+          zone  role   onset  until  cycles  period  valve   temperature
+          figs  alone  01:20  03:40  4       40m     30-70%  unknown
+
+        """,
+    }
   })
 }

@@ -1,6 +1,6 @@
 // Runs the command on swings that miss a cycle, or that a scheduled change comes into.
 import math { tau }
-import server/scenarios { run_command }
+import server/scenarios { CommandResult, run_command }
 import ../testing/helpers { swings, with_gap }
 import ../testing/logs { one_pipe, part_of, valve_rows, with_layout, write_schedule, write_valves }
 
@@ -96,5 +96,22 @@ test "a smooth swing that rides up the morning change stays whole" with scenario
     )
 
     expect run_command("logs").stdout.starts_with("Found 1 swing ")
+  })
+}
+
+test "a cycle that's over half short isn't a missed one" with scenarios {
+  with_layout(one_pipe, () => {
+    figs = swings(60, 40, 3) + swings(180, 40, 1, top: 39) + swings(220, 40, 3)
+    write_valves(valve_rows("beans", swings(60, 80, 3)) + valve_rows("figs", figs))
+    expect run_command("logs --max-period 1h --history figs") == CommandResult {
+      stdout: """
+        Found 2 swings of 3 or more cycles in figs, out of 2 in the logs.
+
+          swing  start             length  cycles  part
+          1      2027-01-05 01:00  1h40m   3       alone
+          2      2027-01-05 03:40  1h40m   3       alone
+
+        """,
+    }
   })
 }

@@ -2,7 +2,8 @@
 import server/scenarios { CommandResult, run_command }
 import ../testing/helpers { swings }
 import ../testing/logs {
-  one_pipe, two_pipes, valve_rows, with_layout, with_logs, write_events, write_swings, write_valves,
+  one_pipe, two_pipes, valve_rows, with_layout, with_logs, write_swings, write_valves,
+  write_vent_openings,
 }
 
 test "a zone that swings by itself is its own starter" with scenarios {
@@ -93,7 +94,7 @@ test "several swings are reported in order, each with all of its suspects" with 
         + valve_rows("kale", swings(1305, 10, 4))
     )
 
-    write_events([(1295, "mint")])
+    write_vent_openings([(1295, "mint")])
     expect run_command("logs --cycles 4").stdout == """
       Found 2 swings of 4 or more cycles.
 
@@ -232,5 +233,30 @@ test "each step of a route is judged by itself" with scenarios {
 
     write_swings(ends + [("melons", 85, 4), ("kale", 82, 4)])
     expect run_command("logs").stdout.count("Began apart") == 2
+  })
+}
+
+test "looser thresholds link a short, narrow swing to a slower one" with scenarios {
+  with_layout(one_pipe, () => {
+    write_valves(
+      valve_rows("beans", swings(60, 40, 2, top: 40))
+        + valve_rows("figs", swings(80, 60, 2, top: 45))
+    )
+    expect run_command("logs --cycles 2 --min-swing 10 --tolerance 50") == CommandResult {
+      stdout: """
+        Found 1 swing of 2 or more cycles.
+
+        Swing 1: 2027-01-05 01:00 to 02:50, on north
+          Likely starter: beans, at least 20m ahead of figs.
+          Disturbance in beans: none in the 30m before.
+          Sticking in beans: too few temperatures to tell.
+          Sticking in figs: too few temperatures to tell.
+
+          zone   role      onset  until  cycles  period  valve   temperature
+          beans  started   01:00  02:00  2       40m     30-40%  unknown
+          figs   followed  01:20  02:50  2       1h      30-45%  unknown
+
+        """,
+    }
   })
 }

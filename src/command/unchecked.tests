@@ -1,7 +1,9 @@
 // Runs the command on logs with rows missing, to see what each page warns of.
 import server/scenarios { CommandResult, run_command }
 import ../testing/helpers { sampled, swings, with_gap }
-import ../testing/logs { csv_rows, valve_rows, with_layout, with_logs, with_outages, write_valves }
+import ../testing/logs {
+  csv_rows, one_pipe, valve_rows, with_layout, with_logs, with_outages, write_valves,
+}
 
 type Minute = Int where 0 <= it <= 300
 type Loss = none_before(Minute) | none_after(Minute) | none_between(Minute, Minute)
@@ -110,5 +112,33 @@ test "a history warns of its own zone's gaps in all of the kept swings" with sce
       Not checked: peas is missing valve rows in 1 swing.
 
       """
+  })
+}
+
+test "a log that begins late leaves its zone a suspect, or not checked" with scenarios {
+  with_layout("{one_pipe}melons,north\n", () => {
+    write_valves(
+      valve_rows("beans", swings(60, 40, 3))
+        + csv_rows("figs", [(80, 30)] + swings(90, 40, 3))
+        + csv_rows("melons", [(150, 30)])
+    )
+    expect run_command("logs") == CommandResult {
+      stdout: """
+        Found 1 swing of 3 or more cycles.
+
+        Swing 1: 2027-01-05 01:00 to 03:10, on north
+          No starter named: the onsets of beans and figs are too close to order.
+          Not checked: melons has no valve rows from 01:00 to 02:30.
+          Disturbance in beans: none in the 30m before.
+          Disturbance in figs: none in the 30m before.
+          Sticking in beans: too few temperatures to tell.
+          Sticking in figs: too few temperatures to tell.
+
+          zone   role              onset                    until  cycles  period  valve   temperature
+          beans  may have started  01:00                    02:40  3       40m     30-70%  unknown
+          figs   may have started  01:30 or before the log  03:10  3       40m     30-70%  unknown
+
+        """,
+    }
   })
 }

@@ -1,9 +1,9 @@
 // Runs the command with --worklist.
-import server/scenarios { CommandResult, run_command, write_file }
+import server/scenarios { CommandResult, run_command }
 import ../testing/helpers { sampled, swings }
 import ../testing/logs {
   csv_rows, drifting, one_pipe, two_pipes, valve_rows, warming, with_layout, with_logs,
-  write_events, write_swings, write_temperatures, write_valves,
+  write_events, write_swings, write_temperatures, write_valves, write_vent_openings,
 }
 
 test "the worklist adds up each zone's marks" with scenarios {
@@ -85,7 +85,7 @@ test "a suspect can have all four clues" with scenarios {
     figs = sampled(swings(65, 40, 3, top: 50), -60, 240, 5)
     write_valves(csv_rows("beans", beans) + csv_rows("figs", figs))
     write_temperatures("beans", 60, 180, 5, drifting)
-    write_events([(50, "beans")])
+    write_vent_openings([(50, "beans")])
     expect run_command("logs --worklist").stdout == """
       Found 1 swing of 3 or more cycles.
 
@@ -105,7 +105,7 @@ test "a swing is undecided with one clue, or with two each" with scenarios {
     figs = sampled(swings(65, 40, 3, top: 50) + swings(425, 40, 3, top: 50), -60, 600, 5)
     write_valves(csv_rows("beans", beans) + csv_rows("figs", figs))
     write_temperatures("figs", 425, 545, 5, drifting)
-    write_file("logs/events.csv", "time,zone,device,action\n2027-01-05 06:50,figs,lamp,on\n")
+    write_events("2027-01-05 06:50,figs,lamp,on\n")
     expect run_command("logs --worklist").stdout == """
       Found 2 swings of 3 or more cycles.
 

@@ -24,9 +24,13 @@ pub fn write_swings(zones: [(Str, Int, Int)]) {
   )
 }
 
-pub fn write_events(rows: [(Int, Str)]) {
+pub fn write_events(rows: Str) {
+  write_file("logs/events.csv", "time,zone,device,action\n{rows}")
+}
+
+pub fn write_vent_openings(rows: [(Int, Str)]) {
   lines = rows.map(((minute, zone)) => "{clock.show(at(minute))},{zone},vent,opened\n")
-  write_file("logs/events.csv", "time,zone,device,action\n{lines.join("")}")
+  write_events(lines.join(""))
 }
 
 pub fn write_schedule(rows: Str) { write_file("logs/schedule.csv", "time,zone,minutes\n{rows}") }

@@ -3,8 +3,8 @@
 ## Rules that must always hold
 1. A cycle only counts if the log shows the valve opening and closing by as much as I asked for, and
    never during one of my scheduled day and night changes.
-2. An episode has at least the number of complete cycles that I asked for. A zone with too few may be
-   mentioned, but never changes a swing or its verdict.
+2. An episode has at least the number of complete cycles that I asked for. A zone with too few may
+   be mentioned, but never changes a swing or its verdict.
 3. Zones are only linked through a supply that they share.
 4. When the onsets are too close to order, no zone is blamed. The worklist then counts none as
    `started`, and marks at most one suspect, on two clues or more. A mark is advice, not a verdict.
@@ -25,8 +25,7 @@
 
 ## Other rules that a user would notice
 **Reading the logs**
-- Of a zone's two readings for the same time, the later row stands. A reading that goes back in
-  time is refused, so logs have to be split where the clocks go back.
+- Of a zone's two readings for the same time, the later row stands.
 - Supplies' case is compared in any alphabet, and `ß` counts as `ss`. Accents make a different name.
 - Positions are rounded to a tenth of a percent. A temperature outside -100 to 100 °C is refused as
   a sensor's error code.
@@ -37,7 +36,6 @@
   named among the others, as it is when a zone's log misses part of a swing.
 
 **Rhythms**
-- A cycle is a stroke out and a stroke back, in either direction.
 - From one cycle to the next, an episode's period may change by up to half, plus one sample, going
   by either the cycles' starts or their middles.
 - A missed cycle may be short on its way out or back, and a gap that hides one may last up to two
@@ -45,12 +43,12 @@
   valve that stays out for one whole cycle doesn't stretch the period either.
 - Small cycles have to keep time with the large ones. They shorten an episode's period if they fit
   the rest of its rhythm, or come between most of its cycles.
-- A swing that runs through a scheduled change stays one episode. One that pauses for it has to swing
-  to within a period of the change, and may be taken up to either side. The periods have to agree
-  within a third, and a single cycle on one side has to be in time with the rest. Changes within a
-  period of each other are one. If the change broke the rhythm off, or put it nearly half a period
-  out, the time across it is left out of the period, and counting goes on from the first stroke
-  after it.
+- A swing that runs through a scheduled change stays one episode. One that pauses for it has to
+  swing to within a period of the change, and may be taken up to either side. The periods have to
+  agree within a third, and a single cycle on one side has to be in time with the rest. Changes
+  within a period of each other are one. If the change broke the rhythm off, or put it nearly half a
+  period out, the time across it is left out of the period, and counting goes on from the first
+  stroke after it.
 
 **Onsets**
 - An onset's range reaches back over smaller or uncounted cycles, and over gaps in the samples,
@@ -61,9 +59,9 @@
 - Cycles of a quarter to a half of `--min-swing` are part of an onset if they began within three
   periods, or if they keep a rhythm that began from calm within a day. Others are jitter.
 - For an onset, a gap in the samples is over half a period, or over a fifth if it's more than twice
-  their interval. With four samples to a period, one that's lost is a gap too, if the valve is on the
-  move straight after it. Before a gap, the rhythm may have been slower by half of the gap's length,
-  and any move in the last such period may be the swing's first.
+  their interval. With four samples to a period, one that's lost is a gap too, if the valve is on
+  the move straight after it. Before a gap, the rhythm may have been slower by half of the gap's
+  length, and any move in the last such period may be the swing's first.
 - A first stroke is traced back for half a period, or for as long as the swing's own next strokes
   would take over it, plus a quarter. What came before that is drift.
 - A first stroke may have begun before the log shows it. One that runs straight on from a scheduled
@@ -86,8 +84,8 @@
 
 **Disturbances**
 - Each suspect gets its own disturbance, and no other zone gets one. Only the zone's own events and
-  those of the whole greenhouse can be that. The one closest to the episode's first sign is
-  reported, with any scheduled change.
+  those of the whole greenhouse can be that. The one that's closest to its own episode's first
+  sign is given.
 
 **Sticking**
 - A sign of sticking has to show in half of an episode's cycles. One is a valve that rests part

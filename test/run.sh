@@ -18,15 +18,16 @@ expect_text() {
   grep -qF -- "$2" "$1" || { echo "expected '$2' in $1, but got: $(cat "$1")"; exit 1; }
 }
 
-# The example has to give the report, the worklist and the history that README.md shows.
+# Each command in README.md has to print what's shown there.
 project=$(dirname "$0")/..
 sed -n '/^```text$/,/^```$/p' "$project/README.md" | grep -v '^```' > expected
-expect_exit 0 "$PROGRAM" "$project/example"
-mv out report
-expect_exit 0 "$PROGRAM" "$project/example" --worklist
-mv out worklist
-expect_exit 0 "$PROGRAM" "$project/example" --history peppers
-cat report worklist out | diff expected -
+sed -n 's|^    tmp/valveswing ||p' "$project/README.md" > examples
+ln -s "$project/example" example
+while read -r arguments; do
+  eval "expect_exit 0 \"\$PROGRAM\" $arguments"
+  cat out >> printed
+done < examples
+diff expected printed
 
 expect_exit 0 "$PROGRAM" "$project/example" --cycles 5
 expect_text out 'Found 0 swings'

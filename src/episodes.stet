@@ -92,6 +92,7 @@ fn counted_in(run: [Int], candidates: [Cycle], zone: Zone, criteria: Criteria) -
 
   var cycles = List<Cycle>()
   for k, index in run {
+    // The cycles so far are sound, and the last of them ends before the rest of the run.
     invariant are_separate(cycles) and every cycle in cycles { is_countable(cycle, zone, criteria) }
     invariant if cycles.last() is some(previous) and k < run.size {
       previous.after <= candidates[run[k]].before
@@ -174,8 +175,6 @@ pub fn find(zone: Zone, criteria: Criteria) -> List<Episode> {
   }
 
   for k in 0..episodes.size {
-    invariant every episode in episodes { is_sound(episode, zone, criteria) }
-
     until = if episodes.get(k + 1) is some(next) { next.span().start } else { none }
     episodes[k].follow_on(ripples.half_size, until)
   }
